@@ -1,0 +1,1 @@
+// Sets valve routes between a distillery's vats, for a plant program in C.
