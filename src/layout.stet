@@ -1,0 +1,58 @@
+// The fixed plumbing of a distillery: its places, and the valves that join them.
+
+// The most that an amount may be. It only keeps the difference of two differences within 64 bits.
+export const max_liters = 1_000_000_000_000_000_000
+
+pub type Liters = Int where 0 <= it <= max_liters
+
+// Somewhere that liquid can be. A pipe is a whole stretch between valves, with any tees in it.
+pub type Place =
+  | vat(Int)       // The number is its capacity in liters.
+  | suction_pipe   // It carries liquid from vats toward pumps.
+  | pump           // It draws from suction pipes, and feeds delivery pipes.
+  | delivery_pipe  // It carries liquid from pumps toward vats.
+
+// A valve between two places, which are given by their positions in the list of places, in either
+// order.
+pub data Valve { a: Int, b: Int }
+
+pub type BadLayout =
+  | bad_capacity(Int)       // This vat's capacity is negative or over max_liters.
+  | bad_valve(Int)          // This valve doesn't join two different places that exist.
+  | pump_without_pipe(Int)  // This valve joins a pump to something other than a pipe.
+
+pub type Layout { pub readonly places: List<Place>, pub readonly valves: List<Valve> }
+  claim every valve in @valves { valve.is_within(@places.size) }
+
+pub fn Layout.new(places: [Place], valves: [Valve]) -> Layout fails BadLayout {
+  claim if succeeds { result.places == places and result.valves == valves }
+
+  if places.find_where(has_bad_capacity) is some(vat) { fail :bad_capacity(vat) }
+  if valves.find_where(valve => not valve.is_within(places.size)) is some(id) {
+    fail :bad_valve(id)
+  }
+
+  // Only a pipe says which side of the pump a valve is on.
+  for id, valve in valves {
+    (a, b) = (places[valve.a], places[valve.b])
+    if (a is :pump and not b.is_pipe()) or (b is :pump and not a.is_pipe()) {
+      fail :pump_without_pipe(id)
+    }
+  }
+
+  Layout { places, valves }
+}
+
+// Returns none if there's no such place, or it isn't a vat.
+pub fn Layout.capacity(self, place: Int) -> Int? {
+  :vat(liters) = try @places.get(place) else return none
+  liters
+}
+
+pub fn Valve.is_within(self, place_count: Int) -> Bool {
+  0 <= @a < place_count and 0 <= @b < place_count and @a != @b
+}
+
+fn Place.is_pipe(self) -> Bool { self is :suction_pipe | :delivery_pipe }
+
+fn has_bad_capacity(place: Place) -> Bool { place is :vat(liters) and Liters.of(liters) is none }
