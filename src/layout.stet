@@ -21,8 +21,16 @@ pub type BadLayout =
   | bad_valve(Int)          // This valve doesn't join two different places that exist.
   | pump_without_pipe(Int)  // This valve joins a pump to something other than a pipe.
 
-pub type Layout { pub readonly places: List<Place>, pub readonly valves: List<Valve> }
+pub type Layout {
+  pub readonly places: List<Place>,
+  pub readonly valves: List<Valve>,
+  pub readonly valves_at: List<List<Size>>,  // For each place, the valves that touch it.
+}
   claim every valve in @valves { valve.is_within(@places.size) }
+  claim @valves_at.size == @places.size
+  claim every place, ids in @valves_at {
+    every id in ids { id < @valves.size and @valves[id].touches(place) }
+  }
 
 pub fn Layout.new(places: [Place], valves: [Valve]) -> Layout fails BadLayout {
   claim if succeeds { result.places == places and result.valves == valves }
@@ -40,7 +48,17 @@ pub fn Layout.new(places: [Place], valves: [Valve]) -> Layout fails BadLayout {
     }
   }
 
-  Layout { places, valves }
+  var valves_at = List.filled(places.size, List<Size>())
+  for id, valve in valves {
+    invariant every place, ids in valves_at {
+      every known in ids { known < valves.size and valves[known].touches(place) }
+    }
+
+    valves_at[valve.a].push(id)
+    valves_at[valve.b].push(id)
+  }
+
+  Layout { places, valves, valves_at }
 }
 
 // Returns none if there's no such place, or it isn't a vat.
@@ -51,6 +69,12 @@ pub fn Layout.capacity(self, place: Int) -> Int? {
 
 pub fn Valve.is_within(self, place_count: Int) -> Bool {
   0 <= @a < place_count and 0 <= @b < place_count and @a != @b
+}
+
+pub fn Valve.touches(self, place: Int) -> Bool { @a == place or @b == place }
+
+pub fn Valve.other_end(self, place: Int) -> Int {
+  if @a == place { @b } else { @a }
 }
 
 fn Place.is_pipe(self) -> Bool { self is :suction_pipe | :delivery_pipe }

@@ -1,0 +1,158 @@
+// Finds a way from one vat to another, through a pump.
+
+import ./layout { Layout, Place, Valve }
+
+pub type Route {
+  // In the order of flow, from the sending vat to the receiving one.
+  pub readonly places: List<Size>,
+  pub readonly valves: List<Size>,    // The valve after each place but the last.
+  pub readonly branches: List<Size>,  // Every other valve that touches one of the places.
+  pub readonly pump: Size,
+}
+  claim @valves.size >= 1 and @places.size == @valves.size + 1
+
+// Says that the route is an unbroken line of this layout's valves, which passes a pump, and that
+// its branches are exactly the other valves that lead off it.
+pub spec fn Route.fits(self, layout: Layout) -> Bool {
+  is_line(layout, @places, @valves)
+    and @places.has(@pump)
+    and layout.places.get(@pump) is some(:pump)
+    and (every id in @branches { id < layout.valves.size })
+    and every id, valve in layout.valves {
+      @branches.has(id) == (touches_any(valve, @places) and not @valves.has(id))
+    }
+}
+
+spec fn is_line(layout: Layout, places: [Size], valves: [Size]) -> Bool {
+  places.size == valves.size + 1
+    and (every place in places { place < layout.places.size })
+    and every i, id in valves {
+      id < layout.valves.size and joins(layout.valves[id], places[i], places[i + 1])
+    }
+}
+
+spec fn joins(valve: Valve, x: Int, y: Int) -> Bool {
+  (valve.a == x and valve.b == y) or (valve.a == y and valve.b == x)
+}
+
+pub spec fn touches_any(valve: Valve, places: [Size]) -> Bool {
+  places.has(valve.a) or places.has(valve.b)
+}
+
+table can_flow(from: Place, to: Place) -> Bool {
+  :vat(_)        | :suction_pipe             => true
+  :suction_pipe  | :suction_pipe or :pump    => true
+  :pump          | :delivery_pipe            => true
+  :delivery_pipe | :delivery_pipe or :vat(_) => true
+  _              | _                         => false
+}
+
+// Returns the route with the fewest valves that uses only free places, or none if there isn't one.
+pub fn find(layout: Layout, from: Size, to: Size, is_free: [Bool]) -> Route? {
+  require is_free.size == layout.places.size
+  require from < layout.places.size, to < layout.places.size
+  require layout.places[from] is :vat(_), layout.places[to] is :vat(_), from != to
+  claim if result is some(route) {
+    route.fits(layout)
+      and route.places.first() == from
+      and route.places.last() == to
+      and every place in route.places { is_free[place] }
+  }
+
+  if not is_free[from] or not is_free[to] { return none }
+  exits = search_back(layout, from, to, is_free)
+  if exits[from] is none { return none }
+
+  var places: List<Size> = [from], valves = List<Size>(), pump: Size? = none, place = from
+  while place != to {
+    invariant is_line(layout, places, valves) and places[0] == from and places[valves.size] == place
+    invariant every passed in places { is_free[passed] }
+    invariant place == to or exits[place] is not none
+    invariant if pump is some(id) {
+      places.has(id) and layout.places.get(id) is some(:pump)
+    } else {
+      place == from or layout.places[place] is :suction_pipe
+    }
+
+    valve = exits[place] else never
+    place = layout.valves[valve].other_end(place)
+    valves.push(valve)
+    places.push(place)
+    if layout.places[place] is :pump { pump = place }
+  }
+
+  branches = branches_of(layout, places, valves)
+  Route { places, valves, branches, pump: pump else never }
+}
+
+// Searches breadth first from the receiving vat, against the flow, until it meets the sending one.
+// For each place that it reaches, it returns the valve that leads on toward the receiving vat.
+fn search_back(layout: Layout, from: Size, to: Size, is_free: [Bool]) -> List<Size?> {
+  require is_free.size == layout.places.size, to < layout.places.size
+  claim leads_on(layout, result, to, is_free)
+
+  var exits = List<Size?>.filled(layout.places.size, none), queue: List<Size> = [to], done = 0
+  while done < queue.size {
+    invariant leads_on(layout, exits, to, is_free)
+    invariant every id in queue { id < exits.size and (id == to or exits[id] is not none) }
+
+    place = queue[done]
+    done += 1
+    for valve in layout.valves_at[place] {
+      invariant leads_on(layout, exits, to, is_free)
+      invariant every id in queue { id < exits.size and (id == to or exits[id] is not none) }
+      invariant place == to or exits[place] is not none
+
+      upstream = layout.valves[valve].other_end(place)
+      if exits[upstream] is not none or not is_free[upstream] { continue }
+      if not can_flow(layout.places[upstream], layout.places[place]) { continue }
+      if upstream == from {
+        exits[upstream] = valve
+        return exits
+      }
+
+      // A route never passes through a third vat.
+      if layout.places[upstream] is :vat(_) { continue }
+      exits[upstream] = valve
+      queue.push(upstream)
+    }
+  }
+
+  exits
+}
+
+// Says that each exit leaves a free place with the flow, for the receiving vat or for another place
+// that has an exit.
+spec fn leads_on(layout: Layout, exits: [Size?], to: Size, is_free: [Bool]) -> Bool {
+  exits.size == layout.places.size and is_free.size == exits.size and every place, exit in exits {
+    if exit is some(id) {
+      id < layout.valves.size and layout.valves[id].touches(place) and is_free[place] and {
+        next = layout.valves[id].other_end(place)
+        can_flow(layout.places[place], layout.places[next])
+          and (next == to or exits[next] is not none)
+      }
+    }
+  }
+}
+
+fn branches_of(layout: Layout, places: [Size], valves: [Size]) -> List<Size> {
+  claim every id in result { id < layout.valves.size }
+  claim every id, valve in layout.valves {
+    result.has(id) == (touches_any(valve, places) and not valves.has(id))
+  }
+
+  (on_route, in_line) = (Set.of(places), Set.of(valves))
+  var branches = List<Size>()
+  for id, valve in layout.valves {
+    invariant every branch in branches { branch < id }
+    invariant every seen in 0..id {
+      branches.has(seen) == (touches_any(layout.valves[seen], places) and not valves.has(seen))
+    }
+
+    if (on_route.has(valve.a) or on_route.has(valve.b)) and not in_line.has(id) {
+      branches.push(id)
+    }
+  }
+
+  branches
+}

@@ -1,0 +1,114 @@
+import random
+
+fn layout_of(places: [Place], joints: [(Int, Int)]) -> Layout {
+  Layout.new(places, joints.map(((a, b)) => Valve { a, b }))
+}
+
+// Vat 0 reaches vat 4 by pump 2, or the long way by pipe 5 and pump 6. Valve 7 bypasses the pumps.
+fn two_ways() -> Layout {
+  layout_of(
+    [:vat(9), :suction_pipe, :pump, :delivery_pipe, :vat(9), :suction_pipe, :pump],
+    [(0, 1), (1, 2), (2, 3), (3, 4), (5, 1), (5, 6), (3, 6), (1, 3)],
+  )
+}
+
+fn all_free_but(busy: [Int]) -> List<Bool> { List.filled_by(7, place => not busy.has(place)) }
+
+test "the shortest route through a pump is taken, and the valves beside it are its branches" {
+  route = find(two_ways(), 0, 4, all_free_but([])) else panic("no route")
+  expect route.places == [0, 1, 2, 3, 4] and route.pump == 2
+  expect route.valves == [0, 1, 2, 3] and route.branches == [4, 6, 7]
+}
+
+test "a route goes around what's busy" {
+  route = find(two_ways(), 0, 4, all_free_but([2])) else panic("no route")
+  expect route.places == [0, 1, 5, 6, 3, 4] and route.branches == [1, 2, 7]
+  expect find(two_ways(), 0, 4, all_free_but([2, each(0, 1, 3, 4, 5, 6)])) is none
+}
+
+test "a route doesn't run backward" { expect find(two_ways(), 4, 0, all_free_but([])) is none }
+
+test "a route doesn't pass through a third vat" {
+  layout = layout_of(
+    [
+      :vat(9),
+      :suction_pipe,
+      :pump,
+      :delivery_pipe,
+      :vat(9),
+      :suction_pipe,
+      :pump,
+      :delivery_pipe,
+      :vat(9),
+    ],
+    List.filled_by(8, i => (i, i + 1)),
+  )
+
+  expect find(layout, 0, 8, List.filled(9, true)) is none
+}
+
+// The model spells a path with a letter for each place, and tries every path.
+fn spell(layout: Layout, path: [Size]) -> Text {
+  letters = path.map(place => match layout.places[place] {
+    :vat(_) => "V"
+    :suction_pipe => "s"
+    :pump => "P"
+    :delivery_pipe => "d"
+  })
+
+  letters.join("")
+}
+
+fn is_pumped(spelling: Str) -> Bool {
+  var runs = copy spelling.bytes
+  runs.dedup()
+  runs == "VsPdV".bytes and spelling.count("P") == 1 and spelling.count("V") == 2
+}
+
+fn fewest_places(layout: Layout, path: [Size], to: Size, is_free: [Bool]) -> Int? {
+  here = path[path.size - 1]
+  if not is_free[here] { return none }
+  if here == to {
+    return if is_pumped(spell(layout, path)) { path.size } else { none }
+  }
+
+  var sizes = List<Int>()
+  for next in 0..layout.places.size {
+    is_joined = layout.valves.any(v => (v.a, v.b) == (here, next) or (v.b, v.a) == (here, next))
+    if not is_joined or path.has(next) { continue }
+    var longer = copy path
+    longer.push(next)
+    if fewest_places(layout, longer, to, is_free) is some(size) { sizes.push(size) }
+  }
+
+  sizes.min()
+}
+
+test "a route is found whenever there is one, and none is shorter" (seed: u32) {
+  places: List<Place> = [
+    :vat(9),
+    :vat(9),
+    :suction_pipe,
+    :suction_pipe,
+    :suction_pipe,
+    :pump,
+    :pump,
+    :delivery_pipe,
+    :delivery_pipe,
+    :vat(9),
+  ]
+
+  var rng = random.new(seed), joints = List<(Int, Int)>()
+  for a in 0..10 {
+    for b in a + 1..10 {
+      is_allowed = not (a is 5 | 6 or b is 5 | 6) or a is 2..=4 or b is 7 | 8
+      if is_allowed and rng.below(100) < 45 { joints.push((a, b)) }
+    }
+  }
+
+  layout = layout_of(places, joints)
+  is_free = List.filled_by(10, _ => rng.below(10) > 0)
+  found = find(layout, 0, 9, is_free)
+  expect found.map(route => route.places.size) == fewest_places(layout, [0], 9, is_free)
+  if found is some(route) { expect is_pumped(spell(layout, route.places)) }
+}
