@@ -5,3 +5,4 @@ must not panic
 
 import ./src/layout
 import ./src/route
+import ./src/record

@@ -1,0 +1,66 @@
+// What's asked for, and what the excise clerk is told afterward.
+
+import ./layout { Liters }
+
+pub data Request {
+  from: Int,    // The sending vat.
+  to: Int,      // The receiving vat.
+  liquid: Int,  // Any number that the plant program chooses for this kind of liquid.
+  liters: Int,
+}
+
+// The liters in a transfer's two vats.
+pub data Measurement { from: Int, to: Int }
+
+// The first thing that went wrong, if anything did. The amounts are right whichever it is.
+pub type Outcome =
+  | pumped      // The pump ran until the plant stopped it. Compare `sent` with the request.
+  | too_little  // The sending vat held less than was requested, so no valve was opened.
+  | no_room     // The receiving vat would have overflowed, so no valve was opened.
+
+pub data Record {
+  transfer: Int,
+  request: Request,
+  outcome: Outcome,
+  opening: Measurement,
+  closing: Measurement,
+  sent: Int,        // How far the sending vat fell.
+  received: Int,    // How far the receiving vat rose.
+  difference: Int,  // Sent less received: a shortfall if it's positive, and a surplus if negative.
+}
+
+pub fn Measurement.is_in_range(self) -> Bool {
+  Liters.of(@from) is not none and Liters.of(@to) is not none
+}
+
+pub fn Record.new(
+  transfer: Int,
+  request: Request,
+  outcome: Outcome,
+  opening: Measurement,
+  closing: Measurement,
+) -> Record {
+  require opening.is_in_range(), closing.is_in_range()
+  claim result.opening == opening and result.closing == closing and result.is_balanced()
+
+  sent = opening.from - closing.from
+  received = closing.to - opening.to
+  Record {
+    transfer,
+    request,
+    outcome,
+    opening,
+    closing,
+    sent,
+    received,
+    difference: sent - received,
+  }
+}
+
+pub spec fn Record.is_balanced(self) -> Bool {
+  @sent == @received + @difference
+    and @opening.from == @closing.from + @sent
+    and @closing.to == @opening.to + @received
+    // Every liter that was in either vat is still in one, or is stated as the difference.
+    and @opening.from + @opening.to == @closing.from + @closing.to + @difference
+}
