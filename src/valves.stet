@@ -1,0 +1,46 @@
+// What each valve was told to do, and what the plant last said that it's doing.
+
+pub type Position =
+  | unknown  // It's moving, or its switches don't agree, or it hasn't been reported.
+  | shut
+  | open
+
+type Proof =
+  | given
+  | to_ask_for  // An order has to be sent, even if the valve seems to be in place.
+  | awaited     // An order was sent, and no report since then agrees with it.
+
+pub type ValveState {
+  pub readonly reported: Position = :unknown,
+  pub readonly ordered: Position = :shut,  // Valves are meant to be shut unless they're in use.
+  proof: Proof = :given,
+}
+
+// Whether the valve's last order and its last report both say `position`.
+pub fn ValveState.is_at(self, position: Position) -> Bool {
+  @ordered == position and @reported == position
+}
+
+// Whether, as well, it has been reported there since that order.
+pub fn ValveState.is_confirmed(self, position: Position) -> Bool {
+  @is_at(position) and @proof is :given
+}
+
+pub fn ValveState.needs_order(self, position: Position) -> Bool {
+  not @is_confirmed(position) and not (@ordered == position and @proof is :awaited)
+}
+
+pub fn ValveState.order(edit self, position: Position) {
+  // An earlier report never confirms an order.
+  claim not @is_confirmed(position)
+
+  (@ordered, @proof) = (position, :awaited)
+}
+
+// Makes the valve unconfirmed until it has been ordered and reported again.
+pub fn ValveState.doubt(edit self) { @proof = :to_ask_for }
+
+pub fn ValveState.report(edit self, position: Position) {
+  @reported = position
+  if @proof is :awaited and position == @ordered { @proof = :given }
+}
