@@ -17,10 +17,14 @@ pub spec fn Route.fits(self, layout: Layout) -> Bool {
   is_line(layout, @places, @valves)
     and @places.has(@pump)
     and layout.places.get(@pump) is some(:pump)
-    and (every id in @branches { id < layout.valves.size })
+    and @is_within(layout.valves.size)
     and every id, valve in layout.valves {
       @branches.has(id) == (touches_any(valve, @places) and not @valves.has(id))
     }
+}
+
+pub spec fn Route.is_within(self, valve_count: Int) -> Bool {
+  (every id in @valves { id < valve_count }) and every id in @branches { id < valve_count }
 }
 
 spec fn is_line(layout: Layout, places: [Size], valves: [Size]) -> Bool {

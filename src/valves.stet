@@ -16,6 +16,8 @@ pub type ValveState {
   proof: Proof = :given,
 }
 
+pub fn ValveState.new() -> ValveState { ValveState {} }
+
 // Whether the valve's last order and its last report both say `position`.
 pub fn ValveState.is_at(self, position: Position) -> Bool {
   @ordered == position and @reported == position

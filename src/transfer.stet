@@ -1,0 +1,161 @@
+// Takes one transfer through its stages, on a route that it has to itself.
+
+import ./order { Job, Order, Task }
+import ./record { Measurement, Outcome, Record, Request }
+import ./route { Route }
+import ./valves { Position, ValveState }
+
+// A stage sets its valves, waits until they're confirmed, and then runs its job. Side branches are
+// shut in every stage.
+pub type Stage =
+  | preparing  // The route is shut, for the opening measurement.
+  | proving    // It's open but for the sending vat's valve, so that it's still dry. There's no job.
+  | pumping    // It's all open.
+  | draining   // The sending vat's valve is shut again.
+  | closing    // The route is shut, for the closing measurement.
+  | over
+
+pub type Activity = setting_valves | running(Job)
+
+pub type Transfer {
+  pub readonly id: Int,
+  pub readonly request: Request,
+  pub readonly route: Route,
+  pub readonly stage: Stage = :preparing,
+  pub readonly activity: Activity = :setting_valves,
+  pub readonly opening: Measurement? = none,
+  capacity: Int,  // The receiving vat's.
+  outcome: Outcome = :pumped,
+}
+  claim if @opening is some(opening) { opening.is_in_range() } else { @stage is :preparing | :over }
+  claim if @job() is some(job) { @stage == stage_of(job) }
+
+table stage_of(job: Job) -> Stage {
+  :opening_measurement => :preparing
+  :pump                => :pumping
+  :drain               => :draining
+  :closing_measurement => :closing
+}
+
+pub fn Transfer.new(id: Int, request: Request, take route: Route, capacity: Int) -> Transfer {
+  Transfer { id, request, route, capacity }
+}
+
+// Returns the job that the plant was given and hasn't yet answered.
+pub fn Transfer.job(self) -> Job? {
+  match @activity {
+    :setting_valves => none
+    :running(job) => job
+  }
+}
+
+// Returns the order that's due, and notes that it has been given.
+pub fn Transfer.next_order(edit self, edit states: [ValveState]) -> Order? {
+  proved require @route.is_within(states.size)
+
+  if @activity is not :setting_valves { return none }
+  if @stage is :proving and @is_confirmed(states) { @stage = :pumping }
+  if not @is_confirmed(states) { return @order_valve(edit states) }
+
+  job: Job = match @stage {
+    :preparing => :opening_measurement
+    :pumping => :pump
+    :draining => :drain
+    :closing => :closing_measurement
+    :proving | :over => return none
+  }
+
+  @activity = :running(job)
+  :start(@task(job))
+}
+
+// Ends a job that isn't a measurement.
+pub fn Transfer.end_job(edit self) {
+  proved require @job() is some(job) and not job.is_measurement()
+
+  @activity = :setting_valves
+  @stage = if @stage is :pumping { :draining } else { :closing }
+}
+
+// Takes the measurement that was ordered, and returns the record if that ends the transfer.
+pub fn Transfer.measure(edit self, measurement: Measurement, edit states: [ValveState]) -> Record? {
+  proved require @route.is_within(states.size), measurement.is_in_range()
+  proved require @job() is some(job) and job.is_measurement()
+
+  @activity = :setting_valves
+  opening = @opening else measurement
+  if @stage is :preparing {
+    @opening = measurement
+    @outcome = foreseen_outcome(@request, measurement, @capacity)
+    if @outcome is :pumped {
+      // The route's own valves are about to move. The branches are proved afresh too.
+      for valve in @route.branches { states[valve].doubt() }
+      @stage = :proving
+      return none
+    }
+  }
+
+  @stage = :over
+  Record.new(@id, @request, @outcome, opening, measurement)
+}
+
+fn foreseen_outcome(request: Request, opening: Measurement, capacity: Int) -> Outcome {
+  if opening.from < request.liters { return :too_little }
+  if i128(opening.to) + request.liters > capacity { :no_room } else { :pumped }
+}
+
+// Returns how many of the route's valves are shut in this stage, counting from the sending vat. The
+// rest are open.
+pub fn Transfer.shut_count(self) -> Size {
+  match @stage {
+    :pumping => 0
+    :proving | :draining => 1
+    :preparing | :closing | :over => @route.valves.size
+  }
+}
+
+fn Transfer.is_confirmed(self, states: [ValveState]) -> Bool {
+  proved require @route.is_within(states.size)
+
+  @is_confirmed_shut(states)
+    and @route.valves[@shut_count()..].all(valve => states[valve].is_confirmed(:open))
+}
+
+fn Transfer.is_confirmed_shut(self, states: [ValveState]) -> Bool {
+  proved require @route.is_within(states.size)
+
+  @route.branches.all(valve => states[valve].is_confirmed(:shut))
+    and @route.valves[..@shut_count()].all(valve => states[valve].is_confirmed(:shut))
+}
+
+// Nothing is opened until all that should be shut is confirmed shut.
+fn Transfer.order_valve(self, edit states: [ValveState]) -> Order? {
+  proved require @route.is_within(states.size)
+
+  if @is_confirmed_shut(states) {
+    return :open_valve(try order_first(@route.valves[@shut_count()..], :open, edit states))
+  }
+
+  if order_first(@route.branches, :shut, edit states) is some(valve) { return :shut_valve(valve) }
+  :shut_valve(try order_first(@route.valves[..@shut_count()], :shut, edit states))
+}
+
+// Orders the first of these valves that needs it, and returns which that was.
+fn order_first(valves: [Size], position: Position, edit states: [ValveState]) -> Size? {
+  proved require every valve in valves { valve < states.size }
+
+  valve = valves[try valves.find_where(valve => states[valve].needs_order(position))]
+  states[valve].order(position)
+  valve
+}
+
+fn Transfer.task(self, job: Job) -> Task {
+  Task {
+    transfer: @id,
+    job,
+    from: @request.from,
+    to: @request.to,
+    pump: @route.pump,
+    liters: @request.liters,
+  }
+}
