@@ -3,9 +3,10 @@
 import ./layout { Liters }
 
 pub data Request {
-  from: Int,    // The sending vat.
-  to: Int,      // The receiving vat.
-  liquid: Int,  // Any number that the plant program chooses for this kind of liquid.
+  transfer: Int,  // The plant program's own number for this transfer.
+  from: Int,      // The sending vat.
+  to: Int,        // The receiving vat.
+  liquid: Int,    // Any number that the plant program chooses for this kind of liquid.
   liters: Int,
 }
 
@@ -19,7 +20,6 @@ pub type Outcome =
   | no_room     // The receiving vat would have overflowed, so no valve was opened.
 
 pub data Record {
-  transfer: Int,
   request: Request,
   outcome: Outcome,
   opening: Measurement,
@@ -34,7 +34,6 @@ pub fn Measurement.is_in_range(self) -> Bool {
 }
 
 pub fn Record.new(
-  transfer: Int,
   request: Request,
   outcome: Outcome,
   opening: Measurement,
@@ -45,16 +44,7 @@ pub fn Record.new(
 
   sent = opening.from - closing.from
   received = closing.to - opening.to
-  Record {
-    transfer,
-    request,
-    outcome,
-    opening,
-    closing,
-    sent,
-    received,
-    difference: sent - received,
-  }
+  Record { request, outcome, opening, closing, sent, received, difference: sent - received }
 }
 
 pub spec fn Record.is_balanced(self) -> Bool {

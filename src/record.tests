@@ -3,8 +3,7 @@ import ./layout { max_liters }
 // Returns what was sent, what was received and the difference.
 fn amounts(opening: (Int, Int), closing: (Int, Int)) -> (Int, Int, Int) {
   record = Record.new(
-    1,
-    Request { from: 0, to: 1, liquid: 0, liters: 400 },
+    Request { transfer: 1, from: 0, to: 1, liquid: 0, liters: 400 },
     :pumped,
     Measurement { from: opening.0, to: opening.1 },
     Measurement { from: closing.0, to: closing.1 },

@@ -27,6 +27,10 @@ pub spec fn Route.is_within(self, valve_count: Int) -> Bool {
   (every id in @valves { id < valve_count }) and every id in @branches { id < valve_count }
 }
 
+pub spec fn Route.is_apart_from(self, other: Route) -> Bool {
+  every place in @places { not other.places.has(place) }
+}
+
 spec fn is_line(layout: Layout, places: [Size], valves: [Size]) -> Bool {
   places.size == valves.size + 1
     and (every place in places { place < layout.places.size })

@@ -18,7 +18,6 @@ pub type Stage =
 pub type Activity = setting_valves | running(Job)
 
 pub type Transfer {
-  pub readonly id: Int,
   pub readonly request: Request,
   pub readonly route: Route,
   pub readonly stage: Stage = :preparing,
@@ -37,8 +36,8 @@ table stage_of(job: Job) -> Stage {
   :closing_measurement => :closing
 }
 
-pub fn Transfer.new(id: Int, request: Request, take route: Route, capacity: Int) -> Transfer {
-  Transfer { id, request, route, capacity }
+pub fn Transfer.new(request: Request, take route: Route, capacity: Int) -> Transfer {
+  Transfer { request, route, capacity }
 }
 
 // Returns the job that the plant was given and hasn't yet answered.
@@ -96,7 +95,7 @@ pub fn Transfer.measure(edit self, measurement: Measurement, edit states: [Valve
   }
 
   @stage = :over
-  Record.new(@id, @request, @outcome, opening, measurement)
+  Record.new(@request, @outcome, opening, measurement)
 }
 
 fn foreseen_outcome(request: Request, opening: Measurement, capacity: Int) -> Outcome {
@@ -151,7 +150,7 @@ fn order_first(valves: [Size], position: Position, edit states: [ValveState]) ->
 
 fn Transfer.task(self, job: Job) -> Task {
   Task {
-    transfer: @id,
+    transfer: @request.transfer,
     job,
     from: @request.from,
     to: @request.to,

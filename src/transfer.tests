@@ -11,8 +11,8 @@ fn Rig.new() -> Rig {
   )
 
   found = route.find(layout, 0, 4, List.filled(6, true)) else panic("no route")
-  request = Request { from: 0, to: 4, liquid: 7, liters: 400 }
-  Rig { transfer: Transfer(1, request, found, 500), states: List.filled(5, ValveState()) }
+  request = Request { transfer: 1, from: 0, to: 4, liquid: 7, liters: 400 }
+  Rig { transfer: Transfer(request, found, 500), states: List.filled(5, ValveState()) }
 }
 
 // Returns the orders that are due, with each valve reported in place at once.

@@ -1,0 +1,90 @@
+// Decides which of the waiting requests can start.
+
+import ./layout { Layout }
+import ./record { Request }
+import ./route
+import ./transfer { Transfer }
+
+pub spec fn is_between_vats(layout: Layout, request: Request) -> Bool {
+  request.from != request.to
+    and layout.capacity(request.from) is not none
+    and layout.capacity(request.to) is not none
+}
+
+// Says that the transfer's route is one of this layout's, and joins the vats that were requested.
+pub spec fn is_routed(layout: Layout, transfer: Transfer) -> Bool {
+  transfer.route.fits(layout)
+    and transfer.route.places.first() == transfer.request.from
+    and transfer.route.places.last() == transfer.request.to
+}
+
+pub spec fn are_apart(transfers: [Transfer]) -> Bool {
+  every i, one in transfers {
+    every j, other in transfers { i == j or one.route.is_apart_from(other.route) }
+  }
+}
+
+// Returns a flag for each place, which is set if none of the transfers holds it.
+pub fn free_places(layout: Layout, transfers: [Transfer]) -> List<Bool> {
+  proved require every transfer in transfers { transfer.route.fits(layout) }
+  claim result.size == layout.places.size
+  claim every transfer in transfers { is_taken(transfer.route.places, result) }
+
+  var is_free = List.filled(layout.places.size, true)
+  for done, transfer in transfers {
+    invariant is_free.size == layout.places.size
+    invariant every earlier in transfers[..done] { is_taken(earlier.route.places, is_free) }
+
+    take_places(transfer.route.places, edit is_free)
+  }
+
+  is_free
+}
+
+// Gives a route to each request that can have one, oldest first.
+pub fn plan(layout: Layout, waiting: [Request], is_free: [Bool]) -> List<Transfer> {
+  proved require is_free.size == layout.places.size
+  proved require every request in waiting { is_between_vats(layout, request) }
+  claim are_apart(result)
+  claim every transfer in result { is_fresh(layout, transfer, is_free) }
+
+  var starting = List<Transfer>(), is_left = copy is_free
+  for request in waiting {
+    invariant is_left.size == is_free.size
+    invariant every place, flag in is_left {
+      if flag { is_free[place] }
+    }
+
+    invariant are_apart(starting)
+    invariant every transfer in starting {
+      is_fresh(layout, transfer, is_free) and is_taken(transfer.route.places, is_left)
+    }
+
+    if route.find(layout, request.from, request.to, is_left) is some(found) {
+      take_places(found.places, edit is_left)
+      starting.push(Transfer(request, found, layout.capacity(request.to) else never))
+    } else {
+      // It keeps its turn at both vats, since a later request may count on what it moves.
+      take_places([request.from, request.to], edit is_left)
+    }
+  }
+
+  starting
+}
+
+spec fn is_fresh(layout: Layout, transfer: Transfer, is_free: [Bool]) -> Bool {
+  is_routed(layout, transfer)
+    and transfer.activity is :setting_valves
+    and every place in transfer.route.places { is_free.get(place) == true }
+}
+
+spec fn is_taken(places: [Size], is_free: [Bool]) -> Bool {
+  every place in places { is_free.get(place) == false }
+}
+
+fn take_places(places: [Size], edit is_free: [Bool]) {
+  proved require every place in places { place < is_free.size }
+  claim every place, flag in is_free { flag == ((old is_free)[place] and not places.has(place)) }
+
+  for place in places { is_free[place] = false }
+}
