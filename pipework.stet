@@ -1,8 +1,126 @@
-// Sets valve routes between a distillery's vats, for a plant program in C.
+// Sets valve routes between a distillery's vats, for a plant program in C. That program reports
+// what happens, and after each report calls next_order until there's nothing more to do.
 
 // A panic would end the plant program, perhaps with a pump running.
 must not panic
 
-import ./src/layout
+import ./src/layout { BadLayout, Layout, Place, Valve, max_liters }
+import ./src/order { Job, Order }
+import ./src/queue
+import ./src/record { Measurement, Record, Request }
 import ./src/route
-import ./src/record
+import ./src/transfer { Transfer }
+import ./src/valves { Position, ValveState }
+
+// Why a call was refused. A refused call changes nothing.
+pub type Refusal =
+  | number_in_use  // A transfer with that number is waiting or under way.
+  | not_two_vats   // A request has to name two different vats.
+  | bad_amount     // It's negative or over max_liters, or it's a request for nothing.
+  | no_route       // The vats aren't joined through a pump, even when every pipe is free.
+  | no_such_valve
+  | no_such_transfer
+  | not_ordered  // The transfer isn't waiting for that report.
+
+pub type Plant {
+  layout: Layout,
+  states: List<ValveState>,     // One for each of the layout's valves.
+  waiting: List<Request> = [],  // Oldest first.
+  active: List<Transfer> = [],
+}
+  claim @states.size == @layout.valves.size
+  claim every request in @waiting { queue.is_between_vats(@layout, request) }
+  claim every transfer in @active { queue.is_routed(@layout, transfer) }
+  // **Kept apart.** Two transfers never share a pipe, a pump or a vat.
+  claim queue.are_apart(@active)
+
+// Makes a plant with no transfers. From then on, a place or a valve is known by its position in
+// these lists.
+export fn Plant.new(places: [Place], valves: [Valve]) -> Plant fails BadLayout {
+  claim if succeeds {
+    result.layout.places == places and result.layout.valves == valves
+  }
+
+  Plant { layout: Layout.new(places, valves), states: List.filled(valves.size, ValveState()) }
+}
+
+// Asks for a transfer, which waits until a route is free.
+export fn Plant.request(edit self, request: Request) fails Refusal {
+  if @is_waiting(request.transfer) or @find(request.transfer) is not none { fail :number_in_use }
+  if request.from == request.to
+      or @layout.capacity(request.from) is none
+      or @layout.capacity(request.to) is none {
+    fail :not_two_vats
+  }
+
+  if not 1 <= request.liters <= max_liters { fail :bad_amount }
+  all_free = List.filled(@layout.places.size, true)
+  if route.find(@layout, request.from, request.to, all_free) is none { fail :no_route }
+
+  @waiting.push(request)
+  @reallocate()
+}
+
+// Returns the next thing for the plant to do, or none until there's another report. An order is
+// worked out from the reports so far, so carry it out at once, and don't queue it.
+export fn Plant.next_order(edit self) -> Order? {
+  for edit transfer in @active {
+    if transfer.next_order(edit @states) is some(order) { return order }
+  }
+
+  none
+}
+
+// Reports where a valve is. Call it for every change, and in answer to every order for the valve.
+export fn Plant.report_valve(edit self, valve: Int, position: Position) fails Refusal {
+  if not 0 <= valve < @states.size { fail :no_such_valve }
+  @states[valve].report(position)
+}
+
+// Answers an order to measure. If that ends the transfer, it returns the record, just this once.
+export fn Plant.report_measurement(
+  edit self,
+  transfer: Int,
+  job: Job,
+  measurement: Measurement,
+) -> Record? fails Refusal {
+  at = @find(transfer) else fail :no_such_transfer
+  if @active[at].job() != job or not job.is_measurement() { fail :not_ordered }
+  if not measurement.is_in_range() { fail :bad_amount }
+
+  record = @active[at].measure(measurement, edit @states)
+  if @active[at].stage is :over { @reallocate() }
+  record
+}
+
+// Reports that a pump has stopped, for whatever reason, or that a drain is done.
+export fn Plant.report_ended(edit self, transfer: Int, job: Job) fails Refusal {
+  at = @find(transfer) else fail :no_such_transfer
+  if @active[at].job() != job or job.is_measurement() { fail :not_ordered }
+
+  @active[at].end_job()
+}
+
+// Whether the transfer has been requested, and has no route yet.
+export fn Plant.is_waiting(self, transfer: Int) -> Bool {
+  @waiting.any(request => request.transfer == transfer)
+}
+
+// Returns the places that a transfer holds, in the order of flow. There are none while it waits, or
+// once it's over.
+export fn Plant.route(self, transfer: Int) -> List<Size> {
+  at = @find(transfer) else return []
+  @active[at].route.places
+}
+
+fn Plant.find(self, transfer: Int) -> Size? {
+  try @active.find_where(each => each.request.transfer == transfer)
+}
+
+// Frees the routes of transfers that are over, and starts the requests that now can.
+fn Plant.reallocate(edit self) {
+  @active.retain(transfer => transfer.stage is not :over)
+  starting = queue.plan(@layout, @waiting, queue.free_places(@layout, @active))
+  @waiting.retain(request => not starting.any(each => each.request.transfer == request.transfer))
+  @active.append(starting)
+}

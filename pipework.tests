@@ -1,0 +1,130 @@
+// Vats 0 and 1 share pump 6, vat 2 has pump 9, and both pumps can fill vats 3 and 4.
+const places: List<Place> = [
+  :vat(1000),
+  :vat(1000),
+  :vat(1000),
+  :vat(1000),
+  :vat(1000),
+  :suction_pipe,
+  :pump,
+  :delivery_pipe,
+  :suction_pipe,
+  :pump,
+  :delivery_pipe,
+]
+
+const joints: List<(Int, Int)> = [
+  (0, 5),
+  (1, 5),
+  (5, 6),
+  (6, 7),
+  (7, 3),
+  (7, 4),
+  (2, 8),
+  (8, 9),
+  (9, 10),
+  (10, 3),
+  (10, 4),
+]
+
+fn still_house() -> Plant {
+  var plant = Plant.new(places, joints.map(((a, b)) => Valve { a, b }))
+  for valve in 0..joints.size { plant.report_valve(valve, :shut) }
+  plant
+}
+
+fn trip(transfer: Int, from: Int, to: Int, liquid: Int = 0) -> Request {
+  Request { transfer, from, to, liquid, liters: 400 }
+}
+
+const before = Measurement { from: 900, to: 100 }
+const after = Measurement { from: 500, to: 497 }
+
+// Reports each valve in place as soon as it's ordered, and returns the other orders in words.
+fn Plant.obey(edit self) -> Text {
+  var words = List<Text>()
+  while @next_order() is some(order) {
+    match order {
+      :shut_valve(valve) => @report_valve(valve, :shut)
+      :open_valve(valve) => @report_valve(valve, :open)
+      :start(task) => words.push("{task.job.name} {task.transfer}")
+    }
+  }
+
+  words.join(", ")
+}
+
+// Answers these jobs in turn, and returns the orders that follow the last of them.
+fn Plant.answer(edit self, transfer: Int, jobs: [Job]) -> Text {
+  var orders = @obey()
+  for job in jobs {
+    match job {
+      :opening_measurement => _ = @report_measurement(transfer, job, before)
+      :closing_measurement => _ = @report_measurement(transfer, job, after)
+      else => @report_ended(transfer, job)
+    }
+
+    orders = @obey()
+  }
+
+  orders
+}
+
+test "a transfer ends with its record, and gives up its route and its number" {
+  var plant = still_house()
+  plant.request(trip(1, 0, 3))
+  expect plant.route(1) == [0, 5, 6, 7, 3]
+  expect plant.answer(1, [:opening_measurement, :pump, :drain]) == "closing_measurement 1"
+  expect plant.report_measurement(1, :closing_measurement, after) == Record {
+    request: trip(1, 0, 3),
+    outcome: :pumped,
+    opening: before,
+    closing: after,
+    sent: 400,
+    received: 397,
+    difference: 3,
+  }
+
+  expect plant.route(1).is_empty() and plant.next_order() is none
+  plant.request(trip(1, 0, 3))
+}
+
+test "two transfers run at once, while a third waits for a pipe" {
+  var plant = still_house()
+  for request in [trip(1, 0, 3), trip(2, 2, 4), trip(3, 1, 3)] { plant.request(request) }
+  expect plant.obey() == "opening_measurement 1, opening_measurement 2" and plant.is_waiting(3)
+  expect plant.answer(2, [:opening_measurement]) == "pump 2"
+  expect plant.answer(1, [:opening_measurement, :pump, :drain]) == "closing_measurement 1"
+  expect plant.answer(1, [:closing_measurement]) == "opening_measurement 3"
+  expect not plant.is_waiting(3)
+}
+
+test "a request that could never run is refused" {
+  var plant = still_house()
+  plant.request(trip(1, 0, 3))
+  plant.request(trip(2, 0, 3))
+  expect plant.request(trip(each(1, 2), 2, 4)) fails :number_in_use
+  (from, to) = each((0, 0), (0, 5), (6, 3), (-1, 3), (0, 11))
+  expect plant.request(trip(3, from, to)) fails :not_two_vats
+  expect plant.request(Request {
+    ..trip(3, 2, 4),
+    liters: each(0, -1, max_liters + 1),
+  }) fails :bad_amount
+
+  expect plant.request(trip(3, 3, 0)) fails :no_route
+}
+
+test "a report that wasn't asked for, or makes no sense, is refused" {
+  var plant = still_house()
+  plant.request(trip(1, 0, 3))
+  expect plant.report_measurement(1, :opening_measurement, before) fails :not_ordered
+  expect plant.obey() == "opening_measurement 1"
+  expect plant.report_valve(each(-1, 11), :open) fails :no_such_valve
+  expect plant.report_ended(2, :pump) fails :no_such_transfer
+  expect plant.report_ended(1, each(Job.all)) fails :not_ordered
+  expect plant.report_measurement(1, :closing_measurement, before) fails :not_ordered
+  bad = each(Measurement { from: -1, to: 0 }, Measurement { from: 0, to: max_liters + 1 })
+  expect plant.report_measurement(1, :opening_measurement, bad) fails :bad_amount
+  expect plant.answer(1, [:opening_measurement]) == "pump 1"
+  expect plant.report_measurement(1, :pump, before) fails :not_ordered
+}
