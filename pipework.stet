@@ -64,6 +64,10 @@ export fn Plant.request(edit self, request: Request) fails Refusal {
 // Returns the next thing for the plant to do, or none until there's another report. An order is
 // worked out from the reports so far, so carry it out at once, and don't queue it.
 export fn Plant.next_order(edit self) -> Order? {
+  if @active.find_where(transfer => transfer.activity is :to_stop(_)) is some(at) {
+    return @active[at].next_order(edit @states)
+  }
+
   for edit transfer in @active {
     if transfer.next_order(edit @states) is some(order) { return order }
   }
@@ -74,10 +78,17 @@ export fn Plant.next_order(edit self) -> Order? {
 // Reports where a valve is. Call it for every change, and in answer to every order for the valve.
 export fn Plant.report_valve(edit self, valve: Int, position: Position) fails Refusal {
   if not 0 <= valve < @states.size { fail :no_such_valve }
+  if @states[valve].would_stray(position) {
+    for edit transfer in @active {
+      if transfer.route.depends_on(valve) { transfer.note_stray(valve) }
+    }
+  }
+
   @states[valve].report(position)
 }
 
-// Answers an order to measure. If that ends the transfer, it returns the record, just this once.
+// Answers an order to measure. If that ends the transfer, it returns the record, just this once. If
+// a valve has moved since the order, the measurement is thrown away, and ordered again.
 export fn Plant.report_measurement(
   edit self,
   transfer: Int,
@@ -88,15 +99,21 @@ export fn Plant.report_measurement(
   if @active[at].job() != job or not job.is_measurement() { fail :not_ordered }
   if not measurement.is_in_range() { fail :bad_amount }
 
+  if not @active[at].is_measuring() {
+    @active[at].end_job()
+    return none
+  }
+
   record = @active[at].measure(measurement, edit @states)
   if @active[at].stage is :over { @reallocate() }
   record
 }
 
-// Reports that a pump has stopped, for whatever reason, or that a drain is done.
+// Reports that a pump has stopped, for whatever reason, that a drain is done, or that a job was
+// broken off as ordered.
 export fn Plant.report_ended(edit self, transfer: Int, job: Job) fails Refusal {
   at = @find(transfer) else fail :no_such_transfer
-  if @active[at].job() != job or job.is_measurement() { fail :not_ordered }
+  if @active[at].job() != job or @active[at].is_measuring() { fail :not_ordered }
 
   @active[at].end_job()
 }

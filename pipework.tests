@@ -1,3 +1,5 @@
+import ./src/order { Task }
+
 // Vats 0 and 1 share pump 6, vat 2 has pump 9, and both pumps can fill vats 3 and 4.
 const places: List<Place> = [
   :vat(1000),
@@ -48,6 +50,7 @@ fn Plant.obey(edit self) -> Text {
       :shut_valve(valve) => @report_valve(valve, :shut)
       :open_valve(valve) => @report_valve(valve, :open)
       :start(task) => words.push("{task.job.name} {task.transfer}")
+      :stop(task) => words.push("stop {task.job.name} {task.transfer}")
     }
   }
 
@@ -127,4 +130,41 @@ test "a report that wasn't asked for, or makes no sense, is refused" {
   expect plant.report_measurement(1, :opening_measurement, bad) fails :bad_amount
   expect plant.answer(1, [:opening_measurement]) == "pump 1"
   expect plant.report_measurement(1, :pump, before) fails :not_ordered
+}
+
+fn both_pumping() -> Plant {
+  var plant = still_house()
+  plant.request(trip(1, 0, 3))
+  plant.request(trip(2, 2, 4))
+  expect plant.answer(1, [:opening_measurement]) == "pump 1"
+  expect plant.answer(2, [:opening_measurement]) == "pump 2"
+  plant
+}
+
+test "a stray valve stops each pump that's beside it, even if it's back in place by then" {
+  (valve, expected) = each((1, "stop pump 1"), (5, "stop pump 1, stop pump 2"))
+  var plant = both_pumping()
+  plant.report_valve(valve, :unknown)
+  plant.report_valve(valve, :shut)
+  expect plant.obey() == expected
+}
+
+test "a stop comes before an older transfer's orders" {
+  var plant = both_pumping()
+  plant.report_ended(1, :pump)
+  plant.report_valve(7, :shut)
+  expect plant.next_order() is some(:stop(Task { transfer: 2, job: :pump, pump: 9, .. }))
+}
+
+test "a measurement doesn't count if a valve moved while it was being taken" {
+  var plant = still_house()
+  plant.request(trip(1, 0, 3))
+  expect plant.obey() == "opening_measurement 1"
+  plant.report_valve(9, :open)
+  expect plant.answer(1, [:opening_measurement]) == "opening_measurement 1"
+  expect plant.answer(1, [:opening_measurement, :pump, :drain]) == "closing_measurement 1"
+  plant.report_valve(0, :open)
+  expect plant.report_measurement(1, :closing_measurement, after) is none
+  expect plant.obey() == "closing_measurement 1"
+  expect plant.report_measurement(1, :closing_measurement, after)?.outcome == :valve_fault(0)
 }

@@ -18,6 +18,10 @@ pub data Task {
 }
 
 // The plant answers an order for a valve with Plant.report_valve, even if it was in place already.
-pub type Order = shut_valve(Int) | open_valve(Int) | start(Task)
+pub type Order =
+  | shut_valve(Int)
+  | open_valve(Int)
+  | start(Task)
+  | stop(Task)  // Break off a task that was started, and then call Plant.report_ended.
 
 pub fn Job.is_measurement(self) -> Bool { self is :opening_measurement | :closing_measurement }

@@ -23,6 +23,9 @@ pub spec fn Route.fits(self, layout: Layout) -> Bool {
     }
 }
 
+// Whether the valve is on the route, or is one of its branches.
+pub fn Route.depends_on(self, valve: Size) -> Bool { @valves.has(valve) or @branches.has(valve) }
+
 pub spec fn Route.is_within(self, valve_count: Int) -> Bool {
   (every id in @valves { id < valve_count }) and every id in @branches { id < valve_count }
 }

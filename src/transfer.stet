@@ -15,7 +15,11 @@ pub type Stage =
   | closing    // The route is shut, for the closing measurement.
   | over
 
-pub type Activity = setting_valves | running(Job)
+pub type Activity =
+  | setting_valves
+  | running(Job)
+  | to_stop(Job)  // The job has to be broken off, and the plant hasn't been told yet.
+  | stopping(Job)
 
 pub type Transfer {
   pub readonly request: Request,
@@ -44,7 +48,7 @@ pub fn Transfer.new(request: Request, take route: Route, capacity: Int) -> Trans
 pub fn Transfer.job(self) -> Job? {
   match @activity {
     :setting_valves => none
-    :running(job) => job
+    :running(job) | :to_stop(job) | :stopping(job) => job
   }
 }
 
@@ -52,7 +56,23 @@ pub fn Transfer.job(self) -> Job? {
 pub fn Transfer.next_order(edit self, edit states: [ValveState]) -> Order? {
   proved require @route.is_within(states.size)
 
-  if @activity is not :setting_valves { return none }
+  match @activity {
+    :setting_valves => @set_valves(edit states)
+    :running(_) => none
+    :to_stop(job) => {
+      @activity = :stopping(job)
+      :stop(@task(job))
+    }
+    // A branch may be leaking, so it can't wait. The route can, since a pump mustn't run against a
+    // shut valve.
+    :stopping(_) => :shut_valve(try order_first(@route.branches, :shut, edit states))
+  }
+}
+
+// Orders a valve that's out of place, or starts the stage's job once they're all confirmed.
+fn Transfer.set_valves(edit self, edit states: [ValveState]) -> Order? {
+  proved require @route.is_within(states.size), @activity is :setting_valves
+
   if @stage is :proving and @is_confirmed(states) { @stage = :pumping }
   if not @is_confirmed(states) { return @order_valve(edit states) }
 
@@ -68,18 +88,39 @@ pub fn Transfer.next_order(edit self, edit states: [ValveState]) -> Order? {
   :start(@task(job))
 }
 
-// Ends a job that isn't a measurement.
-pub fn Transfer.end_job(edit self) {
-  proved require @job() is some(job) and not job.is_measurement()
+// Whether the transfer is waiting for a measurement that will count.
+pub fn Transfer.is_measuring(self) -> Bool { @activity is :running(job) and job.is_measurement() }
 
+// Ends a job that gives no measurement. One that was broken off is done again, unless it's the
+// pump.
+pub fn Transfer.end_job(edit self) {
+  proved require @job() is not none, not @is_measuring()
+
+  is_drained = @activity is :running(:drain)
   @activity = :setting_valves
-  @stage = if @stage is :pumping { :draining } else { :closing }
+  if @stage is :pumping { @stage = :draining } else if is_drained { @stage = :closing }
+}
+
+// Responds to a valve of the route, or a branch, that has left its place.
+pub fn Transfer.note_stray(edit self, valve: Size) {
+  if @opening is not none and @outcome is :pumped { @outcome = :valve_fault(valve) }
+  @break_off()
+}
+
+// Stops any job, and makes sure that the pump isn't started afterward.
+fn Transfer.break_off(edit self) {
+  match (@activity, @stage) {
+    (:running(job), _) => @activity = :to_stop(job)
+    (:setting_valves, :proving) => @stage = :closing
+    (:setting_valves, :pumping) => @stage = :draining
+    else => {}
+  }
 }
 
 // Takes the measurement that was ordered, and returns the record if that ends the transfer.
 pub fn Transfer.measure(edit self, measurement: Measurement, edit states: [ValveState]) -> Record? {
   proved require @route.is_within(states.size), measurement.is_in_range()
-  proved require @job() is some(job) and job.is_measurement()
+  proved require @is_measuring()
 
   @activity = :setting_valves
   opening = @opening else measurement

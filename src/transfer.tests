@@ -25,6 +25,7 @@ fn Rig.obey(edit self) -> Text {
       :shut_valve(valve) => "shut {valve}"
       :open_valve(valve) => "open {valve}"
       :start(task) => "{task.job.name}"
+      :stop(task) => "stop {task.job.name}"
     })
   }
 
@@ -69,4 +70,62 @@ test "no valve is opened if the liquid isn't there, or wouldn't fit" {
   _ = rig.obey()
   expect rig.measure(from, to) is some(record) and record.outcome == outcome and record.sent == 0
   expect rig.obey() == ""
+}
+
+fn Rig.stray(edit self, valve: Size, position: Position) {
+  @states[valve].report(position)
+  @transfer.note_stray(valve)
+}
+
+fn Rig.pumping() -> Rig {
+  var rig = Rig()
+  _ = rig.obey()
+  _ = rig.measure(400, 100)
+  expect rig.obey().ends_with("pump")
+  rig
+}
+
+test "a branch that opens stops the pump, and is shut without waiting for it" {
+  var rig = Rig.pumping()
+  rig.stray(4, :open)
+  expect rig.obey() == "stop pump, shut 4"
+  rig.transfer.end_job()
+  expect rig.obey() == "shut 0, drain"
+  rig.transfer.end_job()
+  expect rig.obey() == "shut 1, shut 2, shut 3, closing_measurement"
+  expect rig.measure(300, 180) is some(Record { outcome: :valve_fault(4), difference: 20, .. })
+}
+
+test "a route valve that shuts stops the pump, and is opened again only for draining" {
+  var rig = Rig.pumping()
+  rig.stray(3, :shut)
+  expect rig.obey() == "stop pump"
+  rig.transfer.end_job()
+  expect rig.obey() == "shut 0, open 3, drain"
+}
+
+test "a drain that's broken off is done again" {
+  var rig = Rig.pumping()
+  rig.transfer.end_job()
+  _ = rig.obey()
+  rig.stray(0, :unknown)
+  expect rig.obey() == "stop drain"
+  rig.transfer.end_job()
+  expect rig.obey() == "shut 0, drain"
+}
+
+test "a fault while the route is being opened ends the transfer, with a drain only if it's wet" {
+  (order_count, expected) =
+    each((4, "shut 1, shut 2, shut 3, closing_measurement"), (5, "shut 0, drain"))
+  var rig = Rig()
+  _ = rig.obey()
+  _ = rig.measure(400, 100)
+  for _ in 0..order_count {
+    order = rig.transfer.next_order(edit rig.states)
+    if order is some(:shut_valve(valve)) { rig.states[valve].report(:shut) }
+    if order is some(:open_valve(valve)) { rig.states[valve].report(:open) }
+  }
+
+  rig.stray(4, :unknown)
+  expect rig.obey() == "shut 4, {expected}"
 }

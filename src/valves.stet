@@ -42,6 +42,11 @@ pub fn ValveState.order(edit self, position: Position) {
 // Makes the valve unconfirmed until it has been ordered and reported again.
 pub fn ValveState.doubt(edit self) { @proof = :to_ask_for }
 
+// Whether this report would mean that the valve has left its place without being told to.
+pub fn ValveState.would_stray(self, position: Position) -> Bool {
+  @is_at(@ordered) and position != @ordered
+}
+
 pub fn ValveState.report(edit self, position: Position) {
   @reported = position
   if @proof is :awaited and position == @ordered { @proof = :given }

@@ -30,3 +30,11 @@ test "a doubted valve needs an order, and then a report" {
   valve.report(:shut)
   expect valve.is_confirmed(:shut)
 }
+
+test "a valve strays when it leaves its place, and not on its way there" {
+  var valve = ValveState {}
+  valve.report(:shut)
+  expect valve.would_stray(each(Position.open, Position.unknown)) and not valve.would_stray(:shut)
+  valve.order(:open)
+  expect not valve.would_stray(each(Position.all))
+}
