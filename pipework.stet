@@ -61,6 +61,22 @@ export fn Plant.request(edit self, request: Request) fails Refusal {
   @reallocate()
 }
 
+// Calls a transfer off. It returns true if the opening measurement has been taken, in which case
+// the transfer is wound up in the usual way, and still ends with a record.
+export fn Plant.cancel(edit self, transfer: Int) -> Bool fails Refusal {
+  if @is_waiting(transfer) {
+    @waiting.retain(request => request.transfer != transfer)
+    @reallocate()
+    return false
+  }
+
+  at = @find(transfer) else fail :no_such_transfer
+  is_on_the_books = @active[at].opening is not none
+  @active[at].cancel()
+  if @active[at].stage is :over { @reallocate() }
+  is_on_the_books
+}
+
 // Returns the next thing for the plant to do, or none until there's another report. An order is
 // worked out from the reports so far, so carry it out at once, and don't queue it.
 export fn Plant.next_order(edit self) -> Order? {
@@ -100,7 +116,7 @@ export fn Plant.report_measurement(
   if not measurement.is_in_range() { fail :bad_amount }
 
   if not @active[at].is_measuring() {
-    @active[at].end_job()
+    @end_job(at)
     return none
   }
 
@@ -115,7 +131,7 @@ export fn Plant.report_ended(edit self, transfer: Int, job: Job) fails Refusal {
   at = @find(transfer) else fail :no_such_transfer
   if @active[at].job() != job or @active[at].is_measuring() { fail :not_ordered }
 
-  @active[at].end_job()
+  @end_job(at)
 }
 
 // Whether the transfer has been requested, and has no route yet.
@@ -132,6 +148,13 @@ export fn Plant.route(self, transfer: Int) -> List<Size> {
 
 fn Plant.find(self, transfer: Int) -> Size? {
   try @active.find_where(each => each.request.transfer == transfer)
+}
+
+fn Plant.end_job(edit self, at: Size) {
+  proved require at < @active.size, @active[at].job() is not none, not @active[at].is_measuring()
+
+  @active[at].end_job()
+  if @active[at].stage is :over { @reallocate() }
 }
 
 // Frees the routes of transfers that are over, and starts the requests that now can.

@@ -168,3 +168,48 @@ test "a measurement doesn't count if a valve moved while it was being taken" {
   expect plant.obey() == "closing_measurement 1"
   expect plant.report_measurement(1, :closing_measurement, after)?.outcome == :valve_fault(0)
 }
+
+test "canceling a waiting request lets the one behind it start" {
+  var plant = still_house()
+  for request in [trip(1, 0, 3), trip(2, 1, 4), trip(3, 2, 4)] { plant.request(request) }
+  expect plant.obey() == "opening_measurement 1"
+  expect not plant.cancel(2) and plant.obey() == "opening_measurement 3"
+  expect plant.cancel(2) fails :no_such_transfer
+}
+
+test "a transfer that's canceled before it's measured frees its route, once its job has stopped" {
+  var plant = still_house()
+  for request in [trip(1, 0, 3), trip(2, 1, 4), trip(3, 1, 4)] { plant.request(request) }
+  expect not plant.cancel(1) and plant.obey() == "opening_measurement 2"
+  expect not plant.cancel(2) and plant.obey() == "stop opening_measurement 2"
+  plant.report_ended(2, :opening_measurement)
+  expect plant.obey() == "opening_measurement 3"
+}
+
+test "a transfer that's canceled while pumping is drained and recorded" {
+  var plant = both_pumping()
+  expect plant.cancel(1) and plant.obey() == "stop pump 1"
+  expect plant.answer(1, [:pump, :drain]) == "closing_measurement 1"
+  expect plant.report_measurement(1, :closing_measurement, after)?.outcome == :canceled
+}
+
+test "canceling is the way out when a valve never opens" {
+  var plant = still_house()
+  plant.request(trip(1, 0, 3))
+  _ = plant.obey()
+  _ = plant.report_measurement(1, :opening_measurement, before)
+  while plant.next_order() is some(order) {
+    if order is :shut_valve(valve) { plant.report_valve(valve, :shut) }
+  }
+
+  expect plant.cancel(1) and plant.obey() == "closing_measurement 1"
+  expect plant.report_measurement(1, :closing_measurement, before)?.sent == 0
+}
+
+test "canceling after the pump has stopped changes nothing" {
+  var plant = both_pumping()
+  expect plant.answer(1, [:pump]) == "drain 1"
+  expect plant.cancel(1) and plant.obey() == ""
+  _ = plant.answer(1, [:drain])
+  expect plant.report_measurement(1, :closing_measurement, after)?.outcome == :pumped
+}

@@ -19,6 +19,7 @@ pub type Outcome =
   | too_little        // The sending vat held less than was requested, so no valve was opened.
   | no_room           // The receiving vat would have overflowed, so no valve was opened.
   | valve_fault(Int)  // This valve left its place after the opening measurement.
+  | canceled          // It was canceled before the pump had stopped.
 
 pub data Record {
   request: Request,

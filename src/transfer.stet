@@ -98,13 +98,26 @@ pub fn Transfer.end_job(edit self) {
 
   is_drained = @activity is :running(:drain)
   @activity = :setting_valves
-  if @stage is :pumping { @stage = :draining } else if is_drained { @stage = :closing }
+  match @stage {
+    :preparing if @outcome is :canceled => @stage = :over
+    :pumping => @stage = :draining
+    :draining if is_drained => @stage = :closing
+    else => {}
+  }
 }
 
 // Responds to a valve of the route, or a branch, that has left its place.
 pub fn Transfer.note_stray(edit self, valve: Size) {
   if @opening is not none and @outcome is :pumped { @outcome = :valve_fault(valve) }
   @break_off()
+}
+
+// Gives up what's left of the pumping. What has been measured still has to be accounted for.
+pub fn Transfer.cancel(edit self) {
+  if @stage is not :preparing | :proving | :pumping { return }
+  if @outcome is :pumped { @outcome = :canceled }
+  @break_off()
+  if @stage is :preparing and @activity is :setting_valves { @stage = :over }
 }
 
 // Stops any job, and makes sure that the pump isn't started afterward.
