@@ -8,6 +8,7 @@ import ./src/layout { BadLayout, Layout, Place, Valve, max_liters }
 import ./src/order { Job, Order }
 import ./src/queue
 import ./src/record { Measurement, Record, Request }
+import ./src/residue { HarmlessChange, Residues }
 import ./src/route
 import ./src/transfer { Transfer }
 import ./src/valves { Position, ValveState }
@@ -24,24 +25,34 @@ pub type Refusal =
 
 pub type Plant {
   layout: Layout,
-  states: List<ValveState>,     // One for each of the layout's valves.
+  states: List<ValveState>,  // One for each of the layout's valves.
+  residues: Residues,
   waiting: List<Request> = [],  // Oldest first.
   active: List<Transfer> = [],
 }
-  claim @states.size == @layout.valves.size
+  claim @states.size == @layout.valves.size and @residues.by_place.size == @layout.places.size
   claim every request in @waiting { queue.is_between_vats(@layout, request) }
   claim every transfer in @active { queue.is_routed(@layout, transfer) }
   // **Kept apart.** Two transfers never share a pipe, a pump or a vat.
   claim queue.are_apart(@active)
 
 // Makes a plant with no transfers. From then on, a place or a valve is known by its position in
-// these lists.
-export fn Plant.new(places: [Place], valves: [Valve]) -> Plant fails BadLayout {
+// these lists. Unless `are_pipes_clean`, each pipe is rinsed before it's first used.
+export fn Plant.new(
+  places: [Place],
+  valves: [Valve],
+  harmless: [HarmlessChange],
+  are_pipes_clean: Bool,
+) -> Plant fails BadLayout {
   claim if succeeds {
     result.layout.places == places and result.layout.valves == valves
   }
 
-  Plant { layout: Layout.new(places, valves), states: List.filled(valves.size, ValveState()) }
+  Plant {
+    layout: Layout.new(places, valves),
+    states: List.filled(valves.size, ValveState()),
+    residues: Residues(places.size, if are_pipes_clean { :clean } else { :unknown }, harmless),
+  }
 }
 
 // Asks for a transfer, which waits until a route is free.
@@ -81,11 +92,11 @@ export fn Plant.cancel(edit self, transfer: Int) -> Bool fails Refusal {
 // worked out from the reports so far, so carry it out at once, and don't queue it.
 export fn Plant.next_order(edit self) -> Order? {
   if @active.find_where(transfer => transfer.activity is :to_stop(_)) is some(at) {
-    return @active[at].next_order(edit @states)
+    return @active[at].next_order(edit @states, edit @residues)
   }
 
   for edit transfer in @active {
-    if transfer.next_order(edit @states) is some(order) { return order }
+    if transfer.next_order(edit @states, edit @residues) is some(order) { return order }
   }
 
   none
@@ -95,8 +106,10 @@ export fn Plant.next_order(edit self) -> Order? {
 export fn Plant.report_valve(edit self, valve: Int, position: Position) fails Refusal {
   if not 0 <= valve < @states.size { fail :no_such_valve }
   if @states[valve].would_stray(position) {
+    // Anything may have got through.
+    @residues.set([@layout.valves[valve].a, @layout.valves[valve].b], :unknown)
     for edit transfer in @active {
-      if transfer.route.depends_on(valve) { transfer.note_stray(valve) }
+      if transfer.route.depends_on(valve) { transfer.note_stray(valve, edit @residues) }
     }
   }
 
@@ -125,8 +138,8 @@ export fn Plant.report_measurement(
   record
 }
 
-// Reports that a pump has stopped, for whatever reason, that a drain is done, or that a job was
-// broken off as ordered.
+// Reports that a pump has stopped, for whatever reason, that a drain or a rinse is done, or that a
+// job was broken off as ordered.
 export fn Plant.report_ended(edit self, transfer: Int, job: Job) fails Refusal {
   at = @find(transfer) else fail :no_such_transfer
   if @active[at].job() != job or @active[at].is_measuring() { fail :not_ordered }
@@ -153,8 +166,18 @@ fn Plant.find(self, transfer: Int) -> Size? {
 fn Plant.end_job(edit self, at: Size) {
   proved require at < @active.size, @active[at].job() is not none, not @active[at].is_measuring()
 
-  @active[at].end_job()
+  does_next_need_rinse = @active[at].stage is :draining and @would_taint_next(@active[at])
+  @active[at].end_job(edit @residues, does_next_need_rinse)
   if @active[at].stage is :over { @reallocate() }
+}
+
+// Whether a request that would start if this transfer ended now would need one of its pipes rinsed.
+fn Plant.would_taint_next(self, ending: Transfer) -> Bool {
+  others = @active.filter(each => each.request.transfer != ending.request.transfer)
+  queue.plan(@layout, @waiting, queue.free_places(@layout, others)).any(next => {
+    shared = next.route.pipes().filter(pipe => ending.route.places.has(pipe))
+    @residues.would_taint(shared, next.request.liquid)
+  })
 }
 
 // Frees the routes of transfers that are over, and starts the requests that now can.

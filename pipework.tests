@@ -29,8 +29,10 @@ const joints: List<(Int, Int)> = [
   (10, 4),
 ]
 
-fn still_house() -> Plant {
-  var plant = Plant.new(places, joints.map(((a, b)) => Valve { a, b }))
+// Liquid 1 may follow liquid 0 with no rinse.
+fn still_house(are_pipes_clean: Bool = true) -> Plant {
+  harmless = [HarmlessChange { earlier: 0, later: 1 }]
+  var plant = Plant.new(places, joints.map(((a, b)) => Valve { a, b }), harmless, are_pipes_clean)
   for valve in 0..joints.size { plant.report_valve(valve, :shut) }
   plant
 }
@@ -212,4 +214,54 @@ test "canceling after the pump has stopped changes nothing" {
   expect plant.cancel(1) and plant.obey() == ""
   _ = plant.answer(1, [:drain])
   expect plant.report_measurement(1, :closing_measurement, after)?.outcome == :pumped
+}
+
+test "the pipes are rinsed between the drain and the closing measurement, if the next liquid needs it" {
+  var plant = still_house()
+  plant.request(trip(1, 0, 3))
+  plant.request(trip(2, 1, 4, liquid: 2))
+  expect plant.answer(1, [:opening_measurement, :pump, :drain]) == "rinse 1"
+  expect plant.answer(1, [:rinse]) == "closing_measurement 1"
+  expect plant.answer(1, [:closing_measurement]) == "opening_measurement 2"
+}
+
+test "there's no rinse for the same liquid, a harmless one, or one that takes other pipes" {
+  var plant = still_house()
+  plant.request(trip(1, 0, 3))
+  plant.request(each(trip(2, 1, 4), trip(2, 1, 4, liquid: 1), trip(2, 2, 3, liquid: 2)))
+  expect plant.answer(1, [:opening_measurement, :pump, :drain]) == "closing_measurement 1"
+  expect plant.answer(1, [:closing_measurement]) == "opening_measurement 2"
+}
+
+test "a liquid that's requested later has its rinse first" {
+  var plant = still_house()
+  plant.request(trip(1, 0, 3, liquid: 1))
+  _ = plant.answer(1, [:opening_measurement, :pump, :drain, :closing_measurement])
+  plant.request(trip(2, 1, 4, liquid: 0))
+  expect plant.obey() == "rinse 2" and plant.answer(2, [:rinse]) == "opening_measurement 2"
+}
+
+test "a rinse that's broken off doesn't count" {
+  var plant = still_house(are_pipes_clean: false)
+  plant.request(trip(1, 0, 3))
+  plant.request(trip(2, 0, 3))
+  expect plant.obey() == "rinse 1"
+  expect not plant.cancel(1) and plant.obey() == "stop rinse 1"
+  expect plant.answer(1, [:rinse]) == "rinse 2"
+}
+
+test "a pipe is rinsed if a valve of it was opened by hand" {
+  var plant = still_house()
+  plant.report_valve(1, :open)
+  plant.report_valve(1, :shut)
+  plant.request(trip(1, 0, 3))
+  expect plant.obey() == "rinse 1"
+}
+
+test "a fault on an open route makes all of its pipes suspect" {
+  var plant = both_pumping()
+  plant.report_valve(0, :unknown)
+  plant.report_valve(0, :open)
+  _ = plant.answer(1, [:pump, :drain, :closing_measurement])
+  expect plant.residues.by_place[each(5, 6, 7)] == :unknown
 }

@@ -4,6 +4,7 @@ pub type Job =
   | opening_measurement  // Measure both vats.
   | pump                 // Run the pump until it has moved the requested liters.
   | drain                // Empty the route's pipes into the receiving vat.
+  | rinse                // Rinse the route's pipes and pump to waste, and leave them empty.
   | closing_measurement  // Measure both vats again.
 
 // One job of one transfer. The plant answers it once, with Plant.report_measurement for a

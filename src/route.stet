@@ -23,6 +23,9 @@ pub spec fn Route.fits(self, layout: Layout) -> Bool {
     }
 }
 
+// Returns the places between the two vats, including the pump.
+pub fn Route.pipes(self) -> [Size] { @places[1..@places.size - 1] }
+
 // Whether the valve is on the route, or is one of its branches.
 pub fn Route.depends_on(self, valve: Size) -> Bool { @valves.has(valve) or @branches.has(valve) }
 

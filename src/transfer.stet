@@ -2,17 +2,20 @@
 
 import ./order { Job, Order, Task }
 import ./record { Measurement, Outcome, Record, Request }
+import ./residue { Residues }
 import ./route { Route }
 import ./valves { Position, ValveState }
 
 // A stage sets its valves, waits until they're confirmed, and then runs its job. Side branches are
 // shut in every stage.
 pub type Stage =
-  | preparing  // The route is shut, for the opening measurement.
-  | proving    // It's open but for the sending vat's valve, so that it's still dry. There's no job.
-  | pumping    // It's all open.
-  | draining   // The sending vat's valve is shut again.
-  | closing    // The route is shut, for the closing measurement.
+  // The route is shut, for any rinse that this liquid needs and then the opening measurement.
+  | preparing
+  | proving   // It's open but for the sending vat's valve, so that it's still dry. There's no job.
+  | pumping   // It's all open.
+  | draining  // The sending vat's valve is shut again.
+  | rinsing   // The route is shut, for a rinse that the next liquid needs.
+  | closing   // The route is shut, for the closing measurement.
   | over
 
 pub type Activity =
@@ -31,13 +34,15 @@ pub type Transfer {
   outcome: Outcome = :pumped,
 }
   claim if @opening is some(opening) { opening.is_in_range() } else { @stage is :preparing | :over }
-  claim if @job() is some(job) { @stage == stage_of(job) }
+  claim if @job() is some(job) { is_job_of(@stage, job) }
 
-table stage_of(job: Job) -> Stage {
-  :opening_measurement => :preparing
-  :pump                => :pumping
-  :drain               => :draining
-  :closing_measurement => :closing
+table is_job_of(stage: Stage, job: Job) -> Bool {
+  :preparing | :rinse or :opening_measurement => true
+  :pumping   | :pump                          => true
+  :draining  | :drain                         => true
+  :rinsing   | :rinse                         => true
+  :closing   | :closing_measurement           => true
+  _          | _                              => false
 }
 
 pub fn Transfer.new(request: Request, take route: Route, capacity: Int) -> Transfer {
@@ -53,11 +58,15 @@ pub fn Transfer.job(self) -> Job? {
 }
 
 // Returns the order that's due, and notes that it has been given.
-pub fn Transfer.next_order(edit self, edit states: [ValveState]) -> Order? {
-  proved require @route.is_within(states.size)
+pub fn Transfer.next_order(
+  edit self,
+  edit states: [ValveState],
+  edit residues: Residues,
+) -> Order? {
+  proved require @route.is_within(states.size), @has_pipes_in(residues)
 
   match @activity {
-    :setting_valves => @set_valves(edit states)
+    :setting_valves => @set_valves(edit states, edit residues)
     :running(_) => none
     :to_stop(job) => {
       @activity = :stopping(job)
@@ -70,16 +79,24 @@ pub fn Transfer.next_order(edit self, edit states: [ValveState]) -> Order? {
 }
 
 // Orders a valve that's out of place, or starts the stage's job once they're all confirmed.
-fn Transfer.set_valves(edit self, edit states: [ValveState]) -> Order? {
-  proved require @route.is_within(states.size), @activity is :setting_valves
+fn Transfer.set_valves(edit self, edit states: [ValveState], edit residues: Residues) -> Order? {
+  proved require @route.is_within(states.size),
+    @has_pipes_in(residues),
+    @activity is :setting_valves
 
-  if @stage is :proving and @is_confirmed(states) { @stage = :pumping }
+  if @stage is :proving and @is_confirmed(states) {
+    @stage = :pumping
+    residues.set(@route.pipes(), :left_by(@request.liquid))
+  }
+
   if not @is_confirmed(states) { return @order_valve(edit states) }
 
   job: Job = match @stage {
+    :preparing if residues.would_taint(@route.pipes(), @request.liquid) => :rinse
     :preparing => :opening_measurement
     :pumping => :pump
     :draining => :drain
+    :rinsing => :rinse
     :closing => :closing_measurement
     :proving | :over => return none
   }
@@ -93,21 +110,27 @@ pub fn Transfer.is_measuring(self) -> Bool { @activity is :running(job) and job.
 
 // Ends a job that gives no measurement. One that was broken off is done again, unless it's the
 // pump.
-pub fn Transfer.end_job(edit self) {
-  proved require @job() is not none, not @is_measuring()
+pub fn Transfer.end_job(edit self, edit residues: Residues, does_next_need_rinse: Bool) {
+  proved require @job() is not none, not @is_measuring(), @has_pipes_in(residues)
 
-  is_drained = @activity is :running(:drain)
+  is_done = @activity is :running(_)
+  if @activity is :running(:rinse) { residues.set(@route.pipes(), :clean) }
   @activity = :setting_valves
   match @stage {
     :preparing if @outcome is :canceled => @stage = :over
     :pumping => @stage = :draining
-    :draining if is_drained => @stage = :closing
+    :draining if is_done => @stage = if does_next_need_rinse { :rinsing } else { :closing }
+    :rinsing if is_done => @stage = :closing
     else => {}
   }
 }
 
 // Responds to a valve of the route, or a branch, that has left its place.
-pub fn Transfer.note_stray(edit self, valve: Size) {
+pub fn Transfer.note_stray(edit self, valve: Size, edit residues: Residues) {
+  proved require @has_pipes_in(residues)
+
+  // Once the route has been opened, whatever got in may be anywhere along it.
+  if @stage is not :preparing { residues.set(@route.pipes(), :unknown) }
   if @opening is not none and @outcome is :pumped { @outcome = :valve_fault(valve) }
   @break_off()
 }
@@ -163,7 +186,7 @@ pub fn Transfer.shut_count(self) -> Size {
   match @stage {
     :pumping => 0
     :proving | :draining => 1
-    :preparing | :closing | :over => @route.valves.size
+    :preparing | :rinsing | :closing | :over => @route.valves.size
   }
 }
 
@@ -200,6 +223,10 @@ fn order_first(valves: [Size], position: Position, edit states: [ValveState]) ->
   valve = valves[try valves.find_where(valve => states[valve].needs_order(position))]
   states[valve].order(position)
   valve
+}
+
+pub spec fn Transfer.has_pipes_in(self, residues: Residues) -> Bool {
+  every place in @route.places { place < residues.by_place.size }
 }
 
 fn Transfer.task(self, job: Job) -> Task {
