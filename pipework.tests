@@ -265,3 +265,10 @@ test "a fault on an open route makes all of its pipes suspect" {
   _ = plant.answer(1, [:pump, :drain, :closing_measurement])
   expect plant.residues.by_place[each(5, 6, 7)] == :unknown
 }
+
+test "a pipe isn't taken to be clean if the first news of a valve is that it's not shut" {
+  var plant = Plant.new(places, joints.map(((a, b)) => Valve { a, b }), [], true)
+  plant.report_valve(1, each(Position.open, Position.unknown))
+  plant.request(trip(1, 0, 3))
+  expect plant.obey() == "rinse 1"
+}

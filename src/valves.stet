@@ -1,7 +1,7 @@
 // What each valve was told to do, and what the plant last said that it's doing.
 
 pub type Position =
-  | unknown  // It's moving, or its switches don't agree, or it hasn't been reported.
+  | unknown  // It's moving, or its switches don't agree.
   | shut
   | open
 
@@ -11,7 +11,7 @@ type Proof =
   | awaited     // An order was sent, and no report since then agrees with it.
 
 pub type ValveState {
-  pub readonly reported: Position = :unknown,
+  pub readonly reported: Position? = none,
   pub readonly ordered: Position = :shut,  // Valves are meant to be shut unless they're in use.
   proof: Proof = :given,
 }
@@ -42,9 +42,10 @@ pub fn ValveState.order(edit self, position: Position) {
 // Makes the valve unconfirmed until it has been ordered and reported again.
 pub fn ValveState.doubt(edit self) { @proof = :to_ask_for }
 
-// Whether this report would mean that the valve has left its place without being told to.
+// Whether this report would mean that the valve has left its place without being told to. One that
+// has never been reported should have been shut.
 pub fn ValveState.would_stray(self, position: Position) -> Bool {
-  @is_at(@ordered) and position != @ordered
+  (@reported else :shut) == @ordered and position != @ordered
 }
 
 pub fn ValveState.report(edit self, position: Position) {

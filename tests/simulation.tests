@@ -1,0 +1,313 @@
+// Runs the library against a model of a plant whose valves are slow and sometimes move by
+// themselves. The model judges each order by where liquid could really go, and knows nothing of
+// stages.
+
+import random
+import ../pipework { Plant }
+import ../src/layout { Place, Valve }
+import ../src/order { Job, Order, Task }
+import ../src/record { Measurement, Outcome, Record, Request }
+import ../src/residue { HarmlessChange }
+import ../src/valves { Position }
+
+// Six vats, each with a valve to one of three suction pipes and one of three delivery pipes. The
+// pipes of each side form a ring, and there are three pumps between the rings.
+const vat_count = 6
+const place_count = 15
+const capacity = 2000
+
+fn plumbing() -> List<Valve> {
+  var valves = List<Valve>()
+  for vat in 0..vat_count {
+    valves.append([Valve { a: vat, b: 6 + vat % 3 }, Valve { a: 12 + vat / 2, b: vat }])
+  }
+
+  for i in 0..3 {
+    valves.append([Valve { a: 6 + i, b: 9 + i }, Valve { a: 9 + i, b: 12 + i }])
+    for ring in [6, 12] { valves.push(Valve { a: ring + i, b: ring + (i + 1) % 3 }) }
+  }
+
+  valves
+}
+
+fn place_at(id: Int) -> Place {
+  match id {
+    0..=5 => :vat(capacity)
+    6..=8 => :suction_pipe
+    9..=11 => :pump
+    else => :delivery_pipe
+  }
+}
+
+type Work { task: Task, places: List<Int>, is_due_to_stop: Bool = false, is_stopping: Bool = false }
+
+// What really happened to one request.
+type Trip {
+  request: Request,
+  is_measured: Bool = false,
+  is_canceled: Bool = false,
+  sent: Int = 0,
+  received: Int = 0,
+}
+
+type World {
+  plant: Plant,
+  rng: random.Rng,
+  valves: List<Valve>,
+  positions: List<Position>,
+  moving: Map<Int, Position> = Map(),  // The valve orders that haven't been answered.
+  work: List<Work> = [],
+  liters: List<Int>,
+  film: List<Int?>,  // The liquid that's on each pipe's walls. It's -1 for one that leaked in.
+  trips: Map<Int, Trip> = Map(),  // Those that have still to be recorded.
+  request_count: Int = 0,
+  records: List<Record> = [],
+  most_pumps: Int = 0,
+}
+
+fn World.new(seed: u32) -> World {
+  valves = plumbing()
+  harmless = [HarmlessChange { earlier: 0, later: 1 }]
+  World {
+    plant: Plant.new(List.filled_by(place_count, place_at), valves, harmless, true),
+    rng: random.new(seed),
+    valves,
+    positions: List<Position>.filled(valves.size, :shut),
+    liters: List.filled(vat_count, 1000),
+    film: List<Int?>.filled(place_count, none),
+  }
+}
+
+// Returns each place that liquid could get to from `start`, past valves that aren't fully shut.
+fn World.flood(self, start: Int) -> List<Int> {
+  var reached: List<Int> = [start], done = 0
+  while done < reached.size {
+    for id, valve in @valves {
+      if @positions[id] is :shut { continue }
+      if valve.a == reached[done] { reached.push_unique(valve.b) }
+      if valve.b == reached[done] { reached.push_unique(valve.a) }
+    }
+
+    done += 1
+  }
+
+  reached
+}
+
+fn World.is_beside(self, valve: Int, places: [Int]) -> Bool {
+  places.has(@valves[valve].a) or places.has(@valves[valve].b)
+}
+
+fn World.follow_orders(edit self) {
+  while @plant.next_order() is some(order) {
+    match order {
+      :shut_valve(valve) => @order_valve(valve, :shut)
+      :open_valve(valve) => @order_valve(valve, :open)
+      :start(task) => @start(task)
+      :stop(task) => {
+        edit work = @work.first_where(each => each.task == task) else panic("it isn't running")
+        expect work.is_due_to_stop and not work.is_stopping
+        work.is_stopping = true
+      }
+    }
+  }
+
+  expect @work.all(work => work.is_stopping == work.is_due_to_stop)
+  var held = Set<Int>()
+  for number, _ in @trips {
+    for place in @plant.route(number) {
+      expect not held.has(place)
+      held.add(place)
+    }
+  }
+}
+
+fn World.order_valve(edit self, valve: Int, position: Position) {
+  is_by_a_job = @work.any(work => not work.is_due_to_stop and @is_beside(valve, work.places))
+  if is_by_a_job { expect position is :shut and @positions[valve] is :shut }
+  @moving[valve] = position
+}
+
+fn World.start(edit self, task: Task) {
+  places = @plant.route(task.transfer).map(place => Int(place))
+  pipes = places.filter(place => place >= vat_count)
+  liquid = @trips[task.transfer].request.liquid
+  expect @work.all(work => work.task.transfer != task.transfer)
+  for valve in 0..@valves.size {
+    if not @is_beside(valve, places) { continue }
+    expect @positions[valve] is not :unknown
+      and (@moving.get(valve) else @positions[valve]) == @positions[valve]
+  }
+
+  match task.job {
+    :opening_measurement | :closing_measurement | :rinse => {
+      expect places.all(place => @flood(place) == [place])
+    }
+    :drain => expect @flood(task.from) == [task.from] and @flood(task.to) == places[1..].reversed()
+    :pump => {
+      expect @trips[task.transfer].is_measured and @flood(task.from) == places
+      expect places.last() == task.to and pipes.has(task.pump) and place_at(task.pump) is :pump
+      expect @liters[task.from] >= task.liters and @liters[task.to] + task.liters <= capacity
+      for pipe in pipes {
+        if @film[pipe] is some(earlier) { expect earlier == liquid or (earlier, liquid) == (0, 1) }
+        @film[pipe] = liquid
+      }
+    }
+  }
+
+  @work.push(Work { task, places })
+  @most_pumps = max(@most_pumps, @work.count(work => work.task.job is :pump))
+}
+
+fn World.report(edit self, valve: Int, position: Position) {
+  @positions[valve] = position
+  @plant.report_valve(valve, position)
+}
+
+fn World.move_valve(edit self) {
+  valve = @rng.choice(@moving.keys()) else return
+  target = @moving[valve]
+  if @positions[valve] != target and @rng.below(3) == 0 { return @report(valve, :unknown) }
+  _ = @moving.swap_remove(valve)
+  @report(valve, target)
+}
+
+fn World.knock_valve(edit self) {
+  valve = @rng.below(@valves.size)
+  if @moving.has(valve) or @positions[valve] is :unknown { return }
+  for i in 0..@work.size {
+    if @is_beside(valve, @work[i].places) { @work[i].is_due_to_stop = true }
+  }
+
+  for end in [@valves[valve].a, @valves[valve].b] { @film[end] = -1 }
+  @report(
+    valve,
+    if @rng.below(2) == 0 { :unknown } else if @positions[valve] is :shut { :open } else { :shut },
+  )
+}
+
+fn World.finish_work(edit self) {
+  if @work.is_empty() { return }
+  work = @work.swap_remove(@rng.below(@work.size))
+  task = work.task
+  if task.job.is_measurement() and (not work.is_stopping or @rng.below(2) == 0) {
+    return @measure(work)
+  }
+
+  edit trip = @trips[task.transfer]
+  match task.job {
+    :pump => {
+      trip.sent = if work.is_stopping { @rng.below(task.liters) } else { task.liters }
+      @liters[task.from] -= trip.sent
+    }
+    :drain if not work.is_stopping => {
+      trip.received = max(trip.sent - @rng.below(4), 0)
+      @liters[task.to] += trip.received
+    }
+    :rinse if not work.is_stopping => {
+      for place in work.places { @film[place] = none }
+    }
+    else => {}
+  }
+
+  @plant.report_ended(task.transfer, task.job)
+}
+
+fn World.measure(edit self, work: Work) {
+  task = work.task
+  seen = Measurement { from: @liters[task.from], to: @liters[task.to] }
+  answer = @plant.report_measurement(task.transfer, task.job, seen)
+  if work.is_stopping {
+    expect answer is none
+    return
+  }
+
+  @trips[task.transfer].is_measured = true
+  if task.job is :closing_measurement { expect answer is not none }
+  record = answer else return
+  trip = @trips.swap_remove(task.transfer) else panic("it's recorded twice")
+  expect record.request == trip.request and record.closing == seen
+  expect (record.sent, record.received) == (trip.sent, trip.received)
+  expect record.difference == trip.sent - trip.received
+  if record.outcome is :pumped { expect record.sent == trip.request.liters }
+  @records.push(record)
+}
+
+fn World.request(edit self) {
+  from = @rng.below(vat_count)
+  to = (from + 1 + @rng.below(vat_count - 1)) % vat_count
+  request = Request {
+    transfer: @request_count,
+    from,
+    to,
+    liquid: @rng.below(3),
+    liters: 1 + @rng.below(600),
+  }
+
+  @plant.request(request)
+  @trips[request.transfer] = Trip { request }
+  @request_count += 1
+}
+
+fn World.cancel(edit self) {
+  number = @rng.choice(@trips.keys()) else return
+  if not @plant.is_waiting(number) and @plant.route(number).is_empty() { return }
+  is_measured = @trips[number].is_measured
+  expect @plant.cancel(number) == is_measured
+  for edit work in @work {
+    if work.task.transfer == number and (work.task.job is :pump or not is_measured) {
+      work.is_due_to_stop = true
+    }
+  }
+
+  @trips[number].is_canceled = true
+}
+
+// Runs for a while, with `mishaps` in each thousand events, and then lets the plant come to rest.
+fn run(seed: u32, event_count: Int, mishaps: Int) -> World {
+  var world = World(seed)
+  for _ in 0..event_count {
+    roll = world.rng.below(1000)
+    if roll < mishaps {
+      if roll % 3 == 0 { world.cancel() } else { world.knock_valve() }
+    } else if roll < mishaps + 25 {
+      world.request()
+    } else if roll < 850 {
+      world.move_valve()
+    } else {
+      world.finish_work()
+    }
+
+    world.follow_orders()
+  }
+
+  while not world.moving.is_empty() or not world.work.is_empty() {
+    world.move_valve()
+    world.follow_orders()
+    world.finish_work()
+    world.follow_orders()
+  }
+
+  // Every request has ended, with a record unless it was canceled before it was measured.
+  for number, trip in world.trips {
+    expect trip.is_canceled and not trip.is_measured
+    expect not world.plant.is_waiting(number) and world.plant.route(number).is_empty()
+  }
+
+  // The clerk's books account for every liter.
+  expect world.liters.sum() + world.records.sum(record => record.difference) == vat_count * 1000
+  world
+}
+
+test "transfers that run at the same time do no harm, and all end" (seed: u32, mishaps: u8) {
+  _ = run(seed, 400, mishaps % 60)
+}
+
+test "a long day has several pumps running at once, and every kind of ending" {
+  world = run(1, 10_000, 15)
+  expect world.most_pumps >= 2
+  expect world.records.any(record => record.outcome is :valve_fault(_))
+  for outcome in [Outcome.pumped, :too_little, :no_room, :canceled] {
+    expect world.records.any(record => record.outcome == outcome)
+  }
+}
