@@ -9,7 +9,7 @@ import ./src/order { Job, Order }
 import ./src/queue
 import ./src/record { Measurement, Record, Request }
 import ./src/residue { HarmlessChange, Residues }
-import ./src/route
+import ./src/route { Route }
 import ./src/transfer { Transfer }
 import ./src/valves { Position, ValveState }
 
@@ -35,6 +35,11 @@ pub type Plant {
   claim every transfer in @active { queue.is_routed(@layout, transfer) }
   // **Kept apart.** Two transfers never share a pipe, a pump or a vat.
   claim queue.are_apart(@active)
+  // **Interlock.** Only the plant program can say where a valve is.
+  claim every method except [report_valve] {
+    @states.size == old @states.size
+      and every id, state in @states { state.reported == (old @states)[id].reported }
+  }
 
 // Makes a plant with no transfers. From then on, a place or a valve is known by its position in
 // these lists. Unless `are_pipes_clean`, each pipe is rinsed before it's first used.
@@ -57,6 +62,8 @@ export fn Plant.new(
 
 // Asks for a transfer, which waits until a route is free.
 export fn Plant.request(edit self, request: Request) fails Refusal {
+  claim if fails { identical(self, old self) }
+
   if @is_waiting(request.transfer) or @find(request.transfer) is not none { fail :number_in_use }
   if request.from == request.to
       or @layout.capacity(request.from) is none
@@ -75,6 +82,8 @@ export fn Plant.request(edit self, request: Request) fails Refusal {
 // Calls a transfer off. It returns true if the opening measurement has been taken, in which case
 // the transfer is wound up in the usual way, and still ends with a record.
 export fn Plant.cancel(edit self, transfer: Int) -> Bool fails Refusal {
+  claim if fails { identical(self, old self) }
+
   if @is_waiting(transfer) {
     @waiting.retain(request => request.transfer != transfer)
     @reallocate()
@@ -91,6 +100,27 @@ export fn Plant.cancel(edit self, transfer: Int) -> Bool fails Refusal {
 // Returns the next thing for the plant to do, or none until there's another report. An order is
 // worked out from the reports so far, so carry it out at once, and don't queue it.
 export fn Plant.next_order(edit self) -> Order? {
+  // **Interlock.** A pump starts only after its whole route is confirmed open, and every side
+  // branch confirmed shut.
+  claim if result is some(:start(task)) and task.job is :pump {
+    any transfer in @active {
+      transfer.gave(task) and is_lined_up(@layout, @states, transfer.route)
+    }
+  }
+
+  // **On the books.** A measurement is ordered only when nothing can get in or out of either vat.
+  claim if result is some(:start(task))
+      and task.job is :opening_measurement | :closing_measurement {
+    every id, valve in @layout.valves {
+      if valve.touches(task.from) or valve.touches(task.to) { is_known(@states[id], :shut) }
+    }
+  }
+
+  // **On the books.** A pump starts only after the opening measurement.
+  claim if result is some(:start(task)) and task.job is :pump {
+    any transfer in @active { transfer.gave(task) and transfer.opening is not none }
+  }
+
   if @active.find_where(transfer => transfer.activity is :to_stop(_)) is some(at) {
     return @active[at].next_order(edit @states, edit @residues)
   }
@@ -104,6 +134,11 @@ export fn Plant.next_order(edit self) -> Order? {
 
 // Reports where a valve is. Call it for every change, and in answer to every order for the valve.
 export fn Plant.report_valve(edit self, valve: Int, position: Position) fails Refusal {
+  claim fails == not 0 <= valve < @states.size
+  claim if fails { identical(self, old self) } else { @states[valve].reported == position }
+  claim @states.size == old @states.size
+  claim every id, state in @states { id == valve or state == (old @states)[id] }
+
   if not 0 <= valve < @states.size { fail :no_such_valve }
   if @states[valve].would_stray(position) {
     // Anything may have got through.
@@ -124,6 +159,18 @@ export fn Plant.report_measurement(
   job: Job,
   measurement: Measurement,
 ) -> Record? fails Refusal {
+  // **Balanced.** What was sent equals what was received plus the difference, and all three come
+  // from the transfer's two measurements.
+  claim if succeeds and result is some(record) {
+    record.is_balanced() and record.closing == measurement and any ended in old @active {
+      ended.request.transfer == transfer
+        and record.request == ended.request
+        and record.opening == (ended.opening else measurement)
+    }
+  }
+
+  claim if fails { identical(self, old self) }
+
   at = @find(transfer) else fail :no_such_transfer
   if @active[at].job() != job or not job.is_measurement() { fail :not_ordered }
   if not measurement.is_in_range() { fail :bad_amount }
@@ -141,6 +188,8 @@ export fn Plant.report_measurement(
 // Reports that a pump has stopped, for whatever reason, that a drain or a rinse is done, or that a
 // job was broken off as ordered.
 export fn Plant.report_ended(edit self, transfer: Int, job: Job) fails Refusal {
+  claim if fails { identical(self, old self) }
+
   at = @find(transfer) else fail :no_such_transfer
   if @active[at].job() != job or @active[at].is_measuring() { fail :not_ordered }
 
@@ -157,6 +206,22 @@ export fn Plant.is_waiting(self, transfer: Int) -> Bool {
 export fn Plant.route(self, transfer: Int) -> List<Size> {
   at = @find(transfer) else return []
   @active[at].route.places
+}
+
+// Says that each of the layout's valves that's on the route is open, and each other one that
+// touches the route is shut.
+spec fn is_lined_up(layout: Layout, states: [ValveState], line: Route) -> Bool {
+  states.size == layout.valves.size and every id, valve in layout.valves {
+    if line.valves.has(id) {
+      is_known(states[id], :open)
+    } else if line.places.has(valve.a) or line.places.has(valve.b) {
+      is_known(states[id], :shut)
+    }
+  }
+}
+
+spec fn is_known(state: ValveState, position: Position) -> Bool {
+  state.reported == position and state.ordered == position and state.is_confirmed(position)
 }
 
 fn Plant.find(self, transfer: Int) -> Size? {

@@ -225,6 +225,15 @@ fn order_first(valves: [Size], position: Position, edit states: [ValveState]) ->
   valve
 }
 
+// Says that the task is this transfer's, and that the plant is now doing it.
+pub spec fn Transfer.gave(self, task: Task) -> Bool {
+  task.transfer == @request.transfer
+    and task.from == @request.from
+    and task.to == @request.to
+    and task.pump == @route.pump
+    and @activity == :running(task.job)
+}
+
 pub spec fn Transfer.has_pipes_in(self, residues: Residues) -> Bool {
   every place in @route.places { place < residues.by_place.size }
 }
