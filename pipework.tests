@@ -272,3 +272,14 @@ test "a pipe isn't taken to be clean if the first news of a valve is that it's n
   plant.request(trip(1, 0, 3))
   expect plant.obey() == "rinse 1"
 }
+
+test "water from a rinse that was broken off is rinsed out, even for the liquid that was there before" {
+  var plant = still_house()
+  plant.request(trip(1, 0, 3))
+  _ = plant.answer(1, [:opening_measurement, :pump, :drain, :closing_measurement])
+  plant.request(trip(2, 1, 4, liquid: 2))
+  expect plant.obey() == "rinse 2" and not plant.cancel(2)
+  _ = plant.answer(2, [:rinse])
+  plant.request(trip(3, 0, 3))
+  expect plant.obey() == "rinse 3"
+}

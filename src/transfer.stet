@@ -114,7 +114,10 @@ pub fn Transfer.end_job(edit self, edit residues: Residues, does_next_need_rinse
   proved require @job() is not none, not @is_measuring(), @has_pipes_in(residues)
 
   is_done = @activity is :running(_)
-  if @activity is :running(:rinse) { residues.set(@route.pipes(), :clean) }
+  if @job() is some(:rinse) {
+    residues.set(@route.pipes(), if is_done { :clean } else { :unknown })
+  }
+
   @activity = :setting_valves
   match @stage {
     :preparing if @outcome is :canceled => @stage = :over

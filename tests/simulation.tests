@@ -58,7 +58,7 @@ type World {
   moving: Map<Int, Position> = Map(),  // The valve orders that haven't been answered.
   work: List<Work> = [],
   liters: List<Int>,
-  film: List<Int?>,  // The liquid that's on each pipe's walls. It's -1 for one that leaked in.
+  film: List<Int?>,  // The liquid that's on each pipe's walls. It's -1 for water or a leak.
   trips: Map<Int, Trip> = Map(),  // Those that have still to be recorded.
   request_count: Int = 0,
   records: List<Record> = [],
@@ -204,8 +204,10 @@ fn World.finish_work(edit self) {
       trip.received = max(trip.sent - @rng.below(4), 0)
       @liters[task.to] += trip.received
     }
-    :rinse if not work.is_stopping => {
-      for place in work.places { @film[place] = none }
+    :rinse => {
+      for place in work.places {
+        @film[place] = if work.is_stopping { -1 } else { none }
+      }
     }
     else => {}
   }
