@@ -35,6 +35,9 @@ pub type Plant {
   claim every transfer in @active { queue.is_routed(@layout, transfer) }
   // **Kept apart.** Two transfers never share a pipe, a pump or a vat.
   claim queue.are_apart(@active)
+  // **Watched.** For as long as a job is left running, every valve on or beside its route was last
+  // ordered and last reported where the job needs it.
+  claim every transfer in @active { transfer.is_undisturbed(@states) }
   // **Interlock.** Only the plant program can say where a valve is.
   claim every method except [report_valve] {
     @states.size == old @states.size
@@ -116,17 +119,22 @@ export fn Plant.next_order(edit self) -> Order? {
     }
   }
 
+  // **Watched.** A job that has to stop is stopped before anything else is ordered.
+  claim if (old @active).any(transfer => transfer.activity is :to_stop(_)) {
+    result is some(:stop(_))
+  }
+
   // **On the books.** A pump starts only after the opening measurement.
   claim if result is some(:start(task)) and task.job is :pump {
     any transfer in @active { transfer.gave(task) and transfer.opening is not none }
   }
 
   if @active.find_where(transfer => transfer.activity is :to_stop(_)) is some(at) {
-    return @active[at].next_order(edit @states, edit @residues)
+    return @next_order_of(at)
   }
 
-  for edit transfer in @active {
-    if transfer.next_order(edit @states, edit @residues) is some(order) { return order }
+  for at in 0..@active.size {
+    if @next_order_of(at) is some(order) { return order }
   }
 
   none
@@ -138,6 +146,14 @@ export fn Plant.report_valve(edit self, valve: Int, position: Position) fails Re
   claim if fails { identical(self, old self) } else { @states[valve].reported == position }
   claim @states.size == old @states.size
   claim every id, state in @states { id == valve or state == (old @states)[id] }
+
+  // **Watched.** A job either carries on, or is marked to be stopped.
+  claim @active.size == old @active.size
+  claim every at, was in old @active {
+    if was.activity is :running(job) {
+      @active[at].activity == :running(job) or @active[at].activity == :to_stop(job)
+    }
+  }
 
   if not 0 <= valve < @states.size { fail :no_such_valve }
   if @states[valve].would_stray(position) {
@@ -226,6 +242,24 @@ spec fn is_known(state: ValveState, position: Position) -> Bool {
 
 fn Plant.find(self, transfer: Int) -> Size? {
   try @active.find_where(each => each.request.transfer == transfer)
+}
+
+fn Plant.next_order_of(edit self, at: Size) -> Order? {
+  proved require at < @active.size
+
+  prove every i, other in @active {
+    if i != at {
+      (every id in other.route.valves {
+        not @active[at].route.valves.has(id) and not @active[at].route.branches.has(id)
+      }) and every id in other.route.branches { not @active[at].route.valves.has(id) }
+    }
+  } by {
+    if i != at {
+      route.share_only_branches(@layout, @active[at].route, other.route)
+    }
+  }
+
+  @active[at].next_order(edit @states, edit @residues)
 }
 
 fn Plant.end_job(edit self, at: Size) {

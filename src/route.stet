@@ -37,6 +37,13 @@ pub spec fn Route.is_apart_from(self, other: Route) -> Bool {
   every place in @places { not other.places.has(place) }
 }
 
+// Routes that share no place have no valve in common, except as a branch of both.
+pub proof fn share_only_branches(layout: Layout, one: Route, other: Route) {
+  require one.fits(layout), other.fits(layout), one.is_apart_from(other)
+  claim every id in one.valves { not other.valves.has(id) and not other.branches.has(id) }
+  claim every id in other.valves { not one.branches.has(id) }
+}
+
 spec fn is_line(layout: Layout, places: [Size], valves: [Size]) -> Bool {
   places.size == valves.size + 1
     and (every place in places { place < layout.places.size })

@@ -65,6 +65,17 @@ pub fn Transfer.next_order(
 ) -> Order? {
   proved require @route.is_within(states.size), @has_pipes_in(residues)
 
+  // It moves only its own valves, apart from shutting its branches.
+  claim every id, state in states {
+    was = (old states)[id]
+    state.reported == was.reported
+      and (state.ordered == was.ordered
+        or @route.valves.has(id)
+        or (@route.branches.has(id) and state.ordered is :shut))
+  }
+
+  claim if (old self).is_undisturbed(old states) { @is_undisturbed(states) }
+
   match @activity {
     :setting_valves => @set_valves(edit states, edit residues)
     :running(_) => none
@@ -235,6 +246,16 @@ pub spec fn Transfer.gave(self, task: Task) -> Bool {
     and task.to == @request.to
     and task.pump == @route.pump
     and @activity == :running(task.job)
+}
+
+pub spec fn Transfer.is_undisturbed(self, states: [ValveState]) -> Bool {
+  if @activity is :running(_) {
+    @route.is_within(states.size)
+      and (every valve in @route.branches { states[valve].is_at(:shut) })
+      and every i, valve in @route.valves {
+        states[valve].is_at(if i < @shut_count() { :shut } else { :open })
+      }
+  }
 }
 
 pub spec fn Transfer.has_pipes_in(self, residues: Residues) -> Bool {

@@ -15,6 +15,8 @@ pub type ValveState {
   pub readonly ordered: Position = :shut,  // Valves are meant to be shut unless they're in use.
   proof: Proof = :given,
 }
+  // Nothing but a report can confirm a valve.
+  claim every method except [report] { @proof is not :given or self == old self }
 
 pub fn ValveState.new() -> ValveState { ValveState {} }
 
