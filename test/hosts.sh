@@ -10,3 +10,6 @@ compile() {
 compile still_house
 dist/still_house > dist/still_house.txt
 diff -u hosts/c/still_house.expected dist/still_house.txt
+
+compile tests
+dist/tests
