@@ -13,3 +13,19 @@
 4. No spirit moves off the books: both vats are measured, with all their valves shut, before and after a transfer.
 5. If a valve moves when it shouldn't, the work beside it is stopped.
 6. No liquid goes through a pipe that needs a rinse first.
+
+## Other rules
+- A request gets the free route with the fewest valves. A valve that bypasses the pumps, or joins two vats, is never on a route, and is kept shut as a side branch.
+- Waiting requests are served oldest first. One that can't start may be overtaken, but never by a request for either of its vats.
+- If the opening measurement shows too little to send or too little room, no valve is opened. The record says which, and has that measurement as its closing one too.
+- A surplus is stated as a negative difference.
+- The library doesn't know what a vat holds, so it doesn't stop a request from mixing liquids in one.
+- A receiving vat is taken to be filled from above, so that opening its valve lets nothing out.
+- If a valve leaves its place before the pump has stopped, and after the opening measurement, the pumping is given up. The route is drained if the sending vat's valve had been ordered open, and the transfer ends with a record that names the valve.
+- A drain, a rinse or a measurement that's disturbed by a valve is stopped, and done again once the valves are back in place.
+- A pipe needs a rinse for any liquid once a valve of it has left its place, or its rinse was broken off. A fault after the opening measurement makes that so for the whole route.
+- Only the last liquid in a pipe decides whether it needs a rinse.
+- A transfer that's canceled before its opening measurement has no record. After it, it's wound up and recorded. Once the pump has stopped, canceling does nothing.
+- Nothing times out. A transfer waits for a valve that doesn't answer until it's canceled. If that valve is needed to drain or to shut the route, the transfer keeps its route until the valve is mended.
+- A transfer's number can be used again once that transfer is over.
+- Nothing is saved. After a restart, transfers that were under way have no record, and the plant program should stop the pumps and say that the pipes aren't clean.
