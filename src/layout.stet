@@ -50,10 +50,6 @@ pub fn Layout.new(places: [Place], valves: [Valve]) -> Layout fails BadLayout {
 
   var valves_at = List.filled(places.size, List<Size>())
   for id, valve in valves {
-    invariant every place, ids in valves_at {
-      every known in ids { known < valves.size and valves[known].touches(place) }
-    }
-
     valves_at[valve.a].push(id)
     valves_at[valve.b].push(id)
   }

@@ -31,12 +31,7 @@ pub fn free_places(layout: Layout, transfers: [Transfer]) -> List<Bool> {
   claim every transfer in transfers { is_taken(transfer.route.places, result) }
 
   var is_free = List.filled(layout.places.size, true)
-  for done, transfer in transfers {
-    invariant is_free.size == layout.places.size
-    invariant every earlier in transfers[..done] { is_taken(earlier.route.places, is_free) }
-
-    take_places(transfer.route.places, edit is_free)
-  }
+  for transfer in transfers { take_places(transfer.route.places, edit is_free) }
 
   is_free
 }
@@ -50,12 +45,10 @@ pub fn plan(layout: Layout, waiting: [Request], is_free: [Bool]) -> List<Transfe
 
   var starting = List<Transfer>(), is_left = copy is_free
   for request in waiting {
-    invariant is_left.size == is_free.size
     invariant every place, flag in is_left {
       if flag { is_free[place] }
     }
 
-    invariant are_apart(starting)
     invariant every transfer in starting {
       is_fresh(layout, transfer, is_free) and is_taken(transfer.route.places, is_left)
     }

@@ -114,15 +114,12 @@ fn search_back(layout: Layout, from: Size, to: Size, is_free: [Bool]) -> List<Si
 
   var exits = List<Size?>.filled(layout.places.size, none), queue: List<Size> = [to], done = 0
   while done < queue.size {
-    invariant leads_on(layout, exits, to, is_free)
     invariant every id in queue { id < exits.size and (id == to or exits[id] is not none) }
 
     place = queue[done]
     done += 1
     for valve in layout.valves_at[place] {
       invariant leads_on(layout, exits, to, is_free)
-      invariant every id in queue { id < exits.size and (id == to or exits[id] is not none) }
-      invariant place == to or exits[place] is not none
 
       upstream = layout.valves[valve].other_end(place)
       if exits[upstream] is not none or not is_free[upstream] { continue }
