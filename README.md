@@ -48,8 +48,9 @@ These hold for every layout and every sequence of calls. They're about what the 
 - A refused call changes nothing, and the library has no overflow, bad index or other panic.
 
 ## What's only tested
+- That good requests and reports are accepted and acted on. The proofs only say what's never done.
 - That a route is found whenever one is free, is the shortest, and has just one pump and no third vat. It's compared with a search of every path.
 - The order of the steps, all of the rinsing, the order in which requests get their turn, canceling, that a route is kept until its transfer ends, and that every transfer does end. Besides examples, a model of the plumbing runs overlapping transfers with slow and stray valves, and checks where liquid could go and that the books balance.
 - The C callers. One runs 5,000 queued requests on 500 vats, in about a second.
 
-A number that isn't one of an enum's constants is caught at run time, and aborts the process, as does running out of memory. Wrap a call in `pipework_TRY` to survive those.
+A number that isn't one of an enum's constants is caught at run time, and aborts the process, as does running out of memory. To survive those, compile dist/c/pipework_rt.c too, and read about `pipework_TRY` in pipework_rt.h.
