@@ -1,4 +1,5 @@
 import ./src/order { Task }
+import ./src/record { Outcome }
 
 // Vats 0 and 1 share pump 6, vat 2 has pump 9, and both pumps can fill vats 3 and 4.
 const places: List<Place> = [
@@ -73,6 +74,16 @@ fn Plant.answer(edit self, transfer: Int, jobs: [Job]) -> Text {
   }
 
   orders
+}
+
+// Knocks a shut valve open and back again, or else cancels the transfer.
+fn Plant.suffer(edit self, transfer: Int, mishap: Outcome) {
+  if mishap is :valve_fault(valve) {
+    @report_valve(valve, :open)
+    @report_valve(valve, :shut)
+  } else {
+    _ = @cancel(transfer)
+  }
 }
 
 test "a transfer ends with its record, and gives up its route and its number" {
@@ -193,6 +204,26 @@ test "a transfer that's canceled while pumping is drained and recorded" {
   expect plant.cancel(1) and plant.obey() == "stop pump 1"
   expect plant.answer(1, [:pump, :drain]) == "closing_measurement 1"
   expect plant.report_measurement(1, :closing_measurement, after)?.outcome == :canceled
+}
+
+test "a record names the first thing that went wrong" {
+  mishaps: List<Outcome> = [:valve_fault(1), :valve_fault(5), :canceled]
+  (first, second) = (mishaps[each(0..3)], mishaps[each(0..3)])
+  var plant = both_pumping()
+  is_stop_ordered_between = each(false, true)
+  plant.suffer(1, first)
+  if is_stop_ordered_between { _ = plant.obey() }
+  plant.suffer(1, second)
+  expect plant.answer(1, [:pump, :drain]) == "closing_measurement 1"
+  expect plant.report_measurement(1, :closing_measurement, after)?.outcome == first
+}
+
+test "a valve that strays before the opening measurement isn't in the record" {
+  var plant = still_house()
+  plant.request(trip(1, 0, 3))
+  plant.suffer(1, :valve_fault(1))
+  _ = plant.answer(1, [:rinse, :opening_measurement, :pump, :drain])
+  expect plant.report_measurement(1, :closing_measurement, after)?.outcome == :pumped
 }
 
 test "canceling is the way out when a valve never opens" {

@@ -46,6 +46,8 @@ type Trip {
   request: Request,
   is_measured: Bool = false,
   is_canceled: Bool = false,
+  has_pump_stopped: Bool = false,
+  mishaps: List<Outcome> = [],  // All that has gone wrong since the opening measurement, in order.
   sent: Int = 0,
   received: Int = 0,
 }
@@ -94,6 +96,8 @@ fn World.flood(self, start: Int) -> List<Int> {
   reached
 }
 
+fn World.route(self, number: Int) -> List<Int> { @plant.route(number).map(place => Int(place)) }
+
 fn World.is_beside(self, valve: Int, places: [Int]) -> Bool {
   places.has(@valves[valve].a) or places.has(@valves[valve].b)
 }
@@ -129,7 +133,7 @@ fn World.order_valve(edit self, valve: Int, position: Position) {
 }
 
 fn World.start(edit self, task: Task) {
-  places = @plant.route(task.transfer).map(place => Int(place))
+  places = @route(task.transfer)
   pipes = places.filter(place => place >= vat_count)
   liquid = @trips[task.transfer].request.liquid
   expect @work.all(work => work.task.transfer != task.transfer)
@@ -179,6 +183,12 @@ fn World.knock_valve(edit self) {
     if @is_beside(valve, @work[i].places) { @work[i].is_due_to_stop = true }
   }
 
+  for number in @trips.keys() {
+    if @trips[number].is_measured and @is_beside(valve, @route(number)) {
+      @trips[number].mishaps.push(:valve_fault(valve))
+    }
+  }
+
   for end in [@valves[valve].a, @valves[valve].b] { @film[end] = -1 }
   @report(
     valve,
@@ -199,6 +209,7 @@ fn World.finish_work(edit self) {
     :pump => {
       trip.sent = if work.is_stopping { @rng.below(task.liters) } else { task.liters }
       @liters[task.from] -= trip.sent
+      trip.has_pump_stopped = true
     }
     :drain if not work.is_stopping => {
       trip.received = max(trip.sent - @rng.below(4), 0)
@@ -225,12 +236,18 @@ fn World.measure(edit self, work: Work) {
   }
 
   @trips[task.transfer].is_measured = true
+  if task.job is :opening_measurement {
+    if seen.from < task.liters { @trips[task.transfer].mishaps.push(:too_little) }
+    if seen.to + task.liters > capacity { @trips[task.transfer].mishaps.push(:no_room) }
+  }
+
   if task.job is :closing_measurement { expect answer is not none }
   record = answer else return
   trip = @trips.swap_remove(task.transfer) else panic("it's recorded twice")
   expect record.request == trip.request and record.closing == seen
   expect (record.sent, record.received) == (trip.sent, trip.received)
   expect record.difference == trip.sent - trip.received
+  expect record.outcome == (trip.mishaps.first() else :pumped)
   if record.outcome is :pumped { expect record.sent == trip.request.liters }
   @records.push(record)
 }
@@ -262,7 +279,9 @@ fn World.cancel(edit self) {
     }
   }
 
-  @trips[number].is_canceled = true
+  edit trip = @trips[number]
+  trip.is_canceled = true
+  if not trip.has_pump_stopped { trip.mishaps.push(:canceled) }
 }
 
 // Runs for a while, with `mishaps` in each thousand events, and then lets the plant come to rest.
