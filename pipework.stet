@@ -4,6 +4,8 @@
 // A panic would end the plant program, perhaps with a pump running.
 must not panic
 
+part src/rules
+
 import ./src/layout { BadLayout, Layout, Place, Valve, max_liters }
 import ./src/order { Job, Order }
 import ./src/queue
@@ -33,6 +35,8 @@ pub type Plant {
   claim @states.size == @layout.valves.size and @residues.by_place.size == @layout.places.size
   claim every request in @waiting { queue.is_between_vats(@layout, request) }
   claim every transfer in @active { queue.is_routed(@layout, transfer) }
+  claim every transfer in @active { transfer.stage is not :over }
+  claim queue.are_numbered_apart(@waiting, @active)
   // **Kept apart.** Two transfers never share a pipe, a pump or a vat.
   claim queue.are_apart(@active)
   // **Watched.** For as long as a job is left running, every valve on or beside its route was last
@@ -67,6 +71,9 @@ export fn Plant.new(
 export fn Plant.request(edit self, request: Request) fails Refusal {
   claim if fails { identical(self, old self) }
 
+  // **Never lost.** No other transfer is disturbed.
+  claim @keeps_others(old self, request.transfer)
+
   if @is_waiting(request.transfer) or @find(request.transfer) is not none { fail :number_in_use }
   if request.from == request.to
       or @layout.capacity(request.from) is none
@@ -79,7 +86,7 @@ export fn Plant.request(edit self, request: Request) fails Refusal {
   if route.find(@layout, request.from, request.to, all_free) is none { fail :no_route }
 
   @waiting.push(request)
-  @reallocate()
+  queue.reallocate(@layout, edit @waiting, edit @active)
 }
 
 // Calls a transfer off. It returns true if the opening measurement has been taken, in which case
@@ -87,16 +94,19 @@ export fn Plant.request(edit self, request: Request) fails Refusal {
 export fn Plant.cancel(edit self, transfer: Int) -> Bool fails Refusal {
   claim if fails { identical(self, old self) }
 
+  // **Never lost.** A measured transfer keeps its route, and no other transfer is disturbed.
+  claim @keeps_on_the_books(old self, transfer) and @keeps_others(old self, transfer)
+
   if @is_waiting(transfer) {
     @waiting.retain(request => request.transfer != transfer)
-    @reallocate()
+    queue.reallocate(@layout, edit @waiting, edit @active)
     return false
   }
 
   at = @find(transfer) else fail :no_such_transfer
   is_on_the_books = @active[at].opening is not none
   @active[at].cancel()
-  if @active[at].stage is :over { @reallocate() }
+  if @active[at].stage is :over { queue.reallocate(@layout, edit @waiting, edit @active) }
   is_on_the_books
 }
 
@@ -129,6 +139,9 @@ export fn Plant.next_order(edit self) -> Order? {
     any transfer in @active { transfer.gave(task) and transfer.opening is not none }
   }
 
+  // **Never lost.** Every transfer keeps its route, or its place in the queue.
+  claim @keeps_all(old self)
+
   if @active.find_where(transfer => transfer.activity is :to_stop(_)) is some(at) {
     return @next_order_of(at)
   }
@@ -146,6 +159,9 @@ export fn Plant.report_valve(edit self, valve: Int, position: Position) fails Re
   claim if fails { identical(self, old self) } else { @states[valve].reported == position }
   claim @states.size == old @states.size
   claim every id, state in @states { id == valve or state == (old @states)[id] }
+
+  // **Never lost.** Every transfer keeps its route, or its place in the queue.
+  claim @keeps_all(old self)
 
   // **Watched.** A job either carries on, or is marked to be stopped.
   claim @active.size == old @active.size
@@ -185,6 +201,15 @@ export fn Plant.report_measurement(
     }
   }
 
+  // **Never lost.** A measured transfer keeps its route until it gives its record, and then it's
+  // gone. No other transfer is disturbed.
+  claim if succeeds and result is not none {
+    @under_way(transfer) is none and not @is_waiting(transfer)
+  } else {
+    @keeps_on_the_books(old self, transfer)
+  }
+
+  claim @keeps_others(old self, transfer)
   claim if fails { identical(self, old self) }
 
   at = @find(transfer) else fail :no_such_transfer
@@ -197,7 +222,7 @@ export fn Plant.report_measurement(
   }
 
   record = @active[at].measure(measurement, edit @states)
-  if @active[at].stage is :over { @reallocate() }
+  if @active[at].stage is :over { queue.reallocate(@layout, edit @waiting, edit @active) }
   record
 }
 
@@ -205,6 +230,9 @@ export fn Plant.report_measurement(
 // job was broken off as ordered.
 export fn Plant.report_ended(edit self, transfer: Int, job: Job) fails Refusal {
   claim if fails { identical(self, old self) }
+
+  // **Never lost.** A measured transfer keeps its route, and no other transfer is disturbed.
+  claim @keeps_on_the_books(old self, transfer) and @keeps_others(old self, transfer)
 
   at = @find(transfer) else fail :no_such_transfer
   if @active[at].job() != job or @active[at].is_measuring() { fail :not_ordered }
@@ -222,22 +250,6 @@ export fn Plant.is_waiting(self, transfer: Int) -> Bool {
 export fn Plant.route(self, transfer: Int) -> List<Size> {
   at = @find(transfer) else return []
   @active[at].route.places
-}
-
-// Says that each of the layout's valves that's on the route is open, and each other one that
-// touches the route is shut.
-spec fn is_lined_up(layout: Layout, states: [ValveState], line: Route) -> Bool {
-  states.size == layout.valves.size and every id, valve in layout.valves {
-    if line.valves.has(id) {
-      is_known(states[id], :open)
-    } else if line.places.has(valve.a) or line.places.has(valve.b) {
-      is_known(states[id], :shut)
-    }
-  }
-}
-
-spec fn is_known(state: ValveState, position: Position) -> Bool {
-  state.reported == position and state.ordered == position and state.is_confirmed(position)
 }
 
 fn Plant.find(self, transfer: Int) -> Size? {
@@ -267,7 +279,7 @@ fn Plant.end_job(edit self, at: Size) {
 
   does_next_need_rinse = @active[at].stage is :draining and @would_taint_next(@active[at])
   @active[at].end_job(edit @residues, does_next_need_rinse)
-  if @active[at].stage is :over { @reallocate() }
+  if @active[at].stage is :over { queue.reallocate(@layout, edit @waiting, edit @active) }
 }
 
 // Whether a request that would start if this transfer ended now would need one of its pipes rinsed.
@@ -277,12 +289,4 @@ fn Plant.would_taint_next(self, ending: Transfer) -> Bool {
     shared = next.route.pipes().filter(pipe => ending.route.places.has(pipe))
     @residues.would_taint(shared, next.request.liquid)
   })
-}
-
-// Frees the routes of transfers that are over, and starts the requests that now can.
-fn Plant.reallocate(edit self) {
-  @active.retain(transfer => transfer.stage is not :over)
-  starting = queue.plan(@layout, @waiting, queue.free_places(@layout, @active))
-  @waiting.retain(request => not starting.any(each => each.request.transfer == request.transfer))
-  @active.append(starting)
 }

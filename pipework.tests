@@ -115,6 +115,16 @@ test "two transfers run at once, while a third waits for a pipe" {
   expect not plant.is_waiting(3)
 }
 
+test "a transfer keeps its route until its closing measurement, whatever else comes and goes" {
+  var plant = still_house()
+  plant.request(trip(1, 0, 3))
+  expect plant.answer(1, [:opening_measurement, :pump, :drain]) == "closing_measurement 1"
+  for request in [trip(2, 1, 4), trip(3, 1, 3)] { plant.request(request) }
+  _ = plant.cancel(each(1, 2, 3))
+  expect plant.route(1) == [0, 5, 6, 7, 3] and plant.obey() == ""
+  expect plant.report_measurement(1, :closing_measurement, after)?.sent == 400
+}
+
 test "a request that could never run is refused" {
   var plant = still_house()
   plant.request(trip(1, 0, 3))

@@ -24,6 +24,43 @@ pub spec fn are_apart(transfers: [Transfer]) -> Bool {
   }
 }
 
+// Says that no two transfers have the same number, whether they're waiting or under way.
+pub spec fn are_numbered_apart(waiting: [Request], active: [Transfer]) -> Bool {
+  (every i, one in waiting {
+    every j, other in waiting { i == j or one.transfer != other.transfer }
+  })
+    and every i, one in active {
+      (every other in waiting { one.request.transfer != other.transfer })
+        and every j, other in active { i == j or one.request.transfer != other.request.transfer }
+    }
+}
+
+// Frees the routes of transfers that are over, and starts the requests that now can.
+pub fn reallocate(layout: Layout, edit waiting: List<Request>, edit active: List<Transfer>) {
+  proved require every request in waiting { is_between_vats(layout, request) }
+  proved require every transfer in active { is_routed(layout, transfer) }
+  proved require are_apart(active), are_numbered_apart(waiting, active)
+  claim are_apart(active) and are_numbered_apart(waiting, active)
+  claim every transfer in old active { transfer.stage is :over or active.has(transfer) }
+  claim every transfer in active {
+    is_routed(layout, transfer)
+      and transfer.stage is not :over
+      and ((old active).has(transfer)
+        or (transfer.is_new() and (old waiting).has(transfer.request)))
+  }
+
+  claim every request in waiting { (old waiting).has(request) }
+  claim every request in old waiting {
+    waiting.has(request)
+      or any transfer in active { transfer.request == request and transfer.is_new() }
+  }
+
+  active.retain(transfer => transfer.stage is not :over)
+  starting = plan(layout, waiting, free_places(layout, active))
+  waiting.retain(request => not starting.any(each => each.request.transfer == request.transfer))
+  active.append(starting)
+}
+
 // Returns a flag for each place, which is set if none of the transfers holds it.
 pub fn free_places(layout: Layout, transfers: [Transfer]) -> List<Bool> {
   proved require every transfer in transfers { transfer.route.fits(layout) }
@@ -41,7 +78,9 @@ pub fn plan(layout: Layout, waiting: [Request], is_free: [Bool]) -> List<Transfe
   proved require is_free.size == layout.places.size
   proved require every request in waiting { is_between_vats(layout, request) }
   claim are_apart(result)
-  claim every transfer in result { is_fresh(layout, transfer, is_free) }
+  claim every transfer in result {
+    is_fresh(layout, transfer, is_free) and waiting.has(transfer.request)
+  }
 
   var starting = List<Transfer>(), is_left = copy is_free
   for request in waiting {
@@ -67,7 +106,7 @@ pub fn plan(layout: Layout, waiting: [Request], is_free: [Bool]) -> List<Transfe
 
 spec fn is_fresh(layout: Layout, transfer: Transfer, is_free: [Bool]) -> Bool {
   is_routed(layout, transfer)
-    and transfer.activity is :setting_valves
+    and transfer.is_new()
     and every place in transfer.route.places { is_free.get(place) == true }
 }
 

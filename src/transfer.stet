@@ -31,10 +31,12 @@ pub type Transfer {
   pub readonly activity: Activity = :setting_valves,
   pub readonly opening: Measurement? = none,
   capacity: Int,  // The receiving vat's.
-  outcome: Outcome = :pumped,
+  pub readonly outcome: Outcome = :pumped,
 }
   claim if @opening is some(opening) { opening.is_in_range() } else { @stage is :preparing | :over }
+  claim if @stage is :preparing { @opening is none }
   claim if @job() is some(job) { is_job_of(@stage, job) }
+  claim every method { @follows(old self) }
 
 table is_job_of(stage: Stage, job: Job) -> Bool {
   :preparing | :rinse or :opening_measurement => true
@@ -237,6 +239,20 @@ fn order_first(valves: [Size], position: Position, edit states: [ValveState]) ->
   valve = valves[try valves.find_where(valve => states[valve].needs_order(position))]
   states[valve].order(position)
   valve
+}
+
+pub spec fn Transfer.is_new(self) -> Bool {
+  @stage is :preparing and @activity is :setting_valves and @opening is none and @outcome is :pumped
+}
+
+// Says that this is the same transfer as before, on the same route and with any opening measurement
+// that it had, and that it hasn't gone back to an earlier stage.
+pub spec fn Transfer.follows(self, before: Transfer) -> Bool {
+  @request == before.request
+    and @route == before.route
+    and @capacity == before.capacity
+    and (before.opening is none or @opening == before.opening)
+    and Int(@stage) >= Int(before.stage)
 }
 
 // Says that the task is this transfer's, and that the plant is now doing it.

@@ -1,0 +1,57 @@
+// The terms that the claims in pipework.stet use. None of this is built.
+
+part of pipework
+
+// Returns the transfer with this number, if it has a route.
+spec fn Plant.under_way(self, number: Int) -> Transfer? {
+  @active.first_where(transfer => transfer.request.transfer == number)
+}
+
+// Says that each transfer with another number is just as it was, except that one which was waiting
+// may have been given a route.
+spec fn Plant.keeps_others(self, was: Plant, number: Int) -> Bool {
+  (every transfer in was.active { transfer.request.transfer == number or @active.has(transfer) })
+    and (every request in was.waiting { request.transfer == number or @has_queued(request) })
+    and (every request in @waiting { request.transfer == number or was.waiting.has(request) })
+    and every transfer in @active {
+      transfer.request.transfer == number
+        or was.active.has(transfer)
+        or (transfer.is_new() and was.waiting.has(transfer.request))
+    }
+}
+
+// Says that the request is waiting, or has only just been given a route.
+spec fn Plant.has_queued(self, request: Request) -> Bool {
+  @waiting.has(request)
+    or any transfer in @active { transfer.request == request and transfer.is_new() }
+}
+
+// Says that the same requests are waiting, and the same transfers are under way on the same routes.
+spec fn Plant.keeps_all(self, was: Plant) -> Bool {
+  @waiting == was.waiting
+    and @active.size == was.active.size
+    and every at, transfer in @active { transfer.follows(was.active[at]) }
+}
+
+// Says that if this transfer had been measured, it still has its route and that measurement.
+spec fn Plant.keeps_on_the_books(self, was: Plant, number: Int) -> Bool {
+  if was.under_way(number) is some(before) and before.opening is not none {
+    @under_way(number) is some(after) and after.follows(before)
+  }
+}
+
+// Says that each of the layout's valves that's on the route is open, and each other one that
+// touches the route is shut.
+spec fn is_lined_up(layout: Layout, states: [ValveState], line: Route) -> Bool {
+  states.size == layout.valves.size and every id, valve in layout.valves {
+    if line.valves.has(id) {
+      is_known(states[id], :open)
+    } else if line.places.has(valve.a) or line.places.has(valve.b) {
+      is_known(states[id], :shut)
+    }
+  }
+}
+
+spec fn is_known(state: ValveState, position: Position) -> Bool {
+  state.reported == position and state.ordered == position and state.is_confirmed(position)
+}
