@@ -69,6 +69,20 @@ export fn Plant.new(
 
 // Asks for a transfer, which waits until a route is free.
 export fn Plant.request(edit self, request: Request) fails Refusal {
+  // **Acted on.** A request is refused only for one of these reasons. Otherwise it's waiting, or
+  // has a route.
+  claim (fails :number_in_use) == (old self).knows(request.transfer)
+  claim if fails :not_two_vats { not queue.is_between_vats(@layout, request) }
+  claim if fails :bad_amount { not 1 <= request.liters <= max_liters }
+  claim if fails :no_route { not can_be_routed(@layout, request) }
+  claim if fails {
+    fails :number_in_use | :not_two_vats | :bad_amount | :no_route
+  }
+
+  claim if succeeds {
+    @has_queued(request) and 1 <= request.liters <= max_liters and can_be_routed(@layout, request)
+  }
+
   claim if fails { identical(self, old self) }
 
   // **Never lost.** No other transfer is disturbed.
@@ -92,6 +106,21 @@ export fn Plant.request(edit self, request: Request) fails Refusal {
 // Calls a transfer off. It returns true if the opening measurement has been taken, in which case
 // the transfer is wound up in the usual way, and still ends with a record.
 export fn Plant.cancel(edit self, transfer: Int) -> Bool fails Refusal {
+  spec was = (old self).under_way(transfer)
+
+  // **Acted on.** Any transfer that isn't over can be canceled. It's dropped at once, unless it has
+  // been measured or has a job to stop.
+  claim fails == not (old self).knows(transfer)
+  claim if succeeds {
+    result == (was is some(before) and before.opening is not none)
+  }
+
+  claim if was is some(before) and (before.opening is not none or before.job() is not none) {
+    @under_way(transfer) is some(after) and after.is_canceled_from(before)
+  } else {
+    not @knows(transfer)
+  }
+
   claim if fails { identical(self, old self) }
 
   // **Never lost.** A measured transfer keeps its route, and no other transfer is disturbed.
@@ -134,9 +163,12 @@ export fn Plant.next_order(edit self) -> Order? {
     result is some(:stop(_))
   }
 
-  // **On the books.** A pump starts only after the opening measurement.
+  // **On the books.** A pump starts only after the opening measurement, and never after a cancel or
+  // a fault.
   claim if result is some(:start(task)) and task.job is :pump {
-    any transfer in @active { transfer.gave(task) and transfer.opening is not none }
+    any transfer in @active {
+      transfer.gave(task) and transfer.opening is not none and transfer.outcome is :pumped
+    }
   }
 
   // **Never lost.** Every transfer keeps its route, or its place in the queue.
@@ -191,6 +223,25 @@ export fn Plant.report_measurement(
   job: Job,
   measurement: Measurement,
 ) -> Record? fails Refusal {
+  spec was = (old self).under_way(transfer)
+
+  // **Acted on.** A measurement that was ordered is accepted if it's in range, and counts unless
+  // the job was being stopped.
+  claim succeeds
+    == (was is some(before)
+      and before.job() == job
+      and job is :opening_measurement | :closing_measurement
+      and 0 <= measurement.from <= max_liters
+      and 0 <= measurement.to <= max_liters)
+
+  claim if succeeds and was is some(before) {
+    match before.activity {
+      :running(:closing_measurement) => result is not none
+      :running(_) => result is not none or @under_way(transfer)?.opening == measurement
+      else => result is none and @has_ended_job_of(before)
+    }
+  }
+
   // **Balanced.** What was sent equals what was received plus the difference, and all three come
   // from the transfer's two measurements.
   claim if succeeds and result is some(record) {
@@ -229,6 +280,16 @@ export fn Plant.report_measurement(
 // Reports that a pump has stopped, for whatever reason, that a drain or a rinse is done, or that a
 // job was broken off as ordered.
 export fn Plant.report_ended(edit self, transfer: Int, job: Job) fails Refusal {
+  spec was = (old self).under_way(transfer)
+
+  // **Acted on.** The report is accepted if that job was ordered and not yet answered, unless a
+  // measurement is due in its place. The transfer then moves on.
+  claim succeeds
+    == (was is some(before)
+      and before.job() == job
+      and before.activity is not :running(:opening_measurement | :closing_measurement))
+
+  claim if succeeds and was is some(before) { @has_ended_job_of(before) }
   claim if fails { identical(self, old self) }
 
   // **Never lost.** A measured transfer keeps its route, and no other transfer is disturbed.

@@ -7,6 +7,35 @@ spec fn Plant.under_way(self, number: Int) -> Transfer? {
   @active.first_where(transfer => transfer.request.transfer == number)
 }
 
+spec fn Plant.knows(self, number: Int) -> Bool {
+  @under_way(number) is not none or any request in @waiting { request.transfer == number }
+}
+
+// Says that the search finds a route for this request when every place is free.
+spec fn can_be_routed(layout: Layout, request: Request) -> Bool {
+  queue.is_between_vats(layout, request)
+    and route.find(layout, request.from, request.to, List.filled(layout.places.size, true))
+      is not none
+}
+
+// Says that the transfer is done with the job that it had, and is at the stage that comes next. If
+// it was canceled before it was measured, it's gone.
+spec fn Plant.has_ended_job_of(self, before: Transfer) -> Bool {
+  number = before.request.transfer
+  if before.opening is none and before.outcome is :canceled { return not @knows(number) }
+  after = @under_way(number) else return false
+  after.follows(before)
+    and after.opening == before.opening
+    and after.outcome == before.outcome
+    and after.activity is :setting_valves
+    and match before.activity {
+      :running(:pump) | :to_stop(:pump) | :stopping(:pump) => after.stage is :draining
+      :running(:drain) => after.stage is :rinsing | :closing
+      :running(:rinse) if before.opening is not none => after.stage is :closing
+      else => after.stage == before.stage
+    }
+}
+
 // Says that each transfer with another number is just as it was, except that one which was waiting
 // may have been given a route.
 spec fn Plant.keeps_others(self, was: Plant, number: Int) -> Bool {

@@ -36,6 +36,11 @@ pub type Transfer {
   claim if @opening is some(opening) { opening.is_in_range() } else { @stage is :preparing | :over }
   claim if @stage is :preparing { @opening is none }
   claim if @job() is some(job) { is_job_of(@stage, job) }
+  claim if @stage is :preparing { @outcome is :pumped | :canceled }
+  // Once something has gone wrong, all that can be left of the way to the pump is a job to stop.
+  claim if @outcome is not :pumped and @stage is :preparing | :proving | :pumping {
+    @activity is :to_stop(_) | :stopping(_)
+  }
   claim every method { @follows(old self) }
 
 table is_job_of(stage: Stage, job: Job) -> Bool {
@@ -147,15 +152,15 @@ pub fn Transfer.note_stray(edit self, valve: Size, edit residues: Residues) {
 
   // Once the route has been opened, whatever got in may be anywhere along it.
   if @stage is not :preparing { residues.set(@route.pipes(), :unknown) }
-  if @opening is not none and @outcome is :pumped { @outcome = :valve_fault(valve) }
   @break_off()
+  if @opening is not none and @outcome is :pumped { @outcome = :valve_fault(valve) }
 }
 
 // Gives up what's left of the pumping. What has been measured still has to be accounted for.
 pub fn Transfer.cancel(edit self) {
   if @stage is not :preparing | :proving | :pumping { return }
-  if @outcome is :pumped { @outcome = :canceled }
   @break_off()
+  if @outcome is :pumped { @outcome = :canceled }
   if @stage is :preparing and @activity is :setting_valves { @stage = :over }
 }
 
@@ -253,6 +258,16 @@ pub spec fn Transfer.follows(self, before: Transfer) -> Bool {
     and @capacity == before.capacity
     and (before.opening is none or @opening == before.opening)
     and Int(@stage) >= Int(before.stage)
+}
+
+// Says that the transfer has been canceled, which changes nothing once its pump has stopped.
+pub spec fn Transfer.is_canceled_from(self, before: Transfer) -> Bool {
+  if before.stage is :draining | :rinsing | :closing { return self == before }
+  @follows(before)
+    and @opening == before.opening
+    and @outcome == (if before.outcome is :pumped { :canceled } else { before.outcome })
+    and @job() == before.job()
+    and @activity is not :running(_)
 }
 
 // Says that the task is this transfer's, and that the plant is now doing it.
