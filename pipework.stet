@@ -9,7 +9,7 @@ part src/rules
 import ./src/layout { BadLayout, Layout, Place, Valve, max_liters }
 import ./src/order { Job, Order }
 import ./src/queue
-import ./src/record { Measurement, Record, Request }
+import ./src/record { Measurement, Outcome, Record, Request }
 import ./src/residue { HarmlessChange, Residues }
 import ./src/route { Route }
 import ./src/transfer { Transfer }
@@ -174,6 +174,11 @@ export fn Plant.next_order(edit self) -> Order? {
   // **Never lost.** Every transfer keeps its route, or its place in the queue.
   claim @keeps_all(old self)
 
+  // **First fault.** Giving orders changes no transfer's outcome, and doesn't count as measuring.
+  claim every at, before in old @active {
+    @active[at].outcome == before.outcome and @active[at].opening == before.opening
+  }
+
   if @active.find_where(transfer => transfer.activity is :to_stop(_)) is some(at) {
     return @next_order_of(at)
   }
@@ -195,11 +200,14 @@ export fn Plant.report_valve(edit self, valve: Int, position: Position) fails Re
   // **Never lost.** Every transfer keeps its route, or its place in the queue.
   claim @keeps_all(old self)
 
-  // **Watched.** A job either carries on, or is marked to be stopped.
+  // **Watched.** A valve that strays marks each job beside it to be stopped, and is the outcome of
+  // each measured transfer there that had no other. Any other transfer is left as it was.
   claim @active.size == old @active.size
-  claim every at, was in old @active {
-    if was.activity is :running(job) {
-      @active[at].activity == :running(job) or @active[at].activity == :to_stop(job)
+  claim every at, before in old @active {
+    if (old self).is_stray(valve, position) and is_beside(@layout, valve, before.route) {
+      @active[at].is_faulted_from(before, valve)
+    } else {
+      @active[at] == before
     }
   }
 
@@ -249,6 +257,22 @@ export fn Plant.report_measurement(
       ended.request.transfer == transfer
         and record.request == ended.request
         and record.opening == (ended.opening else measurement)
+    }
+  }
+
+  // **First fault.** The record has the outcome that the transfer had. An opening measurement ends
+  // a transfer only if there's too little to send, or too little room.
+  claim if succeeds and was is some(before) and before.activity is :running(_) {
+    outcome = if before.opening is none {
+      outcome_of_opening(@layout, before.request, measurement)
+    } else {
+      before.outcome
+    }
+
+    if before.opening is none and outcome is :pumped {
+      result is none and @under_way(transfer)?.outcome == outcome
+    } else {
+      result?.outcome == outcome
     }
   }
 

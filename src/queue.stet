@@ -16,6 +16,7 @@ pub spec fn is_routed(layout: Layout, transfer: Transfer) -> Bool {
   transfer.route.fits(layout)
     and transfer.route.places.first() == transfer.request.from
     and transfer.route.places.last() == transfer.request.to
+    and layout.capacity(transfer.request.to) == transfer.capacity
 }
 
 pub spec fn are_apart(transfers: [Transfer]) -> Bool {

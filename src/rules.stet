@@ -69,6 +69,28 @@ spec fn Plant.keeps_on_the_books(self, was: Plant, number: Int) -> Bool {
   }
 }
 
+// Says that the report takes a valve from where it was ordered to be. One that has never been
+// reported is taken to have been shut.
+spec fn Plant.is_stray(self, valve: Int, position: Position) -> Bool {
+  state = @states.get(valve) else return false
+  position != state.ordered
+    and (state.reported == state.ordered or (state.reported is none and state.ordered is :shut))
+}
+
+// Says that the valve is on the route, or touches one of its pipes, its pump or its vats.
+spec fn is_beside(layout: Layout, valve: Int, line: Route) -> Bool {
+  layout.valves.get(valve) is some(ends) and route.touches_any(ends, line.places)
+}
+
+spec fn outcome_of_opening(layout: Layout, request: Request, opening: Measurement) -> Outcome {
+  if request.liters > opening.from { return :too_little }
+  if layout.capacity(request.to) is some(capacity) and request.liters <= capacity - opening.to {
+    :pumped
+  } else {
+    :no_room
+  }
+}
+
 // Says that each of the layout's valves that's on the route is open, and each other one that
 // touches the route is shut.
 spec fn is_lined_up(layout: Layout, states: [ValveState], line: Route) -> Bool {

@@ -30,7 +30,7 @@ pub type Transfer {
   pub readonly stage: Stage = :preparing,
   pub readonly activity: Activity = :setting_valves,
   pub readonly opening: Measurement? = none,
-  capacity: Int,  // The receiving vat's.
+  pub readonly capacity: Int,  // The receiving vat's.
   pub readonly outcome: Outcome = :pumped,
 }
   claim if @opening is some(opening) { opening.is_in_range() } else { @stage is :preparing | :over }
@@ -250,24 +250,42 @@ pub spec fn Transfer.is_new(self) -> Bool {
   @stage is :preparing and @activity is :setting_valves and @opening is none and @outcome is :pumped
 }
 
-// Says that this is the same transfer as before, on the same route and with any opening measurement
-// that it had, and that it hasn't gone back to an earlier stage.
+// Says that this is the same transfer as before, on the same route, and that it hasn't gone back to
+// an earlier stage. It has any opening measurement that it had, and the first thing that went
+// wrong.
 pub spec fn Transfer.follows(self, before: Transfer) -> Bool {
   @request == before.request
     and @route == before.route
     and @capacity == before.capacity
     and (before.opening is none or @opening == before.opening)
+    and (before.outcome is :pumped or @outcome == before.outcome)
     and Int(@stage) >= Int(before.stage)
 }
 
 // Says that the transfer has been canceled, which changes nothing once its pump has stopped.
 pub spec fn Transfer.is_canceled_from(self, before: Transfer) -> Bool {
   if before.stage is :draining | :rinsing | :closing { return self == before }
+  @is_broken_off_from(before, :canceled)
+}
+
+// Says that the transfer has met this stray valve, which is only a fault once it has been measured.
+pub spec fn Transfer.is_faulted_from(self, before: Transfer, valve: Int) -> Bool {
+  @is_broken_off_from(before, if before.opening is none { :pumped } else { :valve_fault(valve) })
+}
+
+// Says that a running job is marked to be stopped, and that this is the outcome unless something
+// else went wrong first.
+spec fn Transfer.is_broken_off_from(self, before: Transfer, outcome: Outcome) -> Bool {
   @follows(before)
     and @opening == before.opening
-    and @outcome == (if before.outcome is :pumped { :canceled } else { before.outcome })
-    and @job() == before.job()
-    and @activity is not :running(_)
+    and @outcome == (if before.outcome is :pumped { outcome } else { before.outcome })
+    and @activity
+      == (if before.activity is :running(job) { :to_stop(job) } else { before.activity })
+    and @stage == match (before.activity, before.stage) {
+      (:setting_valves, :proving) => :closing  // The route is still dry.
+      (:setting_valves, :pumping) => :draining
+      else => before.stage
+    }
 }
 
 // Says that the task is this transfer's, and that the plant is now doing it.
