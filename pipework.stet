@@ -33,7 +33,7 @@ pub type Plant {
   active: List<Transfer> = [],
 }
   claim @states.size == @layout.valves.size and @residues.by_place.size == @layout.places.size
-  claim every request in @waiting { queue.is_between_vats(@layout, request) }
+  claim every request in @waiting { queue.is_well_formed(@layout, request) }
   claim every transfer in @active { queue.is_routed(@layout, transfer) }
   claim every transfer in @active { transfer.stage is not :over }
   claim queue.are_numbered_apart(@waiting, @active)
@@ -149,6 +149,23 @@ export fn Plant.next_order(edit self) -> Order? {
       transfer.gave(task) and is_lined_up(@layout, @states, transfer.route)
     }
   }
+
+  // **As requested.** A pump is ordered to move the liters that were requested, and only if the
+  // opening measurement showed that much to send, and room for it.
+  claim if result is some(:start(task)) and task.job is :pump {
+    any transfer in @active {
+      transfer.gave(task)
+        and task.liters == transfer.request.liters
+        and transfer.opening is some(opening)
+        and 1 <= task.liters <= opening.from
+        and @layout.capacity(task.to) is some(capacity)
+        and opening.to + task.liters <= capacity
+    }
+  }
+
+  // **As requested.** A job starts or stops just when that's ordered, and the order describes it.
+  claim every at, before in old @active { @active[at].has_been_told(result, before) }
+  claim if result is some(:start(task) | :stop(task)) { @under_way(task.transfer) is not none }
 
   // **On the books.** A measurement is ordered only when nothing can get in or out of either vat.
   claim if result is some(:start(task))

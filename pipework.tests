@@ -60,6 +60,18 @@ fn Plant.obey(edit self) -> Text {
   words.join(", ")
 }
 
+// Reports each valve in place as soon as it's ordered, until a job is started.
+fn Plant.next_start(edit self) -> Task? {
+  loop {
+    match try @next_order() {
+      :shut_valve(valve) => @report_valve(valve, :shut)
+      :open_valve(valve) => @report_valve(valve, :open)
+      :start(task) => return task
+      :stop(_) => panic("a job was stopped")
+    }
+  }
+}
+
 // Answers these jobs in turn, and returns the orders that follow the last of them.
 fn Plant.answer(edit self, transfer: Int, jobs: [Job]) -> Text {
   var orders = @obey()
@@ -103,6 +115,15 @@ test "a transfer ends with its record, and gives up its route and its number" {
 
   expect plant.route(1).is_empty() and plant.next_order() is none
   plant.request(trip(1, 0, 3))
+}
+
+test "the pump is ordered to move what was requested, from and to the vats that were named" {
+  var plant = still_house()
+  plant.request(Request { ..trip(7, 2, 4), liters: 321 })
+  _ = plant.obey()
+  _ = plant.report_measurement(7, :opening_measurement, before)
+  expect plant.next_start()
+    == Task { transfer: 7, job: :pump, from: 2, to: 4, pump: 9, liters: 321 }
 }
 
 test "two transfers run at once, while a third waits for a pipe" {

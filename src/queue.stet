@@ -11,9 +11,14 @@ pub spec fn is_between_vats(layout: Layout, request: Request) -> Bool {
     and layout.capacity(request.to) is not none
 }
 
+pub spec fn is_well_formed(layout: Layout, request: Request) -> Bool {
+  is_between_vats(layout, request) and request.liters >= 1
+}
+
 // Says that the transfer's route is one of this layout's, and joins the vats that were requested.
 pub spec fn is_routed(layout: Layout, transfer: Transfer) -> Bool {
-  transfer.route.fits(layout)
+  is_well_formed(layout, transfer.request)
+    and transfer.route.fits(layout)
     and transfer.route.places.first() == transfer.request.from
     and transfer.route.places.last() == transfer.request.to
     and layout.capacity(transfer.request.to) == transfer.capacity
@@ -38,7 +43,7 @@ pub spec fn are_numbered_apart(waiting: [Request], active: [Transfer]) -> Bool {
 
 // Frees the routes of transfers that are over, and starts the requests that now can.
 pub fn reallocate(layout: Layout, edit waiting: List<Request>, edit active: List<Transfer>) {
-  proved require every request in waiting { is_between_vats(layout, request) }
+  proved require every request in waiting { is_well_formed(layout, request) }
   proved require every transfer in active { is_routed(layout, transfer) }
   proved require are_apart(active), are_numbered_apart(waiting, active)
   claim are_apart(active) and are_numbered_apart(waiting, active)
@@ -77,7 +82,7 @@ pub fn free_places(layout: Layout, transfers: [Transfer]) -> List<Bool> {
 // Gives a route to each request that can have one, oldest first.
 pub fn plan(layout: Layout, waiting: [Request], is_free: [Bool]) -> List<Transfer> {
   proved require is_free.size == layout.places.size
-  proved require every request in waiting { is_between_vats(layout, request) }
+  proved require every request in waiting { is_well_formed(layout, request) }
   claim are_apart(result)
   claim every transfer in result {
     is_fresh(layout, transfer, is_free) and waiting.has(transfer.request)

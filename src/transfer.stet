@@ -37,6 +37,10 @@ pub type Transfer {
   claim if @stage is :preparing { @opening is none }
   claim if @job() is some(job) { is_job_of(@stage, job) }
   claim if @stage is :preparing { @outcome is :pumped | :canceled }
+  // No valve is opened unless the liquid is there, and would fit.
+  claim if @opening is some(opening) and @stage is not :over {
+    @request.liters <= opening.from and opening.to + @request.liters <= @capacity
+  }
   // Once something has gone wrong, all that can be left of the way to the pump is a job to stop.
   claim if @outcome is not :pumped and @stage is :preparing | :proving | :pumping {
     @activity is :to_stop(_) | :stopping(_)
@@ -290,11 +294,26 @@ spec fn Transfer.is_broken_off_from(self, before: Transfer, outcome: Outcome) ->
 
 // Says that the task is this transfer's, and that the plant is now doing it.
 pub spec fn Transfer.gave(self, task: Task) -> Bool {
+  @owns(task) and @activity == :running(task.job)
+}
+
+// Says that the transfer has just started or stopped a job if, and only if, the order says so.
+pub spec fn Transfer.has_been_told(self, order: Order?, before: Transfer) -> Bool {
+  match order {
+    some(:start(task)) if task.transfer == @request.transfer =>
+      @gave(task) and before.activity is :setting_valves
+    some(:stop(task)) if task.transfer == @request.transfer =>
+      @owns(task) and before.activity == :to_stop(task.job) and @activity == :stopping(task.job)
+    else => @activity == before.activity
+  }
+}
+
+spec fn Transfer.owns(self, task: Task) -> Bool {
   task.transfer == @request.transfer
     and task.from == @request.from
     and task.to == @request.to
     and task.pump == @route.pump
-    and @activity == :running(task.job)
+    and task.liters == @request.liters
 }
 
 pub spec fn Transfer.is_undisturbed(self, states: [ValveState]) -> Bool {
