@@ -60,6 +60,11 @@ export fn Plant.new(
     result.layout.places == places and result.layout.valves == valves
   }
 
+  // **Interlock.** No valve starts out confirmed.
+  claim if succeeds {
+    every state in result.states { state.history.is_empty() }
+  }
+
   Plant {
     layout: Layout.new(places, valves),
     states: List.filled(valves.size, ValveState()),
@@ -150,6 +155,9 @@ export fn Plant.next_order(edit self) -> Order? {
     }
   }
 
+  // **Interlock.** A valve's history gains just the order that's returned for it.
+  claim @has_noted(old self, result)
+
   // **As requested.** A pump is ordered to move the liters that were requested, and only if the
   // opening measurement showed that much to send, and room for it.
   claim if result is some(:start(task)) and task.job is :pump {
@@ -212,7 +220,12 @@ export fn Plant.report_valve(edit self, valve: Int, position: Position) fails Re
   claim fails == not 0 <= valve < @states.size
   claim if fails { identical(self, old self) } else { @states[valve].reported == position }
   claim @states.size == old @states.size
-  claim every id, state in @states { id == valve or state == (old @states)[id] }
+
+  // **Interlock.** This valve's history gains the report, and no other valve changes.
+  claim every id, state in @states {
+    before = (old @states)[id]
+    if id == valve { state.follows(before, :report(position)) } else { identical(state, before) }
+  }
 
   // **Never lost.** Every transfer keeps its route, or its place in the queue.
   claim @keeps_all(old self)
@@ -291,6 +304,14 @@ export fn Plant.report_measurement(
     } else {
       result?.outcome == outcome
     }
+  }
+
+  // **Interlock.** After the opening measurement, a side branch needs a new order and then a new
+  // report. No valve changes otherwise.
+  claim if succeeds and result is none and was is some(before) and before.activity is :running(_) {
+    @has_doubted_branches(old self, before.route)
+  } else {
+    identical(@states, old @states)
   }
 
   // **Never lost.** A measured transfer keeps its route until it gives its record, and then it's

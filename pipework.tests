@@ -193,6 +193,24 @@ test "a stray valve stops each pump that's beside it, even if it's back in place
   expect plant.obey() == expected
 }
 
+test "a side branch isn't confirmed by a report that comes before its new order" {
+  var plant = still_house()
+  plant.request(trip(1, 0, 3))
+  _ = plant.obey()
+  _ = plant.report_measurement(1, :opening_measurement, before)
+  branches = [1, 5, 9]
+  for valve in branches { plant.report_valve(valve, :shut) }
+  for valve in branches { expect plant.next_order() == :shut_valve(valve) }
+  slow = each(1, 5, 9)
+  for valve in branches {
+    if valve != slow { plant.report_valve(valve, :shut) }
+  }
+
+  expect plant.next_order() is none
+  plant.report_valve(slow, :shut)
+  expect plant.obey() == "pump 1"
+}
+
 test "a stop comes before an older transfer's orders" {
   var plant = both_pumping()
   plant.report_ended(1, :pump)

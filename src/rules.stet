@@ -104,5 +104,29 @@ spec fn is_lined_up(layout: Layout, states: [ValveState], line: Route) -> Bool {
 }
 
 spec fn is_known(state: ValveState, position: Position) -> Bool {
-  state.reported == position and state.ordered == position and state.is_confirmed(position)
+  state.reported == position
+    and state.ordered == position
+    and valves.confirms(state.history, position)
+}
+
+// Says that the valve has had just this order, if it's for that valve, and is otherwise unchanged.
+spec fn Plant.has_noted(self, was: Plant, order: Order?) -> Bool {
+  @states.size == was.states.size and every id, state in @states {
+    match order {
+      some(:shut_valve(valve)) if valve == id => state.follows(was.states[id], :order(:shut))
+      some(:open_valve(valve)) if valve == id => state.follows(was.states[id], :order(:open))
+      else => identical(state, was.states[id])
+    }
+  }
+}
+
+// Says that each side branch of the route has to be proved afresh, and that no other valve changed.
+spec fn Plant.has_doubted_branches(self, was: Plant, line: Route) -> Bool {
+  @states.size == was.states.size and every id, state in @states {
+    if is_beside(@layout, id, line) and not line.valves.has(id) {
+      state.is_doubted_from(was.states[id])
+    } else {
+      identical(state, was.states[id])
+    }
+  }
 }

@@ -190,7 +190,7 @@ pub fn Transfer.measure(edit self, measurement: Measurement, edit states: [Valve
     @outcome = foreseen_outcome(@request, measurement, @capacity)
     if @outcome is :pumped {
       // The route's own valves are about to move. The branches are proved afresh too.
-      for valve in @route.branches { states[valve].doubt() }
+      doubt_all(@route.branches, edit states)
       @stage = :proving
       return none
     }
@@ -198,6 +198,16 @@ pub fn Transfer.measure(edit self, measurement: Measurement, edit states: [Valve
 
   @stage = :over
   Record.new(@request, @outcome, opening, measurement)
+}
+
+fn doubt_all(valves: [Size], edit states: [ValveState]) {
+  proved require every valve in valves { valve < states.size }
+  claim every id, state in states {
+    before = (old states)[id]
+    if valves.has(id) { state.is_doubted_from(before) } else { identical(state, before) }
+  }
+
+  for valve in valves { states[valve].doubt() }
 }
 
 fn foreseen_outcome(request: Request, opening: Measurement, capacity: Int) -> Outcome {

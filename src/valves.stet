@@ -10,13 +10,40 @@ type Proof =
   | to_ask_for  // An order has to be sent, even if the valve seems to be in place.
   | awaited     // An order was sent, and no report since then agrees with it.
 
+// Something that has happened to a valve.
+pub type Event =
+  | order(Position)
+  | report(Position)
+  | doubt  // It has to be proved afresh.
+
 pub type ValveState {
   pub readonly reported: Position? = none,
   pub readonly ordered: Position = :shut,  // Valves are meant to be shut unless they're in use.
   proof: Proof = :given,
+  // Oldest first. The claims judge a valve by this, and not by the fields that the code keeps.
+  pub readonly history: ProofOnly<List<Event>> = proof_only([]),
 }
+  claim standing_order(@history) == if @proof is :to_ask_for { none } else { @ordered }
+  claim if @proof is :given and @reported is some(position) { @history.last() == :report(position) }
+  claim if @history.last() is some(:report(position)) { @reported == position }
+  claim if @proof is :awaited { @history.last() != :report(@ordered) }
   // Nothing but a report can confirm a valve.
-  claim every method except [report] { @proof is not :given or self == old self }
+  claim every method except [report] { @proof is not :given or identical(self, old self) }
+
+// Returns the position that was last ordered, or none if the valve has been doubted since.
+pub spec fn standing_order(history: [Event]) -> Position? {
+  match history.last() {
+    none => :shut
+    some(:order(position)) => position
+    some(:doubt) => none
+    some(:report(_)) => standing_order(history[..history.size - 1])
+  }
+}
+
+// Says that the latest event is a report of this position, and that so was the latest order.
+pub spec fn confirms(history: [Event], position: Position) -> Bool {
+  history.last() == :report(position) and standing_order(history) == position
+}
 
 pub fn ValveState.new() -> ValveState { ValveState {} }
 
@@ -27,6 +54,8 @@ pub fn ValveState.is_at(self, position: Position) -> Bool {
 
 // Whether, as well, it has been reported there since that order.
 pub fn ValveState.is_confirmed(self, position: Position) -> Bool {
+  claim result == confirms(@history, position)
+
   @is_at(position) and @proof is :given
 }
 
@@ -39,10 +68,14 @@ pub fn ValveState.order(edit self, position: Position) {
   claim not @is_confirmed(position)
 
   (@ordered, @proof) = (position, :awaited)
+  @history = proof_only(@history + [:order(position)])
 }
 
 // Makes the valve unconfirmed until it has been ordered and reported again.
-pub fn ValveState.doubt(edit self) { @proof = :to_ask_for }
+pub fn ValveState.doubt(edit self) {
+  @proof = :to_ask_for
+  @history = proof_only(@history + [:doubt])
+}
 
 // Whether this report would mean that the valve has left its place without being told to. One that
 // has never been reported should have been shut.
@@ -53,4 +86,17 @@ pub fn ValveState.would_stray(self, position: Position) -> Bool {
 pub fn ValveState.report(edit self, position: Position) {
   @reported = position
   if @proof is :awaited and position == @ordered { @proof = :given }
+  @history = proof_only(@history + [:report(position)])
+}
+
+// Says that this one event has happened to the valve, and nothing else.
+pub spec fn ValveState.follows(self, before: ValveState, event: Event) -> Bool {
+  @history == before.history + [event]
+    and @reported == (if event is :report(position) { position } else { before.reported })
+    and @ordered == (if event is :order(position) { position } else { before.ordered })
+}
+
+// Says that the valve has to be proved afresh, and has been neither ordered nor reported.
+pub spec fn ValveState.is_doubted_from(self, before: ValveState) -> Bool {
+  @history.last() == :doubt and @reported == before.reported and @ordered == before.ordered
 }
