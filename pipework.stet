@@ -42,11 +42,11 @@ pub type Plant {
   // **Watched.** For as long as a job is left running, every valve on or beside its route was last
   // ordered and last reported where the job needs it.
   claim every transfer in @active { transfer.is_undisturbed(@states) }
-  // **Interlock.** Only the plant program can say where a valve is.
-  claim every method except [report_valve] {
-    @states.size == old @states.size
-      and every id, state in @states { state.reported == (old @states)[id].reported }
-  }
+
+// Only the plant program can say where a valve is. This covers any call that's added later. Each
+// export says so too, since the C header lists a `claim every method` as unproved even when it's
+// proved.
+claim never uses ValveState.report except [Plant.report_valve]
 
 // Makes a plant with no transfers. From then on, a place or a valve is known by its position in
 // these lists. Unless `are_pipes_clean`, each pipe is rinsed before it's first used.
@@ -93,6 +93,9 @@ export fn Plant.request(edit self, request: Request) fails Refusal {
   // **Never lost.** No other transfer is disturbed.
   claim @keeps_others(old self, request.transfer)
 
+  // **Interlock.** Only the plant program can say where a valve is.
+  claim identical(@states, old @states)
+
   if @is_waiting(request.transfer) or @find(request.transfer) is not none { fail :number_in_use }
   if request.from == request.to
       or @layout.capacity(request.from) is none
@@ -131,6 +134,9 @@ export fn Plant.cancel(edit self, transfer: Int) -> Bool fails Refusal {
   // **Never lost.** A measured transfer keeps its route, and no other transfer is disturbed.
   claim @keeps_on_the_books(old self, transfer) and @keeps_others(old self, transfer)
 
+  // **Interlock.** Only the plant program can say where a valve is.
+  claim identical(@states, old @states)
+
   if @is_waiting(transfer) {
     @waiting.retain(request => request.transfer != transfer)
     queue.reallocate(@layout, edit @waiting, edit @active)
@@ -154,6 +160,9 @@ export fn Plant.next_order(edit self) -> Order? {
       transfer.gave(task) and is_lined_up(@layout, @states, transfer.route)
     }
   }
+
+  // **Interlock.** Only the plant program can say where a valve is.
+  claim @has_same_reports(old self)
 
   // **Interlock.** A valve's history gains just the order that's returned for it.
   claim @has_noted(old self, result)
@@ -306,6 +315,9 @@ export fn Plant.report_measurement(
     }
   }
 
+  // **Interlock.** Only the plant program can say where a valve is.
+  claim @has_same_reports(old self)
+
   // **Interlock.** After the opening measurement, a side branch needs a new order and then a new
   // report. No valve changes otherwise.
   claim if succeeds and result is none and was is some(before) and before.activity is :running(_) {
@@ -356,6 +368,9 @@ export fn Plant.report_ended(edit self, transfer: Int, job: Job) fails Refusal {
 
   // **Never lost.** A measured transfer keeps its route, and no other transfer is disturbed.
   claim @keeps_on_the_books(old self, transfer) and @keeps_others(old self, transfer)
+
+  // **Interlock.** Only the plant program can say where a valve is.
+  claim identical(@states, old @states)
 
   at = @find(transfer) else fail :no_such_transfer
   if @active[at].job() != job or @active[at].is_measuring() { fail :not_ordered }

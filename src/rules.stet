@@ -109,7 +109,12 @@ spec fn is_known(state: ValveState, position: Position) -> Bool {
     and valves.confirms(state.history, position)
 }
 
-// Says that the valve has had just this order, if it's for that valve, and is otherwise unchanged.
+spec fn Plant.has_same_reports(self, was: Plant) -> Bool {
+  @states.size == was.states.size
+    and every id, state in @states { state.reported == was.states[id].reported }
+}
+
+// Says that the valve that the order names has had that order, and that no other valve changed.
 spec fn Plant.has_noted(self, was: Plant, order: Order?) -> Bool {
   @states.size == was.states.size and every id, state in @states {
     match order {

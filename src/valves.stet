@@ -29,6 +29,7 @@ pub type ValveState {
   claim if @proof is :awaited { @history.last() != :report(@ordered) }
   // Nothing but a report can confirm a valve.
   claim every method except [report] { @proof is not :given or identical(self, old self) }
+  claim every method except [report] { @reported == old @reported }
 
 // Returns the position that was last ordered, or none if the valve has been doubted since.
 pub spec fn standing_order(history: [Event]) -> Position? {
