@@ -19,6 +19,7 @@ pub spec fn is_well_formed(layout: Layout, request: Request) -> Bool {
 pub spec fn is_routed(layout: Layout, transfer: Transfer) -> Bool {
   is_well_formed(layout, transfer.request)
     and transfer.route.fits(layout)
+    and transfer.route.is_pumped(layout)
     and transfer.route.places.first() == transfer.request.from
     and transfer.route.places.last() == transfer.request.to
     and layout.capacity(transfer.request.to) == transfer.capacity

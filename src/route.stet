@@ -23,6 +23,30 @@ pub spec fn Route.fits(self, layout: Layout) -> Bool {
     }
 }
 
+// Says that the route passes only suction pipes, then its pump, and then delivery pipes. So it has
+// no second pump, and no third vat.
+pub spec fn Route.is_pumped(self, layout: Layout) -> Bool {
+  any at, place in @places { place == @pump and is_pumped_at(layout, @places, at) }
+}
+
+spec fn is_pumped_at(layout: Layout, places: [Size], pump_at: Int) -> Bool {
+  2 <= pump_at < places.size - 2 and every at, place in places {
+    layout.places.get(place) is some(kind)
+      and if at == 0 or at == places.size - 1 {
+        kind is :vat(_)
+      } else {
+        kind
+          == if at < pump_at {
+            :suction_pipe
+          } else if at == pump_at {
+            :pump
+          } else {
+            :delivery_pipe
+          }
+      }
+  }
+}
+
 // Returns the places between the two vats, including the pump.
 pub fn Route.pipes(self) -> [Size] { @places[1..@places.size - 1] }
 
@@ -75,6 +99,7 @@ pub fn find(layout: Layout, from: Size, to: Size, is_free: [Bool]) -> Route? {
   require layout.places[from] is :vat(_), layout.places[to] is :vat(_), from != to
   claim if result is some(route) {
     route.fits(layout)
+      and route.is_pumped(layout)
       and route.places.first() == from
       and route.places.last() == to
       and every place in route.places { is_free[place] }
@@ -85,21 +110,35 @@ pub fn find(layout: Layout, from: Size, to: Size, is_free: [Bool]) -> Route? {
   if exits[from] is none { return none }
 
   var places: List<Size> = [from], valves = List<Size>(), pump: Size? = none, place = from
+  spec var pump_at = 0
   while place != to {
     invariant is_line(layout, places, valves) and places[0] == from and places[valves.size] == place
     invariant every passed in places { is_free[passed] }
     invariant place == to or exits[place] is not none
     invariant if pump is some(id) {
-      places.has(id) and layout.places.get(id) is some(:pump)
-    } else {
-      place == from or layout.places[place] is :suction_pipe
+      2 <= pump_at < places.size
+        and places[pump_at] == id
+        and layout.places[id] is :pump
+        and (place != to or pump_at < places.size - 2)
+    }
+
+    invariant every at in 1..places.size {
+      kind = layout.places[places[at]]
+      if pump is none or at < pump_at {
+        kind is :suction_pipe
+      } else if at > pump_at {
+        kind is :delivery_pipe or (at == valves.size and place == to)
+      }
     }
 
     valve = exits[place] else never
     place = layout.valves[valve].other_end(place)
     valves.push(valve)
     places.push(place)
-    if layout.places[place] is :pump { pump = place }
+    if layout.places[place] is :pump {
+      pump = place
+      spec pump_at = valves.size
+    }
   }
 
   branches = branches_of(layout, places, valves)
@@ -114,7 +153,7 @@ fn search_back(layout: Layout, from: Size, to: Size, is_free: [Bool]) -> List<Si
 
   var exits = List<Size?>.filled(layout.places.size, none), queue: List<Size> = [to], done = 0
   while done < queue.size {
-    invariant every id in queue { id < exits.size and (id == to or exits[id] is not none) }
+    invariant every id in queue { id < exits.size and is_on_the_way(layout, exits, to, id) }
 
     place = queue[done]
     done += 1
@@ -147,10 +186,15 @@ spec fn leads_on(layout: Layout, exits: [Size?], to: Size, is_free: [Bool]) -> B
       id < layout.valves.size and layout.valves[id].touches(place) and is_free[place] and {
         next = layout.valves[id].other_end(place)
         can_flow(layout.places[place], layout.places[next])
-          and (next == to or exits[next] is not none)
+          and is_on_the_way(layout, exits, to, next)
       }
     }
   }
+}
+
+spec fn is_on_the_way(layout: Layout, exits: [Size?], to: Size, place: Int) -> Bool {
+  place == to
+    or (exits.get(place) is some(some(_)) and layout.places.get(place) is not some(:vat(_)))
 }
 
 fn branches_of(layout: Layout, places: [Size], valves: [Size]) -> List<Size> {
