@@ -1,6 +1,7 @@
 # Notes
 
 ## Open questions
+- **Where should spirit go that's already in the pipes when a valve strays?** Rule 6 would keep it out of the receiving vat, since those pipes now need a rinse. But rule 4 wants it measured, and a rinse sends it to waste. So we drain it into the receiving vat. The record names the valve, unless something else had gone wrong first, such as a cancel.
 - **How does the plant say that a pump, a drain or a rinse has ended?** SPEC.md lists only requests, valve positions and measurements as reports. We added one more report, that a job has ended. The plant program meters the pump, and stops it at the requested amount.
 - **Which liquid is "next"?** We take it to be that of a waiting transfer which would get one of the same pipes as soon as they're free. A liquid that's requested later gets its rinse before its own opening measurement.
 - **Which liquids need a rinse?** SPEC.md doesn't say, so every change of liquid does, unless the plant program lists that change as harmless.

@@ -10,9 +10,9 @@ import ./src/layout { BadLayout, Layout, Place, Valve, max_liters }
 import ./src/order { Job, Order }
 import ./src/queue
 import ./src/record { Measurement, Outcome, Record, Request }
-import ./src/residue { HarmlessChange, Residues }
+import ./src/residue { HarmlessChange, Residue, Residues }
 import ./src/route { Route }
-import ./src/transfer { Transfer }
+import ./src/transfer { Transfer, note_stray_in }
 import ./src/valves { Position, ValveState }
 
 // Why a call was refused. A refused call changes nothing.
@@ -42,6 +42,9 @@ pub type Plant {
   // **Watched.** For as long as a job is left running, every valve on or beside its route was last
   // ordered and last reported where the job needs it.
   claim every transfer in @active { transfer.is_undisturbed(@states) }
+  // **Rinsed.** From its opening measurement to its drain, a transfer's pipes suit its liquid,
+  // unless something has gone wrong.
+  claim every transfer in @active { transfer.has_fit_pipes(@residues) }
 
 // Only the plant program can say where a valve is. This covers any call that's added later. Each
 // export says so too, since the C header lists a `claim every method` as unproved even when it's
@@ -63,6 +66,16 @@ export fn Plant.new(
   // **Interlock.** No valve starts out confirmed.
   claim if succeeds {
     every state in result.states { state.history.is_empty() }
+  }
+
+  // **Rinsed.** The pipes start as the plant program says, and only its changes are harmless.
+  claim if succeeds {
+    (every first in result.residues.by_place {
+      first == if are_pipes_clean { :clean } else { :unknown }
+    })
+      and every change: HarmlessChange {
+        result.residues.harmless.has(change) == harmless.has(change)
+      }
   }
 
   Plant {
@@ -95,6 +108,9 @@ export fn Plant.request(edit self, request: Request) fails Refusal {
 
   // **Interlock.** Only the plant program can say where a valve is.
   claim identical(@states, old @states)
+
+  // **Rinsed.** What's in the pipes stays as it was.
+  claim identical(@residues, old @residues)
 
   if @is_waiting(request.transfer) or @find(request.transfer) is not none { fail :number_in_use }
   if request.from == request.to
@@ -137,6 +153,9 @@ export fn Plant.cancel(edit self, transfer: Int) -> Bool fails Refusal {
   // **Interlock.** Only the plant program can say where a valve is.
   claim identical(@states, old @states)
 
+  // **Rinsed.** What's in the pipes stays as it was.
+  claim identical(@residues, old @residues)
+
   if @is_waiting(transfer) {
     @waiting.retain(request => request.transfer != transfer)
     queue.reallocate(@layout, edit @waiting, edit @active)
@@ -166,6 +185,37 @@ export fn Plant.next_order(edit self) -> Order? {
 
   // **Interlock.** A valve's history gains just the order that's returned for it.
   claim @has_noted(old self, result)
+
+  // **On the books.** A valve is opened only on the route of a transfer that has been measured.
+  claim if result is some(:open_valve(valve)) {
+    any transfer in @active {
+      transfer.route.valves.has(valve) and transfer.opening is not none
+    }
+  }
+
+  // **Rinsed.** Liquid is let only into pipes that need no rinse for it, and they're then noted as
+  // holding it. No other order changes what's in a pipe.
+  claim every transfer in @active {
+    if @lets_in(result, transfer) {
+      (old @residues).suit(transfer.route.pipes(), transfer.request.liquid)
+        and @residues.follow(
+          old @residues,
+          transfer.route.pipes(),
+          :left_by(transfer.request.liquid),
+        )
+    }
+  }
+
+  claim identical(@residues, old @residues)
+    or any transfer in @active { @lets_in(result, transfer) }
+
+  // **Rinsed.** A pump starts only if nothing but its own liquid has got into its pipes since then.
+  claim if result is some(:start(task)) and task.job is :pump {
+    any transfer in @active {
+      transfer.gave(task)
+        and (old @residues).are_left_by(transfer.route.pipes(), transfer.request.liquid)
+    }
+  }
 
   // **As requested.** A pump is ordered to move the liters that were requested, and only if the
   // opening measurement showed that much to send, and room for it.
@@ -218,6 +268,8 @@ export fn Plant.next_order(edit self) -> Order? {
   }
 
   for at in 0..@active.size {
+    invariant identical(self, old self)
+
     if @next_order_of(at) is some(order) { return order }
   }
 
@@ -250,13 +302,18 @@ export fn Plant.report_valve(edit self, valve: Int, position: Position) fails Re
     }
   }
 
+  // **Rinsed.** A valve that strays leaves the pipes around it needing a rinse.
+  claim if (old self).is_stray(valve, position) {
+    @has_suspected_pipes(old self, valve)
+  } else {
+    identical(@residues, old @residues)
+  }
+
   if not 0 <= valve < @states.size { fail :no_such_valve }
   if @states[valve].would_stray(position) {
     // Anything may have got through.
     @residues.set([@layout.valves[valve].a, @layout.valves[valve].b], :unknown)
-    for edit transfer in @active {
-      if transfer.route.depends_on(valve) { transfer.note_stray(valve, edit @residues) }
-    }
+    note_stray_in(edit @active, valve, edit @residues)
   }
 
   @states[valve].report(position)
@@ -326,6 +383,9 @@ export fn Plant.report_measurement(
     identical(@states, old @states)
   }
 
+  // **Rinsed.** What's in the pipes stays as it was.
+  claim identical(@residues, old @residues)
+
   // **Never lost.** A measured transfer keeps its route until it gives its record, and then it's
   // gone. No other transfer is disturbed.
   claim if succeeds and result is not none {
@@ -372,6 +432,14 @@ export fn Plant.report_ended(edit self, transfer: Int, job: Job) fails Refusal {
   // **Interlock.** Only the plant program can say where a valve is.
   claim identical(@states, old @states)
 
+  // **Rinsed.** Only a rinse that ran to its end makes pipes clean, and only those of its route.
+  claim if succeeds and job is :rinse and was is some(before) {
+    left = if before.activity is :running(_) { Residue.clean } else { :unknown }
+    @residues.follow(old @residues, before.route.pipes(), left)
+  } else {
+    identical(@residues, old @residues)
+  }
+
   at = @find(transfer) else fail :no_such_transfer
   if @active[at].job() != job or @active[at].is_measuring() { fail :not_ordered }
 
@@ -396,7 +464,12 @@ fn Plant.find(self, transfer: Int) -> Size? {
 
 fn Plant.next_order_of(edit self, at: Size) -> Order? {
   proved require at < @active.size
+  claim if result is none { identical(self, old self) }
+  claim every i, transfer in @active {
+    @lets_in(result, transfer) == (i == at and result == :open_valve(transfer.route.valves[0]))
+  }
 
+  proof route.leaves_once(@layout, @active[at].route)
   prove every i, other in @active {
     if i != at {
       (every id in other.route.valves {

@@ -7,7 +7,7 @@ pub type Residue = clean | left_by(Int) | unknown
 
 pub type Residues {
   pub readonly by_place: List<Residue>,  // A vat's entry is never read.
-  harmless: Set<HarmlessChange>,
+  pub readonly harmless: Set<HarmlessChange>,
 }
 
 pub fn Residues.new(place_count: Size, at_first: Residue, harmless: [HarmlessChange]) -> Residues {
@@ -17,6 +17,7 @@ pub fn Residues.new(place_count: Size, at_first: Residue, harmless: [HarmlessCha
 // Whether any of these pipes has to be rinsed before it carries the liquid.
 pub fn Residues.would_taint(self, pipes: [Size], liquid: Int) -> Bool {
   proved require every pipe in pipes { pipe < @by_place.size }
+  claim result == not @suit(pipes, liquid)
 
   pipes.any(pipe => match @by_place[pipe] {
     :clean => false
@@ -29,6 +30,29 @@ pub fn Residues.would_taint(self, pipes: [Size], liquid: Int) -> Bool {
 pub fn Residues.set(edit self, pipes: [Size], residue: Residue) {
   proved require every pipe in pipes { pipe < @by_place.size }
   claim @by_place.size == old @by_place.size
+  claim @follow(old self, pipes, residue)
 
   for pipe in pipes { @by_place[pipe] = residue }
+}
+
+// Says that each pipe is clean, or last held this liquid or one that it may follow.
+pub spec fn Residues.suit(self, pipes: [Size], liquid: Int) -> Bool {
+  every pipe in pipes {
+    @by_place.get(pipe) is some(:clean)
+      or (@by_place.get(pipe) is some(:left_by(earlier))
+        and (earlier == liquid or @harmless.has(HarmlessChange { earlier, later: liquid })))
+  }
+}
+
+pub spec fn Residues.are_left_by(self, pipes: [Size], liquid: Int) -> Bool {
+  every pipe in pipes { @by_place.get(pipe) == :left_by(liquid) }
+}
+
+// Says that these pipes now have this residue, and that nothing else has changed.
+pub spec fn Residues.follow(self, before: Residues, pipes: [Size], residue: Residue) -> Bool {
+  identical(@harmless, before.harmless)
+    and @by_place.size == before.by_place.size
+    and every place, now in @by_place {
+      now == if pipes.has(place) { residue } else { before.by_place[place] }
+    }
 }

@@ -68,6 +68,12 @@ pub proof fn share_only_branches(layout: Layout, one: Route, other: Route) {
   claim every id in other.valves { not one.branches.has(id) }
 }
 
+// Only a route's first valve touches its sending vat.
+pub proof fn leaves_once(layout: Layout, route: Route) {
+  require route.fits(layout), route.is_pumped(layout), route.places.first() != route.places.last()
+  claim every at, id in route.valves { layout.valves[id].touches(route.places[0]) == (at == 0) }
+}
+
 spec fn is_line(layout: Layout, places: [Size], valves: [Size]) -> Bool {
   places.size == valves.size + 1
     and (every place in places { place < layout.places.size })

@@ -82,6 +82,31 @@ spec fn is_beside(layout: Layout, valve: Int, line: Route) -> Bool {
   layout.valves.get(valve) is some(ends) and route.touches_any(ends, line.places)
 }
 
+// Says that the pipes that a stray valve could have let something into need a rinse, and that no
+// other has changed. Those are the two that it joins, and all of any measured transfer's beside it.
+spec fn Plant.has_suspected_pipes(self, was: Plant, valve: Int) -> Bool {
+  identical(@residues.harmless, was.residues.harmless)
+    and @residues.by_place.size == was.residues.by_place.size
+    and @layout.valves.get(valve) is some(ends)
+    and every place, residue in @residues.by_place {
+      is_suspect = ends.a == place or ends.b == place or any transfer in was.active {
+        transfer.opening is not none
+          and is_beside(@layout, valve, transfer.route)
+          and transfer.route.pipes().has(place)
+      }
+
+      residue == if is_suspect { :unknown } else { was.residues.by_place[place] }
+    }
+}
+
+// Says that the order opens the valve of this transfer's sending vat, which lets its liquid in.
+spec fn Plant.lets_in(self, order: Order?, transfer: Transfer) -> Bool {
+  order is some(:open_valve(valve))
+    and transfer.route.valves.has(valve)
+    and @layout.valves.get(valve) is some(ends)
+    and (ends.a == transfer.request.from or ends.b == transfer.request.from)
+}
+
 spec fn outcome_of_opening(layout: Layout, request: Request, opening: Measurement) -> Outcome {
   if request.liters > opening.from { return :too_little }
   if layout.capacity(request.to) is some(capacity) and request.liters <= capacity - opening.to {

@@ -74,7 +74,8 @@ pub fn Transfer.next_order(
   edit states: [ValveState],
   edit residues: Residues,
 ) -> Order? {
-  proved require @route.is_within(states.size), @has_pipes_in(residues)
+  proved require @route.is_within(states.size), @has_pipes_in(residues), @has_fit_pipes(residues)
+  proved require not @route.valves[1..].has(@route.valves[0])
 
   // It moves only its own valves, apart from shutting its branches.
   claim every id, state in states {
@@ -86,6 +87,18 @@ pub fn Transfer.next_order(
   }
 
   claim if (old self).is_undisturbed(old states) { @is_undisturbed(states) }
+  claim if result is none {
+    self == old self and identical(states, old states) and identical(residues, old residues)
+  }
+
+  claim if result is some(:open_valve(valve)) { @route.valves.has(valve) and @opening is not none }
+  claim @has_fit_pipes(residues)
+  claim if result == :open_valve(@route.valves[0]) {
+    (old residues).suit(@route.pipes(), @request.liquid)
+      and residues.follow(old residues, @route.pipes(), :left_by(@request.liquid))
+  } else {
+    identical(residues, old residues)
+  }
 
   match @activity {
     :setting_valves => @set_valves(edit states, edit residues)
@@ -152,12 +165,60 @@ pub fn Transfer.end_job(edit self, edit residues: Residues, does_next_need_rinse
 
 // Responds to a valve of the route, or a branch, that has left its place.
 pub fn Transfer.note_stray(edit self, valve: Size, edit residues: Residues) {
-  proved require @has_pipes_in(residues)
+  proved require @has_pipes_in(residues), @stage is not :over
+  claim @is_faulted_from(old self, valve)
+  claim residues.follow(old residues, if @opening is none { [] } else { @route.pipes() }, :unknown)
 
   // Once the route has been opened, whatever got in may be anywhere along it.
   if @stage is not :preparing { residues.set(@route.pipes(), :unknown) }
   @break_off()
   if @opening is not none and @outcome is :pumped { @outcome = :valve_fault(valve) }
+}
+
+// Tells each transfer that depends on this valve that it has left its place.
+pub fn note_stray_in(edit transfers: [Transfer], valve: Size, edit residues: Residues) {
+  proved require every each in transfers { each.has_pipes_in(residues) and each.stage is not :over }
+  claim every at, before in old transfers { transfers[at].has_met_stray(before, valve) }
+  claim residues.by_place.size == old residues.by_place.size
+  claim identical(residues.harmless, old residues.harmless)
+  claim every place, residue in residues.by_place {
+    residue
+      == if is_exposed(old transfers, valve, place) {
+        :unknown
+      } else {
+        (old residues).by_place[place]
+      }
+  }
+
+  for at in 0..transfers.size {
+    invariant every i, before in old transfers {
+      if i < at { transfers[i].has_met_stray(before, valve) } else { transfers[i] == before }
+    }
+
+    invariant residues.by_place.size == old residues.by_place.size
+    invariant identical(residues.harmless, old residues.harmless)
+    invariant every place, residue in residues.by_place {
+      residue
+        == if is_exposed((old transfers)[..at], valve, place) {
+          :unknown
+        } else {
+          (old residues).by_place[place]
+        }
+    }
+
+    if transfers[at].route.depends_on(valve) { transfers[at].note_stray(valve, edit residues) }
+  }
+}
+
+pub spec fn Transfer.has_met_stray(self, before: Transfer, valve: Size) -> Bool {
+  if before.route.depends_on(valve) { @is_faulted_from(before, valve) } else { self == before }
+}
+
+// Says that the place is a pipe of a measured transfer that depends on this valve.
+pub spec fn is_exposed(transfers: [Transfer], valve: Size, place: Int) -> Bool {
+  any each in transfers {
+    each.opening is not none and each.route.depends_on(valve) and each.route.pipes().has(place)
+  }
 }
 
 // Gives up what's left of the pumping. What has been measured still has to be accounted for.
@@ -333,6 +394,16 @@ pub spec fn Transfer.is_undisturbed(self, states: [ValveState]) -> Bool {
       and every i, valve in @route.valves {
         states[valve].is_at(if i < @shut_count() { :shut } else { :open })
       }
+  }
+}
+
+// Says that while nothing has gone wrong, the pipes suit the liquid from the opening measurement
+// on, and have held nothing else since it was let in.
+pub spec fn Transfer.has_fit_pipes(self, residues: Residues) -> Bool {
+  if @activity is :running(:opening_measurement) or @stage is :proving {
+    residues.suit(@route.pipes(), @request.liquid)
+  } else if @stage is :pumping | :draining and @outcome is :pumped {
+    residues.are_left_by(@route.pipes(), @request.liquid)
   }
 }
 
