@@ -186,10 +186,13 @@ export fn Plant.next_order(edit self) -> Order? {
   // **Interlock.** A valve's history gains just the order that's returned for it.
   claim @has_noted(old self, result)
 
-  // **On the books.** A valve is opened only on the route of a transfer that has been measured.
+  // **On the books.** A valve is opened only on the route of a transfer that has been measured, and
+  // only while that route's side branches are confirmed shut.
   claim if result is some(:open_valve(valve)) {
     any transfer in @active {
-      transfer.route.valves.has(valve) and transfer.opening is not none
+      transfer.route.valves.has(valve)
+        and transfer.opening is not none
+        and every id in transfer.route.branches { is_known(@states[id], :shut) }
     }
   }
 
@@ -242,6 +245,20 @@ export fn Plant.next_order(edit self) -> Order? {
     }
   }
 
+  // **On the books.** A rinse starts only with every valve confirmed shut, so that no vat is open
+  // to it. A drain starts only with the way to the receiving vat confirmed open, and all else shut.
+  claim if result is some(:start(task)) and task.job is :rinse | :drain {
+    any transfer in @active {
+      open = if task.job is :drain { transfer.route.valves[1..] } else { [] }
+      transfer.gave(task) and is_open_only_at(@layout, @states, transfer.route, open)
+    }
+  }
+
+  // **Acted on.** There's no order only if each transfer is waiting for the plant to answer one.
+  claim if result is none {
+    every transfer in @active { transfer.awaits_answer(@states) }
+  }
+
   // **Watched.** A job that has to stop is stopped before anything else is ordered.
   claim if (old @active).any(transfer => transfer.activity is :to_stop(_)) {
     result is some(:stop(_))
@@ -269,6 +286,7 @@ export fn Plant.next_order(edit self) -> Order? {
 
   for at in 0..@active.size {
     invariant identical(self, old self)
+    invariant every done in 0..at { @active[done].awaits_answer(@states) }
 
     if @next_order_of(at) is some(order) { return order }
   }
@@ -464,7 +482,10 @@ fn Plant.find(self, transfer: Int) -> Size? {
 
 fn Plant.next_order_of(edit self, at: Size) -> Order? {
   proved require at < @active.size
-  claim if result is none { identical(self, old self) }
+  claim if result is none {
+    identical(self, old self) and @active[at].awaits_answer(@states)
+  }
+
   claim every i, transfer in @active {
     @lets_in(result, transfer) == (i == at and result == :open_valve(transfer.route.valves[0]))
   }

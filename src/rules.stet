@@ -119,8 +119,12 @@ spec fn outcome_of_opening(layout: Layout, request: Request, opening: Measuremen
 // Says that each of the layout's valves that's on the route is open, and each other one that
 // touches the route is shut.
 spec fn is_lined_up(layout: Layout, states: [ValveState], line: Route) -> Bool {
+  is_open_only_at(layout, states, line, line.valves)
+}
+
+spec fn is_open_only_at(layout: Layout, states: [ValveState], line: Route, open: [Size]) -> Bool {
   states.size == layout.valves.size and every id, valve in layout.valves {
-    if line.valves.has(id) {
+    if open.has(id) {
       is_known(states[id], :open)
     } else if line.places.has(valve.a) or line.places.has(valve.b) {
       is_known(states[id], :shut)

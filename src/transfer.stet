@@ -91,6 +91,7 @@ pub fn Transfer.next_order(
     self == old self and identical(states, old states) and identical(residues, old residues)
   }
 
+  claim if result is none and @stage is not :over { @awaits_answer(states) }
   claim if result is some(:open_valve(valve)) { @route.valves.has(valve) and @opening is not none }
   claim @has_fit_pipes(residues)
   claim if result == :open_valve(@route.valves[0]) {
@@ -395,6 +396,13 @@ pub spec fn Transfer.is_undisturbed(self, states: [ValveState]) -> Bool {
         states[valve].is_at(if i < @shut_count() { :shut } else { :open })
       }
   }
+}
+
+// Says that the plant has yet to answer the transfer's job, or else an order for one of its valves.
+pub spec fn Transfer.awaits_answer(self, states: [ValveState]) -> Bool {
+  @activity is :running(_) | :stopping(_)
+    or (@activity is :setting_valves
+      and any id, state in states { @route.depends_on(id) and state.is_awaited() })
 }
 
 // Says that while nothing has gone wrong, the pipes suit the liquid from the opening measurement

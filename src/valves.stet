@@ -101,3 +101,8 @@ pub spec fn ValveState.follows(self, before: ValveState, event: Event) -> Bool {
 pub spec fn ValveState.is_doubted_from(self, before: ValveState) -> Bool {
   @history.last() == :doubt and @reported == before.reported and @ordered == before.ordered
 }
+
+// Says that the valve has been given an order, and isn't yet confirmed.
+pub spec fn ValveState.is_awaited(self) -> Bool {
+  @proof is :awaited and standing_order(@history) == @ordered and not confirms(@history, @ordered)
+}
