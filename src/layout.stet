@@ -31,6 +31,7 @@ pub type Layout {
   claim every place, ids in @valves_at {
     every id in ids { id < @valves.size and @valves[id].touches(place) }
   }
+  claim every id, valve in @valves { @valves_at[valve.a].has(id) and @valves_at[valve.b].has(id) }
 
 pub fn Layout.new(places: [Place], valves: [Valve]) -> Layout fails BadLayout {
   claim if succeeds { result.places == places and result.valves == valves }

@@ -47,6 +47,25 @@ spec fn is_pumped_at(layout: Layout, places: [Size], pump_at: Int) -> Bool {
   }
 }
 
+// Any line of places and valves that might be a route, whether or not the search would find it.
+pub spec data Way { places: List<Size>, valves: List<Size>, pump_at: Int }
+
+pub spec fn Way.leads(self, layout: Layout, from: Int, to: Int) -> Bool {
+  is_line(layout, @places, @valves)
+    and is_pumped_at(layout, @places, @pump_at)
+    and @places.first() == from
+    and @places.last() == to
+}
+
+// Says that each way from one vat to the other has a place that isn't free.
+pub spec fn is_blocked(layout: Layout, from: Int, to: Int, is_free: [Bool]) -> Bool {
+  every way: Way {
+    if way.leads(layout, from, to) {
+      any place in way.places { is_free.get(place) == false }
+    }
+  }
+}
+
 // Returns the places between the two vats, including the pump.
 pub fn Route.pipes(self) -> [Size] { @places[1..@places.size - 1] }
 
@@ -111,9 +130,21 @@ pub fn find(layout: Layout, from: Size, to: Size, is_free: [Bool]) -> Route? {
       and every place in route.places { is_free[place] }
   }
 
+  claim if result is none {
+    is_blocked(layout, from, to, is_free)
+  } else {
+    any way: Way { way.leads(layout, from, to) }
+  }
+
   if not is_free[from] or not is_free[to] { return none }
   exits = search_back(layout, from, to, is_free)
-  if exits[from] is none { return none }
+  if exits[from] is none {
+    prove is_blocked(layout, from, to, is_free) by {
+      misses_no_way(layout, exits, from, to, is_free)
+    }
+
+    return none
+  }
 
   var places: List<Size> = [from], valves = List<Size>(), pump: Size? = none, place = from
   spec var pump_at = 0
@@ -147,6 +178,7 @@ pub fn find(layout: Layout, from: Size, to: Size, is_free: [Bool]) -> Route? {
     }
   }
 
+  prove Way { places, valves, pump_at }.leads(layout, from, to)
   branches = branches_of(layout, places, valves)
   Route { places, valves, branches, pump: pump else never }
 }
@@ -156,15 +188,39 @@ pub fn find(layout: Layout, from: Size, to: Size, is_free: [Bool]) -> Route? {
 fn search_back(layout: Layout, from: Size, to: Size, is_free: [Bool]) -> List<Size?> {
   require is_free.size == layout.places.size, to < layout.places.size
   claim leads_on(layout, result, to, is_free)
+  claim if result.get(from) is some(none) { is_exhausted(layout, result, from, to, is_free) }
 
   var exits = List<Size?>.filled(layout.places.size, none), queue: List<Size> = [to], done = 0
   while done < queue.size {
     invariant every id in queue { id < exits.size and is_on_the_way(layout, exits, to, id) }
+    invariant every id in 0..exits.size {
+      if is_on_the_way(layout, exits, to, id) { queue.has(id) }
+    }
+
+    invariant every at in 0..done {
+      every valve in layout.valves_at[queue[at]] {
+        is_tried(layout, exits, from, is_free, queue[at], valve)
+      }
+    }
 
     place = queue[done]
     done += 1
-    for valve in layout.valves_at[place] {
+    for tried, valve in layout.valves_at[place] {
       invariant leads_on(layout, exits, to, is_free)
+      invariant done <= queue.size and queue[done - 1] == place
+      invariant every id in 0..exits.size {
+        if is_on_the_way(layout, exits, to, id) { queue.has(id) }
+      }
+
+      invariant every at in 0..done - 1 {
+        every id in layout.valves_at[queue[at]] {
+          is_tried(layout, exits, from, is_free, queue[at], id)
+        }
+      }
+
+      invariant every id in layout.valves_at[place][..tried] {
+        is_tried(layout, exits, from, is_free, place, id)
+      }
 
       upstream = layout.valves[valve].other_end(place)
       if exits[upstream] is not none or not is_free[upstream] { continue }
@@ -201,6 +257,77 @@ spec fn leads_on(layout: Layout, exits: [Size?], to: Size, is_free: [Bool]) -> B
 spec fn is_on_the_way(layout: Layout, exits: [Size?], to: Size, place: Int) -> Bool {
   place == to
     or (exits.get(place) is some(some(_)) and layout.places.get(place) is not some(:vat(_)))
+}
+
+// Says that the search has tried each valve of each place that it reached.
+spec fn is_exhausted(
+  layout: Layout,
+  exits: [Size?],
+  from: Size,
+  to: Size,
+  is_free: [Bool],
+) -> Bool {
+  every place, ids in layout.valves_at {
+    if is_on_the_way(layout, exits, to, place) {
+      every id in ids { is_tried(layout, exits, from, is_free, place, id) }
+    }
+  }
+}
+
+// Says that if liquid could come to the place through this valve, it comes from a third vat, or
+// from somewhere else that the search has reached.
+spec fn is_tried(
+  layout: Layout,
+  exits: [Size?],
+  from: Size,
+  is_free: [Bool],
+  place: Int,
+  id: Int,
+) -> Bool {
+  valve = layout.valves.get(id) else return false
+  upstream = valve.other_end(place)
+  if is_free.get(upstream) == true
+      and layout.places.get(upstream) is some(source)
+      and layout.places.get(place) is some(sink)
+      and can_flow(source, sink) {
+    exits.get(upstream) is some(some(_)) or (upstream != from and source is :vat(_))
+  }
+}
+
+proof fn misses_no_way(layout: Layout, exits: [Size?], from: Size, to: Size, is_free: [Bool]) {
+  require is_free.size == layout.places.size, exits.get(from) is some(none)
+  require is_exhausted(layout, exits, from, to, is_free)
+  claim is_blocked(layout, from, to, is_free)
+
+  prove every way: Way {
+    if way.leads(layout, from, to) and (every place in way.places { is_free[place] }) {
+      exits.get(way.places[0]) is some(some(_))
+    }
+  } by {
+    reaches(layout, exits, is_free, way, from, to, 0)
+  }
+}
+
+// A search that was exhausted has reached each place of a free way, working back from its end.
+proof fn reaches(
+  layout: Layout,
+  exits: [Size?],
+  is_free: [Bool],
+  way: Way,
+  from: Size,
+  to: Size,
+  at: Int,
+) {
+  require is_free.size == layout.places.size, is_exhausted(layout, exits, from, to, is_free)
+  require way.leads(layout, from, to), every place in way.places { is_free[place] }
+  require 0 <= at < way.valves.size
+  claim exits.get(way.places[at]) is some(some(_))
+  decreases way.valves.size - at
+
+  if at + 1 < way.valves.size { reaches(layout, exits, is_free, way, from, to, at + 1) }
+  prove is_on_the_way(layout, exits, to, way.places[at + 1])
+  prove layout.valves_at[way.places[at + 1]].has(way.valves[at])
+  prove is_tried(layout, exits, from, is_free, way.places[at + 1], way.valves[at])
 }
 
 fn branches_of(layout: Layout, places: [Size], valves: [Size]) -> List<Size> {

@@ -11,11 +11,9 @@ spec fn Plant.knows(self, number: Int) -> Bool {
   @under_way(number) is not none or any request in @waiting { request.transfer == number }
 }
 
-// Says that the search finds a route for this request when every place is free.
+// Says that the layout has a way between the request's vats, through one pump.
 spec fn can_be_routed(layout: Layout, request: Request) -> Bool {
-  queue.is_between_vats(layout, request)
-    and route.find(layout, request.from, request.to, List.filled(layout.places.size, true))
-      is not none
+  any way: route.Way { way.leads(layout, request.from, request.to) }
 }
 
 // Says that the transfer is done with the job that it had, and is at the stage that comes next. If
