@@ -37,6 +37,9 @@ pub type Plant {
   claim every transfer in @active { queue.is_routed(@layout, transfer) }
   claim every transfer in @active { transfer.stage is not :over }
   claim queue.are_numbered_apart(@waiting, @active)
+  // **In turn.** A request waits only while each of its routes has a place that a transfer holds,
+  // or a vat that an older request is waiting for.
+  claim queue.are_held_up(@layout, @waiting, @active)
   // **Kept apart.** Two transfers never share a pipe, a pump or a vat.
   claim queue.are_apart(@active)
   // **Watched.** For as long as a job is left running, every valve on or beside its route was last
@@ -103,6 +106,9 @@ export fn Plant.request(edit self, request: Request) fails Refusal {
 
   claim if fails { identical(self, old self) }
 
+  // **In turn.** It joins the back of the queue.
+  claim if succeeds { queue.is_served_in_turn(old @waiting + [request], @waiting) }
+
   // **Never lost.** No other transfer is disturbed.
   claim @keeps_others(old self, request.transfer)
 
@@ -146,6 +152,9 @@ export fn Plant.cancel(edit self, transfer: Int) -> Bool fails Refusal {
   }
 
   claim if fails { identical(self, old self) }
+
+  // **In turn.** No request overtakes an older one for either of its vats.
+  claim queue.is_served_in_turn((old @waiting).filter(each => each.transfer != transfer), @waiting)
 
   // **Never lost.** A measured transfer keeps its route, and no other transfer is disturbed.
   claim @keeps_on_the_books(old self, transfer) and @keeps_others(old self, transfer)
@@ -404,6 +413,9 @@ export fn Plant.report_measurement(
   // **Rinsed.** What's in the pipes stays as it was.
   claim identical(@residues, old @residues)
 
+  // **In turn.** No request overtakes an older one for either of its vats.
+  claim queue.is_served_in_turn(old @waiting, @waiting)
+
   // **Never lost.** A measured transfer keeps its route until it gives its record, and then it's
   // gone. No other transfer is disturbed.
   claim if succeeds and result is not none {
@@ -443,6 +455,9 @@ export fn Plant.report_ended(edit self, transfer: Int, job: Job) fails Refusal {
 
   claim if succeeds and was is some(before) { @has_ended_job_of(before) }
   claim if fails { identical(self, old self) }
+
+  // **In turn.** No request overtakes an older one for either of its vats.
+  claim queue.is_served_in_turn(old @waiting, @waiting)
 
   // **Never lost.** A measured transfer keeps its route, and no other transfer is disturbed.
   claim @keeps_on_the_books(old self, transfer) and @keeps_others(old self, transfer)

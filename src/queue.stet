@@ -2,7 +2,7 @@
 
 import ./layout { Layout }
 import ./record { Request }
-import ./route
+import ./route { Way }
 import ./transfer { Transfer }
 
 pub spec fn is_between_vats(layout: Layout, request: Request) -> Bool {
@@ -42,12 +42,51 @@ pub spec fn are_numbered_apart(waiting: [Request], active: [Transfer]) -> Bool {
     }
 }
 
+// Says that each way for each waiting request has a place that a transfer holds, or a vat that an
+// older request is waiting for.
+pub spec fn are_held_up(layout: Layout, waiting: [Request], active: [Transfer]) -> Bool {
+  every at, request in waiting {
+    every way: Way {
+      if way.leads(layout, request.from, request.to) {
+        any place in way.places {
+          is_held(active, place) or any older in 0..at { names(waiting[older], place) }
+        }
+      }
+    }
+  }
+}
+
+// Says that what's left of a line of requests is in the same order, and that none of them has been
+// overtaken by a request for either of its vats.
+pub spec fn is_served_in_turn(line: [Request], left: [Request]) -> Bool {
+  left == line.filter(request => left.has(request)) and every at, later in line {
+    every older in 0..at {
+      if left.has(line[older]) and not left.has(later) { not shares_a_vat(line[older], later) }
+    }
+  }
+}
+
+spec fn is_held(transfers: [Transfer], place: Int) -> Bool {
+  any transfer in transfers { transfer.route.places.has(place) }
+}
+
+spec fn names(request: Request, vat: Int) -> Bool { request.from == vat or request.to == vat }
+
+spec fn shares_a_vat(one: Request, other: Request) -> Bool {
+  names(one, other.from) or names(one, other.to)
+}
+
+spec fn is_started(transfers: [Transfer], request: Request) -> Bool {
+  any transfer in transfers { transfer.request.transfer == request.transfer }
+}
+
 // Frees the routes of transfers that are over, and starts the requests that now can.
 pub fn reallocate(layout: Layout, edit waiting: List<Request>, edit active: List<Transfer>) {
   proved require every request in waiting { is_well_formed(layout, request) }
   proved require every transfer in active { is_routed(layout, transfer) }
   proved require are_apart(active), are_numbered_apart(waiting, active)
   claim are_apart(active) and are_numbered_apart(waiting, active)
+  claim are_held_up(layout, waiting, active) and is_served_in_turn(old waiting, waiting)
   claim every transfer in old active { transfer.stage is :over or active.has(transfer) }
   claim every transfer in active {
     is_routed(layout, transfer)
@@ -73,6 +112,7 @@ pub fn free_places(layout: Layout, transfers: [Transfer]) -> List<Bool> {
   proved require every transfer in transfers { transfer.route.fits(layout) }
   claim result.size == layout.places.size
   claim every transfer in transfers { is_taken(transfer.route.places, result) }
+  claim every place, flag in result { flag or is_held(transfers, place) }
 
   var is_free = List.filled(layout.places.size, true)
   for transfer in transfers { take_places(transfer.route.places, edit is_free) }
@@ -84,13 +124,26 @@ pub fn free_places(layout: Layout, transfers: [Transfer]) -> List<Bool> {
 pub fn plan(layout: Layout, waiting: [Request], is_free: [Bool]) -> List<Transfer> {
   proved require is_free.size == layout.places.size
   proved require every request in waiting { is_well_formed(layout, request) }
+  proved require are_numbered_apart(waiting, [])
   claim are_apart(result)
+  claim every at in 0..waiting.size { has_had_its_turn(layout, waiting, at, is_free, result) }
   claim every transfer in result {
     is_fresh(layout, transfer, is_free) and waiting.has(transfer.request)
   }
 
   var starting = List<Transfer>(), is_left = copy is_free
-  for request in waiting {
+  for at, request in waiting {
+    invariant every transfer in starting { waiting[..at].has(transfer.request) }
+    invariant every place, flag in is_left {
+      flag or is_kept_from(waiting, at, is_free, starting, place)
+    }
+
+    invariant every older in 0..at {
+      is_started(starting, waiting[older])
+        or is_taken([waiting[older].from, waiting[older].to], is_left)
+    }
+
+    invariant every older in 0..at { has_had_its_turn(layout, waiting, older, is_free, starting) }
     invariant every place, flag in is_left {
       if flag { is_free[place] }
     }
@@ -109,6 +162,41 @@ pub fn plan(layout: Layout, waiting: [Request], is_free: [Bool]) -> List<Transfe
   }
 
   starting
+}
+
+// Says that the request at this position either starts, and takes no vat from an older one that
+// doesn't, or else has no way left to it.
+spec fn has_had_its_turn(
+  layout: Layout,
+  waiting: [Request],
+  at: Int,
+  is_free: [Bool],
+  starting: [Transfer],
+) -> Bool {
+  request = waiting.get(at) else return false
+  if is_started(starting, request) {
+    every older in 0..at {
+      is_started(starting, waiting[older]) or not shares_a_vat(waiting[older], request)
+    }
+  } else {
+    every way: Way {
+      if way.leads(layout, request.from, request.to) {
+        any place in way.places { is_kept_from(waiting, at, is_free, starting, place) }
+      }
+    }
+  }
+}
+
+spec fn is_kept_from(
+  waiting: [Request],
+  at: Int,
+  is_free: [Bool],
+  starting: [Transfer],
+  place: Int,
+) -> Bool {
+  is_free.get(place) == false or is_held(starting, place) or any i, older in waiting {
+    i < at and names(older, place) and not is_started(starting, older)
+  }
 }
 
 spec fn is_fresh(layout: Layout, transfer: Transfer, is_free: [Bool]) -> Bool {
