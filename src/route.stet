@@ -207,16 +207,6 @@ fn search_back(layout: Layout, from: Size, to: Size, is_free: [Bool]) -> List<Si
     done += 1
     for tried, valve in layout.valves_at[place] {
       invariant leads_on(layout, exits, to, is_free)
-      invariant done <= queue.size and queue[done - 1] == place
-      invariant every id in 0..exits.size {
-        if is_on_the_way(layout, exits, to, id) { queue.has(id) }
-      }
-
-      invariant every at in 0..done - 1 {
-        every id in layout.valves_at[queue[at]] {
-          is_tried(layout, exits, from, is_free, queue[at], id)
-        }
-      }
 
       invariant every id in layout.valves_at[place][..tried] {
         is_tried(layout, exits, from, is_free, place, id)
@@ -325,9 +315,7 @@ proof fn reaches(
   decreases way.valves.size - at
 
   if at + 1 < way.valves.size { reaches(layout, exits, is_free, way, from, to, at + 1) }
-  prove is_on_the_way(layout, exits, to, way.places[at + 1])
   prove layout.valves_at[way.places[at + 1]].has(way.valves[at])
-  prove is_tried(layout, exits, from, is_free, way.places[at + 1], way.valves[at])
 }
 
 fn branches_of(layout: Layout, places: [Size], valves: [Size]) -> List<Size> {

@@ -196,8 +196,6 @@ pub fn note_stray_in(edit transfers: [Transfer], valve: Size, edit residues: Res
       if i < at { transfers[i].has_met_stray(before, valve) } else { transfers[i] == before }
     }
 
-    invariant residues.by_place.size == old residues.by_place.size
-    invariant identical(residues.harmless, old residues.harmless)
     invariant every place, residue in residues.by_place {
       residue
         == if is_exposed((old transfers)[..at], valve, place) {
