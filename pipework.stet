@@ -6,13 +6,13 @@ must not panic
 
 part src/rules
 
-import ./src/layout { BadLayout, Layout, Place, Valve, max_liters }
+import ./src/layout { BadLayout, Layout, Place, Valve, is_sound, max_liters }
 import ./src/order { Job, Order }
 import ./src/queue
 import ./src/record { Measurement, Outcome, Record, Request }
 import ./src/residue { HarmlessChange, Residue, Residues }
 import ./src/route { Route }
-import ./src/transfer { Transfer, note_stray_in }
+import ./src/transfer { Transfer, have_noted, note_stray_in }
 import ./src/valves { Position, ValveState }
 
 // Why a call was refused. A refused call changes nothing.
@@ -62,9 +62,12 @@ export fn Plant.new(
   harmless: [HarmlessChange],
   are_pipes_clean: Bool,
 ) -> Plant fails BadLayout {
+  claim succeeds == is_sound(places, valves)
   claim if succeeds {
     result.layout.places == places and result.layout.valves == valves
   }
+
+  claim if succeeds { result.waiting.is_empty() and result.active.is_empty() }
 
   // **Interlock.** No valve starts out confirmed.
   claim if succeeds {
@@ -193,7 +196,7 @@ export fn Plant.next_order(edit self) -> Order? {
   claim @has_same_reports(old self)
 
   // **Interlock.** A valve's history gains just the order that's returned for it.
-  claim @has_noted(old self, result)
+  claim have_noted(@states, old @states, result)
 
   // **On the books.** A valve is opened only on the route of a transfer that has been measured, and
   // only while that route's side branches are confirmed shut.
@@ -284,6 +287,11 @@ export fn Plant.next_order(edit self) -> Order? {
   // **Never lost.** Every transfer keeps its route, or its place in the queue.
   claim @keeps_all(old self)
 
+  // **In order.** No stage is skipped. Only the order that lets the liquid in moves a transfer on.
+  claim every at, before in old @active {
+    @active[at].stage == if @lets_in(result, before) { :pumping } else { before.stage }
+  }
+
   // **First fault.** Giving orders changes no transfer's outcome, and doesn't count as measuring.
   claim every at, before in old @active {
     @active[at].outcome == before.outcome and @active[at].opening == before.opening
@@ -368,7 +376,7 @@ export fn Plant.report_measurement(
   claim if succeeds and was is some(before) {
     match before.activity {
       :running(:closing_measurement) => result is not none
-      :running(_) => result is not none or @under_way(transfer)?.opening == measurement
+      :running(_) => result is not none or @has_measured(before, measurement)
       else => result is none and @has_ended_job_of(before)
     }
   }
@@ -481,12 +489,20 @@ export fn Plant.report_ended(edit self, transfer: Int, job: Job) fails Refusal {
 
 // Whether the transfer has been requested, and has no route yet.
 export fn Plant.is_waiting(self, transfer: Int) -> Bool {
+  claim result == (@knows(transfer) and @under_way(transfer) is none)
+
   @waiting.any(request => request.transfer == transfer)
 }
 
 // Returns the places that a transfer holds, in the order of flow. There are none while it waits, or
 // once it's over.
 export fn Plant.route(self, transfer: Int) -> List<Size> {
+  claim if @under_way(transfer) is some(holder) {
+    result == holder.route.places
+  } else {
+    result.is_empty()
+  }
+
   at = @find(transfer) else return []
   @active[at].route.places
 }

@@ -34,6 +34,7 @@ pub type Layout {
   claim every id, valve in @valves { @valves_at[valve.a].has(id) and @valves_at[valve.b].has(id) }
 
 pub fn Layout.new(places: [Place], valves: [Valve]) -> Layout fails BadLayout {
+  claim succeeds == is_sound(places, valves)
   claim if succeeds { result.places == places and result.valves == valves }
 
   if places.find_where(has_bad_capacity) is some(vat) { fail :bad_capacity(vat) }
@@ -58,8 +59,26 @@ pub fn Layout.new(places: [Place], valves: [Valve]) -> Layout fails BadLayout {
   Layout { places, valves, valves_at }
 }
 
+// Says that each capacity is in range, and that each valve joins two places, with a pipe on the
+// other side of any pump.
+pub spec fn is_sound(places: [Place], valves: [Valve]) -> Bool {
+  (every place in places {
+    if place is :vat(liters) { 0 <= liters <= max_liters }
+  })
+    and every valve in valves {
+      valve.a != valve.b and match (places.get(valve.a), places.get(valve.b)) {
+        (none, _) | (_, none) => false
+        (some(:pump), some(other)) | (some(other), some(:pump)) =>
+          other is :suction_pipe | :delivery_pipe
+        else => true
+      }
+    }
+}
+
 // Returns none if there's no such place, or it isn't a vat.
 pub fn Layout.capacity(self, place: Int) -> Int? {
+  claim every liters: Int { (result == liters) == (@places.get(place) == :vat(liters)) }
+
   :vat(liters) = try @places.get(place) else return none
   liters
 }

@@ -31,19 +31,13 @@ pub spec fn Route.is_pumped(self, layout: Layout) -> Bool {
 
 spec fn is_pumped_at(layout: Layout, places: [Size], pump_at: Int) -> Bool {
   2 <= pump_at < places.size - 2 and every at, place in places {
-    layout.places.get(place) is some(kind)
-      and if at == 0 or at == places.size - 1 {
-        kind is :vat(_)
-      } else {
-        kind
-          == if at < pump_at {
-            :suction_pipe
-          } else if at == pump_at {
-            :pump
-          } else {
-            :delivery_pipe
-          }
-      }
+    match layout.places.get(place) {
+      some(:vat(_)) => at == 0 or at == places.size - 1
+      some(:suction_pipe) => 0 < at < pump_at
+      some(:pump) => at == pump_at
+      some(:delivery_pipe) => pump_at < at < places.size - 1
+      none => false
+    }
   }
 }
 
@@ -67,7 +61,11 @@ pub spec fn is_blocked(layout: Layout, from: Int, to: Int, is_free: [Bool]) -> B
 }
 
 // Returns the places between the two vats, including the pump.
-pub fn Route.pipes(self) -> [Size] { @places[1..@places.size - 1] }
+pub fn Route.pipes(self) -> [Size] {
+  claim [@places[0]] + result + [@places[@places.size - 1]] == @places
+
+  @places[1..@places.size - 1]
+}
 
 // Whether the valve is on the route, or is one of its branches.
 pub fn Route.depends_on(self, valve: Size) -> Bool { @valves.has(valve) or @branches.has(valve) }

@@ -34,10 +34,23 @@ spec fn Plant.has_ended_job_of(self, before: Transfer) -> Bool {
     }
 }
 
+// Says that the transfer has taken this as its opening measurement, and has its route to prove
+// next.
+spec fn Plant.has_measured(self, before: Transfer, measurement: Measurement) -> Bool {
+  @under_way(before.request.transfer) is some(after)
+    and after.follows(before)
+    and after.opening == measurement
+    and after.stage is :proving
+    and after.activity is :setting_valves
+}
+
 // Says that each transfer with another number is just as it was, except that one which was waiting
 // may have been given a route.
 spec fn Plant.keeps_others(self, was: Plant, number: Int) -> Bool {
-  (every transfer in was.active { transfer.request.transfer == number or @active.has(transfer) })
+  identical(@layout, was.layout)
+    and (every transfer in was.active {
+      transfer.request.transfer == number or @active.has(transfer)
+    })
     and (every request in was.waiting { request.transfer == number or @has_queued(request) })
     and (every request in @waiting { request.transfer == number or was.waiting.has(request) })
     and every transfer in @active {
@@ -55,7 +68,8 @@ spec fn Plant.has_queued(self, request: Request) -> Bool {
 
 // Says that the same requests are waiting, and the same transfers are under way on the same routes.
 spec fn Plant.keeps_all(self, was: Plant) -> Bool {
-  @waiting == was.waiting
+  identical(@layout, was.layout)
+    and @waiting == was.waiting
     and @active.size == was.active.size
     and every at, transfer in @active { transfer.follows(was.active[at]) }
 }
@@ -139,17 +153,6 @@ spec fn is_known(state: ValveState, position: Position) -> Bool {
 spec fn Plant.has_same_reports(self, was: Plant) -> Bool {
   @states.size == was.states.size
     and every id, state in @states { state.reported == was.states[id].reported }
-}
-
-// Says that the valve that the order names has had that order, and that no other valve changed.
-spec fn Plant.has_noted(self, was: Plant, order: Order?) -> Bool {
-  @states.size == was.states.size and every id, state in @states {
-    match order {
-      some(:shut_valve(valve)) if valve == id => state.follows(was.states[id], :order(:shut))
-      some(:open_valve(valve)) if valve == id => state.follows(was.states[id], :order(:open))
-      else => identical(state, was.states[id])
-    }
-  }
 }
 
 // Says that each side branch of the route has to be proved afresh, and that no other valve changed.

@@ -62,6 +62,11 @@ pub fn Transfer.new(request: Request, take route: Route, capacity: Int) -> Trans
 
 // Returns the job that the plant was given and hasn't yet answered.
 pub fn Transfer.job(self) -> Job? {
+  claim every job: Job {
+    (result == job)
+      == (@activity == :running(job) or @activity == :to_stop(job) or @activity == :stopping(job))
+  }
+
   match @activity {
     :setting_valves => none
     :running(job) | :to_stop(job) | :stopping(job) => job
@@ -76,6 +81,8 @@ pub fn Transfer.next_order(
 ) -> Order? {
   proved require @route.is_within(states.size), @has_pipes_in(residues), @has_fit_pipes(residues)
   proved require not @route.valves[1..].has(@route.valves[0])
+
+  claim have_noted(states, old states, result)
 
   // It moves only its own valves, apart from shutting its branches.
   claim every id, state in states {
@@ -93,6 +100,7 @@ pub fn Transfer.next_order(
 
   claim if result is none and @stage is not :over { @awaits_answer(states) }
   claim if result is some(:open_valve(valve)) { @route.valves.has(valve) and @opening is not none }
+  claim @stage == if result == :open_valve(@route.valves[0]) { :pumping } else { old @stage }
   claim @has_fit_pipes(residues)
   claim if result == :open_valve(@route.valves[0]) {
     (old residues).suit(@route.pipes(), @request.liquid)
@@ -182,28 +190,14 @@ pub fn note_stray_in(edit transfers: [Transfer], valve: Size, edit residues: Res
   claim every at, before in old transfers { transfers[at].has_met_stray(before, valve) }
   claim residues.by_place.size == old residues.by_place.size
   claim identical(residues.harmless, old residues.harmless)
-  claim every place, residue in residues.by_place {
-    residue
-      == if is_exposed(old transfers, valve, place) {
-        :unknown
-      } else {
-        (old residues).by_place[place]
-      }
-  }
+  claim are_exposed(residues, old residues, old transfers, valve)
 
   for at in 0..transfers.size {
     invariant every i, before in old transfers {
       if i < at { transfers[i].has_met_stray(before, valve) } else { transfers[i] == before }
     }
 
-    invariant every place, residue in residues.by_place {
-      residue
-        == if is_exposed((old transfers)[..at], valve, place) {
-          :unknown
-        } else {
-          (old residues).by_place[place]
-        }
-    }
+    invariant are_exposed(residues, old residues, (old transfers)[..at], valve)
 
     if transfers[at].route.depends_on(valve) { transfers[at].note_stray(valve, edit residues) }
   }
@@ -213,10 +207,15 @@ pub spec fn Transfer.has_met_stray(self, before: Transfer, valve: Size) -> Bool 
   if before.route.depends_on(valve) { @is_faulted_from(before, valve) } else { self == before }
 }
 
-// Says that the place is a pipe of a measured transfer that depends on this valve.
-pub spec fn is_exposed(transfers: [Transfer], valve: Size, place: Int) -> Bool {
-  any each in transfers {
-    each.opening is not none and each.route.depends_on(valve) and each.route.pipes().has(place)
+// Says that the pipes of each measured transfer that depends on this valve may now hold anything,
+// and that the rest are as they were.
+pub spec fn are_exposed(now: Residues, was: Residues, transfers: [Transfer], valve: Size) -> Bool {
+  every place, residue in now.by_place {
+    is_exposed = any each in transfers {
+      each.opening is not none and each.route.depends_on(valve) and each.route.pipes().has(place)
+    }
+
+    if is_exposed { residue is :unknown } else { was.by_place.get(place) == residue }
   }
 }
 
@@ -318,6 +317,17 @@ fn order_first(valves: [Size], position: Position, edit states: [ValveState]) ->
   valve = valves[try valves.find_where(valve => states[valve].needs_order(position))]
   states[valve].order(position)
   valve
+}
+
+// Says that the valve that the order names has had that order, and that no other valve changed.
+pub spec fn have_noted(states: [ValveState], before: [ValveState], order: Order?) -> Bool {
+  states.size == before.size and every id, state in states {
+    match order {
+      some(:shut_valve(valve)) if valve == id => state.follows(before[id], :order(:shut))
+      some(:open_valve(valve)) if valve == id => state.follows(before[id], :order(:open))
+      else => identical(state, before[id])
+    }
+  }
 }
 
 pub spec fn Transfer.is_new(self) -> Bool {

@@ -50,6 +50,8 @@ pub fn ValveState.new() -> ValveState { ValveState {} }
 
 // Whether the valve's last order and its last report both say `position`.
 pub fn ValveState.is_at(self, position: Position) -> Bool {
+  claim if result { @reported == position and @ordered == position }
+
   @ordered == position and @reported == position
 }
 
