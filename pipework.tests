@@ -168,6 +168,7 @@ test "a report that wasn't asked for, or makes no sense, is refused" {
   expect plant.obey() == "opening_measurement 1"
   expect plant.report_valve(each(-1, 11), :open) fails :no_such_valve
   expect plant.report_ended(2, :pump) fails :no_such_transfer
+  expect plant.report_measurement(2, :opening_measurement, before) fails :no_such_transfer
   expect plant.report_ended(1, each(Job.all)) fails :not_ordered
   expect plant.report_measurement(1, :closing_measurement, before) fails :not_ordered
   bad = each(Measurement { from: -1, to: 0 }, Measurement { from: 0, to: max_liters + 1 })
