@@ -37,20 +37,37 @@ A route goes from a vat through suction pipes, one pump and delivery pipes to an
 Answer each job once, even if it ends by itself just as it's told to stop. [NOTES.md](NOTES.md) says what happens after a fault, and has the questions that the spec left open.
 
 ## What's proved
-These hold for every layout and every sequence of calls. They're about what the plant program reports, so they can't catch a switch that lies or an order that's ignored.
+These hold for every layout and every sequence of calls. The claims are in [pipework.stet](pipework.stet) under the same names, and the released header lists them.
 
-- A pump is started only when each valve of its route is confirmed open, and every other valve that touches the route or its vats is confirmed shut. A valve is confirmed when its latest report agrees with its latest order, and came after it.
-- A route is an unbroken line of valves from the requested vat, through the pump that's named, to the other requested vat.
-- No two transfers hold the same pipe, pump or vat at the same time.
-- Each record's amount sent equals the amount received plus the stated difference, in whole liters. The first two are exactly the changes between the record's measurements.
-- A pump is started only after an opening measurement, and a measurement is ordered only when every valve of both vats is confirmed shut.
-- A job is never left running with a valve on or beside its route reported or ordered out of place. Such a report marks the job to be stopped, and stops come before any other order.
-- A refused call changes nothing, and the library has no overflow, bad index or other panic.
+- **Interlock.** A pump is started only when each valve of its route is confirmed open, and every other valve that touches the route or its vats is confirmed shut. A valve is confirmed when its latest report agrees with its latest order, and came after it. One that has had no order counts as ordered shut, but for a pump to start, each side branch needs an order and then a report since the opening measurement. That's judged from the orders that were returned and the calls of `report_valve`, which alone can say where a valve is.
+- **Kept apart.** No two transfers hold the same pipe, pump or vat at the same time. A route is an unbroken line of valves from the requested vat, through suction pipes, the pump that's named and delivery pipes, to the other requested vat.
+- **Balanced.** Each record's amount sent equals the amount received plus the stated difference, in whole liters. The first two are exactly the changes between the record's measurements.
+- **On the books.** No valve is opened and no pump is started before the opening measurement. A measurement or a rinse is ordered only when every valve of both vats is confirmed shut. A drain is ordered only when the way to the receiving vat is confirmed open, and all else beside the route is confirmed shut.
+- **Never lost.** A measured transfer keeps its route until it gives its record, which it does once. No call drops a transfer that it doesn't name.
+- **As requested.** A pump is ordered to move the liters that were requested, only if the opening measurement showed that much to send and room for it, and never after a cancel or a fault.
+- **In order.** A transfer never goes back a stage. Once its sending vat's valve has been ordered open, a drain has to run to its end before the closing measurement.
+- **Watched.** A job is never left running with a valve on or beside its route reported or ordered out of place. Such a report marks the job to be stopped, and stops come before any other order.
+- **First fault.** A record names the first thing that went wrong from the opening measurement on, and says `pumped` only if nothing did. A cancel counts only until the pump has stopped.
+- **Rinsed.** The sending vat's valve is opened only if each pipe of the route is clean, or last held that liquid or one that it may follow. The pump starts only if no valve has strayed beside them since. A valve that strays leaves its pipes needing a rinse, and only a rinse that runs to its end makes a pipe clean.
+- **In turn.** A request waits only while each of its possible routes has a place that a transfer holds, or a vat that an older request is waiting for. It's never overtaken at its own vats.
+- **Acted on.** Good layouts, requests, cancels and reports are accepted and take effect, and any other call is refused and changes nothing. `next_order` has no order only if each transfer with a route is waiting for the plant to answer one.
+- The library has no overflow, bad index or other panic.
+
+### Where the proofs stop
+- They're about what the plant program reports, so they can't catch a switch that lies or an order that's ignored. A report doesn't say which order it answers, so a late answer to an earlier order counts for the latest one if it agrees.
+- **Rinsed** doesn't cover the drain after a fault, which sends what's already in the pipes on to the receiving vat. [NOTES.md](NOTES.md) asks whether it should.
+- Most claims are made on each call, so a new call that changes a plant needs its own.
+- They're about the Stet source, and for calls that return. The code that copies values to and from C isn't proved.
 
 ## What's only tested
-- That good requests and reports are accepted and acted on. The proofs only say what's never done.
-- That a route is found whenever one is free, is the shortest, and has just one pump and no third vat. It's compared with a search of every path.
-- The order of the steps, all of the rinsing, the order in which requests get their turn, canceling, that a route is kept until its transfer ends, and that every transfer does end. Besides examples, a model of the plumbing runs overlapping transfers with slow and stray valves, and checks where liquid could go and that the books balance.
+- That the route search ends, and that its route is the shortest. It's compared with a search of every path.
+- That every transfer does end, if the plant answers its orders.
+- That the route's other valves are open before the sending vat's, that a leaking branch is shut while a job is still stopping, and that the oldest request gets a pipe that two want.
+- That a rinse for the next liquid comes before the closing measurement, and that there's no needless rinse.
+- Which reason is given for a refused layout, cancel or report.
 - The C callers. One runs 5,000 queued requests on 500 vats, in about a second.
 
+Besides examples, a model of the plumbing runs overlapping transfers with slow and stray valves. It checks where liquid could go, each record's outcome, and that the books balance.
+
+## What's checked at run time
 A number that isn't one of an enum's constants is caught at run time, and aborts the process, as does running out of memory. To survive those, compile dist/c/pipework_rt.c too, and read about `pipework_TRY` in pipework_rt.h.
