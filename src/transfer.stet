@@ -101,6 +101,10 @@ pub fn Transfer.next_order(
   claim if result is none and @stage is not :over { @awaits_answer(states) }
   claim if result is some(:open_valve(valve)) { @route.valves.has(valve) and @opening is not none }
   claim @stage == if result == :open_valve(@route.valves[0]) { :pumping } else { old @stage }
+  claim if result is some(:start(task)) and task.job is :pump {
+    @gave(task) and @opening is not none and @outcome is :pumped
+  }
+
   claim @has_fit_pipes(residues)
   claim if result == :open_valve(@route.valves[0]) {
     (old residues).suit(@route.pipes(), @request.liquid)
