@@ -30,9 +30,9 @@ const joints: List<(Int, Int)> = [
   (10, 4),
 ]
 
-// Liquid 1 may follow liquid 0 with no rinse.
+// With no rinse, liquid 1 may follow liquid 0, and liquid 3 may follow liquid 1.
 fn still_house(are_pipes_clean: Bool = true) -> Plant {
-  harmless = [HarmlessChange { earlier: 0, later: 1 }]
+  harmless = [HarmlessChange { earlier: 0, later: 1 }, HarmlessChange { earlier: 1, later: 3 }]
   var plant = Plant.new(places, joints.map(((a, b)) => Valve { a, b }), harmless, are_pipes_clean)
   for valve in 0..joints.size { plant.report_valve(valve, :shut) }
   plant
@@ -320,6 +320,25 @@ test "a liquid that's requested later has its rinse first" {
   _ = plant.answer(1, [:opening_measurement, :pump, :drain, :closing_measurement])
   plant.request(trip(2, 1, 4, liquid: 0))
   expect plant.obey() == "rinse 2" and plant.answer(2, [:rinse]) == "opening_measurement 2"
+}
+
+// Returns a plant that has moved liquid 0, and has just started transfer 2's pump for liquid 1.
+fn changing_liquid() -> Plant {
+  var plant = still_house()
+  plant.request(trip(1, 0, 3))
+  _ = plant.answer(1, [:opening_measurement, :pump, :drain, :closing_measurement])
+  plant.request(trip(2, 1, 4, liquid: 1))
+  expect plant.answer(2, [:opening_measurement]) == "pump 2"
+  plant
+}
+
+test "a transfer that moved nothing doesn't stand in for a rinse" {
+  var plant = changing_liquid()
+  if each(false, true) { _ = plant.cancel(2) }
+  expect plant.answer(2, [:pump, :drain]) == "closing_measurement 2"
+  expect plant.report_measurement(2, :closing_measurement, before)?.sent == 0
+  plant.request(trip(3, 1, 4, liquid: 3))
+  expect plant.obey() == "rinse 3"
 }
 
 test "a rinse that's broken off doesn't count" {
