@@ -224,6 +224,9 @@ export fn Plant.next_order(edit self) -> Order? {
   claim identical(@residues, old @residues)
     or any transfer in @active { @lets_in(result, transfer) }
 
+  // **Rinsed.** An order may come to nothing, so it never spares any liquid a rinse.
+  claim @residues.are_no_cleaner_than(old @residues)
+
   // **Rinsed.** A pump starts only if nothing but its own liquid has got into its pipes since then.
   claim if result is some(:start(task)) and task.job is :pump {
     any transfer in @active {

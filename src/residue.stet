@@ -44,6 +44,15 @@ pub spec fn Residues.suit(self, pipes: [Size], liquid: Int) -> Bool {
   }
 }
 
+// Says that each pipe that needed a rinse for some liquid still does.
+pub spec fn Residues.are_no_cleaner_than(self, before: Residues) -> Bool {
+  every pipe: Size {
+    every liquid: Int {
+      if @suit([pipe], liquid) { before.suit([pipe], liquid) }
+    }
+  }
+}
+
 pub spec fn Residues.are_left_by(self, pipes: [Size], liquid: Int) -> Bool {
   every pipe in pipes { @by_place.get(pipe) == :left_by(liquid) }
 }

@@ -16,6 +16,10 @@ const vat_count = 6
 const place_count = 15
 const capacity = 2000
 
+// Each of three liquids may follow one other, so two harmless changes never add up to a third.
+const harmless: List<HarmlessChange> =
+  List.filled_by(3, earlier => HarmlessChange { earlier, later: (earlier + 1) % 3 })
+
 fn plumbing() -> List<Valve> {
   var valves = List<Valve>()
   for vat in 0..vat_count {
@@ -69,7 +73,6 @@ type World {
 
 fn World.new(seed: u32) -> World {
   valves = plumbing()
-  harmless = [HarmlessChange { earlier: 0, later: 1 }]
   World {
     plant: Plant.new(List.filled_by(place_count, place_at), valves, harmless, true),
     rng: random.new(seed),
@@ -153,12 +156,13 @@ fn World.start(edit self, task: Task) {
       expect places.last() == task.to and pipes.has(task.pump) and place_at(task.pump) is :pump
       expect @liters[task.from] >= task.liters and @liters[task.to] + task.liters <= capacity
       for pipe in pipes {
-        if @film[pipe] is some(earlier) { expect earlier == liquid or (earlier, liquid) == (0, 1) }
-        @film[pipe] = liquid
+        earlier = @film[pipe] else continue
+        expect earlier == liquid or harmless.has(HarmlessChange { earlier, later: liquid })
       }
     }
   }
 
+  expect task.liters == @trips[task.transfer].request.liters
   @work.push(Work { task, places })
   @most_pumps = max(@most_pumps, @work.count(work => work.task.job is :pump))
 }
@@ -207,9 +211,14 @@ fn World.finish_work(edit self) {
   edit trip = @trips[task.transfer]
   match task.job {
     :pump => {
-      trip.sent = if work.is_stopping { @rng.below(task.liters) } else { task.liters }
+      // A pump that's stopped, or that trips, may have moved nothing.
+      is_cut_short = work.is_stopping or @rng.below(4) == 0
+      trip.sent = if is_cut_short { @rng.below(2) * @rng.below(task.liters) } else { task.liters }
       @liters[task.from] -= trip.sent
       trip.has_pump_stopped = true
+      for place in work.places {
+        if trip.sent > 0 and @film[place] != -1 { @film[place] = trip.request.liquid }
+      }
     }
     :drain if not work.is_stopping => {
       trip.received = max(trip.sent - @rng.below(4), 0)
@@ -248,7 +257,7 @@ fn World.measure(edit self, work: Work) {
   expect (record.sent, record.received) == (trip.sent, trip.received)
   expect record.difference == trip.sent - trip.received
   expect record.outcome == (trip.mishaps.first() else :pumped)
-  if record.outcome is :pumped { expect record.sent == trip.request.liters }
+  if record.outcome is :pumped { expect trip.has_pump_stopped }
   @records.push(record)
 }
 
