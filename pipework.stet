@@ -209,14 +209,14 @@ export fn Plant.next_order(edit self) -> Order? {
   }
 
   // **Rinsed.** Liquid is let only into pipes that need no rinse for it, and they're then noted as
-  // holding it. No other order changes what's in a pipe.
+  // opened to it. No other order changes what's in a pipe.
   claim every transfer in @active {
     if @lets_in(result, transfer) {
       (old @residues).suit(transfer.route.pipes(), transfer.request.liquid)
         and @residues.follow(
           old @residues,
           transfer.route.pipes(),
-          :left_by(transfer.request.liquid),
+          :opened_to(transfer.request.liquid),
         )
     }
   }
@@ -231,7 +231,7 @@ export fn Plant.next_order(edit self) -> Order? {
   claim if result is some(:start(task)) and task.job is :pump {
     any transfer in @active {
       transfer.gave(task)
-        and (old @residues).are_left_by(transfer.route.pipes(), transfer.request.liquid)
+        and (old @residues).are_opened_to(transfer.route.pipes(), transfer.request.liquid)
     }
   }
 
@@ -421,8 +421,13 @@ export fn Plant.report_measurement(
     identical(@states, old @states)
   }
 
-  // **Rinsed.** What's in the pipes stays as it was.
-  claim identical(@residues, old @residues)
+  // **Rinsed.** A liquid takes the place of the one before it only when a record shows that some
+  // left one vat and some reached the other.
+  claim if succeeds and result is some(record) and record.sent > 0 and record.received > 0 {
+    was is some(before) and @residues.have_delivered(old @residues, before.route.pipes())
+  } else {
+    identical(@residues, old @residues)
+  }
 
   // **In turn.** No request overtakes an older one for either of its vats.
   claim queue.is_served_in_turn(old @waiting, @waiting)
@@ -447,8 +452,9 @@ export fn Plant.report_measurement(
     return none
   }
 
-  record = @active[at].measure(measurement, edit @states)
-  if @active[at].stage is :over { queue.reallocate(@layout, edit @waiting, edit @active) }
+  record = try @active[at].measure(measurement, edit @states)
+  if record.shows_delivery() { @residues.note_delivery(@active[at].route.pipes()) }
+  queue.reallocate(@layout, edit @waiting, edit @active)
   record
 }
 
@@ -549,10 +555,15 @@ fn Plant.end_job(edit self, at: Size) {
 }
 
 // Whether a request that would start if this transfer ended now would need one of its pipes rinsed.
+// If this one turns out to have delivered nothing, the next may still need a rinse of its own.
 fn Plant.would_taint_next(self, ending: Transfer) -> Bool {
+  proved require ending.has_pipes_in(@residues)
+
+  var expected = copy @residues
+  expected.note_delivery(ending.route.pipes())
   others = @active.filter(each => each.request.transfer != ending.request.transfer)
   queue.plan(@layout, @waiting, queue.free_places(@layout, others)).any(next => {
     shared = next.route.pipes().filter(pipe => ending.route.places.has(pipe))
-    @residues.would_taint(shared, next.request.liquid)
+    expected.would_taint(shared, next.request.liquid)
   })
 }

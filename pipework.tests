@@ -336,9 +336,18 @@ test "a transfer that moved nothing doesn't stand in for a rinse" {
   var plant = changing_liquid()
   if each(false, true) { _ = plant.cancel(2) }
   expect plant.answer(2, [:pump, :drain]) == "closing_measurement 2"
-  expect plant.report_measurement(2, :closing_measurement, before)?.sent == 0
+  closing = each(before, Measurement { ..before, from: 895 }, Measurement { ..before, to: 101 })
+  expect plant.report_measurement(2, :closing_measurement, closing) is not none
+  (liquid, expected) = each((3, "rinse 3"), (0, "rinse 3"), (1, "opening_measurement 3"))
+  plant.request(trip(3, 1, 4, liquid))
+  expect plant.obey() == expected
+}
+
+test "a liquid that came through takes the place of the one before, even if it was canceled" {
+  var plant = changing_liquid()
+  if each(false, true) { _ = plant.cancel(2) }
   plant.request(trip(3, 1, 4, liquid: 3))
-  expect plant.obey() == "rinse 3"
+  expect plant.answer(2, [:pump, :drain, :closing_measurement]) == "opening_measurement 3"
 }
 
 test "a rinse that's broken off doesn't count" {

@@ -49,6 +49,9 @@ pub fn Record.new(
   Record { request, outcome, opening, closing, sent, received, difference: sent - received }
 }
 
+// Whether liquid went all the way from one vat to the other.
+pub fn Record.shows_delivery(self) -> Bool { @sent > 0 and @received > 0 }
+
 pub spec fn Record.is_balanced(self) -> Bool {
   @sent == @received + @difference
     and @opening.from == @closing.from + @sent

@@ -3,7 +3,12 @@
 // A change of liquid that needs no rinse. It says nothing about the opposite change.
 pub data HarmlessChange { earlier: Int, later: Int }
 
-pub type Residue = clean | left_by(Int) | unknown
+pub type Residue =
+  | clean
+  // This liquid was let in, but isn't known to have come through. What was there may still be.
+  | opened_to(Int)
+  | left_by(Int)
+  | unknown
 
 pub type Residues {
   pub readonly by_place: List<Residue>,  // A vat's entry is never read.
@@ -21,6 +26,7 @@ pub fn Residues.would_taint(self, pipes: [Size], liquid: Int) -> Bool {
 
   pipes.any(pipe => match @by_place[pipe] {
     :clean => false
+    :opened_to(offered) => offered != liquid
     :left_by(earlier) =>
       earlier != liquid and not @harmless.has(HarmlessChange { earlier, later: liquid })
     :unknown => true
@@ -35,10 +41,25 @@ pub fn Residues.set(edit self, pipes: [Size], residue: Residue) {
   for pipe in pipes { @by_place[pipe] = residue }
 }
 
-// Says that each pipe is clean, or last held this liquid or one that it may follow.
+// Notes that the liquid which these pipes were opened to has come through them.
+pub fn Residues.note_delivery(edit self, pipes: [Size]) {
+  proved require every pipe in pipes { pipe < @by_place.size }
+  claim @by_place.size == old @by_place.size
+  claim @have_delivered(old self, pipes)
+
+  for at, pipe in pipes {
+    invariant @have_delivered(old self, pipes[..at])
+
+    if @by_place[pipe] is :opened_to(liquid) { @by_place[pipe] = :left_by(liquid) }
+  }
+}
+
+// Says that each pipe is clean, was opened to this liquid, or last held it or one that it may
+// follow.
 pub spec fn Residues.suit(self, pipes: [Size], liquid: Int) -> Bool {
   every pipe in pipes {
     @by_place.get(pipe) is some(:clean)
+      or @by_place.get(pipe) == :opened_to(liquid)
       or (@by_place.get(pipe) is some(:left_by(earlier))
         and (earlier == liquid or @harmless.has(HarmlessChange { earlier, later: liquid })))
   }
@@ -53,8 +74,23 @@ pub spec fn Residues.are_no_cleaner_than(self, before: Residues) -> Bool {
   }
 }
 
-pub spec fn Residues.are_left_by(self, pipes: [Size], liquid: Int) -> Bool {
-  every pipe in pipes { @by_place.get(pipe) == :left_by(liquid) }
+pub spec fn Residues.are_opened_to(self, pipes: [Size], liquid: Int) -> Bool {
+  every pipe in pipes { @by_place.get(pipe) == :opened_to(liquid) }
+}
+
+// Says that each of these pipes that was opened to a liquid is now left by it, and that nothing
+// else has changed.
+pub spec fn Residues.have_delivered(self, before: Residues, pipes: [Size]) -> Bool {
+  identical(@harmless, before.harmless)
+    and @by_place.size == before.by_place.size
+    and every place, now in @by_place {
+      was = before.by_place[place]
+      if pipes.has(place) and was is :opened_to(liquid) {
+        now == :left_by(liquid)
+      } else {
+        now == was
+      }
+    }
 }
 
 // Says that these pipes now have this residue, and that nothing else has changed.

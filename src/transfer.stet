@@ -108,7 +108,7 @@ pub fn Transfer.next_order(
   claim @has_fit_pipes(residues)
   claim if result == :open_valve(@route.valves[0]) {
     (old residues).suit(@route.pipes(), @request.liquid)
-      and residues.follow(old residues, @route.pipes(), :left_by(@request.liquid))
+      and residues.follow(old residues, @route.pipes(), :opened_to(@request.liquid))
   } else {
     identical(residues, old residues)
   }
@@ -134,7 +134,7 @@ fn Transfer.set_valves(edit self, edit states: [ValveState], edit residues: Resi
 
   if @stage is :proving and @is_confirmed(states) {
     @stage = :pumping
-    residues.set(@route.pipes(), :left_by(@request.liquid))
+    residues.set(@route.pipes(), :opened_to(@request.liquid))
   }
 
   if not @is_confirmed(states) { return @order_valve(edit states) }
@@ -160,6 +160,13 @@ pub fn Transfer.is_measuring(self) -> Bool { @activity is :running(job) and job.
 // pump.
 pub fn Transfer.end_job(edit self, edit residues: Residues, does_next_need_rinse: Bool) {
   proved require @job() is not none, not @is_measuring(), @has_pipes_in(residues)
+  claim if (old self).has_fit_pipes(old residues) { @has_fit_pipes(residues) }
+  claim every place, residue in residues.by_place {
+    @route.places.has(place) or (old residues).by_place.get(place) == residue
+  }
+
+  claim residues.by_place.size == old residues.by_place.size
+  claim identical(residues.harmless, old residues.harmless)
 
   is_done = @activity is :running(_)
   if @job() is some(:rinse) {
@@ -423,7 +430,7 @@ pub spec fn Transfer.has_fit_pipes(self, residues: Residues) -> Bool {
   if @activity is :running(:opening_measurement) or @stage is :proving {
     residues.suit(@route.pipes(), @request.liquid)
   } else if @stage is :pumping | :draining and @outcome is :pumped {
-    residues.are_left_by(@route.pipes(), @request.liquid)
+    residues.are_opened_to(@route.pipes(), @request.liquid)
   }
 }
 
