@@ -289,6 +289,36 @@ test "canceling is the way out when a valve never opens" {
   expect plant.report_measurement(1, :closing_measurement, before)?.sent == 0
 }
 
+test "a new transfer orders a valve that jammed for the one before it" {
+  var plant = still_house()
+  plant.report_valve(1, :open)
+  plant.request(trip(1, 0, 3))
+  expect plant.next_order() == :shut_valve(1)
+  plant.report_valve(1, each(Position.open, Position.unknown))
+  expect plant.next_order() is none and not plant.cancel(1)
+  plant.request(trip(2, 0, 3))
+  expect plant.obey() == "rinse 2"
+}
+
+test "canceling orders a jammed valve again, even if it's needed for the drain" {
+  var plant = both_pumping()
+  plant.report_ended(1, :pump)
+  expect plant.next_order() == :shut_valve(0)
+  plant.report_valve(0, :open)
+  expect plant.next_order() is none
+  expect plant.cancel(1) and plant.obey() == "drain 1"
+}
+
+test "a side branch that opens just after it was ordered shut is ordered shut again" {
+  var plant = still_house()
+  plant.request(trip(1, 0, 3))
+  _ = plant.obey()
+  _ = plant.report_measurement(1, :opening_measurement, before)
+  expect plant.next_order() == :shut_valve(1)
+  plant.report_valve(1, :open)
+  expect plant.obey() == "closing_measurement 1"
+}
+
 test "canceling after the pump has stopped changes nothing" {
   var plant = both_pumping()
   expect plant.answer(1, [:pump]) == "drain 1"
