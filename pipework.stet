@@ -156,6 +156,14 @@ export fn Plant.cancel(edit self, transfer: Int) -> Bool fails Refusal {
 
   claim if fails { identical(self, old self) }
 
+  // **Acted on.** No transfer is left waiting on an earlier order for a valve on or beside this
+  // route.
+  claim if was is some(before) {
+    every id, state in @states {
+      if is_beside(@layout, id, before.route) { not state.is_awaited() }
+    }
+  }
+
   // **In turn.** No request overtakes an older one for either of its vats.
   claim queue.is_served_in_turn((old @waiting).filter(each => each.transfer != transfer), @waiting)
 
@@ -339,6 +347,9 @@ export fn Plant.report_valve(edit self, valve: Int, position: Position) fails Re
       @active[at] == before
     }
   }
+
+  // **Acted on.** No transfer is left waiting on an order that came before the valve strayed.
+  claim if (old self).is_stray(valve, position) { not @states[valve].is_awaited() }
 
   // **Rinsed.** A valve that strays leaves the pipes around it needing a rinse.
   claim if (old self).is_stray(valve, position) {

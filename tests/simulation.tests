@@ -1,4 +1,4 @@
-// Runs the library against a model of a plant whose valves are slow and sometimes move by
+// Runs the library against a model of a plant whose valves are slow, and sometimes jam or move by
 // themselves. The model judges each order by where liquid could really go, and knows nothing of
 // stages.
 
@@ -62,6 +62,8 @@ type World {
   valves: List<Valve>,
   positions: List<Position>,
   moving: Map<Int, Position> = Map(),  // The valve orders that haven't been answered.
+  jammed: Set<Int> = Set(),            // The valves that gave up on their latest order.
+  holdups: Set<Int> = Set(),           // Those of them with no cancel beside them since.
   work: List<Work> = [],
   liters: List<Int>,
   film: List<Int?>,  // The liquid that's on each pipe's walls. It's -1 for water or a leak.
@@ -133,6 +135,8 @@ fn World.order_valve(edit self, valve: Int, position: Position) {
   is_by_a_job = @work.any(work => not work.is_due_to_stop and @is_beside(valve, work.places))
   if is_by_a_job { expect position is :shut and @positions[valve] is :shut }
   @moving[valve] = position
+  _ = @jammed.swap_remove(valve)
+  _ = @holdups.swap_remove(valve)
 }
 
 fn World.start(edit self, task: Task) {
@@ -180,9 +184,22 @@ fn World.move_valve(edit self) {
   @report(valve, target)
 }
 
+// Answers an order with where the valve is stuck. It would obey another.
+fn World.jam_valve(edit self) {
+  valve = @rng.choice(@moving.keys()) else return
+  if @positions[valve] == @moving[valve] { return }
+  _ = @moving.swap_remove(valve)
+  @jammed.add(valve)
+  @holdups.add(valve)
+  @report(valve, @positions[valve])
+}
+
+// If the valve has an order to stay where it is, this is its answer.
 fn World.knock_valve(edit self) {
   valve = @rng.below(@valves.size)
-  if @moving.has(valve) or @positions[valve] is :unknown { return }
+  if @jammed.has(valve) or @positions[valve] is :unknown { return }
+  if @moving.get(valve) is some(target) and target != @positions[valve] { return }
+  _ = @moving.swap_remove(valve)
   for i in 0..@work.size {
     if @is_beside(valve, @work[i].places) { @work[i].is_due_to_stop = true }
   }
@@ -277,9 +294,13 @@ fn World.request(edit self) {
   @request_count += 1
 }
 
-fn World.cancel(edit self) {
+fn World.cancel_any(edit self) {
   number = @rng.choice(@trips.keys()) else return
-  if not @plant.is_waiting(number) and @plant.route(number).is_empty() { return }
+  if @plant.is_waiting(number) or not @route(number).is_empty() { @cancel(number) }
+}
+
+fn World.cancel(edit self, number: Int) {
+  for valve in @holdups_of(number) { _ = @holdups.swap_remove(valve) }
   is_measured = @trips[number].is_measured
   expect @plant.cancel(number) == is_measured
   for edit work in @work {
@@ -293,13 +314,38 @@ fn World.cancel(edit self) {
   if not trip.has_pump_stopped { trip.mishaps.push(:canceled) }
 }
 
+fn World.holdups_of(self, number: Int) -> List<Int> {
+  @holdups.keys().filter(valve => @is_beside(valve, @route(number)))
+}
+
+// Answers every order. A transfer that then stands still must be held up by a jam, and is canceled.
+fn World.come_to_rest(edit self) {
+  loop {
+    if @moving.is_empty() and @work.is_empty() {
+      standing = @trips.keys().filter(number => not @route(number).is_empty())
+      for number in standing { expect not @holdups_of(number).is_empty() }
+      @cancel(standing.first() else return)
+      @follow_orders()
+    }
+
+    @move_valve()
+    @follow_orders()
+    @finish_work()
+    @follow_orders()
+  }
+}
+
 // Runs for a while, with `mishaps` in each thousand events, and then lets the plant come to rest.
 fn run(seed: u32, event_count: Int, mishaps: Int) -> World {
   var world = World(seed)
   for _ in 0..event_count {
     roll = world.rng.below(1000)
     if roll < mishaps {
-      if roll % 3 == 0 { world.cancel() } else { world.knock_valve() }
+      match roll % 6 {
+        0 | 3 => world.cancel_any()
+        5 => world.jam_valve()
+        else => world.knock_valve()
+      }
     } else if roll < mishaps + 25 {
       world.request()
     } else if roll < 850 {
@@ -311,12 +357,7 @@ fn run(seed: u32, event_count: Int, mishaps: Int) -> World {
     world.follow_orders()
   }
 
-  while not world.moving.is_empty() or not world.work.is_empty() {
-    world.move_valve()
-    world.follow_orders()
-    world.finish_work()
-    world.follow_orders()
-  }
+  world.come_to_rest()
 
   // Every request has ended, with a record unless it was canceled before it was measured.
   for number, trip in world.trips {
