@@ -26,7 +26,8 @@
 - A drain, a rinse or a measurement that's disturbed by a valve is stopped, and done again once the valves are back in place.
 - A pipe needs a rinse for any liquid once a valve of it has left its place, or its rinse was broken off. A fault after the opening measurement makes that so for the whole route.
 - Only the last liquid to come through a pipe decides whether it needs a rinse. A liquid has come through when its record shows some sent and some received. If it was let in and didn't, any other liquid needs a rinse first.
-- A transfer that's canceled before its opening measurement has no record. After it, it's wound up and recorded. Once the pump has stopped, canceling does nothing.
+- A transfer that's canceled before its opening measurement has no record. After it, it's wound up and recorded. Once the pump has stopped, canceling doesn't change the transfer or its record.
 - Nothing times out. A transfer waits for a valve that doesn't answer until it's canceled. If that valve is needed to drain or to shut the route, the transfer keeps its route until the valve is mended.
+- An order that a valve hasn't obeyed is given again only if the valve strays, or a transfer beside it is canceled. So once a jammed valve is mended, cancel the transfer that's waiting for it, even if it was canceled already.
 - A transfer's number can be used again once that transfer is over.
 - Nothing is saved. After a restart, transfers that were under way have no record, and the plant program should stop the pumps and say that the pipes aren't clean.

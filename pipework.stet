@@ -137,7 +137,8 @@ export fn Plant.request(edit self, request: Request) fails Refusal {
 }
 
 // Calls a transfer off. It returns true if the opening measurement has been taken, in which case
-// the transfer is wound up in the usual way, and still ends with a record.
+// the transfer is wound up in the usual way, and still ends with a record. Any valve on or beside
+// its route that hasn't obeyed its last order is ordered again, when a transfer needs it.
 export fn Plant.cancel(edit self, transfer: Int) -> Bool fails Refusal {
   spec was = (old self).under_way(transfer)
 
@@ -171,7 +172,16 @@ export fn Plant.cancel(edit self, transfer: Int) -> Bool fails Refusal {
   claim @keeps_on_the_books(old self, transfer) and @keeps_others(old self, transfer)
 
   // **Interlock.** Only the plant program can say where a valve is.
-  claim identical(@states, old @states)
+  claim @has_same_reports(old self)
+
+  // **Interlock.** Those valves that were awaited need a new order. No valve changes otherwise.
+  claim every id, state in @states {
+    if was is some(before) and is_beside(@layout, id, before.route) {
+      state.has_stopped_waiting((old @states)[id])
+    } else {
+      identical(state, (old @states)[id])
+    }
+  }
 
   // **Rinsed.** What's in the pipes stays as it was.
   claim identical(@residues, old @residues)
@@ -184,6 +194,7 @@ export fn Plant.cancel(edit self, transfer: Int) -> Bool fails Refusal {
 
   at = @find(transfer) else fail :no_such_transfer
   is_on_the_books = @active[at].opening is not none
+  @active[at].stop_waiting(edit @states)
   @active[at].cancel()
   if @active[at].stage is :over { queue.reallocate(@layout, edit @waiting, edit @active) }
   is_on_the_books

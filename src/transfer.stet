@@ -238,6 +238,17 @@ pub fn Transfer.cancel(edit self) {
   if @stage is :preparing and @activity is :setting_valves { @stage = :over }
 }
 
+// Stops waiting on the orders for the route's valves and branches, since one may have jammed.
+pub fn Transfer.stop_waiting(self, edit states: [ValveState]) {
+  proved require @route.is_within(states.size)
+  claim every id, state in states {
+    before = (old states)[id]
+    if @route.depends_on(id) { state.has_stopped_waiting(before) } else { identical(state, before) }
+  }
+
+  for valve in @route.valves + @route.branches { states[valve].stop_waiting() }
+}
+
 // Stops any job, and makes sure that the pump isn't started afterward.
 fn Transfer.break_off(edit self) {
   match (@activity, @stage) {

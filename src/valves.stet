@@ -8,7 +8,7 @@ pub type Position =
 type Proof =
   | given
   | to_ask_for  // An order has to be sent, even if the valve seems to be in place.
-  | awaited     // An order was sent, and no report since then agrees with it.
+  | awaited     // An order was sent, and the valve has neither obeyed it nor strayed since.
 
 // Something that has happened to a valve.
 pub type Event =
@@ -80,6 +80,13 @@ pub fn ValveState.doubt(edit self) {
   @history = proof_only(@history + [:doubt])
 }
 
+// Stops waiting on the valve's last order, so that any transfer that needs it orders it again.
+pub fn ValveState.stop_waiting(edit self) {
+  claim @has_stopped_waiting(old self)
+
+  if @proof is :awaited { @doubt() }
+}
+
 // Whether this report would mean that the valve has left its place without being told to. One that
 // has never been reported should have been shut.
 pub fn ValveState.would_stray(self, position: Position) -> Bool {
@@ -87,8 +94,9 @@ pub fn ValveState.would_stray(self, position: Position) -> Bool {
 }
 
 pub fn ValveState.report(edit self, position: Position) {
+  // A valve that strays isn't on its way to where it was ordered, so it needs another order.
+  if @proof is :awaited and (position == @ordered or @would_stray(position)) { @proof = :given }
   @reported = position
-  if @proof is :awaited and position == @ordered { @proof = :given }
   @history = proof_only(@history + [:report(position)])
 }
 
@@ -102,6 +110,12 @@ pub spec fn ValveState.follows(self, before: ValveState, event: Event) -> Bool {
 // Says that the valve has to be proved afresh, and has been neither ordered nor reported.
 pub spec fn ValveState.is_doubted_from(self, before: ValveState) -> Bool {
   @history.last() == :doubt and @reported == before.reported and @ordered == before.ordered
+}
+
+// Says that the valve has been doubted if it was awaited, and is otherwise as it was.
+pub spec fn ValveState.has_stopped_waiting(self, before: ValveState) -> Bool {
+  not @is_awaited()
+    and if before.is_awaited() { @is_doubted_from(before) } else { identical(self, before) }
 }
 
 // Says that the valve has been given an order, and isn't yet confirmed.

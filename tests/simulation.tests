@@ -318,6 +318,11 @@ fn World.holdups_of(self, number: Int) -> List<Int> {
   @holdups.keys().filter(valve => @is_beside(valve, @route(number)))
 }
 
+// Does what an operator would about a jam.
+fn World.cancel_held_up(edit self) {
+  @cancel(@trips.keys().first_where(number => not @holdups_of(number).is_empty()) else return)
+}
+
 // Answers every order. A transfer that then stands still must be held up by a jam, and is canceled.
 fn World.come_to_rest(edit self) {
   loop {
@@ -348,6 +353,8 @@ fn run(seed: u32, event_count: Int, mishaps: Int) -> World {
       }
     } else if roll < mishaps + 25 {
       world.request()
+    } else if roll < mishaps + 45 {
+      world.cancel_held_up()
     } else if roll < 850 {
       world.move_valve()
     } else {
