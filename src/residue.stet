@@ -47,9 +47,7 @@ pub fn Residues.note_delivery(edit self, pipes: [Size]) {
   claim @by_place.size == old @by_place.size
   claim @have_delivered(old self, pipes)
 
-  for at, pipe in pipes {
-    invariant @have_delivered(old self, pipes[..at])
-
+  for pipe in pipes {
     if @by_place[pipe] is :opened_to(liquid) { @by_place[pipe] = :left_by(liquid) }
   }
 }
