@@ -1,7 +1,11 @@
 # Notes
 
 ## Open questions
-- **Where should spirit go that's already in the pipes when a valve strays?** Rule 6 would keep it out of the receiving vat, since those pipes now need a rinse. But rule 4 wants it measured, and a rinse sends it to waste. So we drain it into the receiving vat. The record names the valve, unless something else had gone wrong first, such as a cancel.
+- **Where should spirit go that's already in the pipes when a valve strays?** Rule 6 would keep it out of the receiving vat, since those pipes now need a rinse. But rule 4 wants it measured, and a rinse sends it to waste. So we drain it into the receiving vat. The record names the valve, unless something else had gone wrong first, such as a cancel. So if a third vat leaks in after a cancel, its liquid is drained into the receiving vat, and the record says only `canceled`. Should it name the valve too? And if the sending vat's valve opens by itself before it's ordered to, there's no drain: what it let out is stated as a difference, and later rinsed to waste.
+- **Who accounts for a leak from a vat that isn't being measured?** A record covers its own two vats, between its two measurements. Spirit that leaks from a third vat, or before the opening measurement, is in no record, and what stays in the pipes is rinsed to waste. A valve that opens with no transfer beside it isn't even ordered shut. We leave these to the plant program, which reported the valve. The library could instead shut it, and order that vat measured.
+- **Should a route avoid a valve that's known to be stuck?** It doesn't. A request gets the shortest free route, and gets it again after a cancel, even if another would work. The plant program has no way to take a valve out of use.
+- **Should a waiting request keep its turn at pipes too?** It keeps it only at its vats, so that pipes don't stand idle. One that needs two busy lines can be overtaken for as long as later requests keep coming.
+- **Should a measurement above a vat's capacity be refused?** We accept it, since a vat may really be overfull and the transfer needs its record. So a mistyped one goes into the record, or lets the pump start.
 - **How does the plant say that a pump, a drain or a rinse has ended?** SPEC.md lists only requests, valve positions and measurements as reports. We added one more report, that a job has ended. The plant program meters the pump, and stops it at the requested amount.
 - **Which liquid is "next"?** We take it to be that of a waiting transfer which would get one of the same pipes as soon as they're free. A liquid that's requested later gets its rinse before its own opening measurement.
 - **Which liquids need a rinse?** SPEC.md doesn't say, so every change of liquid does, unless the plant program lists that change as harmless.

@@ -17,7 +17,7 @@ The header, dist/c/pipework.h, describes every type. Each function's name begins
 | Call | To |
 |-|-|
 | `new` | Describe the vats, pipes, pumps and valves, and the changes of liquid that need no rinse |
-| `request`, `cancel` | Ask for a transfer, under a number of your own, or call it off |
+| `request`, `cancel` | Ask for a transfer, under a number of your own, or call it off. A cancel also retries the orders that its valves haven't obeyed |
 | `next_order` | Get one order. After any call that reports or asks for something, call it until there are none, and carry out each at once |
 | `report_valve` | Say where a valve is: on every change, and in answer to every order for it, even if it didn't have to move |
 | `report_measurement` | Give the liters in both vats. The last measurement returns the transfer's record |
@@ -44,30 +44,31 @@ These hold for every layout and every sequence of calls. The claims are in [pipe
 - **Balanced.** Each record's amount sent equals the amount received plus the stated difference, in whole liters. The first two are exactly the changes between the record's measurements.
 - **On the books.** No valve is opened and no pump is started before the opening measurement. A measurement or a rinse is ordered only when every valve of both vats is confirmed shut. A drain is ordered only when the way to the receiving vat is confirmed open, and all else beside the route is confirmed shut.
 - **Never lost.** A measured transfer keeps its route until it gives its record, which it does once. No call drops a transfer that it doesn't name.
-- **As requested.** A pump is ordered to move the liters that were requested, only if the opening measurement showed that much to send and room for it, and never after a cancel or a fault.
+- **As requested.** A pump is ordered to move the liters that were requested, only if the opening measurement showed that much to send and room for it, and never after a cancel, or if a valve has strayed since then.
 - **In order.** A transfer never goes back a stage. Once its sending vat's valve has been ordered open, a drain has to run to its end before the closing measurement.
 - **Watched.** A job is never left running with a valve on or beside its route reported or ordered out of place. Such a report marks the job to be stopped, and stops come before any other order.
-- **First fault.** A record names the first thing that went wrong from the opening measurement on, and says `pumped` only if nothing did. A cancel counts only until the pump has stopped.
-- **Rinsed.** The sending vat's valve is opened only if each pipe of the route is clean, or last held that liquid or one that it may follow. The pump starts only if no valve has strayed beside them since. A valve that strays leaves its pipes needing a rinse, and only a rinse that runs to its end makes a pipe clean.
+- **First fault.** A record names the first of these from the opening measurement on: too little to send, too little room, a stray valve or a cancel. A cancel counts only until the pump has stopped. Otherwise it says `pumped`, even if the pump stopped early, so compare `sent` with the request.
+- **Rinsed.** The sending vat's valve is opened only if each pipe of the route is clean, or last held that liquid or one that it may follow. A liquid takes the place of the one before it only when its record shows some sent and some received. The pump starts only if no valve has strayed beside them since. A valve that strays leaves its pipes needing a rinse, and only a rinse that runs to its end makes a pipe clean.
 - **In turn.** A request waits only while each of its possible routes has a place that a transfer holds, or a vat that an older request is waiting for. It's never overtaken at its own vats.
-- **Acted on.** Good layouts, requests, cancels and reports are accepted and take effect, and any other call is refused and changes nothing. `next_order` has no order only if each transfer with a route is waiting for the plant to answer one.
+- **Acted on.** Good layouts, requests, cancels and reports are accepted and take effect, and any other call is refused and changes nothing. `next_order` has no order only if each transfer with a route is waiting for a job to end, or for a valve to get where it was ordered. It doesn't wait on an order from before that valve strayed, or before a cancel beside it.
 - The library has no overflow, bad index or other panic.
 
 ### Where the proofs stop
 - They're about what the plant program reports, so they can't catch a switch that lies or an order that's ignored. A report doesn't say which order it answers, so a late answer to an earlier order counts for the latest one if it agrees.
+- A record covers only its own two vats, between its two measurements. A leak from another vat, or at another time, is in no record.
 - **Rinsed** doesn't cover the drain after a fault, which sends what's already in the pipes on to the receiving vat. [NOTES.md](NOTES.md) asks whether it should.
 - Most claims are made on each call, so a new call that changes a plant needs its own.
 - They're about the Stet source, and for calls that return. The code that copies values to and from C isn't proved.
 
 ## What's only tested
 - That the route search ends, and that its route is the shortest. It's compared with a search of every path.
-- That every transfer does end, if the plant answers its orders.
+- That every transfer does end, if the plant obeys its orders and requests stop coming. Until then, later requests may keep taking the pipes that one needs.
 - That the route's other valves are open before the sending vat's, that a leaking branch is shut while a job is still stopping, and that the oldest request gets a pipe that two want.
-- That a rinse for the next liquid comes before the closing measurement, and that there's no needless rinse.
+- That a rinse for the next liquid comes before the closing measurement, and that there's none when the pipes are known to suit it.
 - Which reason is given for a refused layout, cancel or report.
 - The C callers. One runs 5,000 queued requests on 500 vats, in about a second.
 
-Besides examples, a model of the plumbing runs overlapping transfers with slow and stray valves. It checks where liquid could go, each record's outcome, and that the books balance.
+Besides examples, a model of the plumbing runs overlapping transfers with slow, stray and jammed valves, and pumps that trip. It checks where liquid could go, each record's outcome, and that the books balance.
 
 ## What's checked at run time
 A number that isn't one of an enum's constants is caught at run time, and aborts the process, as does running out of memory. To survive those, compile dist/c/pipework_rt.c too, and read about `pipework_TRY` in pipework_rt.h.
