@@ -34,7 +34,12 @@ A route goes from a vat through suction pipes, one pump and delivery pipes to an
 6. Shut the route, and rinse it if the next liquid needs that.
 7. Take the closing measurement. A positive `difference` in the record is a shortfall.
 
-Answer each job once, even if it ends by itself just as it's told to stop. [NOTES.md](NOTES.md) says what happens after a fault, and has the questions that the spec left open.
+Answer each job once, even if it ends by itself just as it's told to stop. [NOTES.md](NOTES.md) says what happens after a fault.
+
+## Limits
+- A measurement above a vat's capacity is accepted, since a vat may really be overfull. So a mistyped one goes into the record, or lets the pump start.
+- A request keeps its turn only at its vats. One that needs two busy lines can be overtaken for as long as later requests keep coming.
+- A route doesn't avoid a valve that's stuck, even if another route is free.
 
 ## What's proved
 These hold for every layout and every sequence of calls. The claims are in [pipework.stet](pipework.stet) under the same names, and the released header lists them.
@@ -54,9 +59,9 @@ These hold for every layout and every sequence of calls. The claims are in [pipe
 - The library has no overflow, bad index or other panic.
 
 ### Where the proofs stop
-- They're about what the plant program reports, so they can't catch a switch that lies or an order that's ignored. A report doesn't say which order it answers, so a late answer to an earlier order counts for the latest one if it agrees.
+- They're about what the plant program reports, so they can't catch a switch that lies or an order that's ignored. Orders have no numbers, and a report doesn't say which one it answers, so a late answer to an earlier order counts for the latest one if it agrees.
 - A record covers only its own two vats, between its two measurements. A leak from another vat, or at another time, is in no record.
-- **Rinsed** doesn't cover the drain after a fault, which sends what's already in the pipes on to the receiving vat. [NOTES.md](NOTES.md) asks whether it should.
+- **Rinsed** doesn't cover the drain after a fault, which sends what's already in the pipes on to the receiving vat.
 - Most claims are made on each call, so a new call that changes a plant needs its own.
 - They're about the Stet source, and for calls that return. The code that copies values to and from C isn't proved.
 
