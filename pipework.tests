@@ -219,6 +219,16 @@ test "a stop comes before an older transfer's orders" {
   expect plant.next_order() is some(:stop(Task { transfer: 2, job: :pump, pump: 9, .. }))
 }
 
+test "a valve away from every route is ordered shut after a stop, and before other orders" {
+  var plant = still_house()
+  plant.request(trip(1, 0, 3))
+  expect plant.answer(1, [:opening_measurement]) == "pump 1"
+  for valve in [6, 1] { plant.report_valve(valve, :open) }
+  expect plant.next_order() is some(:stop(Task { transfer: 1, job: :pump, .. }))
+  expect plant.next_order() == :shut_valve(6)
+  expect plant.next_order() == :shut_valve(1)
+}
+
 test "a measurement doesn't count if a valve moved while it was being taken" {
   var plant = still_house()
   plant.request(trip(1, 0, 3))

@@ -1,0 +1,109 @@
+// What's ordered and recorded when a valve moves by itself.
+
+import ../pipework { Plant }
+import ../src/layout { Valve }
+import ../src/record { Request }
+import ../src/valves { Position }
+
+// Valves 0 to 3 lead from vat 0 through pump 4 to vat 1, and valve 4 is vat 2's outlet.
+fn unreported_plant() -> Plant {
+  Plant.new(
+    [:vat(30_000), :vat(30_000), :vat(30_000), :suction_pipe, :pump, :delivery_pipe],
+    [(0, 3), (3, 4), (4, 5), (5, 1), (2, 3)].map(((a, b)) => Valve { a, b }),
+    [],
+    true,
+  )
+}
+
+fn shut_plant() -> Plant {
+  var plant = unreported_plant()
+  for valve in 0..5 { plant.report_valve(valve, :shut) }
+  plant
+}
+
+const transfer = Request { transfer: 1, from: 0, to: 1, liquid: 0, liters: 500 }
+
+// Returns the orders that are due, in words. Each valve obeys at once, unless it's `silent`, or is
+// `jammed` and answers that it's open.
+fn orders(edit plant: Plant, silent: [Int] = [], jammed: [Int] = []) -> Text {
+  var words = List<Text>()
+  while plant.next_order() is some(order) {
+    words.push(match order {
+      :shut_valve(valve) => "shut {valve}"
+      :open_valve(valve) => "open {valve}"
+      :start(task) => "{task.job.name}"
+      :stop(task) => "stop {task.job.name}"
+    })
+
+    if order is :shut_valve(valve) | :open_valve(valve) and not silent.has(valve) {
+      is_open = order is :open_valve(_) or jammed.has(valve)
+      plant.report_valve(valve, if is_open { :open } else { :shut })
+    }
+  }
+
+  words.join(", ")
+}
+
+test "a valve with no transfer beside it is ordered shut, once each time that it strays" {
+  var plant = shut_plant()
+  plant.report_valve(4, :open)
+  expect orders(edit plant, jammed: [4]) == "shut 4"
+  plant.report_valve(4, :shut)
+  expect orders(edit plant) == ""
+  plant.report_valve(4, :unknown)
+  expect orders(edit plant) == "shut 4"
+}
+
+test "a valve is ordered shut on its first report, and not before it" {
+  var plant = unreported_plant()
+  expect orders(edit plant) == ""
+  plant.report_valve(4, each(Position.open, Position.unknown))
+  expect orders(edit plant) == "shut 4"
+}
+
+test "a jammed valve is ordered shut again by a transfer beside it, and again after its cancel" {
+  var plant = shut_plant()
+  plant.report_valve(4, :open)
+  expect orders(edit plant, jammed: [4]) == "shut 4"
+  plant.request(transfer)
+  expect orders(edit plant, jammed: [4]) == "shut 4"
+  expect not plant.cancel(1)
+  expect orders(edit plant, jammed: [4]) == "shut 4"
+}
+
+test "a cancel has a jammed valve ordered again, even if its transfer gave no order" {
+  var plant = shut_plant()
+  plant.report_valve(4, :open)
+  expect orders(edit plant, jammed: [4]) == "shut 4"
+  plant.request(transfer)
+  expect not plant.cancel(1) and orders(edit plant, jammed: [4]) == "shut 4"
+}
+
+test "a transfer doesn't wait on an order to shut that it didn't give, or repeat one that was obeyed" {
+  var plant = shut_plant()
+  plant.report_valve(4, :open)
+  expect orders(edit plant, silent: [4]) == "shut 4"
+  has_obeyed = each(false, true)
+  if has_obeyed { plant.report_valve(4, :shut) }
+  plant.request(transfer)
+  expect orders(edit plant) == if has_obeyed { "rinse" } else { "shut 4, rinse" }
+}
+
+test "a valve that a canceled transfer leaves open is ordered shut" {
+  var plant = shut_plant()
+  plant.request(transfer)
+  plant.report_valve(4, :open)
+  expect not plant.cancel(1) and orders(edit plant) == "shut 4"
+}
+
+test "a valve that strays while a canceled transfer's job is stopping is ordered shut just once" {
+  (valve, at_once, afterward) = each((0, "", "shut 0"), (4, "shut 4", ""))
+  var plant = shut_plant()
+  plant.request(transfer)
+  expect orders(edit plant) == "opening_measurement"
+  expect not plant.cancel(1) and orders(edit plant) == "stop opening_measurement"
+  plant.report_valve(valve, :open)
+  expect orders(edit plant, jammed: [valve]) == at_once
+  plant.report_ended(1, :opening_measurement)
+  expect orders(edit plant, jammed: [valve]) == afterward
+}
