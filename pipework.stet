@@ -165,6 +165,13 @@ export fn Plant.cancel(edit self, transfer: Int) -> Bool fails Refusal {
     }
   }
 
+  // **Shut off.** Nor does an earlier order stand in for a new one, if the valve is left open.
+  claim if was is some(before) {
+    every id, state in @states {
+      if is_beside(@layout, id, before.route) { not valves.is_told_to_shut(state.history) }
+    }
+  }
+
   // **In turn.** No request overtakes an older one for either of its vats.
   claim queue.is_served_in_turn((old @waiting).filter(each => each.transfer != transfer), @waiting)
 
@@ -291,6 +298,20 @@ export fn Plant.next_order(edit self) -> Order? {
   // **Acted on.** There's no order only if each transfer is waiting for the plant to answer one.
   claim if result is none {
     every transfer in @active { transfer.awaits_answer(@states) }
+  }
+
+  // **Shut off.** There's no order only if each valve away from the routes that's reported open or
+  // unknown has been ordered shut since it strayed, and since any cancel beside it.
+  claim if result is none {
+    every id, state in @states { not (@is_unattended(id) and is_left_open(state)) }
+  }
+
+  // **Shut off.** No other valve away from the routes is ordered shut, and no transfer will wait on
+  // such an order.
+  claim if result is some(:shut_valve(valve)) and @is_unattended(valve) {
+    (old @states).get(valve) is some(before)
+      and is_left_open(before)
+      and not @states[valve].is_awaited()
   }
 
   // **Watched.** A job that has to stop is stopped before anything else is ordered.

@@ -94,6 +94,17 @@ spec fn is_beside(layout: Layout, valve: Int, line: Route) -> Bool {
   layout.valves.get(valve) is some(ends) and route.touches_any(ends, line.places)
 }
 
+// Says that the valve is on or beside no route that's held.
+spec fn Plant.is_unattended(self, valve: Int) -> Bool {
+  every transfer in @active { not is_beside(@layout, valve, transfer.route) }
+}
+
+// Says that the valve was last reported open or unknown, and hasn't been ordered shut since it
+// strayed, or since a cancel beside it.
+spec fn is_left_open(state: ValveState) -> Bool {
+  state.reported is some(:open | :unknown) and not valves.is_told_to_shut(state.history)
+}
+
 // Says that the pipes that a stray valve could have let something into need a rinse, and that no
 // other has changed. Those are the two that it joins, and all of any measured transfer's beside it.
 spec fn Plant.has_suspected_pipes(self, was: Plant, valve: Int) -> Bool {

@@ -46,6 +46,28 @@ pub spec fn confirms(history: [Event], position: Position) -> Bool {
   history.last() == :report(position) and standing_order(history) == position
 }
 
+spec fn last_report(history: [Event]) -> Position? {
+  match history.last() {
+    none => none
+    some(:report(position)) => position
+    some(_) => last_report(history[..history.size - 1])
+  }
+}
+
+// Says that the valve has been ordered shut, and since then has neither shut, strayed nor been
+// doubted.
+pub spec fn is_told_to_shut(history: [Event]) -> Bool {
+  event = history.last() else return false
+  earlier = history[..history.size - 1]
+  match event {
+    :order(position) => position is :shut
+    :doubt => false
+    :report(position) => position is not :shut
+      and last_report(earlier) is some(:open | :unknown)
+      and is_told_to_shut(earlier)
+  }
+}
+
 pub fn ValveState.new() -> ValveState { ValveState {} }
 
 // Whether the valve's last order and its last report both say `position`.

@@ -62,8 +62,9 @@ type World {
   valves: List<Valve>,
   positions: List<Position>,
   moving: Map<Int, Position> = Map(),  // The valve orders that haven't been answered.
-  jammed: Set<Int> = Set(),            // The valves that gave up on their latest order.
-  holdups: Set<Int> = Set(),           // Those of them with no cancel beside them since.
+  jammed: Set<Int> = Set(),  // The valves that gave up on their latest order.
+  holdups: Set<Int> = Set(),  // Those beside a route, with no cancel there since.
+  unordered: Set<Int> = Set(),  // The valves with no order since a knock, or a cancel beside them.
   work: List<Work> = [],
   liters: List<Int>,
   film: List<Int?>,  // The liquid that's on each pipe's walls. It's -1 for water or a leak.
@@ -107,6 +108,15 @@ fn World.is_beside(self, valve: Int, places: [Int]) -> Bool {
   places.has(@valves[valve].a) or places.has(@valves[valve].b)
 }
 
+// Whether liquid can get through the valve, and no transfer or order will see to it.
+fn World.is_neglected(self, valve: Int) -> Bool {
+  @positions[valve] is not :shut and @unordered.has(valve) and not @is_by_a_route(valve)
+}
+
+fn World.is_by_a_route(self, valve: Int) -> Bool {
+  @trips.any((number, _) => @is_beside(valve, @route(number)))
+}
+
 fn World.follow_orders(edit self) {
   while @plant.next_order() is some(order) {
     match order {
@@ -122,6 +132,7 @@ fn World.follow_orders(edit self) {
   }
 
   expect @work.all(work => work.is_stopping == work.is_due_to_stop)
+  expect not @unordered.any(valve => @is_neglected(valve))
   var held = Set<Int>()
   for number, _ in @trips {
     for place in @plant.route(number) {
@@ -134,7 +145,9 @@ fn World.follow_orders(edit self) {
 fn World.order_valve(edit self, valve: Int, position: Position) {
   is_by_a_job = @work.any(work => not work.is_due_to_stop and @is_beside(valve, work.places))
   if is_by_a_job { expect position is :shut and @positions[valve] is :shut }
+  if not @is_by_a_route(valve) { expect position is :shut and @is_neglected(valve) }
   @moving[valve] = position
+  _ = @unordered.swap_remove(valve)
   _ = @jammed.swap_remove(valve)
   _ = @holdups.swap_remove(valve)
 }
@@ -190,7 +203,7 @@ fn World.jam_valve(edit self) {
   if @positions[valve] == @moving[valve] { return }
   _ = @moving.swap_remove(valve)
   @jammed.add(valve)
-  @holdups.add(valve)
+  if @is_by_a_route(valve) { @holdups.add(valve) }
   @report(valve, @positions[valve])
 }
 
@@ -200,6 +213,7 @@ fn World.knock_valve(edit self) {
   if @jammed.has(valve) or @positions[valve] is :unknown { return }
   if @moving.get(valve) is some(target) and target != @positions[valve] { return }
   _ = @moving.swap_remove(valve)
+  @unordered.add(valve)
   for i in 0..@work.size {
     if @is_beside(valve, @work[i].places) { @work[i].is_due_to_stop = true }
   }
@@ -301,6 +315,11 @@ fn World.cancel_any(edit self) {
 
 fn World.cancel(edit self, number: Int) {
   for valve in @holdups_of(number) { _ = @holdups.swap_remove(valve) }
+  places = @route(number)
+  for valve in 0..@valves.size {
+    if @is_beside(valve, places) { @unordered.add(valve) }
+  }
+
   is_measured = @trips[number].is_measured
   expect @plant.cancel(number) == is_measured
   for edit work in @work {
