@@ -34,6 +34,8 @@ A route goes from a vat through suction pipes, one pump and delivery pipes to an
 6. Shut the route, and rinse it if the next liquid needs that.
 7. Take the closing measurement. A positive `difference` in the record is a shortfall.
 
+A valve that's reported open or unknown is ordered shut even if no transfer is near it, so `next_order` may have an order when nothing has been requested.
+
 Answer each job once, even if it ends by itself just as it's told to stop. [NOTES.md](NOTES.md) says what happens after a fault.
 
 ## Limits
@@ -52,6 +54,7 @@ These hold for every layout and every sequence of calls. The claims are in [pipe
 - **As requested.** A pump is ordered to move the liters that were requested, only if the opening measurement showed that much to send and room for it, and never after a cancel, or if a valve has strayed since then.
 - **In order.** A transfer never goes back a stage. Once its sending vat's valve has been ordered open, a drain has to run to its end before the closing measurement.
 - **Watched.** A job is never left running with a valve on or beside its route reported or ordered out of place. Such a report marks the job to be stopped, and stops come before any other order.
+- **Shut off.** `next_order` has no order only if each valve away from the held routes that was last reported open or unknown has been ordered shut since it strayed, and since any cancel beside it. No other valve there gets an order, and no transfer waits on such an order.
 - **First fault.** A record names the first of these from the opening measurement on: too little to send, too little room, a stray valve or a cancel. A cancel counts only until the pump has stopped. Otherwise it says `pumped`, even if the pump stopped early, so compare `sent` with the request.
 - **Rinsed.** The sending vat's valve is opened only if each pipe of the route is clean, or last held that liquid or one that it may follow. A liquid takes the place of the one before it only when its record shows some sent and some received. The pump starts only if no valve has strayed beside them since. A valve that strays leaves its pipes needing a rinse, and only a rinse that runs to its end makes a pipe clean.
 - **In turn.** A request waits only while each of its possible routes has a place that a transfer holds, or a vat that an older request is waiting for. It's never overtaken at its own vats.

@@ -31,6 +31,7 @@ pub type Plant {
   residues: Residues,
   waiting: List<Request> = [],  // Oldest first.
   active: List<Transfer> = [],
+  strays: Set<Size> = Set(),  // The valves that have strayed, and not been reported shut since.
 }
   claim @states.size == @layout.valves.size and @residues.by_place.size == @layout.places.size
   claim every request in @waiting { queue.is_well_formed(@layout, request) }
@@ -48,6 +49,13 @@ pub type Plant {
   // **Rinsed.** From its opening measurement to its drain, a transfer's pipes suit its liquid,
   // unless something has gone wrong.
   claim every transfer in @active { transfer.has_fit_pipes(@residues) }
+  // **Shut off.** Off the routes of measured transfers, every valve is meant to be shut, and one
+  // that's reported otherwise is among the strays.
+  claim every id, state in @states {
+    is_in_use(@active, id)
+      or (state.ordered is :shut and (state.reported is none | some(:shut) or @strays.has(id)))
+  }
+  claim every id in @strays { @states.get(id)?.reported is some(:open | :unknown) }
 
 // Only the plant program can say where a valve is. This covers any call that's added later. Each
 // export says so too, since the C header lists a `claim every method` as unproved even when it's
@@ -138,7 +146,8 @@ export fn Plant.request(edit self, request: Request) fails Refusal {
 
 // Calls a transfer off. It returns true if the opening measurement has been taken, in which case
 // the transfer is wound up in the usual way, and still ends with a record. Any valve on or beside
-// its route that hasn't obeyed its last order is ordered again, when a transfer needs it.
+// its route that hasn't obeyed its last order is ordered again, when a transfer needs it or if
+// it's left open.
 export fn Plant.cancel(edit self, transfer: Int) -> Bool fails Refusal {
   spec was = (old self).under_way(transfer)
 
@@ -181,7 +190,7 @@ export fn Plant.cancel(edit self, transfer: Int) -> Bool fails Refusal {
   // **Interlock.** Only the plant program can say where a valve is.
   claim @has_same_reports(old self)
 
-  // **Interlock.** Those valves that were awaited need a new order. No valve changes otherwise.
+  // **Interlock.** Those valves that hadn't obeyed need a new order. No valve changes otherwise.
   claim every id, state in @states {
     if was is some(before) and is_beside(@layout, id, before.route) {
       state.has_stopped_waiting((old @states)[id])
@@ -344,6 +353,8 @@ export fn Plant.next_order(edit self) -> Order? {
     return @next_order_of(at)
   }
 
+  if @shut_off_stray() is some(valve) { return :shut_valve(valve) }
+
   for at in 0..@active.size {
     invariant identical(self, old self)
     invariant every done in 0..at { @active[done].awaits_answer(@states) }
@@ -395,8 +406,10 @@ export fn Plant.report_valve(edit self, valve: Int, position: Position) fails Re
     // Anything may have got through.
     @residues.set([@layout.valves[valve].a, @layout.valves[valve].b], :unknown)
     note_stray_in(edit @active, valve, edit @residues)
+    @strays.add(valve)
   }
 
+  if position is :shut { @strays.swap_remove(valve) }
   @states[valve].report(position)
 }
 
@@ -563,12 +576,36 @@ fn Plant.find(self, transfer: Int) -> Size? {
   try @active.find_where(each => each.request.transfer == transfer)
 }
 
+// Orders a valve shut if it needs that and has no transfer beside it, and returns which that was.
+fn Plant.shut_off_stray(edit self) -> Size? {
+  claim if result is some(valve) {
+    valve < @states.size
+      and @is_unattended(valve)
+      and is_left_open((old @states)[valve])
+      and not @states[valve].is_awaited()
+      and have_noted(@states, old @states, :shut_valve(valve))
+  } else {
+    identical(self, old self)
+      and every id, state in @states { not (@is_unattended(id) and is_left_open(state)) }
+  }
+
+  for valve in @strays {
+    if @states[valve].is_outstanding() { continue }
+    if @active.any(transfer => transfer.route.depends_on(valve)) { continue }
+    @states[valve].shut_off()
+    return valve
+  }
+
+  none
+}
+
 fn Plant.next_order_of(edit self, at: Size) -> Order? {
   proved require at < @active.size
   claim if result is none {
     identical(self, old self) and @active[at].awaits_answer(@states)
   }
 
+  claim if result is some(:shut_valve(valve)) { not @is_unattended(valve) }
   claim every i, transfer in @active {
     @lets_in(result, transfer) == (i == at and result == :open_valve(transfer.route.valves[0]))
   }

@@ -94,6 +94,13 @@ spec fn is_beside(layout: Layout, valve: Int, line: Route) -> Bool {
   layout.valves.get(valve) is some(ends) and route.touches_any(ends, line.places)
 }
 
+// Says that the valve is on the route of a transfer that has been measured.
+spec fn is_in_use(transfers: [Transfer], valve: Int) -> Bool {
+  any transfer in transfers {
+    transfer.opening is not none and transfer.route.valves.has(valve)
+  }
+}
+
 // Says that the valve is on or beside no route that's held.
 spec fn Plant.is_unattended(self, valve: Int) -> Bool {
   every transfer in @active { not is_beside(@layout, valve, transfer.route) }

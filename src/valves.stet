@@ -9,6 +9,7 @@ type Proof =
   | given
   | to_ask_for  // An order has to be sent, even if the valve seems to be in place.
   | awaited     // An order was sent, and the valve has neither obeyed it nor strayed since.
+  | unawaited   // The same, but no transfer sent it, so one that needs the valve sends its own.
 
 // Something that has happened to a valve.
 pub type Event =
@@ -26,7 +27,9 @@ pub type ValveState {
   claim standing_order(@history) == if @proof is :to_ask_for { none } else { @ordered }
   claim if @proof is :given and @reported is some(position) { @history.last() == :report(position) }
   claim if @history.last() is some(:report(position)) { @reported == position }
-  claim if @proof is :awaited { @history.last() != :report(@ordered) }
+  claim if @is_outstanding() { @history.last() != :report(@ordered) }
+  claim last_report(@history) == @reported
+  claim is_told_to_shut(@history) == (@ordered is :shut and @is_outstanding())
   // Nothing but a report can confirm a valve.
   claim every method except [report] { @proof is not :given or identical(self, old self) }
   claim every method except [report] { @reported == old @reported }
@@ -96,17 +99,26 @@ pub fn ValveState.order(edit self, position: Position) {
   @history = proof_only(@history + [:order(position)])
 }
 
+// Orders the valve shut, but not for any transfer.
+pub fn ValveState.shut_off(edit self) {
+  @order(:shut)
+  @proof = :unawaited
+}
+
+// Whether the valve's last order still stands, and has yet to be obeyed.
+pub fn ValveState.is_outstanding(self) -> Bool { @proof is :awaited | :unawaited }
+
 // Makes the valve unconfirmed until it has been ordered and reported again.
 pub fn ValveState.doubt(edit self) {
   @proof = :to_ask_for
   @history = proof_only(@history + [:doubt])
 }
 
-// Stops waiting on the valve's last order, so that any transfer that needs it orders it again.
+// Stops waiting on the valve's last order, so that it's ordered again if it needs to be.
 pub fn ValveState.stop_waiting(edit self) {
   claim @has_stopped_waiting(old self)
 
-  if @proof is :awaited { @doubt() }
+  if @is_outstanding() { @doubt() }
 }
 
 // Whether this report would mean that the valve has left its place without being told to. One that
@@ -117,7 +129,7 @@ pub fn ValveState.would_stray(self, position: Position) -> Bool {
 
 pub fn ValveState.report(edit self, position: Position) {
   // A valve that strays isn't on its way to where it was ordered, so it needs another order.
-  if @proof is :awaited and (position == @ordered or @would_stray(position)) { @proof = :given }
+  if @is_outstanding() and (position == @ordered or @would_stray(position)) { @proof = :given }
   @reported = position
   @history = proof_only(@history + [:report(position)])
 }
@@ -134,13 +146,13 @@ pub spec fn ValveState.is_doubted_from(self, before: ValveState) -> Bool {
   @history.last() == :doubt and @reported == before.reported and @ordered == before.ordered
 }
 
-// Says that the valve has been doubted if it was awaited, and is otherwise as it was.
+// Says that the valve has been doubted if it had an order outstanding, and is otherwise as it was.
 pub spec fn ValveState.has_stopped_waiting(self, before: ValveState) -> Bool {
-  not @is_awaited()
-    and if before.is_awaited() { @is_doubted_from(before) } else { identical(self, before) }
+  not @is_outstanding()
+    and if before.is_outstanding() { @is_doubted_from(before) } else { identical(self, before) }
 }
 
-// Says that the valve has been given an order, and isn't yet confirmed.
+// Says that the valve has been given an order by a transfer, and isn't yet confirmed.
 pub spec fn ValveState.is_awaited(self) -> Bool {
   @proof is :awaited and standing_order(@history) == @ordered and not confirms(@history, @ordered)
 }
