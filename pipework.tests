@@ -266,7 +266,7 @@ test "a transfer that's canceled while pumping is drained and recorded" {
   expect plant.report_measurement(1, :closing_measurement, after)?.outcome == :canceled
 }
 
-test "a record names the first thing that went wrong" {
+test "a record names the first valve that strayed, even after a cancel" {
   mishaps: List<Outcome> = [:valve_fault(1), :valve_fault(5), :canceled]
   (first, second) = (mishaps[each(0..3)], mishaps[each(0..3)])
   var plant = both_pumping()
@@ -275,7 +275,8 @@ test "a record names the first thing that went wrong" {
   if is_stop_ordered_between { _ = plant.obey() }
   plant.suffer(1, second)
   expect plant.answer(1, [:pump, :drain]) == "closing_measurement 1"
-  expect plant.report_measurement(1, :closing_measurement, after)?.outcome == first
+  expected = if first is :canceled { second } else { first }
+  expect plant.report_measurement(1, :closing_measurement, after)?.outcome == expected
 }
 
 test "a valve that strays before the opening measurement isn't in the record" {

@@ -2,7 +2,7 @@
 
 import ../pipework { Plant }
 import ../src/layout { Valve }
-import ../src/record { Request }
+import ../src/record { Measurement, Outcome, Request }
 import ../src/valves { Position }
 
 // Valves 0 to 3 lead from vat 0 through pump 4 to vat 1, and valve 4 is vat 2's outlet.
@@ -106,4 +106,64 @@ test "a valve that strays while a canceled transfer's job is stopping is ordered
   expect orders(edit plant, jammed: [valve]) == at_once
   plant.report_ended(1, :opening_measurement)
   expect orders(edit plant, jammed: [valve]) == afterward
+}
+
+// Returns a plant that has just taken transfer 1's opening measurement.
+fn measured_plant() -> Plant {
+  var plant = shut_plant()
+  plant.request(transfer)
+  expect orders(edit plant) == "opening_measurement"
+  expect plant.report_measurement(1, :opening_measurement, Measurement { from: 9000, to: 0 })
+    is none
+  plant
+}
+
+// Gives the closing measurement, and returns the record's outcome, sent, received and difference.
+fn close(edit plant: Plant, from: Int, to: Int) -> (Outcome, Int, Int, Int) {
+  answer = plant.report_measurement(1, :closing_measurement, Measurement { from, to })
+  record = answer else panic("there's no record")
+  (record.outcome, record.sent, record.received, record.difference)
+}
+
+// Returns a plant whose transfer was canceled while pumping, and is being drained.
+fn canceled_plant() -> Plant {
+  var plant = measured_plant()
+  expect orders(edit plant) == "shut 4, open 1, open 2, open 3, open 0, pump"
+  expect plant.cancel(1) and orders(edit plant) == "stop pump"
+  plant.report_ended(1, :pump)
+  expect orders(edit plant) == "shut 0, drain"
+  plant
+}
+
+// Returns a plant that has ordered valves 1 to 3 open, and has had no answer from valve 3.
+fn proving_plant() -> Plant {
+  var plant = measured_plant()
+  expect orders(edit plant, silent: [3]) == "shut 4, open 1, open 2, open 3"
+  plant
+}
+
+test "a record names a valve that leaks into the drain after a cancel" {
+  var plant = canceled_plant()
+  plant.report_valve(4, :open)
+  expect orders(edit plant) == "stop drain, shut 4"
+  plant.report_ended(1, :drain)
+  expect orders(edit plant) == "drain"
+  plant.report_ended(1, :drain)
+  expect orders(edit plant) == "shut 1, shut 2, shut 3, closing_measurement"
+  expect close(edit plant, 8900, 130) == (:valve_fault(4), 100, 130, -30)
+}
+
+test "a record says canceled if no valve strayed" {
+  var plant = canceled_plant()
+  plant.report_ended(1, :drain)
+  expect orders(edit plant) == "shut 1, shut 2, shut 3, closing_measurement"
+  expect close(edit plant, 8900, 98) == (:canceled, 100, 98, 2)
+}
+
+test "the sending vat's valve is named if it strays after a cancel, and there's no drain" {
+  var plant = proving_plant()
+  expect plant.cancel(1)
+  plant.report_valve(0, :open)
+  expect orders(edit plant) == "shut 0, shut 1, shut 2, shut 3, closing_measurement"
+  expect close(edit plant, 8990, 0) == (:valve_fault(0), 10, 0, 10)
 }
