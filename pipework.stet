@@ -381,7 +381,7 @@ export fn Plant.report_valve(edit self, valve: Int, position: Position) fails Re
   claim @keeps_all(old self)
 
   // **Watched.** A valve that strays marks each job beside it to be stopped, and is the outcome of
-  // each measured transfer there that had no other. Any other transfer is left as it was.
+  // each measured transfer there that had met no other. Any other transfer is left as it was.
   claim @active.size == old @active.size
   claim every at, before in old @active {
     if (old self).is_stray(valve, position) and is_beside(@layout, valve, before.route) {
@@ -389,6 +389,16 @@ export fn Plant.report_valve(edit self, valve: Int, position: Position) fails Re
     } else {
       @active[at] == before
     }
+  }
+
+  // **First fault.** Whatever else has happened, a transfer's outcome names a valve exactly when
+  // one has strayed on or beside its route since its opening measurement.
+  claim every at, before in old @active {
+    is_exposed = before.opening is not none
+      and (old self).is_stray(valve, position)
+      and is_beside(@layout, valve, before.route)
+
+    (@active[at].outcome is :valve_fault(_)) == (is_exposed or before.outcome is :valve_fault(_))
   }
 
   // **Acted on.** No transfer is left waiting on an order that came before the valve strayed.

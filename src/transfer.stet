@@ -358,33 +358,36 @@ pub spec fn Transfer.is_new(self) -> Bool {
 
 // Says that this is the same transfer as before, on the same route, and that it hasn't gone back to
 // an earlier stage. It has any opening measurement that it had, and the first thing that went
-// wrong.
+// wrong, except that a stray valve takes the place of a cancel.
 pub spec fn Transfer.follows(self, before: Transfer) -> Bool {
   @request == before.request
     and @route == before.route
     and @capacity == before.capacity
     and (before.opening is none or @opening == before.opening)
-    and (before.outcome is :pumped or @outcome == before.outcome)
+    and (before.outcome is :pumped
+      or @outcome == before.outcome
+      or (before.outcome is :canceled and @outcome is :valve_fault(_)))
     and Int(@stage) >= Int(before.stage)
 }
 
 // Says that the transfer has been canceled, which changes nothing once its pump has stopped.
 pub spec fn Transfer.is_canceled_from(self, before: Transfer) -> Bool {
   if before.stage is :draining | :rinsing | :closing { return self == before }
-  @is_broken_off_from(before, :canceled)
+  @is_broken_off_from(before, if before.outcome is :pumped { :canceled } else { before.outcome })
 }
 
-// Says that the transfer has met this stray valve, which is only a fault once it has been measured.
+// Says that the transfer has met this stray valve, which is its outcome if it's the first since the
+// opening measurement.
 pub spec fn Transfer.is_faulted_from(self, before: Transfer, valve: Int) -> Bool {
-  @is_broken_off_from(before, if before.opening is none { :pumped } else { :valve_fault(valve) })
+  is_first = before.opening is not none and before.outcome is not :valve_fault(_)
+  @is_broken_off_from(before, if is_first { :valve_fault(valve) } else { before.outcome })
 }
 
-// Says that a running job is marked to be stopped, and that this is the outcome unless something
-// else went wrong first.
+// Says that a running job is marked to be stopped, and that this is now the outcome.
 spec fn Transfer.is_broken_off_from(self, before: Transfer, outcome: Outcome) -> Bool {
   @follows(before)
     and @opening == before.opening
-    and @outcome == (if before.outcome is :pumped { outcome } else { before.outcome })
+    and @outcome == outcome
     and @activity
       == (if before.activity is :running(job) { :to_stop(job) } else { before.activity })
     and @stage == match (before.activity, before.stage) {

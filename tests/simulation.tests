@@ -287,7 +287,8 @@ fn World.measure(edit self, work: Work) {
   expect record.request == trip.request and record.closing == seen
   expect (record.sent, record.received) == (trip.sent, trip.received)
   expect record.difference == trip.sent - trip.received
-  expect record.outcome == (trip.mishaps.first() else :pumped)
+  first_stray = trip.mishaps.first_where(mishap => mishap is :valve_fault(_))
+  expect record.outcome == (first_stray else trip.mishaps.first() else :pumped)
   if record.outcome is :pumped { expect trip.has_pump_stopped }
   @records.push(record)
 }
