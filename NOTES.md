@@ -1,7 +1,6 @@
 # Notes
 
 ## Open questions
-- **Should a record name a valve that strays after a cancel?** If a third vat leaks in after a cancel, its liquid is drained into the receiving vat, and the record says only `canceled`.
 - **Should there be a drain if the sending vat's valve opens before it's ordered to?** There's none: what it let out is stated as a difference, and later rinsed to waste.
 
 ## Rules that must always hold
@@ -12,6 +11,7 @@
 5. If a valve moves when it shouldn't, the work beside it is stopped.
 6. No liquid goes through a pipe that needs a rinse first, except that after a fault, what's in the pipes is drained into the receiving vat and measured.
 7. When there's no order to give, no valve away from the held routes is reported open or unknown without having been ordered shut since it strayed.
+8. A record names a valve exactly when one strayed on or beside its route after its opening measurement.
 
 ## Other rules
 - A request gets the free route with the fewest valves. A valve that bypasses the pumps, or joins two vats, is never on a route, and is kept shut as a side branch.
@@ -28,6 +28,7 @@
 - A pipe needs a rinse for any liquid once a valve of it has left its place, or its rinse was broken off. A fault after the opening measurement makes that so for the whole route.
 - Only the last liquid to come through a pipe decides whether it needs a rinse. A liquid has come through when its record shows some sent and some received. If it was let in and didn't, any other liquid needs a rinse first.
 - A transfer that's canceled before its opening measurement has no record. After it, it's wound up and recorded. Once the pump has stopped, canceling doesn't change the transfer or its record.
+- A record names the first valve that strayed, even if a cancel came earlier, so `canceled` means that none did.
 - Nothing times out. A transfer waits for a valve that doesn't answer until it's canceled. If that valve is needed to drain or to shut the route, the transfer keeps its route until the valve is mended.
 - A valve that's on or beside no held route is ordered shut if it was last reported open or unknown, even if that was its first report, or a transfer left it so. That order comes after any stop, and before the transfers' other orders. A transfer that later gets a route beside it doesn't wait on that order, and gives its own unless the valve has shut.
 - Otherwise, an order that a valve hasn't obeyed is given again only if the valve strays, or a transfer beside it is canceled. So once a jammed valve is mended, cancel the transfer that's waiting for it, even if it was canceled already.

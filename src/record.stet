@@ -13,13 +13,13 @@ pub data Request {
 // The liters in a transfer's two vats.
 pub data Measurement { from: Int, to: Int }
 
-// The first thing that went wrong, if anything did. The amounts are right whichever it is.
+// What went wrong, if anything did. The amounts are right whichever it is.
 pub type Outcome =
   | pumped            // The pump ran until the plant stopped it. Compare `sent` with the request.
   | too_little        // The sending vat held less than was requested, so no valve was opened.
   | no_room           // The receiving vat would have overflowed, so no valve was opened.
-  | valve_fault(Int)  // This valve left its place after the opening measurement.
-  | canceled          // It was canceled before the pump had stopped.
+  | valve_fault(Int)  // This valve was the first to leave its place after the opening measurement.
+  | canceled          // It was canceled before the pump had stopped, and no valve strayed.
 
 pub data Record {
   request: Request,

@@ -37,6 +37,7 @@ pub type Transfer {
   claim if @stage is :preparing { @opening is none }
   claim if @job() is some(job) { is_job_of(@stage, job) }
   claim if @stage is :preparing { @outcome is :pumped | :canceled }
+  claim if @outcome is :too_little | :no_room { @stage is :over }
   // No valve is opened unless the liquid is there, and would fit.
   claim if @opening is some(opening) and @stage is not :over {
     @request.liters <= opening.from and opening.to + @request.liters <= @capacity
@@ -192,7 +193,7 @@ pub fn Transfer.note_stray(edit self, valve: Size, edit residues: Residues) {
   // Once the route has been opened, whatever got in may be anywhere along it.
   if @stage is not :preparing { residues.set(@route.pipes(), :unknown) }
   @break_off()
-  if @opening is not none and @outcome is :pumped { @outcome = :valve_fault(valve) }
+  if @opening is not none and @outcome is not :valve_fault(_) { @outcome = :valve_fault(valve) }
 }
 
 // Tells each transfer that depends on this valve that it has left its place.
