@@ -167,3 +167,47 @@ test "the sending vat's valve is named if it strays after a cancel, and there's 
   expect orders(edit plant) == "shut 0, shut 1, shut 2, shut 3, closing_measurement"
   expect close(edit plant, 8990, 0) == (:valve_fault(0), 10, 0, 10)
 }
+
+test "what the sending vat lets out while the route is being proved is drained and measured" {
+  var plant = proving_plant()
+  plant.report_valve(0, :open)
+  expect orders(edit plant, silent: [0]) == "shut 0"
+  answers: List<(Int, Position)> = each([(0, :shut), (3, :open)], [(3, :open), (0, :shut)])
+  for (valve, position) in answers {
+    expect orders(edit plant) == ""
+    plant.report_valve(valve, position)
+  }
+
+  expect orders(edit plant) == "drain"
+  plant.report_ended(1, :drain)
+  expect orders(edit plant) == "shut 1, shut 2, shut 3, closing_measurement"
+  expect close(edit plant, 8960, 40) == (:valve_fault(0), 40, 40, 0)
+}
+
+test "that drain has the route opened for it, and comes before a rinse, whatever happens next" {
+  var plant = measured_plant()
+  plant.request(Request { ..transfer, transfer: 2 })
+  plant.report_valve(0, each(Position.open, Position.unknown))
+  if each(false, true) { plant.report_valve(4, :open) }
+  if each(false, true) { expect plant.cancel(1) }
+  expect orders(edit plant) == "shut 4, shut 0, open 1, open 2, open 3, drain"
+  plant.report_ended(1, :drain)
+  expect orders(edit plant) == "shut 1, shut 2, shut 3, rinse"
+  plant.report_ended(1, :rinse)
+  expect orders(edit plant) == "closing_measurement"
+  expect close(edit plant, 8960, 38) == (:valve_fault(0), 40, 38, 2)
+}
+
+test "there's no drain if another valve breaks off the proving" {
+  var plant = proving_plant()
+  plant.report_valve(4, :open)
+  expect orders(edit plant) == "shut 4, shut 1, shut 2, shut 3, closing_measurement"
+  expect close(edit plant, 9000, 0) == (:valve_fault(4), 0, 0, 0)
+}
+
+test "there's no drain if the sending vat's valve is only the second to stray" {
+  var plant = proving_plant()
+  for valve in [4, 0] { plant.report_valve(valve, :open) }
+  expect orders(edit plant) == "shut 4, shut 0, shut 1, shut 2, shut 3, closing_measurement"
+  expect close(edit plant, 8990, 0) == (:valve_fault(4), 10, 0, 10)
+}
