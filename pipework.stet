@@ -401,6 +401,15 @@ export fn Plant.report_valve(edit self, valve: Int, position: Position) fails Re
     (@active[at].outcome is :valve_fault(_)) == (is_exposed or before.outcome is :valve_fault(_))
   }
 
+  // **In order.** A report never has a transfer skip its drain once the sending vat may have let
+  // spirit out, whether its valve was ordered open or has just strayed while the route was proved.
+  claim every at, before in old @active {
+    has_leaked = (old self).is_stray(valve, position) and @is_outlet(valve, before)
+    if before.stage is :pumping | :draining or (before.stage is :proving and has_leaked) {
+      @active[at].stage is :pumping | :draining
+    }
+  }
+
   // **Acted on.** No transfer is left waiting on an order that came before the valve strayed.
   claim if (old self).is_stray(valve, position) { not @states[valve].is_awaited() }
 

@@ -131,8 +131,12 @@ spec fn Plant.has_suspected_pipes(self, was: Plant, valve: Int) -> Bool {
 
 // Says that the order opens the valve of this transfer's sending vat, which lets its liquid in.
 spec fn Plant.lets_in(self, order: Order?, transfer: Transfer) -> Bool {
-  order is some(:open_valve(valve))
-    and transfer.route.valves.has(valve)
+  order is some(:open_valve(valve)) and @is_outlet(valve, transfer)
+}
+
+// Says that the valve is on the transfer's route, and touches its sending vat.
+spec fn Plant.is_outlet(self, valve: Int, transfer: Transfer) -> Bool {
+  transfer.route.valves.any(id => id == valve)
     and @layout.valves.get(valve) is some(ends)
     and (ends.a == transfer.request.from or ends.b == transfer.request.from)
 }

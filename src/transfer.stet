@@ -374,25 +374,33 @@ pub spec fn Transfer.follows(self, before: Transfer) -> Bool {
 // Says that the transfer has been canceled, which changes nothing once its pump has stopped.
 pub spec fn Transfer.is_canceled_from(self, before: Transfer) -> Bool {
   if before.stage is :draining | :rinsing | :closing { return self == before }
-  @is_broken_off_from(before, if before.outcome is :pumped { :canceled } else { before.outcome })
+  outcome = if before.outcome is :pumped { Outcome.canceled } else { before.outcome }
+  @is_broken_off_from(before, outcome, has_leaked: false)
 }
 
 // Says that the transfer has met this stray valve, which is its outcome if it's the first since the
 // opening measurement.
 pub spec fn Transfer.is_faulted_from(self, before: Transfer, valve: Int) -> Bool {
   is_first = before.opening is not none and before.outcome is not :valve_fault(_)
-  @is_broken_off_from(before, if is_first { :valve_fault(valve) } else { before.outcome })
+  outcome = if is_first { Outcome.valve_fault(valve) } else { before.outcome }
+  @is_broken_off_from(before, outcome, has_leaked: valve == before.route.valves[0])
 }
 
-// Says that a running job is marked to be stopped, and that this is now the outcome.
-spec fn Transfer.is_broken_off_from(self, before: Transfer, outcome: Outcome) -> Bool {
+// Says that a running job is marked to be stopped, and that this is now the outcome. A route that
+// was being proved is drained only if the sending vat has leaked into it.
+spec fn Transfer.is_broken_off_from(
+  self,
+  before: Transfer,
+  outcome: Outcome,
+  has_leaked: Bool,
+) -> Bool {
   @follows(before)
     and @opening == before.opening
     and @outcome == outcome
     and @activity
       == (if before.activity is :running(job) { :to_stop(job) } else { before.activity })
     and @stage == match (before.activity, before.stage) {
-      (:setting_valves, :proving) => :closing  // The route is still dry.
+      (:setting_valves, :proving) => if has_leaked { :draining } else { :closing }
       (:setting_valves, :pumping) => :draining
       else => before.stage
     }

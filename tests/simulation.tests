@@ -51,6 +51,8 @@ type Trip {
   is_measured: Bool = false,
   is_canceled: Bool = false,
   has_pump_stopped: Bool = false,
+  is_let_in: Bool = false,  // Its outlet was ordered open, or its knock was the first mishap.
+  is_drained: Bool = false,
   mishaps: List<Outcome> = [],  // All that has gone wrong since the opening measurement, in order.
   sent: Int = 0,
   received: Int = 0,
@@ -108,6 +110,12 @@ fn World.is_beside(self, valve: Int, places: [Int]) -> Bool {
   places.has(@valves[valve].a) or places.has(@valves[valve].b)
 }
 
+// Whether the valve leads from this transfer's sending vat into its route.
+fn World.is_outlet(self, valve: Int, number: Int) -> Bool {
+  [vat, pipe, ..] = @route(number) else return false
+  @is_beside(valve, [vat]) and @is_beside(valve, [pipe])
+}
+
 // Whether liquid can get through the valve, and no transfer or order will see to it.
 fn World.is_neglected(self, valve: Int) -> Bool {
   @positions[valve] is not :shut and @unordered.has(valve) and not @is_by_a_route(valve)
@@ -146,6 +154,13 @@ fn World.order_valve(edit self, valve: Int, position: Position) {
   is_by_a_job = @work.any(work => not work.is_due_to_stop and @is_beside(valve, work.places))
   if is_by_a_job { expect position is :shut and @positions[valve] is :shut }
   if not @is_by_a_route(valve) { expect position is :shut and @is_neglected(valve) }
+  for number in @trips.keys() {
+    if position is :open and @is_outlet(valve, number) {
+      expect @trips[number].mishaps.is_empty()
+      @trips[number].is_let_in = true
+    }
+  }
+
   @moving[valve] = position
   _ = @unordered.swap_remove(valve)
   _ = @jammed.swap_remove(valve)
@@ -166,6 +181,7 @@ fn World.start(edit self, task: Task) {
   match task.job {
     :opening_measurement | :closing_measurement | :rinse => {
       expect places.all(place => @flood(place) == [place])
+      expect @trips[task.transfer].is_drained == @trips[task.transfer].is_let_in
     }
     :drain => expect @flood(task.from) == [task.from] and @flood(task.to) == places[1..].reversed()
     :pump => {
@@ -220,6 +236,10 @@ fn World.knock_valve(edit self) {
 
   for number in @trips.keys() {
     if @trips[number].is_measured and @is_beside(valve, @route(number)) {
+      if @trips[number].mishaps.is_empty() and @is_outlet(valve, number) {
+        @trips[number].is_let_in = true
+      }
+
       @trips[number].mishaps.push(:valve_fault(valve))
     }
   }
@@ -254,6 +274,7 @@ fn World.finish_work(edit self) {
     :drain if not work.is_stopping => {
       trip.received = max(trip.sent - @rng.below(4), 0)
       @liters[task.to] += trip.received
+      trip.is_drained = true
     }
     :rinse => {
       for place in work.places {
