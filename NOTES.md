@@ -1,7 +1,7 @@
 # Notes
 
 ## Open questions
-- **Should there be a drain if the sending vat's valve opens before it's ordered to?** There's none: what it let out is stated as a difference, and later rinsed to waste.
+None.
 
 ## Rules that must always hold
 1. A pump starts only after its whole route is confirmed open and every side branch is confirmed shut.
@@ -12,6 +12,7 @@
 6. No liquid goes through a pipe that needs a rinse first, except that after a fault, what's in the pipes is drained into the receiving vat and measured.
 7. When there's no order to give, no valve away from the held routes is reported open or unknown without having been ordered shut since it strayed.
 8. A record names a valve exactly when one strayed on or beside its route after its opening measurement.
+9. If the sending vat's valve is ordered open, or its straying is what breaks off the proving, a drain runs to its end before the closing measurement.
 
 ## Other rules
 - A request gets the free route with the fewest valves. A valve that bypasses the pumps, or joins two vats, is never on a route, and is kept shut as a side branch.
@@ -22,6 +23,7 @@
 - The library doesn't know what a vat holds, so it doesn't stop a request from mixing liquids in one.
 - A receiving vat is taken to be filled from above, so that opening its valve lets nothing out.
 - If a valve leaves its place before the pump has stopped, and after the opening measurement, the pumping is given up. The route is drained if the sending vat's valve had been ordered open, and the transfer ends with a record that names the valve.
+- If the sending vat's valve strays while the route is being proved, it's shut, the rest of the route is confirmed open and the branches shut, and the drain comes before any rinse. The pump never starts. If a cancel or another stray had already broken the proving off, there's no drain.
 - A drain, a rinse or a measurement that's disturbed by a valve is stopped, and done again once the valves are back in place.
 - Every change of liquid needs a rinse, unless the plant program lists that change as harmless.
 - The next liquid is that of a waiting transfer which would get one of the same pipes as soon as they're free. A liquid that's requested later gets its rinse before its own opening measurement.

@@ -52,7 +52,7 @@ These hold for every layout and every sequence of calls. The claims are in [pipe
 - **On the books.** No valve is opened and no pump is started before the opening measurement. A measurement or a rinse is ordered only when every valve of both vats is confirmed shut. A drain is ordered only when the way to the receiving vat is confirmed open, and all else beside the route is confirmed shut.
 - **Never lost.** A measured transfer keeps its route until it gives its record, which it does once. No call drops a transfer that it doesn't name.
 - **As requested.** A pump is ordered to move the liters that were requested, only if the opening measurement showed that much to send and room for it, and never after a cancel, or if a valve has strayed since then.
-- **In order.** A transfer never goes back a stage. Once its sending vat's valve has been ordered open, a drain has to run to its end before the closing measurement.
+- **In order.** A transfer never goes back a stage. Once its sending vat's valve has been ordered open, or has broken off the proving by straying, a drain has to run to its end before the closing measurement.
 - **Watched.** A job is never left running with a valve on or beside its route reported or ordered out of place. Such a report marks the job to be stopped, and stops come before any other order.
 - **Shut off.** `next_order` has no order only if each valve away from the held routes that was last reported open or unknown has been ordered shut since it strayed, and since any cancel beside it. No other valve there gets an order, and no transfer waits on such an order.
 - **First fault.** A record says so if the opening measurement showed too little to send, or too little room. Otherwise it names the first valve that strayed on or beside its route after that measurement, even if a cancel came earlier. If none did, it says `canceled` for a cancel before the pump had stopped. Otherwise it says `pumped`, even if the pump stopped early, so compare `sent` with the request.

@@ -192,6 +192,9 @@ pub fn Transfer.note_stray(edit self, valve: Size, edit residues: Residues) {
 
   // Once the route has been opened, whatever got in may be anywhere along it.
   if @stage is not :preparing { residues.set(@route.pipes(), :unknown) }
+
+  // What the sending vat has let out belongs in the receiving vat, just as if it had been sent.
+  if @stage is :proving and valve == @route.valves[0] { @stage = :draining }
   @break_off()
   if @opening is not none and @outcome is not :valve_fault(_) { @outcome = :valve_fault(valve) }
 }
