@@ -177,10 +177,32 @@ static void test_a_large_plant_accounts_for_every_liter(void) {
   pipework_drop_Plant(&plant);
 }
 
+static void test_every_stray_of_a_large_plant_is_ordered_shut_once(void) {
+  enum { VATS = 500, LINES = 50, VALVES = 2 * VATS + 4 * LINES - 2 };
+  pipework_Plant plant = make_plant(VATS, LINES);
+  for (int valve = 0; valve < VALVES; valve++) {
+    EXPECT_OK(pipework_Plant_report_valve(&plant, valve, pipework_Position_unknown));
+  }
+
+  int order_counts[VALVES] = {0};
+  pipework_OrderOrNone order;
+  while ((order = pipework_Plant_next_order(&plant)).is_some) {
+    EXPECT(order.value.kind == pipework_Order_shut_valve);
+    int64_t valve = order.value.shut_valve;
+    EXPECT(++order_counts[valve] == 1);
+    bool is_jammed = valve % 2 == 0;
+    EXPECT_OK(pipework_Plant_report_valve(&plant, valve, is_jammed ? pipework_Position_open : pipework_Position_shut));
+  }
+
+  for (int valve = 0; valve < VALVES; valve++) EXPECT(order_counts[valve] == 1);
+  pipework_drop_Plant(&plant);
+}
+
 int main(void) {
   test_bad_input_is_refused();
   test_a_side_branch_holds_up_the_pump_and_then_stops_it();
   test_a_large_plant_accounts_for_every_liter();
+  test_every_stray_of_a_large_plant_is_ordered_shut_once();
   puts("The C tests passed.");
   return 0;
 }
