@@ -1,7 +1,7 @@
 # Notes
 
 ## Open questions
-None.
+- **Should a second outlet of the sending vat also get a drain?** We take "the sending vat's valve" to be the one on the route. Any other valve of that vat is a side branch. If one strays while the route is being proved, the record names it and states the loss, but there's no drain, and what it let out is later rinsed to waste.
 
 ## Rules that must always hold
 1. A pump starts only after its whole route is confirmed open and every side branch is confirmed shut.

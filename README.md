@@ -42,6 +42,7 @@ Answer each job once, even if it ends by itself just as it's told to stop. [NOTE
 - A measurement above a vat's capacity is accepted, since a vat may really be overfull. So a mistyped one goes into the record, or lets the pump start.
 - A request keeps its turn only at its vats. One that needs two busy lines can be overtaken for as long as later requests keep coming.
 - A route doesn't avoid a valve that's stuck, even if another route is free.
+- If a cancel has a valve ordered shut before it has begun to open, and it then opens late, that counts as a stray, and the record names it.
 
 ## What's proved
 These hold for every layout and every sequence of calls. The claims are in [pipework.stet](pipework.stet) under the same names, and the released header lists them.
@@ -71,12 +72,12 @@ These hold for every layout and every sequence of calls. The claims are in [pipe
 ## What's only tested
 - That the route search ends, and that its route is the shortest. It's compared with a search of every path.
 - That every transfer does end, if the plant obeys its orders and requests stop coming. Until then, later requests may keep taking the pipes that one needs.
-- That the route's other valves are open before the sending vat's, that a leaking branch is shut while a job is still stopping, and that the oldest request gets a pipe that two want.
+- That the route's other valves are open before the sending vat's, that a leaking branch is shut while a job is still stopping, that a stray away from the routes is shut before the transfers get their orders, and that the oldest request gets a pipe that two want.
 - That a rinse for the next liquid comes before the closing measurement, and that there's none when the pipes are known to suit it.
 - Which reason is given for a refused layout, cancel or report.
 - The C callers. One runs 5,000 queued requests on 500 vats, in about a second.
 
-Besides examples, a model of the plumbing runs overlapping transfers with slow, stray and jammed valves, and pumps that trip. It checks where liquid could go, each record's outcome, and that the books balance.
+Besides examples, a model of the plumbing runs overlapping transfers with slow, stray and jammed valves, and pumps that trip. It checks where liquid could go, which valves are shut away from the routes, when there's a drain, each record's outcome, and that the books balance.
 
 ## What's checked at run time
 A number that isn't one of an enum's constants is caught at run time, and aborts the process, as does running out of memory. To survive those, compile dist/c/pipework_rt.c too, and read about `pipework_TRY` in pipework_rt.h.

@@ -413,6 +413,9 @@ export fn Plant.report_valve(edit self, valve: Int, position: Position) fails Re
   // **Acted on.** No transfer is left waiting on an order that came before the valve strayed.
   claim if (old self).is_stray(valve, position) { not @states[valve].is_awaited() }
 
+  // **Shut off.** No report makes a transfer wait on an order that none was waiting on.
+  claim if succeeds and @states[valve].is_awaited() { (old @states)[valve].is_awaited() }
+
   // **Rinsed.** A valve that strays leaves the pipes around it needing a rinse.
   claim if (old self).is_stray(valve, position) {
     @has_suspected_pipes(old self, valve)

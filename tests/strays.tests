@@ -211,3 +211,11 @@ test "there's no drain if the sending vat's valve is only the second to stray" {
   expect orders(edit plant) == "shut 4, shut 0, shut 1, shut 2, shut 3, closing_measurement"
   expect close(edit plant, 8990, 0) == (:valve_fault(4), 10, 0, 10)
 }
+
+test "a valve that opens late, after a cancel has had it ordered shut, counts as a stray" {
+  var plant = proving_plant()
+  expect plant.cancel(1) and orders(edit plant, silent: [3]) == "shut 1, shut 2, shut 3"
+  plant.report_valve(3, :open)
+  expect orders(edit plant) == "shut 3, closing_measurement"
+  expect close(edit plant, 9000, 0) == (:valve_fault(3), 0, 0, 0)
+}
