@@ -422,6 +422,10 @@ test "transfers that run at the same time do no harm, and all end" (seed: u32, m
   _ = run(seed, 400, mishaps % 60)
 }
 
+test "transfers all end when a valve jams after the transfer that ordered it has gone" {
+  _ = run(3_747_303_177, 400, 55)
+}
+
 test "a long day has several pumps running at once, and every kind of ending" {
   world = run(1, 10_000, 15)
   expect world.most_pumps >= 2

@@ -108,6 +108,23 @@ test "a valve that strays while a canceled transfer's job is stopping is ordered
   expect orders(edit plant, jammed: [valve]) == afterward
 }
 
+test "a transfer doesn't wait on an order from one that has ended" {
+  var plant = shut_plant()
+  plant.request(transfer)
+  expect orders(edit plant) == "opening_measurement"
+  expect not plant.cancel(1) and orders(edit plant) == "stop opening_measurement"
+  plant.report_valve(4, :open)
+  expect orders(edit plant, jammed: [4]) == "shut 4"
+  if each(false, true) {
+    plant.report_ended(1, :opening_measurement)
+  } else {
+    _ = plant.report_measurement(1, :opening_measurement, Measurement { from: 9000, to: 0 })
+  }
+
+  plant.request(Request { ..transfer, transfer: 2 })
+  expect orders(edit plant) == "shut 4, rinse"
+}
+
 // Returns a plant that has just taken transfer 1's opening measurement.
 fn measured_plant() -> Plant {
   var plant = shut_plant()
