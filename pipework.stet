@@ -492,9 +492,11 @@ export fn Plant.report_measurement(
   claim @has_same_reports(old self)
 
   // **Interlock.** After the opening measurement, a side branch needs a new order and then a new
-  // report. No valve changes otherwise.
+  // report. No valve changes otherwise, except that a transfer which ends gives up its orders.
   claim if succeeds and result is none and was is some(before) and before.activity is :running(_) {
     @has_doubted_branches(old self, before.route)
+  } else if succeeds and was is some(before) and is_called_off(before) {
+    @has_given_up_orders(old self, transfer)
   } else {
     identical(@states, old @states)
   }
@@ -558,7 +560,15 @@ export fn Plant.report_ended(edit self, transfer: Int, job: Job) fails Refusal {
   claim @keeps_on_the_books(old self, transfer) and @keeps_others(old self, transfer)
 
   // **Interlock.** Only the plant program can say where a valve is.
-  claim identical(@states, old @states)
+  claim @has_same_reports(old self)
+
+  // **Shut off.** A transfer that ends gives up its orders, so that no later one waits on them. No
+  // valve changes otherwise.
+  claim if succeeds and was is some(before) and is_called_off(before) {
+    @has_given_up_orders(old self, transfer)
+  } else {
+    identical(@states, old @states)
+  }
 
   // **Rinsed.** Only a rinse that ran to its end makes pipes clean, and only those of its route.
   claim if succeeds and job is :rinse and was is some(before) {

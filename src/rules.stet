@@ -16,11 +16,16 @@ spec fn can_be_routed(layout: Layout, request: Request) -> Bool {
   any way: route.Way { way.leads(layout, request.from, request.to) }
 }
 
+// Says that the transfer was canceled before it was measured, so that it ends with its job.
+spec fn is_called_off(transfer: Transfer) -> Bool {
+  transfer.opening is none and transfer.outcome is :canceled
+}
+
 // Says that the transfer is done with the job that it had, and is at the stage that comes next. If
 // it was canceled before it was measured, it's gone.
 spec fn Plant.has_ended_job_of(self, before: Transfer) -> Bool {
   number = before.request.transfer
-  if before.opening is none and before.outcome is :canceled { return not @knows(number) }
+  if is_called_off(before) { return not @knows(number) }
   after = @under_way(number) else return false
   after.follows(before)
     and after.opening == before.opening
@@ -185,5 +190,17 @@ spec fn Plant.has_doubted_branches(self, was: Plant, line: Route) -> Bool {
     } else {
       identical(state, was.states[id])
     }
+  }
+}
+
+// Says that no one is waiting for a valve that only this transfer was beside, and that no other
+// valve changed.
+spec fn Plant.has_given_up_orders(self, was: Plant, number: Int) -> Bool {
+  @states.size == was.states.size and every id, state in @states {
+    is_left = every transfer in was.active {
+      is_beside(@layout, id, transfer.route) == (transfer.request.transfer == number)
+    }
+
+    if is_left { state.is_disowned_from(was.states[id]) } else { identical(state, was.states[id]) }
   }
 }

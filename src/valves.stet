@@ -152,6 +152,14 @@ pub spec fn ValveState.has_stopped_waiting(self, before: ValveState) -> Bool {
     and if before.is_outstanding() { @is_doubted_from(before) } else { identical(self, before) }
 }
 
+// Says that nothing has happened to the valve, and that no transfer is waiting for it.
+pub spec fn ValveState.is_disowned_from(self, before: ValveState) -> Bool {
+  not @is_awaited()
+    and @history == before.history
+    and @reported == before.reported
+    and @ordered == before.ordered
+}
+
 // Says that the valve has been given an order by a transfer, and isn't yet confirmed.
 pub spec fn ValveState.is_awaited(self) -> Bool {
   @proof is :awaited and standing_order(@history) == @ordered and not confirms(@history, @ordered)
