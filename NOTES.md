@@ -32,7 +32,7 @@
 - A transfer that's canceled before its opening measurement has no record. After it, it's wound up and recorded. Once the pump has stopped, canceling doesn't change the transfer or its record.
 - A record names the first valve that strayed, even if a cancel came earlier, so `canceled` means that none did.
 - Nothing times out. A transfer waits for a valve that doesn't answer until it's canceled. If that valve is needed to drain or to shut the route, the transfer keeps its route until the valve is mended.
-- A valve that's on or beside no held route is ordered shut if it was last reported open or unknown, even if that was its first report, or a transfer left it so. That order comes after any stop, and before the transfers' other orders. A transfer that later gets a route beside it doesn't wait on that order, and gives its own unless the valve has shut.
+- A valve that's on or beside no held route is ordered shut if it was last reported open or unknown, even if that was its first report, or a transfer left it so with no order standing. That order comes after any stop, and before the transfers' other orders. A transfer that later gets a route beside it doesn't wait on that order, or on one from a transfer that has ended, and gives its own unless the valve has shut.
 - Otherwise, an order that a valve hasn't obeyed is given again only if the valve strays, or a transfer beside it is canceled. So once a jammed valve is mended, cancel the transfer that's waiting for it, even if it was canceled already.
 - A transfer's number can be used again once that transfer is over.
 - Nothing is saved. After a restart, transfers that were under way have no record, and the plant program should stop the pumps and say that the pipes aren't clean.

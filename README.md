@@ -55,7 +55,7 @@ These hold for every layout and every sequence of calls. The claims are in [pipe
 - **As requested.** A pump is ordered to move the liters that were requested, only if the opening measurement showed that much to send and room for it, and never after a cancel, or if a valve has strayed since then.
 - **In order.** A transfer never goes back a stage. Once its sending vat's valve has been ordered open, or has broken off the proving by straying, a drain has to run to its end before the closing measurement.
 - **Watched.** A job is never left running with a valve on or beside its route reported or ordered out of place. Such a report marks the job to be stopped, and stops come before any other order.
-- **Shut off.** `next_order` has no order only if each valve away from the held routes that was last reported open or unknown has been ordered shut since it strayed, and since any cancel beside it. No other valve there gets an order, and no transfer waits on such an order.
+- **Shut off.** `next_order` has no order only if each valve away from the held routes that was last reported open or unknown has been ordered shut since it strayed, and since any cancel beside it. No other valve there gets an order, and no transfer waits on such an order, or on one that a canceled transfer left there.
 - **First fault.** A record says so if the opening measurement showed too little to send, or too little room. Otherwise it names the first valve that strayed on or beside its route after that measurement, even if a cancel came earlier. If none did, it says `canceled` for a cancel before the pump had stopped. Otherwise it says `pumped`, even if the pump stopped early, so compare `sent` with the request.
 - **Rinsed.** The sending vat's valve is opened only if each pipe of the route is clean, or last held that liquid or one that it may follow. A liquid takes the place of the one before it only when its record shows some sent and some received. The pump starts only if no valve has strayed beside them since. A valve that strays leaves its pipes needing a rinse, and only a rinse that runs to its end makes a pipe clean.
 - **In turn.** A request waits only while each of its possible routes has a place that a transfer holds, or a vat that an older request is waiting for. It's never overtaken at its own vats.

@@ -660,10 +660,23 @@ fn Plant.next_order_of(edit self, at: Size) -> Order? {
 
 fn Plant.end_job(edit self, at: Size) {
   proved require at < @active.size, @active[at].job() is not none, not @active[at].is_measuring()
+  claim if is_called_off((old @active)[at]) {
+    @has_given_up_orders(old self, (old @active)[at].request.transfer)
+  } else {
+    identical(@states, old @states)
+  }
 
   does_next_need_rinse = @active[at].stage is :draining and @would_taint_next(@active[at])
   @active[at].end_job(edit @residues, does_next_need_rinse)
-  if @active[at].stage is :over { queue.reallocate(@layout, edit @waiting, edit @active) }
+  if @active[at].stage is :over {
+    prove every id in 0..@states.size {
+      (@active[at].route.depends_on(id) and not @active[at].shares(id, @active))
+        == is_only_beside(@layout, id, old @active, (old @active)[at].request.transfer)
+    }
+
+    @active[at].give_up_orders(@active, edit @states)
+    queue.reallocate(@layout, edit @waiting, edit @active)
+  }
 }
 
 // Whether a request that would start if this transfer ended now would need one of its pipes rinsed.

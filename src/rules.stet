@@ -197,10 +197,13 @@ spec fn Plant.has_doubted_branches(self, was: Plant, line: Route) -> Bool {
 // valve changed.
 spec fn Plant.has_given_up_orders(self, was: Plant, number: Int) -> Bool {
   @states.size == was.states.size and every id, state in @states {
-    is_left = every transfer in was.active {
-      is_beside(@layout, id, transfer.route) == (transfer.request.transfer == number)
-    }
-
+    is_left = is_only_beside(was.layout, id, was.active, number)
     if is_left { state.is_disowned_from(was.states[id]) } else { identical(state, was.states[id]) }
+  }
+}
+
+spec fn is_only_beside(layout: Layout, valve: Int, transfers: [Transfer], number: Int) -> Bool {
+  every transfer in transfers {
+    is_beside(layout, valve, transfer.route) == (transfer.request.transfer == number)
   }
 }

@@ -253,6 +253,33 @@ pub fn Transfer.stop_waiting(self, edit states: [ValveState]) {
   for valve in @route.valves + @route.branches { states[valve].stop_waiting() }
 }
 
+// Lets the orders of a transfer that has ended stand, but with no one waiting on them. A valve that
+// another transfer depends on is left to that one.
+pub fn Transfer.give_up_orders(self, transfers: [Transfer], edit states: [ValveState]) {
+  proved require @route.is_within(states.size)
+  claim every id, state in states {
+    before = (old states)[id]
+    is_left = @route.depends_on(id) and not @shares(id, transfers)
+    if is_left { state.is_disowned_from(before) } else { identical(state, before) }
+  }
+
+  valves = @route.valves + @route.branches
+  for done, valve in valves {
+    invariant every id, state in states {
+      before = (old states)[id]
+      is_left = valves[..done].has(id) and not @shares(id, transfers)
+      if is_left { state.is_disowned_from(before) } else { identical(state, before) }
+    }
+
+    if not @shares(valve, transfers) { states[valve].disown() }
+  }
+}
+
+// Whether any other of these transfers depends on the valve.
+pub fn Transfer.shares(self, valve: Size, transfers: [Transfer]) -> Bool {
+  transfers.any(each => each.request.transfer != @request.transfer and each.route.depends_on(valve))
+}
+
 // Stops any job, and makes sure that the pump isn't started afterward.
 fn Transfer.break_off(edit self) {
   match (@activity, @stage) {

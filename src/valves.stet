@@ -9,7 +9,7 @@ type Proof =
   | given
   | to_ask_for  // An order has to be sent, even if the valve seems to be in place.
   | awaited     // An order was sent, and the valve has neither obeyed it nor strayed since.
-  | unawaited   // The same, but no transfer sent it, so one that needs the valve sends its own.
+  | unawaited   // The same, but it's no transfer's, so one that needs the valve sends its own.
 
 // Something that has happened to a valve.
 pub type Event =
@@ -102,7 +102,14 @@ pub fn ValveState.order(edit self, position: Position) {
 // Orders the valve shut, but not for any transfer.
 pub fn ValveState.shut_off(edit self) {
   @order(:shut)
-  @proof = :unawaited
+  @disown()
+}
+
+// Lets the valve's last order stand, but has any transfer that needs the valve send its own.
+pub fn ValveState.disown(edit self) {
+  claim @is_disowned_from(old self)
+
+  if @proof is :awaited { @proof = :unawaited }
 }
 
 // Whether the valve's last order still stands, and has yet to be obeyed.
