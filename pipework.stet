@@ -660,6 +660,7 @@ fn Plant.next_order_of(edit self, at: Size) -> Order? {
 
 fn Plant.end_job(edit self, at: Size) {
   proved require at < @active.size, @active[at].job() is not none, not @active[at].is_measuring()
+  claim @has_ended_job_of((old @active)[at])
   claim if is_called_off((old @active)[at]) {
     @has_given_up_orders(old self, (old @active)[at].request.transfer)
   } else {
