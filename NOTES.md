@@ -1,7 +1,7 @@
 # Notes
 
 ## Open questions
-- **Should a second outlet of the sending vat also get a drain?** We take "the sending vat's valve" to be the one on the route. Any other valve of that vat is a side branch. If one strays while the route is being proved, the record names it and states the loss, but there's no drain, and what it let out is later rinsed to waste.
+- **Should a stocktake start again when a transfer beside it proves its side branches?** After its opening measurement, a transfer has each side branch ordered shut and confirmed afresh, and one of those may be a valve of the vat that's being measured. We take "stayed confirmed shut" at its word, so that measurement is stopped, and ordered again once the valve has answered. The transfer isn't held up, but the clerk may have to measure twice. If "last reported shut" is enough, as it is for a transfer's own measurements, that stop can go.
 
 ## Rules that must always hold
 1. A pump starts only after its whole route is confirmed open and every side branch is confirmed shut.
@@ -13,6 +13,9 @@
 7. When there's no order to give, no valve away from the held routes is reported open or unknown without having been ordered shut since it strayed.
 8. A record names a valve exactly when one strayed on or beside its route after its opening measurement.
 9. If the sending vat's valve is ordered open, or its straying is what breaks off the proving, a drain runs to its end before the closing measurement.
+10. A vat's entries always add up to its balance, and each is fetched exactly once.
+11. After any measurement that counts, each measured vat's balance is what was measured.
+12. A stocktake never shares its vat, and counts only if all that vat's valves stayed confirmed shut while it was measured.
 
 ## Other rules
 - A request gets the free route with the fewest valves. A valve that bypasses the pumps, or joins two vats, is never on a route, and is kept shut as a side branch.
@@ -24,6 +27,7 @@
 - A receiving vat is taken to be filled from above, so that opening its valve lets nothing out.
 - If a valve leaves its place before the pump has stopped, and after the opening measurement, the pumping is given up. The route is drained if the sending vat's valve had been ordered open, and the transfer ends with a record that names the valve.
 - If the sending vat's valve strays while the route is being proved, it's shut, the rest of the route is confirmed open and the branches shut, and the drain comes before any rinse. The pump never starts. If a cancel or another stray had already broken the proving off, there's no drain.
+- A second outlet of the sending vat is a side branch. If it strays while the route is being proved, the record names it and states the loss, but there's no drain.
 - A drain, a rinse or a measurement that's disturbed by a valve is stopped, and done again once the valves are back in place.
 - Every change of liquid needs a rinse, unless the plant program lists that change as harmless.
 - The next liquid is that of a waiting transfer which would get one of the same pipes as soon as they're free. A liquid that's requested later gets its rinse before its own opening measurement.
@@ -34,5 +38,13 @@
 - Nothing times out. A transfer waits for a valve that doesn't answer until it's canceled. If that valve is needed to drain or to shut the route, the transfer keeps its route until the valve is mended.
 - A valve that's on or beside no held route is ordered shut if it was last reported open or unknown, even if that was its first report, or a transfer left it so with no order standing. That order comes after any stop, and before the transfers' other orders. A transfer that later gets a route beside it doesn't wait on that order, or on one from a transfer that has ended, and gives its own unless the valve has shut.
 - Otherwise, an order that a valve hasn't obeyed is given again only if the valve strays, or a transfer beside it is canceled. So once a jammed valve is mended, cancel the transfer that's waiting for it, even if it was canceled already.
-- A transfer's number can be used again once that transfer is over.
-- Nothing is saved. After a restart, transfers that were under way have no record, and the plant program should stop the pumps and say that the pipes aren't clean.
+- Transfers and stocktakes share one series of numbers. A number can be used again once its transfer or stocktake is over.
+- A vat's balance is unknown at first, and changes only by an entry. The book never stops a transfer.
+- A measurement makes its entries as soon as it counts, even for a change of 0, and the sending vat's comes first. One that's refused or thrown away makes none. A transfer that ends for too little or no room makes no `sent` or `received`.
+- A measurement's entry names the first of that vat's own valves to stray since the vat was last measured, or ever if it never was. Until then, the book shows that valve. No other entry names or clears it. A valve that joins two vats is suspect in both books.
+- A declaration is refused if the balance is unknown, the amount is 0, or the new balance would be negative or above `max_liters`. It may exceed the vat's capacity.
+- A balance from 0 to `max_liters` can be brought forward, but only into an unknown book.
+- Declaring and bringing forward are refused for a place that isn't a vat, and while a transfer or stocktake holds the vat. One that's only waiting for the vat doesn't hold it.
+- A stocktake holds only its vat, so transfers may use the pipes beside it. Its one measurement is ordered once all that vat's valves are confirmed shut. The answer makes the entry and ends it, with no record. It never opens a valve, or orders a rinse.
+- For every other rule, a stocktake counts as a transfer that hasn't had its opening measurement, and whose route is just its vat. So each valve of that vat is a side branch.
+- Nothing is saved. After a restart, transfers that were under way have no record, and entries that weren't fetched are gone. The plant program should stop the pumps, say that the pipes aren't clean, and bring each balance forward before it requests anything.
