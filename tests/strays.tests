@@ -1,47 +1,10 @@
 // What's ordered and recorded when a valve moves by itself.
 
 import ../pipework { Plant }
-import ../src/layout { Valve }
-import ../src/record { Measurement, Outcome, Request }
+import ../src/record { Measurement, Request }
 import ../src/valves { Position }
-
-// Valves 0 to 3 lead from vat 0 through pump 4 to vat 1, and valve 4 is vat 2's outlet.
-fn unreported_plant() -> Plant {
-  Plant.new(
-    [:vat(30_000), :vat(30_000), :vat(30_000), :suction_pipe, :pump, :delivery_pipe],
-    [(0, 3), (3, 4), (4, 5), (5, 1), (2, 3)].map(((a, b)) => Valve { a, b }),
-    [],
-    true,
-  )
-}
-
-fn shut_plant() -> Plant {
-  var plant = unreported_plant()
-  for valve in 0..5 { plant.report_valve(valve, :shut) }
-  plant
-}
-
-const transfer = Request { transfer: 1, from: 0, to: 1, liquid: 0, liters: 500 }
-
-// Returns the orders that are due, in words. Each valve obeys at once, unless it's `silent`, or is
-// `jammed` and answers that it's open.
-fn orders(edit plant: Plant, silent: [Int] = [], jammed: [Int] = []) -> Text {
-  var words = List<Text>()
-  while plant.next_order() is some(order) {
-    words.push(match order {
-      :shut_valve(valve) => "shut {valve}"
-      :open_valve(valve) => "open {valve}"
-      :start(task) => "{task.job.name}"
-      :stop(task) => "stop {task.job.name}"
-    })
-
-    if order is :shut_valve(valve) | :open_valve(valve) and not silent.has(valve) {
-      is_open = order is :open_valve(_) or jammed.has(valve)
-      plant.report_valve(valve, if is_open { :open } else { :shut })
-    }
-  }
-
-  words.join(", ")
+import ./helpers {
+  close, measured_plant, orders, proving_plant, shut_plant, transfer, unreported_plant,
 }
 
 test "a valve with no transfer beside it is ordered shut, once each time that it strays" {
@@ -125,23 +88,6 @@ test "a transfer doesn't wait on an order from one that has ended" {
   expect orders(edit plant) == "shut 4, rinse"
 }
 
-// Returns a plant that has just taken transfer 1's opening measurement.
-fn measured_plant() -> Plant {
-  var plant = shut_plant()
-  plant.request(transfer)
-  expect orders(edit plant) == "opening_measurement"
-  expect plant.report_measurement(1, :opening_measurement, Measurement { from: 9000, to: 0 })
-    is none
-  plant
-}
-
-// Gives the closing measurement, and returns the record's outcome, sent, received and difference.
-fn close(edit plant: Plant, from: Int, to: Int) -> (Outcome, Int, Int, Int) {
-  answer = plant.report_measurement(1, :closing_measurement, Measurement { from, to })
-  record = answer else panic("there's no record")
-  (record.outcome, record.sent, record.received, record.difference)
-}
-
 // Returns a plant whose transfer was canceled while pumping, and is being drained.
 fn canceled_plant() -> Plant {
   var plant = measured_plant()
@@ -149,13 +95,6 @@ fn canceled_plant() -> Plant {
   expect plant.cancel(1) and orders(edit plant) == "stop pump"
   plant.report_ended(1, :pump)
   expect orders(edit plant) == "shut 0, drain"
-  plant
-}
-
-// Returns a plant that has ordered valves 1 to 3 open, and has had no answer from valve 3.
-fn proving_plant() -> Plant {
-  var plant = measured_plant()
-  expect orders(edit plant, silent: [3]) == "shut 4, open 1, open 2, open 3"
   plant
 }
 

@@ -1,0 +1,68 @@
+// The small plant that the tickets' cases use, and ways to drive it.
+
+import ../pipework { Plant }
+import ../src/layout { Valve }
+import ../src/record { Measurement, Outcome, Request }
+
+// Valves 0 to 3 lead from vat 0 through pump 4 to vat 1, and valve 4 is vat 2's outlet.
+pub fn unreported_plant() -> Plant {
+  Plant.new(
+    [:vat(30_000), :vat(30_000), :vat(30_000), :suction_pipe, :pump, :delivery_pipe],
+    [(0, 3), (3, 4), (4, 5), (5, 1), (2, 3)].map(((a, b)) => Valve { a, b }),
+    [],
+    true,
+  )
+}
+
+pub fn shut_plant() -> Plant {
+  var plant = unreported_plant()
+  for valve in 0..5 { plant.report_valve(valve, :shut) }
+  plant
+}
+
+pub const transfer = Request { transfer: 1, from: 0, to: 1, liquid: 0, liters: 500 }
+
+// Returns the orders that are due, in words. Each valve obeys at once, unless it's `silent`, or is
+// `jammed` and answers that it's open.
+pub fn orders(edit plant: Plant, silent: [Int] = [], jammed: [Int] = []) -> Text {
+  var words = List<Text>()
+  while plant.next_order() is some(order) {
+    words.push(match order {
+      :shut_valve(valve) => "shut {valve}"
+      :open_valve(valve) => "open {valve}"
+      :start(task) => "{task.job.name}"
+      :stop(task) => "stop {task.job.name}"
+    })
+
+    if order is :shut_valve(valve) | :open_valve(valve) and not silent.has(valve) {
+      is_open = order is :open_valve(_) or jammed.has(valve)
+      plant.report_valve(valve, if is_open { :open } else { :shut })
+    }
+  }
+
+  words.join(", ")
+}
+
+// Returns a plant that has just taken transfer 1's opening measurement.
+pub fn measured_plant() -> Plant {
+  var plant = shut_plant()
+  plant.request(transfer)
+  expect orders(edit plant) == "opening_measurement"
+  expect plant.report_measurement(1, :opening_measurement, Measurement { from: 9000, to: 0 })
+    is none
+  plant
+}
+
+// Gives the closing measurement, and returns the record's outcome, sent, received and difference.
+pub fn close(edit plant: Plant, from: Int, to: Int) -> (Outcome, Int, Int, Int) {
+  answer = plant.report_measurement(1, :closing_measurement, Measurement { from, to })
+  record = answer else panic("there's no record")
+  (record.outcome, record.sent, record.received, record.difference)
+}
+
+// Returns a plant that has ordered valves 1 to 3 open, and has had no answer from valve 3.
+pub fn proving_plant() -> Plant {
+  var plant = measured_plant()
+  expect orders(edit plant, silent: [3]) == "shut 4, open 1, open 2, open 3"
+  plant
+}
