@@ -6,6 +6,7 @@ must not panic
 
 part src/rules
 
+import ./src/book { Book, Books, Entry }
 import ./src/layout { BadLayout, Layout, Place, Valve, is_sound, max_liters }
 import ./src/order { Job, Order }
 import ./src/queue
@@ -18,22 +19,28 @@ import ./src/valves { Position, ValveState }
 // Why a call was refused. A refused call changes nothing.
 pub type Refusal =
   | number_in_use  // A transfer with that number is waiting or under way.
-  | not_two_vats   // A request has to name two different vats.
-  | bad_amount     // It's negative or over max_liters, or it's a request for nothing.
-  | no_route       // The vats aren't joined through a pump, even when every pipe is free.
+  | not_two_vats  // A request has to name two different vats.
+  | bad_amount  // An amount or a balance would be negative or over max_liters, or is for nothing.
+  | no_route  // The vats aren't joined through a pump, even when every pipe is free.
   | no_such_valve
   | no_such_transfer
   | not_ordered  // The transfer isn't waiting for that report.
+  | not_a_vat
+  | vat_held         // A transfer holds the vat.
+  | balance_unknown  // There's nothing to add a declaration to.
+  | balance_known    // It's too late to bring a balance forward.
 
 pub type Plant {
   layout: Layout,
   states: List<ValveState>,  // One for each of the layout's valves.
   residues: Residues,
+  books: Books,
   waiting: List<Request> = [],  // Oldest first.
   active: List<Transfer> = [],
   strays: Set<Size> = Set(),  // The valves that have strayed, and not been reported shut since.
 }
   claim @states.size == @layout.valves.size and @residues.by_place.size == @layout.places.size
+  claim @books.by_place.size == @layout.places.size
   claim every request in @waiting { queue.is_well_formed(@layout, request) }
   claim every transfer in @active { queue.is_routed(@layout, transfer) }
   claim every transfer in @active { transfer.stage is not :over }
@@ -92,10 +99,16 @@ export fn Plant.new(
       }
   }
 
+  // **Entered.** Each book starts out blank.
+  claim if succeeds {
+    result.books.made.is_empty() and every book in result.books.by_place { book == Book {} }
+  }
+
   Plant {
     layout: Layout.new(places, valves),
     states: List.filled(valves.size, ValveState()),
     residues: Residues(places.size, if are_pipes_clean { :clean } else { :unknown }, harmless),
+    books: Books(places.size),
   }
 }
 
@@ -128,6 +141,9 @@ export fn Plant.request(edit self, request: Request) fails Refusal {
 
   // **Rinsed.** What's in the pipes stays as it was.
   claim identical(@residues, old @residues)
+
+  // **Entered.** No book changes.
+  claim identical(@books, old @books)
 
   if @is_waiting(request.transfer) or @find(request.transfer) is not none { fail :number_in_use }
   if request.from == request.to
@@ -201,6 +217,9 @@ export fn Plant.cancel(edit self, transfer: Int) -> Bool fails Refusal {
 
   // **Rinsed.** What's in the pipes stays as it was.
   claim identical(@residues, old @residues)
+
+  // **Entered.** No book changes.
+  claim identical(@books, old @books)
 
   if @is_waiting(transfer) {
     @waiting.retain(request => request.transfer != transfer)
@@ -348,6 +367,9 @@ export fn Plant.next_order(edit self) -> Order? {
   claim every at, before in old @active {
     @active[at].outcome == before.outcome and @active[at].opening == before.opening
   }
+
+  // **Entered.** No book changes.
+  claim identical(@books, old @books)
 
   if @active.find_where(transfer => transfer.activity is :to_stop(_)) is some(at) {
     return @next_order_of(at)
@@ -578,6 +600,9 @@ export fn Plant.report_ended(edit self, transfer: Int, job: Job) fails Refusal {
     identical(@residues, old @residues)
   }
 
+  // **Entered.** No book changes.
+  claim identical(@books, old @books)
+
   at = @find(transfer) else fail :no_such_transfer
   if @active[at].job() != job or @active[at].is_measuring() { fail :not_ordered }
 
@@ -602,6 +627,84 @@ export fn Plant.route(self, transfer: Int) -> List<Size> {
 
   at = @find(transfer) else return []
   @active[at].route.places
+}
+
+// Returns what a vat's book shows now, whether or not its entries have been fetched.
+export fn Plant.book(self, vat: Int) -> Book fails Refusal {
+  claim if @layout.capacity(vat) is none {
+    fails :not_a_vat
+  } else {
+    succeeds and result == @books.by_place[vat]
+  }
+
+  if @layout.capacity(vat) is none { fail :not_a_vat }
+  @books.by_place[vat]
+}
+
+// Returns the oldest entry that hasn't been fetched, of any vat. Entries are kept until they are.
+export fn Plant.next_entry(edit self) -> Entry? {
+  // **Fetched once.** Each call returns the next entry that was made, until there are no more.
+  claim result == @books.made.get(old @books.fetched.size)
+  claim @books.fetched
+    == if result is some(entry) { old @books.fetched + [entry] } else { old @books.fetched }
+
+  claim @books.made == old @books.made and @books.by_place == old @books.by_place
+  claim @differs_only_in_books(old self)
+
+  @books.fetch()
+}
+
+// Starts a vat's book, while its balance is unknown, with the balance that it had before a restart.
+export fn Plant.bring_forward(edit self, vat: Int, balance: Int) fails Refusal {
+  // **Declared.** A balance in range is accepted, for a vat that's idle and has none.
+  claim succeeds
+    == ((old self).is_idle_vat(vat)
+      and (old @books).by_place[vat].balance is none
+      and 0 <= balance <= max_liters)
+
+  claim if succeeds {
+    @books.have_gained(old @books, [Entry { vat, kind: :first, change: balance, balance }])
+  } else {
+    identical(self, old self)
+  }
+
+  claim @differs_only_in_books(old self)
+
+  if @idle_book(vat).balance is not none { fail :balance_known }
+  if not 0 <= balance <= max_liters { fail :bad_amount }
+  @books.enter(vat, :first, balance)
+}
+
+// Declares liters that went into a vat some other way than by a transfer, such as from the still.
+// If they went out, such as into casks, `change` is negative.
+export fn Plant.declare(edit self, vat: Int, change: Int) fails Refusal {
+  // **Declared.** A change is accepted for a vat that's idle, if it keeps a known balance in range.
+  claim succeeds
+    == ((old self).is_idle_vat(vat)
+      and change != 0
+      and (old @books).by_place[vat].balance is some(was)
+      and 0 <= was + change <= max_liters)
+
+  claim if succeeds {
+    @books.by_place[vat].balance is some(balance)
+      and (old @books).by_place[vat].balance == balance - change
+      and @books.have_gained(old @books, [Entry { vat, kind: :declared, change, balance }])
+  } else {
+    identical(self, old self)
+  }
+
+  claim @differs_only_in_books(old self)
+
+  balance = @idle_book(vat).balance else fail :balance_unknown
+  if change == 0 or not -balance <= change <= max_liters - balance { fail :bad_amount }
+  @books.enter(vat, :declared, balance + change)
+}
+
+// Returns the book of a vat that no transfer holds.
+fn Plant.idle_book(self, vat: Int) -> Book fails Refusal {
+  book = @book(vat)
+  if @active.any(transfer => transfer.route.places.has(vat)) { fail :vat_held }
+  book
 }
 
 fn Plant.find(self, transfer: Int) -> Size? {

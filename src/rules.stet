@@ -207,3 +207,19 @@ spec fn is_only_beside(layout: Layout, valve: Int, transfers: [Transfer], number
     is_beside(layout, valve, transfer.route) == (transfer.request.transfer == number)
   }
 }
+
+// Says that the place is a vat, and is on no route that's held.
+spec fn Plant.is_idle_vat(self, vat: Int) -> Bool {
+  @layout.capacity(vat) is not none and every transfer in @active {
+    every place in transfer.route.places { place != vat }
+  }
+}
+
+spec fn Plant.differs_only_in_books(self, was: Plant) -> Bool {
+  identical(@layout, was.layout)
+    and identical(@states, was.states)
+    and identical(@residues, was.residues)
+    and identical(@strays, was.strays)
+    and @waiting == was.waiting
+    and @active == was.active
+}

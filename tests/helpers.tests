@@ -66,3 +66,13 @@ pub fn proving_plant() -> Plant {
   expect orders(edit plant, silent: [3]) == "shut 4, open 1, open 2, open 3"
   plant
 }
+
+// Fetches the entries that are waiting, and returns them in words.
+pub fn entries(edit plant: Plant) -> List<Text> {
+  var words = List<Text>()
+  while plant.next_entry() is some(entry) {
+    words.push("({entry.vat}, {entry.kind.name}, {entry.change}, {entry.balance})")
+  }
+
+  words
+}
