@@ -56,6 +56,10 @@ pub type Plant {
   // **Rinsed.** From its opening measurement to its drain, a transfer's pipes suit its liquid,
   // unless something has gone wrong.
   claim every transfer in @active { transfer.has_fit_pipes(@residues) }
+  // **Entered.** Between a transfer's two measurements, its vats' balances are the opening one.
+  claim every transfer in @active {
+    if transfer.opening is some(opening) { show(@books, transfer.request, opening) }
+  }
   // **Shut off.** Off the routes of measured transfers, every valve is meant to be shut, and one
   // that's reported otherwise is among the strays.
   claim every id, state in @states {
@@ -445,6 +449,9 @@ export fn Plant.report_valve(edit self, valve: Int, position: Position) fails Re
     identical(@residues, old @residues)
   }
 
+  // **Entered.** No book changes.
+  claim identical(@books, old @books)
+
   if not 0 <= valve < @states.size { fail :no_such_valve }
   if @states[valve].would_stray(position) {
     // Anything may have got through.
@@ -545,6 +552,14 @@ export fn Plant.report_measurement(
   claim @keeps_others(old self, transfer)
   claim if fails { identical(self, old self) }
 
+  // **Entered.** A measurement that counts leaves each vat's balance at what was measured, by one
+  // entry for each. Any other changes no book.
+  claim if succeeds and was is some(before) and before.activity is :running(_) {
+    show(@books, before.request, measurement) and @has_entered(old self, before, result)
+  } else {
+    identical(@books, old @books)
+  }
+
   at = @find(transfer) else fail :no_such_transfer
   if @active[at].job() != job or not job.is_measurement() { fail :not_ordered }
   if not measurement.is_in_range() { fail :bad_amount }
@@ -554,6 +569,7 @@ export fn Plant.report_measurement(
     return none
   }
 
+  @books.note_measurement(@active[at].request, job, measurement)
   record = try @active[at].measure(measurement, edit @states)
   if record.shows_delivery() { @residues.note_delivery(@active[at].route.pipes()) }
   queue.reallocate(@layout, edit @waiting, edit @active)
@@ -672,7 +688,7 @@ export fn Plant.bring_forward(edit self, vat: Int, balance: Int) fails Refusal {
 
   if @idle_book(vat).balance is not none { fail :balance_known }
   if not 0 <= balance <= max_liters { fail :bad_amount }
-  @books.enter(vat, :first, balance)
+  @books.declare(vat, balance)
 }
 
 // Declares liters that went into a vat some other way than by a transfer, such as from the still.
@@ -697,7 +713,7 @@ export fn Plant.declare(edit self, vat: Int, change: Int) fails Refusal {
 
   balance = @idle_book(vat).balance else fail :balance_unknown
   if change == 0 or not -balance <= change <= max_liters - balance { fail :bad_amount }
-  @books.enter(vat, :declared, balance + change)
+  @books.declare(vat, balance + change)
 }
 
 // Returns the book of a vat that no transfer holds.

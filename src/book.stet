@@ -1,16 +1,22 @@
 // Keeps a book for each vat. A balance changes only by an entry, which waits to be fetched.
 
 import ./layout { Liters }
+import ./order { Job }
+import ./record { Measurement, Request }
 
 pub type EntryKind =
   | first     // The balance was unknown, so the change is the whole amount.
+  | checked   // An opening measurement. The change is that less the balance, so a loss is negative.
+  | sent      // A closing measurement of the sending vat.
+  | received  // A closing measurement of the receiving vat.
   | declared  // Liters went in or out some other way than by a transfer.
 
 pub data Entry {
   vat: Int,
   kind: EntryKind,
   change: Int,
-  balance: Int,  // The vat's balance after the change.
+  balance: Int,         // The vat's balance after the change.
+  number: Int? = none,  // The transfer that made it, if one did.
 }
 
 pub data Book {
@@ -41,11 +47,38 @@ pub fn Books.new(place_count: Size) -> Books {
   Books { by_place: List.filled(place_count, Book {}) }
 }
 
-// Makes the entry that takes a vat to this balance.
-pub fn Books.enter(edit self, vat: Size, kind: EntryKind, balance: Liters) {
+// Makes the entry that takes a vat to a balance which the plant program gave without measuring.
+pub fn Books.declare(edit self, vat: Size, balance: Liters) {
   proved require vat < @by_place.size
 
-  entry = Entry { vat, kind, change: balance - (@by_place[vat].balance else 0), balance }
+  @enter(vat, if @by_place[vat].balance is none { :first } else { :declared }, balance)
+}
+
+// Makes the two entries for a transfer's measurement that counts.
+pub fn Books.note_measurement(edit self, request: Request, job: Job, measurement: Measurement) {
+  proved require 0 <= request.from < @by_place.size, 0 <= request.to < @by_place.size
+  proved require measurement.is_in_range()
+
+  if job is :closing_measurement {
+    @enter(request.from, :sent, measurement.from, request.transfer)
+    @enter(request.to, :received, measurement.to, request.transfer)
+  } else {
+    @check(request.from, measurement.from, request.transfer)
+    @check(request.to, measurement.to, request.transfer)
+  }
+}
+
+// Makes the entry that takes a vat to what was found in it.
+fn Books.check(edit self, vat: Size, liters: Liters, number: Int) {
+  proved require vat < @by_place.size
+
+  @enter(vat, if @by_place[vat].balance is none { :first } else { :checked }, liters, number)
+}
+
+fn Books.enter(edit self, vat: Size, kind: EntryKind, balance: Liters, number: Int? = none) {
+  proved require vat < @by_place.size
+
+  entry = Entry { vat, kind, change: balance - (@by_place[vat].balance else 0), balance, number }
   @by_place[vat].balance = balance
   @unfetched.push_back(entry)
   @made = proof_only(@made + [entry])

@@ -223,3 +223,40 @@ spec fn Plant.differs_only_in_books(self, was: Plant) -> Bool {
     and @waiting == was.waiting
     and @active == was.active
 }
+
+// Says that the balances of the request's two vats are what this measurement found.
+spec fn show(books: Books, request: Request, measurement: Measurement) -> Bool {
+  books.by_place.get(request.from)?.balance == measurement.from
+    and books.by_place.get(request.to)?.balance == measurement.to
+}
+
+// Says that the transfer has just made an entry for its sending vat, and then one for its receiving
+// vat. If that was for its closing measurement, they give the record's amounts.
+spec fn Plant.has_entered(self, was: Plant, transfer: Transfer, record: Record?) -> Bool {
+  sending = @books.made.get(was.books.made.size) else return false
+  receiving = @books.made.get(was.books.made.size + 1) else return false
+  @books.have_gained(was.books, [sending, receiving])
+    and is_measurement_of(sending, transfer.request.from, transfer.request.transfer)
+    and is_measurement_of(receiving, transfer.request.to, transfer.request.transfer)
+    and if transfer.opening is none {
+      is_check(sending, was.books) and is_check(receiving, was.books)
+    } else {
+      record is some(closed)
+        and (sending.kind is :sent and sending.change == -closed.sent)
+        and (receiving.kind is :received and receiving.change == closed.received)
+    }
+}
+
+spec fn is_measurement_of(entry: Entry, vat: Int, number: Int) -> Bool {
+  entry.vat == vat and entry.number == number
+}
+
+// Says that the entry gives what was found less the vat's earlier balance, or all of it if there
+// was none.
+spec fn is_check(entry: Entry, was: Books) -> Bool {
+  if was.by_place.get(entry.vat)?.balance is some(balance) {
+    entry.kind is :checked and entry.change == entry.balance - balance
+  } else {
+    entry.kind is :first and entry.change == entry.balance
+  }
+}

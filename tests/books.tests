@@ -2,8 +2,8 @@
 
 import ../src/book { Book }
 import ../src/layout { max_liters }
-import ../src/record { Request }
-import ./helpers { entries, shut_plant, transfer }
+import ../src/record { Measurement, Outcome, Request }
+import ./helpers { close, entries, orders, pumping_plant, shut_plant, transfer, wind_up }
 
 test "a balance is unknown until it's brought forward, which is done only once" {
   var plant = shut_plant()
@@ -67,4 +67,70 @@ test "200,001 entries wait, and then come in order" {
   for _ in 0..200_000 { plant.declare(0, 1) }
   for balance in 0..=200_000 { expect plant.next_entry()?.balance == balance }
   expect plant.next_entry() is none
+}
+
+test "a transfer enters both of its measurements, and the next one finds a loss since then" {
+  var plant = pumping_plant()
+  wind_up(edit plant)
+  expect close(edit plant, 8500, 497) == (:pumped, 500, 497, 3)
+  expect entries(edit plant) == [
+    "(0, first, 9000, 9000) by 1",
+    "(1, first, 0, 0) by 1",
+    "(0, sent, -500, 8500) by 1",
+    "(1, received, 497, 497) by 1",
+  ]
+
+  expect plant.book(2).balance is none
+  plant.request(Request { ..transfer, transfer: 2, liters: 8500 })
+  expect orders(edit plant) == "opening_measurement"
+  record = plant.report_measurement(2, :opening_measurement, Measurement { from: 8200, to: 497 })
+  expect record?.outcome == Outcome.too_little
+  expect entries(edit plant) == ["(0, checked, -300, 8200) by 2", "(1, checked, 0, 497) by 2"]
+}
+
+test "an opening measurement is checked against what was declared, before the pump starts" {
+  var plant = shut_plant()
+  plant.bring_forward(0, 9000)
+  for change in [-2000, 25_000] { plant.declare(0, change) }
+  expect entries(edit plant).size == 3
+  plant.request(transfer)
+  expect orders(edit plant) == "opening_measurement"
+  _ = plant.report_measurement(1, :opening_measurement, Measurement { from: 31_990, to: 0 })
+  expect entries(edit plant) == ["(0, checked, -10, 31990) by 1", "(1, first, 0, 0) by 1"]
+  expect orders(edit plant).ends_with("pump")
+}
+
+test "a transfer that has no room enters only its opening measurement" {
+  var plant = shut_plant()
+  plant.request(transfer)
+  _ = orders(edit plant)
+  record = plant.report_measurement(1, :opening_measurement, Measurement { from: 500, to: 29_501 })
+  expect record?.outcome == Outcome.no_room
+  expect entries(edit plant) == ["(0, first, 500, 500) by 1", "(1, first, 29501, 29501) by 1"]
+}
+
+test "a closing measurement is entered if nothing moved, or it moved backward" {
+  var plant = pumping_plant()
+  _ = entries(edit plant)
+  wind_up(edit plant)
+  from = each(9000, 9010)
+  _ = close(edit plant, from, 0)
+  expect entries(edit plant)
+    == ["(0, sent, {from - 9000}, {from}) by 1", "(1, received, 0, 0) by 1"]
+}
+
+test "a measurement that's refused or thrown away makes no entry" {
+  var plant = shut_plant()
+  plant.request(transfer)
+  expect orders(edit plant) == "opening_measurement"
+  seen = Measurement { from: 9000, to: 0 }
+  expect plant.report_measurement(1, :opening_measurement, Measurement {
+    ..seen,
+    to: -1,
+  }) fails :bad_amount
+
+  expect plant.report_measurement(1, :closing_measurement, seen) fails :not_ordered
+  if each(false, true) { _ = plant.cancel(1) } else { plant.report_valve(4, :open) }
+  expect plant.report_measurement(1, :opening_measurement, seen) is none
+  expect entries(edit plant).is_empty() and plant.book(0).balance is none
 }

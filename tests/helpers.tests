@@ -67,11 +67,28 @@ pub fn proving_plant() -> Plant {
   plant
 }
 
+// Returns a plant that has just started transfer 1's pump.
+pub fn pumping_plant() -> Plant {
+  var plant = measured_plant()
+  expect orders(edit plant) == "shut 4, open 1, open 2, open 3, open 0, pump"
+  plant
+}
+
+// Takes transfer 1 from the end of its pumping to the order for its closing measurement.
+pub fn wind_up(edit plant: Plant) {
+  plant.report_ended(1, :pump)
+  expect orders(edit plant) == "shut 0, drain"
+  plant.report_ended(1, :drain)
+  expect orders(edit plant) == "shut 1, shut 2, shut 3, closing_measurement"
+}
+
 // Fetches the entries that are waiting, and returns them in words.
 pub fn entries(edit plant: Plant) -> List<Text> {
   var words = List<Text>()
   while plant.next_entry() is some(entry) {
-    words.push("({entry.vat}, {entry.kind.name}, {entry.change}, {entry.balance})")
+    var text = "({entry.vat}, {entry.kind.name}, {entry.change}, {entry.balance})"
+    if entry.number is some(number) { text.add(" by {number}") }
+    words.push(text)
   }
 
   words

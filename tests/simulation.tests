@@ -4,6 +4,7 @@
 
 import random
 import ../pipework { Plant }
+import ../src/book { Book, Entry, EntryKind }
 import ../src/layout { Place, Valve }
 import ../src/order { Job, Order, Task }
 import ../src/record { Measurement, Outcome, Record, Request }
@@ -74,6 +75,10 @@ type World {
   request_count: Int = 0,
   records: List<Record> = [],
   most_pumps: Int = 0,
+  books: List<Book> = List.filled(vat_count, Book {}),  // As the clerk would keep them by hand.
+  unfetched: List<Entry> = [],
+  fetched: List<Entry> = [],
+  brought_in: Int = 0,  // What has come into the vats other than by a transfer, less what has left.
 }
 
 fn World.new(seed: u32) -> World {
@@ -141,6 +146,7 @@ fn World.follow_orders(edit self) {
 
   expect @work.all(work => work.is_stopping == work.is_due_to_stop)
   expect not @unordered.any(valve => @is_neglected(valve))
+  for vat, book in @books { expect @plant.book(vat) == book }
   var held = Set<Int>()
   for number, _ in @trips {
     for place in @plant.route(number) {
@@ -298,11 +304,17 @@ fn World.measure(edit self, work: Work) {
 
   @trips[task.transfer].is_measured = true
   if task.job is :opening_measurement {
+    for vat in [task.from, task.to] { @check_book(vat, task.transfer) }
     if seen.from < task.liters { @trips[task.transfer].mishaps.push(:too_little) }
     if seen.to + task.liters > capacity { @trips[task.transfer].mishaps.push(:no_room) }
   }
 
-  if task.job is :closing_measurement { expect answer is not none }
+  if task.job is :closing_measurement {
+    expect answer is not none
+    @enter(task.from, :sent, -@trips[task.transfer].sent, task.transfer)
+    @enter(task.to, :received, @trips[task.transfer].received, task.transfer)
+  }
+
   record = answer else return
   trip = @trips.swap_remove(task.transfer) else panic("it's recorded twice")
   expect record.request == trip.request and record.closing == seen
@@ -312,6 +324,62 @@ fn World.measure(edit self, work: Work) {
   expect record.outcome == (first_stray else trip.mishaps.first() else :pumped)
   if record.outcome is :pumped { expect trip.has_pump_stopped }
   @records.push(record)
+}
+
+fn World.enter(edit self, vat: Int, kind: EntryKind, change: Int, number: Int? = none) {
+  balance = (@books[vat].balance else 0) + change
+  @books[vat].balance = balance
+  @unfetched.push(Entry { vat, kind, change, balance, number })
+}
+
+fn World.check_book(edit self, vat: Int, number: Int) {
+  match @books[vat].balance {
+    none => @enter(vat, :first, @liters[vat], number)
+    some(balance) => @enter(vat, :checked, @liters[vat] - balance, number)
+  }
+}
+
+fn World.is_held(self, vat: Int) -> Bool { @trips.any((number, _) => @route(number).has(vat)) }
+
+// Fills or empties a vat a little by hand, if it's idle. That isn't always declared.
+fn World.work_by_hand(edit self) {
+  vat = @rng.below(vat_count)
+  change = max(@rng.below(101) - 50, -@liters[vat])
+  if @is_held(vat) {
+    expect @plant.declare(vat, change) fails :vat_held
+    expect @plant.bring_forward(vat, @liters[vat]) fails :vat_held
+    return
+  }
+
+  @liters[vat] += change
+  @brought_in += change
+  if @rng.below(3) == 0 { return }
+  match @books[vat].balance {
+    none => {
+      @plant.bring_forward(vat, @liters[vat])
+      @enter(vat, :first, @liters[vat])
+    }
+    some(balance) if change == 0 or balance + change < 0 =>
+      expect @plant.declare(vat, change) fails :bad_amount
+    some(_) => {
+      @plant.declare(vat, change)
+      @enter(vat, :declared, change)
+    }
+  }
+}
+
+fn World.fetch_entry(edit self) {
+  entry = @plant.next_entry()
+  expect entry == @unfetched.first()
+  if entry is not none { @fetched.push(@unfetched.remove(0)) }
+}
+
+fn World.do_paperwork(edit self) {
+  match @rng.below(50) {
+    0 => @work_by_hand()
+    1..=4 => @fetch_entry()
+    else => {}
+  }
 }
 
 fn World.request(edit self) {
@@ -382,7 +450,7 @@ fn World.come_to_rest(edit self) {
 }
 
 // Runs for a while, with `mishaps` in each thousand events, and then lets the plant come to rest.
-fn run(seed: u32, event_count: Int, mishaps: Int) -> World {
+fn run(seed: u32, event_count: Int, mishaps: Int, has_clerk: Bool = false) -> World {
   var world = World(seed)
   for _ in 0..event_count {
     roll = world.rng.below(1000)
@@ -402,6 +470,7 @@ fn run(seed: u32, event_count: Int, mishaps: Int) -> World {
       world.finish_work()
     }
 
+    if has_clerk { world.do_paperwork() }
     world.follow_orders()
   }
 
@@ -414,12 +483,23 @@ fn run(seed: u32, event_count: Int, mishaps: Int) -> World {
   }
 
   // The clerk's books account for every liter.
-  expect world.liters.sum() + world.records.sum(record => record.difference) == vat_count * 1000
+  expect world.liters.sum() + world.records.sum(record => record.difference)
+    == vat_count * 1000 + world.brought_in
+  for _ in 0..=world.unfetched.size { world.fetch_entry() }
+  for vat in 0..vat_count {
+    changes = world.fetched.filter(entry => entry.vat == vat).map(entry => entry.change)
+    expect changes.sum() == (world.plant.book(vat).balance else 0)
+  }
+
   world
 }
 
 test "transfers that run at the same time do no harm, and all end" (seed: u32, mishaps: u8) {
   _ = run(seed, 400, mishaps % 60)
+}
+
+test "the books are right while the clerk works beside the transfers" (seed: u32, mishaps: u8) {
+  _ = run(seed, 400, mishaps % 60, has_clerk: true)
 }
 
 test "transfers all end when a valve jams after the transfer that ordered it has gone" {
@@ -433,4 +513,10 @@ test "a long day has several pumps running at once, and every kind of ending" {
   for outcome in [Outcome.pumped, :too_little, :no_room, :canceled] {
     expect world.records.any(record => record.outcome == outcome)
   }
+}
+
+test "a long day with the clerk has every kind of entry" {
+  world = run(1, 10_000, 15, has_clerk: true)
+  for kind in EntryKind.all { expect world.fetched.any(entry => entry.kind == kind) }
+  expect world.fetched.any(entry => entry.kind is :checked and entry.change < 0)
 }
