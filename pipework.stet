@@ -449,13 +449,21 @@ export fn Plant.report_valve(edit self, valve: Int, position: Position) fails Re
     identical(@residues, old @residues)
   }
 
-  // **Entered.** No book changes.
-  claim identical(@books, old @books)
+  // **Suspected.** A valve that strays becomes the suspect of each vat that it touches, unless that
+  // has one already. No book changes otherwise.
+  claim if (old self).is_stray(valve, position) {
+    @has_suspected_vats(old self, valve)
+  } else {
+    identical(@books, old @books)
+  }
 
   if not 0 <= valve < @states.size { fail :no_such_valve }
   if @states[valve].would_stray(position) {
     // Anything may have got through.
-    @residues.set([@layout.valves[valve].a, @layout.valves[valve].b], :unknown)
+    ends = @layout.valves[valve]
+    @residues.set([ends.a, ends.b], :unknown)
+    @books.note_stray(ends.a, valve)
+    @books.note_stray(ends.b, valve)
     note_stray_in(edit @active, valve, edit @residues)
     @strays.add(valve)
   }
@@ -684,6 +692,8 @@ export fn Plant.bring_forward(edit self, vat: Int, balance: Int) fails Refusal {
     identical(self, old self)
   }
 
+  // **Suspected.** Only a measurement clears a suspect.
+  claim @has_same_suspects(old self)
   claim @differs_only_in_books(old self)
 
   if @idle_book(vat).balance is not none { fail :balance_known }
@@ -709,6 +719,8 @@ export fn Plant.declare(edit self, vat: Int, change: Int) fails Refusal {
     identical(self, old self)
   }
 
+  // **Suspected.** Only a measurement clears a suspect.
+  claim @has_same_suspects(old self)
   claim @differs_only_in_books(old self)
 
   balance = @idle_book(vat).balance else fail :balance_unknown

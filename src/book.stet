@@ -15,12 +15,14 @@ pub data Entry {
   vat: Int,
   kind: EntryKind,
   change: Int,
-  balance: Int,         // The vat's balance after the change.
-  number: Int? = none,  // The transfer that made it, if one did.
+  balance: Int,          // The vat's balance after the change.
+  number: Int? = none,   // The transfer that made it, if one did.
+  suspect: Int? = none,  // For a measurement, the suspect valve that the book showed until then.
 }
 
 pub data Book {
   balance: Liters? = none,  // It's none while it's unknown.
+  suspect: Int? = none,     // The first of the vat's valves to stray since it was last measured.
 }
 
 pub type Books {
@@ -51,7 +53,15 @@ pub fn Books.new(place_count: Size) -> Books {
 pub fn Books.declare(edit self, vat: Size, balance: Liters) {
   proved require vat < @by_place.size
 
-  @enter(vat, if @by_place[vat].balance is none { :first } else { :declared }, balance)
+  kind: EntryKind = if @by_place[vat].balance is none { :first } else { :declared }
+  @enter(vat, kind, balance, number: none, suspect: none)
+}
+
+// Notes that a valve of this place has strayed.
+pub fn Books.note_stray(edit self, place: Size, valve: Size) {
+  proved require place < @by_place.size
+
+  if @by_place[place].suspect is none { @by_place[place].suspect = valve }
 }
 
 // Makes the two entries for a transfer's measurement that counts.
@@ -60,8 +70,8 @@ pub fn Books.note_measurement(edit self, request: Request, job: Job, measurement
   proved require measurement.is_in_range()
 
   if job is :closing_measurement {
-    @enter(request.from, :sent, measurement.from, request.transfer)
-    @enter(request.to, :received, measurement.to, request.transfer)
+    @measure(request.from, :sent, measurement.from, request.transfer)
+    @measure(request.to, :received, measurement.to, request.transfer)
   } else {
     @check(request.from, measurement.from, request.transfer)
     @check(request.to, measurement.to, request.transfer)
@@ -72,13 +82,29 @@ pub fn Books.note_measurement(edit self, request: Request, job: Job, measurement
 fn Books.check(edit self, vat: Size, liters: Liters, number: Int) {
   proved require vat < @by_place.size
 
-  @enter(vat, if @by_place[vat].balance is none { :first } else { :checked }, liters, number)
+  @measure(vat, if @by_place[vat].balance is none { :first } else { :checked }, liters, number)
 }
 
-fn Books.enter(edit self, vat: Size, kind: EntryKind, balance: Liters, number: Int? = none) {
+// A measurement shows what the suspect valve let through, so its entry takes that valve over.
+fn Books.measure(edit self, vat: Size, kind: EntryKind, liters: Liters, number: Int) {
   proved require vat < @by_place.size
 
-  entry = Entry { vat, kind, change: balance - (@by_place[vat].balance else 0), balance, number }
+  suspect = @by_place[vat].suspect.take()
+  @enter(vat, kind, liters, number, suspect)
+}
+
+fn Books.enter(
+  edit self,
+  vat: Size,
+  kind: EntryKind,
+  balance: Liters,
+  number: Int?,
+  suspect: Int?,
+) {
+  proved require vat < @by_place.size
+
+  change = balance - (@by_place[vat].balance else 0)
+  entry = Entry { vat, kind, change, balance, number, suspect }
   @by_place[vat].balance = balance
   @unfetched.push_back(entry)
   @made = proof_only(@made + [entry])

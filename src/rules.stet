@@ -236,8 +236,8 @@ spec fn Plant.has_entered(self, was: Plant, transfer: Transfer, record: Record?)
   sending = @books.made.get(was.books.made.size) else return false
   receiving = @books.made.get(was.books.made.size + 1) else return false
   @books.have_gained(was.books, [sending, receiving])
-    and is_measurement_of(sending, transfer.request.from, transfer.request.transfer)
-    and is_measurement_of(receiving, transfer.request.to, transfer.request.transfer)
+    and @has_measured_by(sending, was, transfer.request.from, transfer.request.transfer)
+    and @has_measured_by(receiving, was, transfer.request.to, transfer.request.transfer)
     and if transfer.opening is none {
       is_check(sending, was.books) and is_check(receiving, was.books)
     } else {
@@ -247,8 +247,15 @@ spec fn Plant.has_entered(self, was: Plant, transfer: Transfer, record: Record?)
     }
 }
 
-spec fn is_measurement_of(entry: Entry, vat: Int, number: Int) -> Bool {
-  entry.vat == vat and entry.number == number
+// Says that the entry is for this vat and number, and names any suspect that the vat's book showed,
+// which is now cleared.
+spec fn Plant.has_measured_by(self, entry: Entry, was: Plant, vat: Int, number: Int) -> Bool {
+  entry.vat == vat
+    and entry.number == number
+    and was.books.by_place.get(vat) is some(before)
+    and entry.suspect == before.suspect
+    and @books.by_place.get(vat) is some(after)
+    and after.suspect is none
 }
 
 // Says that the entry gives what was found less the vat's earlier balance, or all of it if there
@@ -259,4 +266,24 @@ spec fn is_check(entry: Entry, was: Books) -> Bool {
   } else {
     entry.kind is :first and entry.change == entry.balance
   }
+}
+
+// Says that the valve is the suspect of each vat that it touches and that had none, and that
+// nothing else in the books has changed.
+spec fn Plant.has_suspected_vats(self, was: Plant, valve: Int) -> Bool {
+  @books.made == was.books.made
+    and @books.fetched == was.books.fetched
+    and @books.by_place.size == was.books.by_place.size
+    and @layout.valves.get(valve) is some(ends)
+    and every place, book in @books.by_place {
+      before = was.books.by_place[place]
+      is_first = (ends.a == place or ends.b == place) and before.suspect is none
+      book.balance == before.balance
+        and book.suspect == if is_first { valve } else { before.suspect }
+    }
+}
+
+spec fn Plant.has_same_suspects(self, was: Plant) -> Bool {
+  @books.by_place.size == was.books.by_place.size
+    and every place, book in @books.by_place { book.suspect == was.books.by_place[place].suspect }
 }

@@ -1,9 +1,12 @@
 // What's entered in each vat's book.
 
+import ../pipework { Plant }
 import ../src/book { Book }
-import ../src/layout { max_liters }
+import ../src/layout { Valve, max_liters }
 import ../src/record { Measurement, Outcome, Request }
-import ./helpers { close, entries, orders, pumping_plant, shut_plant, transfer, wind_up }
+import ./helpers {
+  close, entries, orders, proving_plant, pumping_plant, shut_plant, transfer, wind_up,
+}
 
 test "a balance is unknown until it's brought forward, which is done only once" {
   var plant = shut_plant()
@@ -133,4 +136,56 @@ test "a measurement that's refused or thrown away makes no entry" {
   if each(false, true) { _ = plant.cancel(1) } else { plant.report_valve(4, :open) }
   expect plant.report_measurement(1, :opening_measurement, seen) is none
   expect entries(edit plant).is_empty() and plant.book(0).balance is none
+}
+
+test "a book shows a stray valve, which only a measurement names and clears" {
+  var plant = shut_plant()
+  plant.report_valve(0, :open)
+  expect orders(edit plant) == "shut 0" and plant.book(0) == Book { balance: none, suspect: 0 }
+  plant.bring_forward(0, 9100)
+  plant.declare(0, -60)
+  expect plant.book(0) == Book { balance: 9040, suspect: 0 } and plant.book(2).suspect is none
+  plant.request(transfer)
+  expect orders(edit plant) == "rinse"
+  plant.report_ended(1, :rinse)
+  expect orders(edit plant) == "opening_measurement"
+  _ = plant.report_measurement(1, :opening_measurement, Measurement { from: 9000, to: 0 })
+  expect plant.book(0) == Book { balance: 9000, suspect: none }
+  expect entries(edit plant) == [
+    "(0, first, 9100, 9100)",
+    "(0, declared, -60, 9040)",
+    "(0, checked, -40, 9000) by 1, valve 0",
+    "(1, first, 0, 0) by 1",
+  ]
+}
+
+test "each closing entry names its own vat's valve, whichever the record names" {
+  var plant = proving_plant()
+  _ = entries(edit plant)
+  plant.report_valve(0, :open)
+  plant.report_valve(3, :open)
+  expect orders(edit plant) == "shut 0, drain"
+  plant.report_valve(3, :shut)
+  expect orders(edit plant) == "stop drain"
+  plant.report_ended(1, :drain)
+  expect orders(edit plant) == "open 3, drain"
+  plant.report_ended(1, :drain)
+  expect orders(edit plant) == "shut 1, shut 2, shut 3, closing_measurement"
+  expect close(edit plant, 8960, 40) == (:valve_fault(0), 40, 40, 0)
+  expect entries(edit plant)
+    == ["(0, sent, -40, 8960) by 1, valve 0", "(1, received, 40, 40) by 1, valve 3"]
+  expect plant.book(0).suspect is none and plant.book(1).suspect is none
+}
+
+test "a book keeps its first stray, and a valve between two vats is suspect in both" {
+  var plant = Plant.new(
+    [:vat(9), :vat(9), :suction_pipe],
+    [Valve { a: 0, b: 1 }, Valve { a: 2, b: 1 }],
+    [],
+    true,
+  )
+
+  (first, second) = each((0, 1), (1, 0))
+  for valve in [first, second] { plant.report_valve(valve, :unknown) }
+  expect plant.book(0).suspect == 0 and plant.book(1).suspect == first
 }

@@ -88,6 +88,7 @@ pub fn entries(edit plant: Plant) -> List<Text> {
   while plant.next_entry() is some(entry) {
     var text = "({entry.vat}, {entry.kind.name}, {entry.change}, {entry.balance})"
     if entry.number is some(number) { text.add(" by {number}") }
+    if entry.suspect is some(valve) { text.add(", valve {valve}") }
     words.push(text)
   }
 

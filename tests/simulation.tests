@@ -250,7 +250,11 @@ fn World.knock_valve(edit self) {
     }
   }
 
-  for end in [@valves[valve].a, @valves[valve].b] { @film[end] = -1 }
+  for end in [@valves[valve].a, @valves[valve].b] {
+    @film[end] = -1
+    if end < vat_count and @books[end].suspect is none { @books[end].suspect = valve }
+  }
+
   @report(
     valve,
     if @rng.below(2) == 0 { :unknown } else if @positions[valve] is :shut { :open } else { :shut },
@@ -329,7 +333,8 @@ fn World.measure(edit self, work: Work) {
 fn World.enter(edit self, vat: Int, kind: EntryKind, change: Int, number: Int? = none) {
   balance = (@books[vat].balance else 0) + change
   @books[vat].balance = balance
-  @unfetched.push(Entry { vat, kind, change, balance, number })
+  suspect = if number is none { none } else { @books[vat].suspect.take() }
+  @unfetched.push(Entry { vat, kind, change, balance, number, suspect })
 }
 
 fn World.check_book(edit self, vat: Int, number: Int) {
@@ -519,4 +524,5 @@ test "a long day with the clerk has every kind of entry" {
   world = run(1, 10_000, 15, has_clerk: true)
   for kind in EntryKind.all { expect world.fetched.any(entry => entry.kind == kind) }
   expect world.fetched.any(entry => entry.kind is :checked and entry.change < 0)
+  expect world.fetched.any(entry => entry.suspect is not none)
 }
