@@ -18,7 +18,7 @@ import ./src/valves { Position, ValveState }
 
 // Why a call was refused. A refused call changes nothing.
 pub type Refusal =
-  | number_in_use  // A transfer with that number is waiting or under way.
+  | number_in_use  // A transfer or stocktake with that number is waiting or under way.
   | not_two_vats  // A request has to name two different vats.
   | bad_amount  // An amount or a balance would be negative or over max_liters, or is for nothing.
   | no_route  // The vats aren't joined through a pump, even when every pipe is free.
@@ -26,7 +26,7 @@ pub type Refusal =
   | no_such_transfer
   | not_ordered  // The transfer isn't waiting for that report.
   | not_a_vat
-  | vat_held         // A transfer holds the vat.
+  | vat_held         // A transfer or stocktake holds the vat.
   | balance_unknown  // There's nothing to add a declaration to.
   | balance_known    // It's too late to bring a balance forward.
 
@@ -149,7 +149,7 @@ export fn Plant.request(edit self, request: Request) fails Refusal {
   // **Entered.** No book changes.
   claim identical(@books, old @books)
 
-  if @is_waiting(request.transfer) or @find(request.transfer) is not none { fail :number_in_use }
+  if @has_number(request.transfer) { fail :number_in_use }
   if request.from == request.to
       or @layout.capacity(request.from) is none
       or @layout.capacity(request.to) is none {
@@ -161,6 +161,40 @@ export fn Plant.request(edit self, request: Request) fails Refusal {
   if route.find(@layout, request.from, request.to, all_free) is none { fail :no_route }
 
   @waiting.push(request)
+  queue.reallocate(@layout, edit @waiting, edit @active)
+}
+
+// Asks for one vat to be measured, under a number from the same series as the transfers. It waits
+// its turn at that vat, and holds nothing else. To cancel, is_waiting, route and report_ended, it's
+// a transfer that hasn't had its opening measurement.
+export fn Plant.request_stocktake(edit self, number: Int, vat: Int) fails Refusal {
+  // **Acted on.** A stocktake is refused only for one of these reasons. Otherwise it's waiting, or
+  // holds its vat.
+  claim (fails :number_in_use) == (old self).knows(number)
+  claim succeeds == (not (old self).knows(number) and @layout.capacity(vat) is not none)
+  claim if fails { identical(self, old self) } else { @has_queued(Request.stocktake(number, vat)) }
+
+  // **In turn.** It joins the back of the queue.
+  claim if succeeds {
+    queue.is_served_in_turn(old @waiting + [Request.stocktake(number, vat)], @waiting)
+  }
+
+  // **Never lost.** No other transfer is disturbed.
+  claim @keeps_others(old self, number)
+
+  // **Interlock.** Only the plant program can say where a valve is.
+  claim identical(@states, old @states)
+
+  // **Rinsed.** What's in the pipes stays as it was.
+  claim identical(@residues, old @residues)
+
+  // **Entered.** No book changes.
+  claim identical(@books, old @books)
+
+  if @has_number(number) { fail :number_in_use }
+  if @layout.capacity(vat) is none { fail :not_a_vat }
+
+  @waiting.push(Request.stocktake(number, vat))
   queue.reallocate(@layout, edit @waiting, edit @active)
 }
 
@@ -312,7 +346,7 @@ export fn Plant.next_order(edit self) -> Order? {
 
   // **On the books.** A measurement is ordered only when nothing can get in or out of either vat.
   claim if result is some(:start(task))
-      and task.job is :opening_measurement | :closing_measurement {
+      and task.job is :opening_measurement | :closing_measurement | :stocktake {
     every id, valve in @layout.valves {
       if valve.touches(task.from) or valve.touches(task.to) { is_known(@states[id], :shut) }
     }
@@ -325,6 +359,11 @@ export fn Plant.next_order(edit self) -> Order? {
       open = if task.job is :drain { transfer.route.valves[1..] } else { [] }
       transfer.gave(task) and is_open_only_at(@layout, @states, transfer.route, open)
     }
+  }
+
+  // **Stocktakes.** A stocktake's only job is to measure its vat, and no transfer has that job.
+  claim if result is some(:start(task) | :stop(task)) {
+    (task.job is :stocktake) == (task.from == task.to)
   }
 
   // **Acted on.** There's no order only if each transfer is waiting for the plant to answer one.
@@ -584,6 +623,56 @@ export fn Plant.report_measurement(
   record
 }
 
+// Answers an order to take stock, with the liters in the vat. That makes the entry, and ends the
+// stocktake. If a valve has moved since the order, the answer is thrown away, and ordered again.
+export fn Plant.report_stocktake(edit self, number: Int, liters: Int) fails Refusal {
+  spec was = (old self).under_way(number)
+
+  // **Acted on.** An answer that was ordered is accepted if it's in range.
+  claim succeeds
+    == (was is some(before) and before.job() == :stocktake and 0 <= liters <= max_liters)
+  claim if fails { identical(self, old self) }
+
+  // **Entered.** Unless the job was being stopped, the answer becomes the vat's balance, by one
+  // entry, and the stocktake is over. Otherwise no book changes.
+  claim if succeeds and was is some(before) {
+    if before.activity is :running(_) {
+      @has_taken_stock(old self, before.request, liters) and not @knows(number)
+    } else {
+      identical(@books, old @books) and @has_ended_job_of(before)
+    }
+  }
+
+  // **In turn.** No request overtakes an older one for either of its vats.
+  claim queue.is_served_in_turn(old @waiting, @waiting)
+
+  // **Never lost.** No other transfer is disturbed.
+  claim @keeps_others(old self, number)
+
+  // **Interlock.** Only the plant program can say where a valve is.
+  claim @has_same_reports(old self)
+
+  // **Shut off.** A stocktake that was canceled gives up its orders. No valve changes otherwise.
+  claim if succeeds and was is some(before) and is_called_off(before) {
+    @has_given_up_orders(old self, number)
+  } else {
+    identical(@states, old @states)
+  }
+
+  // **Rinsed.** What's in the pipes stays as it was.
+  claim identical(@residues, old @residues)
+
+  at = @find(number) else fail :no_such_transfer
+  if @active[at].job() != :stocktake { fail :not_ordered }
+  if not 0 <= liters <= max_liters { fail :bad_amount }
+
+  if not @active[at].is_measuring() { return @end_job(at) }
+
+  @books.check(@active[at].request.from, liters, number)
+  @active[at].end_stocktake()
+  queue.reallocate(@layout, edit @waiting, edit @active)
+}
+
 // Reports that a pump has stopped, for whatever reason, that a drain or a rinse is done, or that a
 // job was broken off as ordered.
 export fn Plant.report_ended(edit self, transfer: Int, job: Job) fails Refusal {
@@ -594,7 +683,7 @@ export fn Plant.report_ended(edit self, transfer: Int, job: Job) fails Refusal {
   claim succeeds
     == (was is some(before)
       and before.job() == job
-      and before.activity is not :running(:opening_measurement | :closing_measurement))
+      and before.activity is not :running(:opening_measurement | :closing_measurement | :stocktake))
 
   claim if succeeds and was is some(before) { @has_ended_job_of(before) }
   claim if fails { identical(self, old self) }
@@ -728,12 +817,14 @@ export fn Plant.declare(edit self, vat: Int, change: Int) fails Refusal {
   @books.declare(vat, balance + change)
 }
 
-// Returns the book of a vat that no transfer holds.
+// Returns the book of a vat that no transfer or stocktake holds.
 fn Plant.idle_book(self, vat: Int) -> Book fails Refusal {
   book = @book(vat)
   if @active.any(transfer => transfer.route.places.has(vat)) { fail :vat_held }
   book
 }
+
+fn Plant.has_number(self, number: Int) -> Bool { @is_waiting(number) or @find(number) is not none }
 
 fn Plant.find(self, transfer: Int) -> Size? {
   try @active.find_where(each => each.request.transfer == transfer)
@@ -770,7 +861,7 @@ fn Plant.next_order_of(edit self, at: Size) -> Order? {
 
   claim if result is some(:shut_valve(valve)) { not @is_unattended(valve) }
   claim every i, transfer in @active {
-    @lets_in(result, transfer) == (i == at and result == :open_valve(transfer.route.valves[0]))
+    @lets_in(result, transfer) == (i == at and transfer.is_let_in_by(result))
   }
 
   proof route.leaves_once(@layout, @active[at].route)

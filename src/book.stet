@@ -6,7 +6,7 @@ import ./record { Measurement, Request }
 
 pub type EntryKind =
   | first     // The balance was unknown, so the change is the whole amount.
-  | checked   // An opening measurement. The change is that less the balance, so a loss is negative.
+  | checked   // An opening measurement or a stocktake, less the balance, so a loss is negative.
   | sent      // A closing measurement of the sending vat.
   | received  // A closing measurement of the receiving vat.
   | declared  // Liters went in or out some other way than by a transfer.
@@ -16,7 +16,7 @@ pub data Entry {
   kind: EntryKind,
   change: Int,
   balance: Int,          // The vat's balance after the change.
-  number: Int? = none,   // The transfer that made it, if one did.
+  number: Int? = none,   // The transfer or stocktake that made it, if one did.
   suspect: Int? = none,  // For a measurement, the suspect valve that the book showed until then.
 }
 
@@ -79,7 +79,7 @@ pub fn Books.note_measurement(edit self, request: Request, job: Job, measurement
 }
 
 // Makes the entry that takes a vat to what was found in it.
-fn Books.check(edit self, vat: Size, liters: Liters, number: Int) {
+pub fn Books.check(edit self, vat: Size, liters: Liters, number: Int) {
   proved require vat < @by_place.size
 
   @measure(vat, if @by_place[vat].balance is none { :first } else { :checked }, liters, number)

@@ -2,7 +2,7 @@
 
 import ./layout { Layout }
 import ./record { Request }
-import ./route { Way }
+import ./route { Route, Way }
 import ./transfer { Transfer }
 
 pub spec fn is_between_vats(layout: Layout, request: Request) -> Bool {
@@ -12,14 +12,23 @@ pub spec fn is_between_vats(layout: Layout, request: Request) -> Bool {
 }
 
 pub spec fn is_well_formed(layout: Layout, request: Request) -> Bool {
-  is_between_vats(layout, request) and request.liters >= 1
+  if request.is_stocktake() {
+    layout.capacity(request.from) is not none
+  } else {
+    is_between_vats(layout, request) and request.liters >= 1
+  }
 }
 
 // Says that the transfer's route is one of this layout's, and joins the vats that were requested.
+// A stocktake's is just its vat.
 pub spec fn is_routed(layout: Layout, transfer: Transfer) -> Bool {
   is_well_formed(layout, transfer.request)
     and transfer.route.fits(layout)
-    and transfer.route.is_pumped(layout)
+    and (if transfer.request.is_stocktake() {
+      transfer.route.places.size == 1
+    } else {
+      transfer.route.is_pumped(layout)
+    })
     and transfer.route.places.first() == transfer.request.from
     and transfer.route.places.last() == transfer.request.to
     and layout.capacity(transfer.request.to) == transfer.capacity
@@ -43,13 +52,17 @@ pub spec fn are_numbered_apart(waiting: [Request], active: [Transfer]) -> Bool {
 }
 
 // Says that each way for each waiting request has a place that a transfer holds, or a vat that an
-// older request is waiting for.
+// older request is waiting for. A stocktake has just its own vat to wait for.
 pub spec fn are_held_up(layout: Layout, waiting: [Request], active: [Transfer]) -> Bool {
   every at, request in waiting {
-    every way: Way {
-      if way.leads(layout, request.from, request.to) {
-        any place in way.places {
-          is_held(active, place) or any older in 0..at { names(waiting[older], place) }
+    if request.is_stocktake() {
+      is_held(active, request.from) or any older in 0..at { names(waiting[older], request.from) }
+    } else {
+      every way: Way {
+        if way.leads(layout, request.from, request.to) {
+          any place in way.places {
+            is_held(active, place) or any older in 0..at { names(waiting[older], place) }
+          }
         }
       }
     }
@@ -152,7 +165,7 @@ pub fn plan(layout: Layout, waiting: [Request], is_free: [Bool]) -> List<Transfe
       is_fresh(layout, transfer, is_free) and is_taken(transfer.route.places, is_left)
     }
 
-    if route.find(layout, request.from, request.to, is_left) is some(found) {
+    if find_route(layout, request, is_left) is some(found) {
       take_places(found.places, edit is_left)
       starting.push(Transfer(request, found, layout.capacity(request.to) else never))
     } else {
@@ -162,6 +175,13 @@ pub fn plan(layout: Layout, waiting: [Request], is_free: [Bool]) -> List<Transfe
   }
 
   starting
+}
+
+fn find_route(layout: Layout, request: Request, is_free: [Bool]) -> Route? {
+  proved require is_free.size == layout.places.size, is_well_formed(layout, request)
+
+  if not request.is_stocktake() { return route.find(layout, request.from, request.to, is_free) }
+  if is_free[request.from] { route.only(layout, request.from) } else { none }
 }
 
 // Says that the request at this position either starts, and takes no vat from an older one that
@@ -178,6 +198,8 @@ spec fn has_had_its_turn(
     every older in 0..at {
       is_started(starting, waiting[older]) or not shares_a_vat(waiting[older], request)
     }
+  } else if request.is_stocktake() {
+    is_kept_from(waiting, at, is_free, starting, request.from)
   } else {
     every way: Way {
       if way.leads(layout, request.from, request.to) {

@@ -31,6 +31,14 @@ pub data Record {
   difference: Int,  // Sent less received: a shortfall if it's positive, and a surplus if negative.
 }
 
+// Inside the library, a stocktake is a request that names its one vat twice and moves nothing, so
+// that it shares the transfers' queue and their rules for valves. Plant.request refuses one.
+pub fn Request.stocktake(number: Int, vat: Int) -> Request {
+  Request { transfer: number, from: vat, to: vat, liquid: 0, liters: 0 }
+}
+
+pub fn Request.is_stocktake(self) -> Bool { @from == @to }
+
 pub fn Measurement.is_in_range(self) -> Bool {
   Liters.of(@from) is not none and Liters.of(@to) is not none
 }

@@ -1,4 +1,4 @@
-// Finds a way from one vat to another, through a pump.
+// Finds a way from one vat to another, through a pump. A stocktake's route is just one vat.
 
 import ./layout { Layout, Place, Valve }
 
@@ -7,16 +7,14 @@ pub type Route {
   pub readonly places: List<Size>,
   pub readonly valves: List<Size>,    // The valve after each place but the last.
   pub readonly branches: List<Size>,  // Every other valve that touches one of the places.
-  pub readonly pump: Size,
+  pub readonly pump: Size?,           // There's none if the route is just one vat.
 }
-  claim @valves.size >= 1 and @places.size == @valves.size + 1
+  claim @places.size == @valves.size + 1
 
-// Says that the route is an unbroken line of this layout's valves, which passes a pump, and that
-// its branches are exactly the other valves that lead off it.
+// Says that the route is an unbroken line of this layout's valves, and that its branches are
+// exactly the other valves that lead off it.
 pub spec fn Route.fits(self, layout: Layout) -> Bool {
   is_line(layout, @places, @valves)
-    and @places.has(@pump)
-    and layout.places.get(@pump) is some(:pump)
     and @is_within(layout.valves.size)
     and every id, valve in layout.valves {
       @branches.has(id) == (touches_any(valve, @places) and not @valves.has(id))
@@ -26,7 +24,7 @@ pub spec fn Route.fits(self, layout: Layout) -> Bool {
 // Says that the route passes only suction pipes, then its pump, and then delivery pipes. So it has
 // no second pump, and no third vat.
 pub spec fn Route.is_pumped(self, layout: Layout) -> Bool {
-  any at, place in @places { place == @pump and is_pumped_at(layout, @places, at) }
+  any at, place in @places { @pump == place and is_pumped_at(layout, @places, at) }
 }
 
 spec fn is_pumped_at(layout: Layout, places: [Size], pump_at: Int) -> Bool {
@@ -62,9 +60,13 @@ pub spec fn is_blocked(layout: Layout, from: Int, to: Int, is_free: [Bool]) -> B
 
 // Returns the places between the two vats, including the pump.
 pub fn Route.pipes(self) -> [Size] {
-  claim [@places[0]] + result + [@places[@places.size - 1]] == @places
+  claim if @valves.is_empty() {
+    result.is_empty()
+  } else {
+    [@places[0]] + result + [@places[@places.size - 1]] == @places
+  }
 
-  @places[1..@places.size - 1]
+  @places[1..max(@places.size - 1, 1)]
 }
 
 // Whether the valve is on the route, or is one of its branches.
@@ -87,7 +89,9 @@ pub proof fn share_only_branches(layout: Layout, one: Route, other: Route) {
 
 // Only a route's first valve touches its sending vat.
 pub proof fn leaves_once(layout: Layout, route: Route) {
-  require route.fits(layout), route.is_pumped(layout), route.places.first() != route.places.last()
+  require route.fits(layout)
+  require route.valves.is_empty()
+    or (route.is_pumped(layout) and route.places.first() != route.places.last())
   claim every at, id in route.valves { layout.valves[id].touches(route.places[0]) == (at == 0) }
 }
 
@@ -178,7 +182,15 @@ pub fn find(layout: Layout, from: Size, to: Size, is_free: [Bool]) -> Route? {
 
   prove Way { places, valves, pump_at }.leads(layout, from, to)
   branches = branches_of(layout, places, valves)
-  Route { places, valves, branches, pump: pump else never }
+  Route { places, valves, branches, pump }
+}
+
+// Returns the route that's just this vat, so that each of its valves is a branch.
+pub fn only(layout: Layout, vat: Size) -> Route {
+  require vat < layout.places.size
+  claim result.fits(layout) and result.places == [vat]
+
+  Route { places: [vat], valves: [], branches: layout.valves_at[vat], pump: none }
 }
 
 // Searches breadth first from the receiving vat, against the flow, until it meets the sending one.

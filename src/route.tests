@@ -26,6 +26,14 @@ test "a route goes around what's busy" {
   expect find(two_ways(), 0, 4, all_free_but([2, each(0, 1, 3, 4, 5, 6)])) is none
 }
 
+test "a route that's just one vat has no pipe, and each of the vat's valves is a branch" {
+  layout =
+    layout_of([:vat(9), :suction_pipe, :pump, :delivery_pipe], [(0, 1), (1, 2), (2, 3), (3, 0)])
+  route = only(layout, 0)
+  expect route.places == [0] and route.pipes().is_empty() and route.pump is none
+  expect route.valves.is_empty() and route.branches == [0, 3]
+}
+
 test "a route doesn't run backward" { expect find(two_ways(), 4, 0, all_free_but([])) is none }
 
 test "a route doesn't pass through a third vat" {

@@ -247,6 +247,15 @@ spec fn Plant.has_entered(self, was: Plant, transfer: Transfer, record: Record?)
     }
 }
 
+// Says that the stocktake has just made one entry, which takes its vat to these liters.
+spec fn Plant.has_taken_stock(self, was: Plant, stocktake: Request, liters: Int) -> Bool {
+  entry = @books.made.get(was.books.made.size) else return false
+  @books.have_gained(was.books, [entry])
+    and @has_measured_by(entry, was, stocktake.from, stocktake.transfer)
+    and entry.balance == liters
+    and is_check(entry, was.books)
+}
+
 // Says that the entry is for this vat and number, and names any suspect that the vat's book showed,
 // which is now cleared.
 spec fn Plant.has_measured_by(self, entry: Entry, was: Plant, vat: Int, number: Int) -> Bool {

@@ -1,4 +1,5 @@
-// Takes one transfer through its stages, on a route that it has to itself.
+// Takes one transfer through its stages, on a route that it has to itself. A stocktake is a
+// transfer that ends with the one measurement of its first stage.
 
 import ./order { Job, Order, Task }
 import ./record { Measurement, Outcome, Record, Request }
@@ -34,6 +35,10 @@ pub type Transfer {
   pub readonly outcome: Outcome = :pumped,
 }
   claim if @opening is some(opening) { opening.is_in_range() } else { @stage is :preparing | :over }
+  claim @request.is_stocktake() == @route.valves.is_empty()
+  // A stocktake has no other job, and never gets as far as opening a valve.
+  claim if @request.is_stocktake() { @opening is none }
+  claim if @job() is some(job) { (job is :stocktake) == @request.is_stocktake() }
   claim if @stage is :preparing { @opening is none }
   claim if @job() is some(job) { is_job_of(@stage, job) }
   claim if @stage is :preparing { @outcome is :pumped | :canceled }
@@ -49,15 +54,17 @@ pub type Transfer {
   claim every method { @follows(old self) }
 
 table is_job_of(stage: Stage, job: Job) -> Bool {
-  :preparing | :rinse or :opening_measurement => true
-  :pumping   | :pump                          => true
-  :draining  | :drain                         => true
-  :rinsing   | :rinse                         => true
-  :closing   | :closing_measurement           => true
-  _          | _                              => false
+  :preparing | :rinse or :opening_measurement or :stocktake => true
+  :pumping   | :pump                => true
+  :draining  | :drain               => true
+  :rinsing   | :rinse               => true
+  :closing   | :closing_measurement => true
+  _          | _                    => false
 }
 
 pub fn Transfer.new(request: Request, take route: Route, capacity: Int) -> Transfer {
+  proved require request.is_stocktake() == route.valves.is_empty()
+
   Transfer { request, route, capacity }
 }
 
@@ -81,7 +88,7 @@ pub fn Transfer.next_order(
   edit residues: Residues,
 ) -> Order? {
   proved require @route.is_within(states.size), @has_pipes_in(residues), @has_fit_pipes(residues)
-  proved require not @route.valves[1..].has(@route.valves[0])
+  proved require every at in 1..@route.valves.size { @route.valves[at] != @route.valves[0] }
 
   claim have_noted(states, old states, result)
 
@@ -101,13 +108,13 @@ pub fn Transfer.next_order(
 
   claim if result is none and @stage is not :over { @awaits_answer(states) }
   claim if result is some(:open_valve(valve)) { @route.valves.has(valve) and @opening is not none }
-  claim @stage == if result == :open_valve(@route.valves[0]) { :pumping } else { old @stage }
+  claim @stage == if @is_let_in_by(result) { :pumping } else { old @stage }
   claim if result is some(:start(task)) and task.job is :pump {
     @gave(task) and @opening is not none and @outcome is :pumped
   }
 
   claim @has_fit_pipes(residues)
-  claim if result == :open_valve(@route.valves[0]) {
+  claim if @is_let_in_by(result) {
     (old residues).suit(@route.pipes(), @request.liquid)
       and residues.follow(old residues, @route.pipes(), :opened_to(@request.liquid))
   } else {
@@ -141,6 +148,7 @@ fn Transfer.set_valves(edit self, edit states: [ValveState], edit residues: Resi
   if not @is_confirmed(states) { return @order_valve(edit states) }
 
   job: Job = match @stage {
+    :preparing if @request.is_stocktake() => :stocktake
     :preparing if residues.would_taint(@route.pipes(), @request.liquid) => :rinse
     :preparing => :opening_measurement
     :pumping => :pump
@@ -155,7 +163,9 @@ fn Transfer.set_valves(edit self, edit states: [ValveState], edit residues: Resi
 }
 
 // Whether the transfer is waiting for a measurement that will count.
-pub fn Transfer.is_measuring(self) -> Bool { @activity is :running(job) and job.is_measurement() }
+pub fn Transfer.is_measuring(self) -> Bool {
+  @activity is :running(:opening_measurement | :closing_measurement | :stocktake)
+}
 
 // Ends a job that gives no measurement. One that was broken off is done again, unless it's the
 // pump.
@@ -293,7 +303,7 @@ fn Transfer.break_off(edit self) {
 // Takes the measurement that was ordered, and returns the record if that ends the transfer.
 pub fn Transfer.measure(edit self, measurement: Measurement, edit states: [ValveState]) -> Record? {
   proved require @route.is_within(states.size), measurement.is_in_range()
-  proved require @is_measuring()
+  proved require @is_measuring(), not @request.is_stocktake()
 
   @activity = :setting_valves
   opening = @opening else measurement
@@ -310,6 +320,13 @@ pub fn Transfer.measure(edit self, measurement: Measurement, edit states: [Valve
 
   @stage = :over
   Record.new(@request, @outcome, opening, measurement)
+}
+
+// Ends a stocktake whose vat has been measured.
+pub fn Transfer.end_stocktake(edit self) {
+  proved require @activity is :running(:stocktake)
+
+  (@stage, @activity) = (:over, :setting_valves)
 }
 
 fn doubt_all(valves: [Size], edit states: [ValveState]) {
@@ -413,7 +430,7 @@ pub spec fn Transfer.is_canceled_from(self, before: Transfer) -> Bool {
 pub spec fn Transfer.is_faulted_from(self, before: Transfer, valve: Int) -> Bool {
   is_first = before.opening is not none and before.outcome is not :valve_fault(_)
   outcome = if is_first { Outcome.valve_fault(valve) } else { before.outcome }
-  @is_broken_off_from(before, outcome, has_leaked: valve == before.route.valves[0])
+  @is_broken_off_from(before, outcome, has_leaked: before.route.valves.first() == valve)
 }
 
 // Says that a running job is marked to be stopped, and that this is now the outcome. A route that
@@ -436,6 +453,11 @@ spec fn Transfer.is_broken_off_from(
     }
 }
 
+// Says that the order opens the route's first valve.
+pub spec fn Transfer.is_let_in_by(self, order: Order?) -> Bool {
+  order is some(:open_valve(valve)) and @route.valves.first() == valve
+}
+
 // Says that the task is this transfer's, and that the plant is now doing it.
 pub spec fn Transfer.gave(self, task: Task) -> Bool {
   @owns(task) and @activity == :running(task.job)
@@ -456,7 +478,7 @@ spec fn Transfer.owns(self, task: Task) -> Bool {
   task.transfer == @request.transfer
     and task.from == @request.from
     and task.to == @request.to
-    and task.pump == @route.pump
+    and task.pump == (@route.pump else -1)
     and task.liters == @request.liters
 }
 
@@ -497,7 +519,7 @@ fn Transfer.task(self, job: Job) -> Task {
     job,
     from: @request.from,
     to: @request.to,
-    pump: @route.pump,
+    pump: @route.pump else -1,
     liters: @request.liters,
   }
 }

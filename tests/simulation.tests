@@ -189,6 +189,7 @@ fn World.start(edit self, task: Task) {
       expect places.all(place => @flood(place) == [place])
       expect @trips[task.transfer].is_drained == @trips[task.transfer].is_let_in
     }
+    :stocktake => panic("none was requested")
     :drain => expect @flood(task.from) == [task.from] and @flood(task.to) == places[1..].reversed()
     :pump => {
       expect @trips[task.transfer].is_measured and @flood(task.from) == places
