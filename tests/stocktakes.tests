@@ -54,6 +54,37 @@ test "a stray stops both a stocktake and the pump beside it, and the vat is meas
   expect entries(edit plant) == ["(0, sent, -100, 8900) by 1", "(1, received, 130, 130) by 1"]
 }
 
+test "a stocktake starts again if a transfer has its vat's valve proved afresh" {
+  var plant = shut_plant()
+  plant.request(transfer)
+  plant.request_stocktake(7, 2)
+  expect orders(edit plant) == "opening_measurement, stocktake"
+  _ = plant.report_measurement(1, :opening_measurement, Measurement { from: 9000, to: 0 })
+  _ = entries(edit plant)
+  if each(false, true) {
+    expect orders(edit plant) == "stop stocktake, shut 4, open 1, open 2, open 3, open 0, pump"
+    plant.report_stocktake(7, 5000)
+    expect orders(edit plant) == "stocktake"
+  } else {
+    plant.report_stocktake(7, 5000)
+    expect orders(edit plant) == "shut 4, open 1, open 2, open 3, open 0, pump, stocktake"
+  }
+
+  plant.report_stocktake(7, 4990)
+  expect entries(edit plant) == ["(2, first, 4990, 4990) by 7"]
+}
+
+test "a stocktake goes on if the transfer beside it opens no route" {
+  var plant = shut_plant()
+  plant.request(transfer)
+  plant.request_stocktake(7, 2)
+  expect orders(edit plant) == "opening_measurement, stocktake"
+  _ = plant.report_measurement(1, :opening_measurement, Measurement { from: 1, to: 0 })
+  expect orders(edit plant) == ""
+  plant.report_stocktake(7, 5000)
+  expect plant.book(2).balance == 5000
+}
+
 test "a stocktake takes its turn at its vat, and shares the transfers' numbers" {
   var plant = pumping_plant()
   plant.request_stocktake(7, 1)
