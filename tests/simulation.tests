@@ -46,9 +46,12 @@ fn place_at(id: Int) -> Place {
 
 type Work { task: Task, places: List<Int>, is_due_to_stop: Bool = false, is_stopping: Bool = false }
 
+fn Work.is_taking_stock(self) -> Bool { @task.job is :stocktake and not @is_due_to_stop }
+
 // What really happened to one request.
 type Trip {
   request: Request,
+  is_stocktake: Bool = false,
   is_measured: Bool = false,
   is_canceled: Bool = false,
   has_pump_stopped: Bool = false,
@@ -159,6 +162,7 @@ fn World.follow_orders(edit self) {
 fn World.order_valve(edit self, valve: Int, position: Position) {
   is_by_a_job = @work.any(work => not work.is_due_to_stop and @is_beside(valve, work.places))
   if is_by_a_job { expect position is :shut and @positions[valve] is :shut }
+  expect not @work.any(work => work.is_taking_stock() and @is_beside(valve, work.places))
   if not @is_by_a_route(valve) { expect position is :shut and @is_neglected(valve) }
   for number in @trips.keys() {
     if position is :open and @is_outlet(valve, number) {
@@ -189,7 +193,10 @@ fn World.start(edit self, task: Task) {
       expect places.all(place => @flood(place) == [place])
       expect @trips[task.transfer].is_drained == @trips[task.transfer].is_let_in
     }
-    :stocktake => panic("none was requested")
+    :stocktake => {
+      expect places == [task.from] and task.to == task.from and @flood(task.from) == places
+      expect not @moving.any((valve, _) => @is_beside(valve, places))
+    }
     :drain => expect @flood(task.from) == [task.from] and @flood(task.to) == places[1..].reversed()
     :pump => {
       expect @trips[task.transfer].is_measured and @flood(task.from) == places
@@ -202,6 +209,7 @@ fn World.start(edit self, task: Task) {
     }
   }
 
+  expect (task.job is :stocktake) == @trips[task.transfer].is_stocktake
   expect task.liters == @trips[task.transfer].request.liters
   @work.push(Work { task, places })
   @most_pumps = max(@most_pumps, @work.count(work => work.task.job is :pump))
@@ -270,6 +278,10 @@ fn World.finish_work(edit self) {
     return @measure(work)
   }
 
+  if task.job is :stocktake and (not work.is_stopping or @rng.below(2) == 0) {
+    return @take_stock(work)
+  }
+
   edit trip = @trips[task.transfer]
   match task.job {
     :pump => {
@@ -312,6 +324,7 @@ fn World.measure(edit self, work: Work) {
     for vat in [task.from, task.to] { @check_book(vat, task.transfer) }
     if seen.from < task.liters { @trips[task.transfer].mishaps.push(:too_little) }
     if seen.to + task.liters > capacity { @trips[task.transfer].mishaps.push(:no_room) }
+    if @trips[task.transfer].mishaps.is_empty() { @doubt_valves_beside(work.places) }
   }
 
   if task.job is :closing_measurement {
@@ -331,6 +344,33 @@ fn World.measure(edit self, work: Work) {
   @records.push(record)
 }
 
+// A stocktake doesn't count once a valve of its vat has to be confirmed again.
+fn World.doubt_valves_beside(edit self, places: [Int]) {
+  for valve in 0..@valves.size {
+    for i in 0..@work.size {
+      is_shared = @is_beside(valve, places) and @is_beside(valve, @work[i].places)
+      if is_shared and @work[i].is_taking_stock() { @work[i].is_due_to_stop = true }
+    }
+  }
+}
+
+fn World.take_stock(edit self, work: Work) {
+  (number, vat) = (work.task.transfer, work.task.from)
+  @plant.report_stocktake(number, @liters[vat])
+  if work.is_stopping { return }
+  @check_book(vat, number)
+  _ = @trips.swap_remove(number)
+  expect @plant.book(vat).balance == @liters[vat] and @route(number).is_empty()
+}
+
+fn World.request_stocktake(edit self, vat: Int) {
+  number = @request_count
+  @plant.request_stocktake(number, vat)
+  request = Request { transfer: number, from: vat, to: vat, liquid: 0, liters: 0 }
+  @trips[number] = Trip { request, is_stocktake: true }
+  @request_count += 1
+}
+
 fn World.enter(edit self, vat: Int, kind: EntryKind, change: Int, number: Int? = none) {
   balance = (@books[vat].balance else 0) + change
   @books[vat].balance = balance
@@ -347,7 +387,8 @@ fn World.check_book(edit self, vat: Int, number: Int) {
 
 fn World.is_held(self, vat: Int) -> Bool { @trips.any((number, _) => @route(number).has(vat)) }
 
-// Fills or empties a vat a little by hand, if it's idle. That isn't always declared.
+// Fills or empties a vat a little by hand, if it's idle. That may be declared, or left for a
+// stocktake or the next transfer to find.
 fn World.work_by_hand(edit self) {
   vat = @rng.below(vat_count)
   change = max(@rng.below(101) - 50, -@liters[vat])
@@ -359,7 +400,8 @@ fn World.work_by_hand(edit self) {
 
   @liters[vat] += change
   @brought_in += change
-  if @rng.below(3) == 0 { return }
+  if @rng.below(4) == 0 { return }
+  if @rng.below(3) == 0 { return @request_stocktake(vat) }
   match @books[vat].balance {
     none => {
       @plant.bring_forward(vat, @liters[vat])
@@ -383,7 +425,8 @@ fn World.fetch_entry(edit self) {
 fn World.do_paperwork(edit self) {
   match @rng.below(50) {
     0 => @work_by_hand()
-    1..=4 => @fetch_entry()
+    1 => @request_stocktake(@rng.below(vat_count))
+    2..=5 => @fetch_entry()
     else => {}
   }
 }
@@ -455,8 +498,15 @@ fn World.come_to_rest(edit self) {
   }
 }
 
-// Runs for a while, with `mishaps` in each thousand events, and then lets the plant come to rest.
-fn run(seed: u32, event_count: Int, mishaps: Int, has_clerk: Bool = false) -> World {
+// Runs for a while, with `mishaps` and `requests` in each thousand events, and then lets the plant
+// come to rest.
+fn run(
+  seed: u32,
+  event_count: Int,
+  mishaps: Int,
+  requests: Int = 25,
+  has_clerk: Bool = false,
+) -> World {
   var world = World(seed)
   for _ in 0..event_count {
     roll = world.rng.below(1000)
@@ -466,9 +516,9 @@ fn run(seed: u32, event_count: Int, mishaps: Int, has_clerk: Bool = false) -> Wo
         5 => world.jam_valve()
         else => world.knock_valve()
       }
-    } else if roll < mishaps + 25 {
+    } else if roll < mishaps + requests {
       world.request()
-    } else if roll < mishaps + 45 {
+    } else if roll < mishaps + requests + 20 {
       world.cancel_held_up()
     } else if roll < 850 {
       world.move_valve()
@@ -504,8 +554,12 @@ test "transfers that run at the same time do no harm, and all end" (seed: u32, m
   _ = run(seed, 400, mishaps % 60)
 }
 
-test "the books are right while the clerk works beside the transfers" (seed: u32, mishaps: u8) {
-  _ = run(seed, 400, mishaps % 60, has_clerk: true)
+test "the books are right while the clerk works beside the transfers" (
+  seed: u32,
+  mishaps: u8,
+  requests: u8,
+) {
+  _ = run(seed, 400, mishaps % 60, requests % 30, has_clerk: true)
 }
 
 test "transfers all end when a valve jams after the transfer that ordered it has gone" {
@@ -521,9 +575,15 @@ test "a long day has several pumps running at once, and every kind of ending" {
   }
 }
 
-test "a long day with the clerk has every kind of entry" {
-  world = run(1, 10_000, 15, has_clerk: true)
+// On a busy day every vat has a queue, so a stocktake comes too soon after a measurement to find
+// much.
+test "a quiet day with the clerk has every kind of entry, and stocktakes that find a loss" {
+  world = run(1, 10_000, 15, requests: 5, has_clerk: true)
   for kind in EntryKind.all { expect world.fetched.any(entry => entry.kind == kind) }
-  expect world.fetched.any(entry => entry.kind is :checked and entry.change < 0)
+  expect world.fetched.any(entry => {
+    is_stocktake = world.records.all(record => entry.number != record.request.transfer)
+    is_stocktake and entry.kind is :checked and entry.change < 0
+  })
+
   expect world.fetched.any(entry => entry.suspect is not none)
 }
