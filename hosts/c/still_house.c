@@ -26,12 +26,13 @@ static const pipework_Valve valves[] = {
   {FEINTS_RECEIVER, SUCTION}, {SPIRIT_RECEIVER, SUCTION}, {SUCTION, PUMP},
   {PUMP, DELIVERY},           {DELIVERY, CHARGER},        {DELIVERY, WAREHOUSE_VAT},
 };
+enum { CHARGER_VALVE = 4 };
 
 // New make does no harm to feints, but feints would spoil new make.
 static const pipework_HarmlessChange harmless[] = {{.earlier = NEW_MAKE, .later = FEINTS}};
 
-// The simulated hardware. Each drain leaves a little behind.
-enum { LEFT_IN_PIPES = 3 };
+// The simulated hardware. Each drain leaves a little behind, and the charger will spring a leak.
+enum { LEFT_IN_PIPES = 3, LEAKED = 40 };
 static int64_t liters[] = {[FEINTS_RECEIVER] = 9000, [SPIRIT_RECEIVER] = 5200, [CHARGER] = 0, [WAREHOUSE_VAT] = 14000};
 
 static void refused(pipework_Refusal why) {
@@ -49,6 +50,19 @@ static void file_record(const pipework_Record *record) {
          record->outcome.kind == pipework_Outcome_pumped ? "" : " (not completed)");
 }
 
+static void file_entry(const pipework_Entry *entry) {
+  static const char *const kinds[] = {
+    [pipework_EntryKind_first] = "first",       [pipework_EntryKind_checked] = "checked",
+    [pipework_EntryKind_sent] = "sent",         [pipework_EntryKind_received] = "received",
+    [pipework_EntryKind_declared] = "declared",
+  };
+  printf("ENTRY for vat %" PRId64 ": %s %+" PRId64 ", balance %" PRId64, entry->vat, kinds[entry->kind], entry->change,
+         entry->balance);
+  if (entry->number.is_some) printf(", by %" PRId64, entry->number.value);
+  if (entry->suspect.is_some) printf(", suspect valve %" PRId64, entry->suspect.value);
+  putchar('\n');
+}
+
 static void measure(pipework_Plant *plant, const pipework_Task *task) {
   pipework_Measurement seen = {.from = liters[task->from], .to = liters[task->to]};
   printf("  measure: %" PRId64 " and %" PRId64 " liters\n", seen.from, seen.to);
@@ -63,6 +77,10 @@ static void perform(pipework_Plant *plant, const pipework_Task *task) {
     case pipework_Job_opening_measurement:
     case pipework_Job_closing_measurement:
       measure(plant, task);
+      return;
+    case pipework_Job_stocktake:
+      printf("  take stock: %" PRId64 " liters\n", liters[task->from]);
+      check(pipework_Plant_report_stocktake(plant, task->transfer, liters[task->from]));
       return;
     case pipework_Job_pump:
       printf("  pump %" PRId64 " liters\n", task->liters);
@@ -100,6 +118,11 @@ static void obey(pipework_Plant *plant, const pipework_Order *order) {
   }
 }
 
+static void obey_all(pipework_Plant *plant) {
+  pipework_OrderOrNone order;
+  while ((order = pipework_Plant_next_order(plant)).is_some) obey(plant, &order.value);
+}
+
 int main(void) {
   pipework_PlantOrBadLayout made = pipework_Plant_new(
     (pipework_PlaceSlice){places, COUNT(places)}, (pipework_ValveSlice){valves, COUNT(valves)},
@@ -119,9 +142,17 @@ int main(void) {
     .transfer = 101, .from = FEINTS_RECEIVER, .to = CHARGER, .liquid = FEINTS, .liters = 9000}));
   check(pipework_Plant_request(plant, &(pipework_Request){
     .transfer = 102, .from = SPIRIT_RECEIVER, .to = WAREHOUSE_VAT, .liquid = NEW_MAKE, .liters = 5000}));
+  obey_all(plant);
 
-  pipework_OrderOrNone order;
-  while ((order = pipework_Plant_next_order(plant)).is_some) obey(plant, &order.value);
+  // The charger's valve leaks while it stands idle, and a stocktake finds out how much.
+  check(pipework_Plant_report_valve(plant, CHARGER_VALVE, pipework_Position_open));
+  liters[CHARGER] -= LEAKED;
+  obey_all(plant);
+  check(pipework_Plant_request_stocktake(plant, 103, CHARGER));
+  obey_all(plant);
+
+  pipework_EntryOrNone entry;
+  while ((entry = pipework_Plant_next_entry(plant)).is_some) file_entry(&entry.value);
 
   pipework_drop_Plant(plant);
   return 0;

@@ -1,6 +1,7 @@
 // Tests the library through its C interface.
 #include <stdio.h>
 #include <stdlib.h>
+#include <time.h>
 #include "pipework.h"
 
 #define EXPECT(condition)                                          \
@@ -96,6 +97,12 @@ static void test_bad_input_is_refused(void) {
   EXPECT(is_refused(pipework_Plant_report_valve(&plant, INT64_MAX, pipework_Position_open), pipework_Refusal_no_such_valve));
   EXPECT(is_refused(pipework_Plant_report_ended(&plant, 1, pipework_Job_pump), pipework_Refusal_no_such_transfer));
   EXPECT(pipework_Plant_cancel(&plant, 1).kind == pipework_BoolOrRefusal_failed);
+  EXPECT(is_refused(pipework_Plant_request_stocktake(&plant, 1, INT64_MIN), pipework_Refusal_not_a_vat));
+  EXPECT(is_refused(pipework_Plant_report_stocktake(&plant, 1, 0), pipework_Refusal_no_such_transfer));
+  EXPECT(is_refused(pipework_Plant_bring_forward(&plant, 0, INT64_MAX), pipework_Refusal_bad_amount));
+  EXPECT(is_refused(pipework_Plant_declare(&plant, 0, INT64_MIN), pipework_Refusal_balance_unknown));
+  EXPECT(pipework_Plant_book(&plant, INT64_MAX).kind == pipework_BookOrRefusal_failed);
+  EXPECT(!pipework_Plant_next_entry(&plant).is_some);
   EXPECT(!pipework_Plant_next_order(&plant).is_some);
   pipework_drop_Plant(&plant);
 }
@@ -174,6 +181,13 @@ static void test_a_large_plant_accounts_for_every_liter(void) {
   for (int vat = 0; vat < VATS; vat++) in_vats += liters[vat];
   EXPECT(record_count == REQUESTS && most_at_once > 1);
   EXPECT(in_vats + stated == (int64_t)VATS * CAPACITY / 2);
+
+  int64_t balances[VATS] = {0}, entry_count = 0;
+  for (pipework_EntryOrNone entry; (entry = pipework_Plant_next_entry(&plant)).is_some; entry_count++) {
+    balances[entry.value.vat] += entry.value.change;
+  }
+  EXPECT(entry_count == 4 * REQUESTS);
+  for (int vat = 0; vat < VATS; vat++) EXPECT(balances[vat] == liters[vat]);
   pipework_drop_Plant(&plant);
 }
 
@@ -198,11 +212,53 @@ static void test_every_stray_of_a_large_plant_is_ordered_shut_once(void) {
   pipework_drop_Plant(&plant);
 }
 
+static void test_many_entries_wait_and_come_in_order(void) {
+  enum { DECLARATIONS = 200000 };
+  clock_t start = clock();
+  pipework_Plant plant = make_plant(3, 1);
+  EXPECT_OK(pipework_Plant_bring_forward(&plant, 0, 0));
+  for (int n = 0; n < DECLARATIONS; n++) EXPECT_OK(pipework_Plant_declare(&plant, 0, 1));
+  for (int balance = 0; balance <= DECLARATIONS; balance++) {
+    pipework_EntryOrNone entry = pipework_Plant_next_entry(&plant);
+    EXPECT(entry.is_some && entry.value.balance == balance && !entry.value.number.is_some);
+  }
+  EXPECT(!pipework_Plant_next_entry(&plant).is_some);
+  EXPECT(clock() - start < 2 * CLOCKS_PER_SEC);
+  pipework_drop_Plant(&plant);
+}
+
+static void test_every_vat_of_a_large_plant_has_its_stock_taken_at_once(void) {
+  enum { VATS = 500, LINES = 50 };
+  pipework_Plant plant = make_plant(VATS, LINES);
+  for (int vat = 0; vat < VATS; vat++) {
+    EXPECT_OK(pipework_Plant_bring_forward(&plant, vat, pipework_max_liters));
+    EXPECT(pipework_Plant_next_entry(&plant).is_some);
+    EXPECT_OK(pipework_Plant_report_valve(&plant, 2 * vat, pipework_Position_open));
+    EXPECT_OK(pipework_Plant_request_stocktake(&plant, vat, vat));
+  }
+
+  for (int vat = 0; vat < VATS; vat++) expect_start(&plant, pipework_Job_stocktake);
+  for (int vat = 0; vat < VATS; vat++) {
+    EXPECT_OK(pipework_Plant_report_stocktake(&plant, vat, vat));
+    pipework_EntryOrNone entry = pipework_Plant_next_entry(&plant);
+    EXPECT(entry.is_some && entry.value.vat == vat && entry.value.change == vat - pipework_max_liters);
+    EXPECT(entry.value.suspect.is_some && entry.value.suspect.value == 2 * vat);
+    pipework_BookOrRefusal book = pipework_Plant_book(&plant, vat);
+    EXPECT(book.kind == pipework_BookOrRefusal_ok && book.ok.balance.is_some && book.ok.balance.value == vat);
+    EXPECT(!book.ok.suspect.is_some);
+  }
+
+  EXPECT(!pipework_Plant_next_order(&plant).is_some);
+  pipework_drop_Plant(&plant);
+}
+
 int main(void) {
   test_bad_input_is_refused();
   test_a_side_branch_holds_up_the_pump_and_then_stops_it();
   test_a_large_plant_accounts_for_every_liter();
   test_every_stray_of_a_large_plant_is_ordered_shut_once();
+  test_many_entries_wait_and_come_in_order();
+  test_every_vat_of_a_large_plant_has_its_stock_taken_at_once();
   puts("The C tests passed.");
   return 0;
 }
