@@ -363,8 +363,10 @@ export fn Plant.next_order(edit self) -> Order? {
   // to it. A drain starts only with the way to the receiving vat confirmed open, and all else shut.
   claim if result is some(:start(task)) and task.job is :rinse | :drain {
     any transfer in @active {
-      open = if task.job is :drain { transfer.route.valves[1..] } else { [] }
-      transfer.gave(task) and is_open_only_at(@layout, @states, transfer.route, open)
+      transfer.gave(task) and not transfer.route.valves.is_empty() and {
+        open = if task.job is :drain { transfer.route.valves[1..] } else { [] }
+        is_open_only_at(@layout, @states, transfer.route, open)
+      }
     }
   }
 
@@ -498,7 +500,7 @@ export fn Plant.report_valve(edit self, valve: Int, position: Position) fails Re
   // **Suspected.** A valve that strays becomes the suspect of each vat that it touches, unless that
   // has one already. No book changes otherwise.
   claim if (old self).is_stray(valve, position) {
-    @has_suspected_vats(old self, valve)
+    @books.have_suspected(old @books, valve, @layout.valves[valve])
   } else {
     identical(@books, old @books)
   }
@@ -508,8 +510,7 @@ export fn Plant.report_valve(edit self, valve: Int, position: Position) fails Re
     // Anything may have got through.
     ends = @layout.valves[valve]
     @residues.set([ends.a, ends.b], :unknown)
-    @books.note_stray(ends.a, valve)
-    @books.note_stray(ends.b, valve)
+    @books.note_stray(valve, ends)
     note_stray_in(edit @active, valve, edit @residues)
     @strays.add(valve)
   }
@@ -615,15 +616,22 @@ export fn Plant.report_measurement(
   // **Entered.** A measurement that counts leaves each vat's balance at what was measured, by one
   // entry for each. Any other changes no book.
   claim if succeeds and was is some(before) and before.activity is :running(_) {
-    show(@books, before.request, measurement) and @has_entered(old self, before, result)
+    show(@books, before.request, measurement)
+      and @books.have_measured(old @books, before.request, job, measurement)
   } else {
     identical(@books, old @books)
+  }
+
+  // **Entered.** A closing measurement's entries agree with the record.
+  claim if succeeds and job is :closing_measurement and result is some(record) {
+    end_with(@books, record)
   }
 
   at = @find(transfer) else fail :no_such_transfer
   if @active[at].job() != job or not job.is_measurement() { fail :not_ordered }
   if not measurement.is_in_range() { fail :bad_amount }
 
+  prove was == @active[at]
   if not @active[at].is_measuring() {
     @end_job(at)
     return none
@@ -631,10 +639,24 @@ export fn Plant.report_measurement(
 
   @books.note_measurement(@active[at].request, job, measurement)
   record = @active[at].measure(measurement, edit @states) else {
+    spec opened = (old @active)[at]
+    prove every i, other in @active {
+      if i != at {
+        other.is_sealed(@states)
+          == not (other.activity is :running(:stocktake)
+            and any id in other.route.branches { is_beside(@layout, id, opened.route) })
+      }
+    } by {
+      if i != at {
+        route.share_only_branches(@layout, opened.route, other.route)
+      }
+    }
+
     stop_doubted_stocktakes(edit @active, @states)
     return none
   }
 
+  prove if job is :closing_measurement { end_with(@books, record) }
   if record.shows_delivery() { @residues.note_delivery(@active[at].route.pipes()) }
   queue.reallocate(@layout, edit @waiting, edit @active)
   record
@@ -654,7 +676,7 @@ export fn Plant.report_stocktake(edit self, number: Int, liters: Int) fails Refu
   // entry, and the stocktake is over. Otherwise no book changes.
   claim if succeeds and was is some(before) {
     if before.activity is :running(_) {
-      @has_taken_stock(old self, before.request, liters) and not @knows(number)
+      @books.have_checked(old @books, before.request.from, liters, number) and not @knows(number)
     } else {
       identical(@books, old @books) and @has_ended_job_of(before)
     }
@@ -876,6 +898,10 @@ fn Plant.next_order_of(edit self, at: Size) -> Order? {
     identical(self, old self) and @active[at].awaits_answer(@states)
   }
 
+  claim if result is some(:start(task) | :stop(task)) {
+    (task.job is :stocktake) == (task.from == task.to)
+  }
+
   claim if result is some(:shut_valve(valve)) { not @is_unattended(valve) }
   claim every i, transfer in @active {
     @lets_in(result, transfer) == (i == at and transfer.is_let_in_by(result))
@@ -900,6 +926,8 @@ fn Plant.next_order_of(edit self, at: Size) -> Order? {
 fn Plant.end_job(edit self, at: Size) {
   proved require at < @active.size, @active[at].job() is not none, not @active[at].is_measuring()
   claim @has_ended_job_of((old @active)[at])
+  claim queue.is_served_in_turn(old @waiting, @waiting)
+  claim @keeps_others(old self, (old @active)[at].request.transfer)
   claim if is_called_off((old @active)[at]) {
     @has_given_up_orders(old self, (old @active)[at].request.transfer)
   } else {

@@ -1,6 +1,6 @@
 // Keeps a book for each vat. A balance changes only by an entry, which waits to be fetched.
 
-import ./layout { Liters }
+import ./layout { Liters, Valve }
 import ./order { Job }
 import ./record { Measurement, Request }
 
@@ -57,17 +57,20 @@ pub fn Books.declare(edit self, vat: Size, balance: Liters) {
   @enter(vat, kind, balance, number: none, suspect: none)
 }
 
-// Notes that a valve of this place has strayed.
-pub fn Books.note_stray(edit self, place: Size, valve: Size) {
-  proved require place < @by_place.size
+// Notes that the valve between these two places has strayed.
+pub fn Books.note_stray(edit self, valve: Size, ends: Valve) {
+  proved require ends.is_within(@by_place.size)
+  claim @have_suspected(old self, valve, ends)
 
-  if @by_place[place].suspect is none { @by_place[place].suspect = valve }
+  if @by_place[ends.a].suspect is none { @by_place[ends.a].suspect = valve }
+  if @by_place[ends.b].suspect is none { @by_place[ends.b].suspect = valve }
 }
 
 // Makes the two entries for a transfer's measurement that counts.
 pub fn Books.note_measurement(edit self, request: Request, job: Job, measurement: Measurement) {
   proved require 0 <= request.from < @by_place.size, 0 <= request.to < @by_place.size
-  proved require measurement.is_in_range()
+  proved require request.from != request.to, measurement.is_in_range()
+  claim @have_measured(old self, request, job, measurement)
 
   if job is :closing_measurement {
     @measure(request.from, :sent, measurement.from, request.transfer)
@@ -81,6 +84,7 @@ pub fn Books.note_measurement(edit self, request: Request, job: Job, measurement
 // Makes the entry that takes a vat to what was found in it.
 pub fn Books.check(edit self, vat: Size, liters: Liters, number: Int) {
   proved require vat < @by_place.size
+  claim @have_checked(old self, vat, liters, number)
 
   @measure(vat, if @by_place[vat].balance is none { :first } else { :checked }, liters, number)
 }
@@ -130,5 +134,71 @@ pub spec fn Books.have_gained(self, before: Books, entries: [Entry]) -> Bool {
     and (every entry in entries { @by_place.get(entry.vat)?.balance == entry.balance })
     and every vat, book in @by_place {
       book == before.by_place[vat] or any entry in entries { entry.vat == vat }
+    }
+}
+
+// Says that the transfer has just made an entry for its sending vat, and then one for its receiving
+// vat.
+pub spec fn Books.have_measured(
+  self,
+  before: Books,
+  request: Request,
+  job: Job,
+  measurement: Measurement,
+) -> Bool {
+  sending = @made.get(before.made.size) else return false
+  receiving = @made.get(before.made.size + 1) else return false
+  @have_gained(before, [sending, receiving])
+    and @have_found(before, sending, request.from, measurement.from, request.transfer)
+    and @have_found(before, receiving, request.to, measurement.to, request.transfer)
+    and if job is :closing_measurement {
+      sending.kind is :sent and receiving.kind is :received
+    } else {
+      is_check(sending, before) and is_check(receiving, before)
+    }
+}
+
+// Says that a stocktake has just made its one entry.
+pub spec fn Books.have_checked(self, before: Books, vat: Int, liters: Int, number: Int) -> Bool {
+  entry = @made.get(before.made.size) else return false
+  @have_gained(before, [entry])
+    and @have_found(before, entry, vat, liters, number)
+    and is_check(entry, before)
+}
+
+// Says that the entry takes the vat from its earlier balance to these liters, under this number. It
+// names any suspect that the vat's book showed, which is now cleared.
+spec fn Books.have_found(
+  self,
+  before: Books,
+  entry: Entry,
+  vat: Int,
+  liters: Int,
+  number: Int,
+) -> Bool {
+  was = before.by_place.get(vat) else return false
+  now = @by_place.get(vat) else return false
+  entry.vat == vat
+    and entry.number == number
+    and entry.balance == liters
+    and entry.change == liters - (was.balance else 0)
+    and entry.suspect == was.suspect
+    and now.suspect is none
+}
+
+spec fn is_check(entry: Entry, before: Books) -> Bool {
+  entry.kind == if before.by_place.get(entry.vat)?.balance is none { :first } else { :checked }
+}
+
+// Says that the valve is the suspect of each of its ends that had none, and that nothing else has
+// changed.
+pub spec fn Books.have_suspected(self, before: Books, valve: Int, ends: Valve) -> Bool {
+  @made == before.made
+    and @fetched == before.fetched
+    and @by_place.size == before.by_place.size
+    and every place, book in @by_place {
+      was = before.by_place[place]
+      is_first = (ends.a == place or ends.b == place) and was.suspect is none
+      book.balance == was.balance and book.suspect == if is_first { valve } else { was.suspect }
     }
 }

@@ -52,17 +52,13 @@ pub spec fn are_numbered_apart(waiting: [Request], active: [Transfer]) -> Bool {
 }
 
 // Says that each way for each waiting request has a place that a transfer holds, or a vat that an
-// older request is waiting for. A stocktake has just its own vat to wait for.
+// older request is waiting for.
 pub spec fn are_held_up(layout: Layout, waiting: [Request], active: [Transfer]) -> Bool {
   every at, request in waiting {
-    if request.is_stocktake() {
-      is_held(active, request.from) or any older in 0..at { names(waiting[older], request.from) }
-    } else {
-      every way: Way {
-        if way.leads(layout, request.from, request.to) {
-          any place in way.places {
-            is_held(active, place) or any older in 0..at { names(waiting[older], place) }
-          }
+    every way: Way {
+      if way.leads(layout, request.from, request.to) {
+        any place in way.places {
+          is_held(active, place) or any older in 0..at { names(waiting[older], place) }
         }
       }
     }
@@ -179,6 +175,7 @@ pub fn plan(layout: Layout, waiting: [Request], is_free: [Bool]) -> List<Transfe
 
 fn find_route(layout: Layout, request: Request, is_free: [Bool]) -> Route? {
   proved require is_free.size == layout.places.size, is_well_formed(layout, request)
+  claim if result is none { route.is_blocked(layout, request.from, request.to, is_free) }
 
   if not request.is_stocktake() { return route.find(layout, request.from, request.to, is_free) }
   if is_free[request.from] { route.only(layout, request.from) } else { none }
@@ -198,8 +195,6 @@ spec fn has_had_its_turn(
     every older in 0..at {
       is_started(starting, waiting[older]) or not shares_a_vat(waiting[older], request)
     }
-  } else if request.is_stocktake() {
-    is_kept_from(waiting, at, is_free, starting, request.from)
   } else {
     every way: Way {
       if way.leads(layout, request.from, request.to) {

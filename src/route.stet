@@ -42,9 +42,10 @@ spec fn is_pumped_at(layout: Layout, places: [Size], pump_at: Int) -> Bool {
 // Any line of places and valves that might be a route, whether or not the search would find it.
 pub spec data Way { places: List<Size>, valves: List<Size>, pump_at: Int }
 
+// The only way from a vat to itself is a stocktake's, which is just that vat.
 pub spec fn Way.leads(self, layout: Layout, from: Int, to: Int) -> Bool {
   is_line(layout, @places, @valves)
-    and is_pumped_at(layout, @places, @pump_at)
+    and (if from == to { @valves.is_empty() } else { is_pumped_at(layout, @places, @pump_at) })
     and @places.first() == from
     and @places.last() == to
 }
@@ -65,6 +66,8 @@ pub fn Route.pipes(self) -> [Size] {
   } else {
     [@places[0]] + result + [@places[@places.size - 1]] == @places
   }
+
+  claim every pipe in result { @places.has(pipe) }
 
   @places[1..max(@places.size - 1, 1)]
 }
@@ -296,7 +299,7 @@ spec fn is_tried(
 
 proof fn misses_no_way(layout: Layout, exits: [Size?], from: Size, to: Size, is_free: [Bool]) {
   require is_free.size == layout.places.size, exits.get(from) is some(none)
-  require is_exhausted(layout, exits, from, to, is_free)
+  require from != to, is_exhausted(layout, exits, from, to, is_free)
   claim is_blocked(layout, from, to, is_free)
 
   prove every way: Way {
@@ -319,7 +322,7 @@ proof fn reaches(
   at: Int,
 ) {
   require is_free.size == layout.places.size, is_exhausted(layout, exits, from, to, is_free)
-  require way.leads(layout, from, to), every place in way.places { is_free[place] }
+  require from != to, way.leads(layout, from, to), every place in way.places { is_free[place] }
   require 0 <= at < way.valves.size
   claim exits.get(way.places[at]) is some(some(_))
   decreases way.valves.size - at

@@ -243,66 +243,10 @@ spec fn show(books: Books, request: Request, measurement: Measurement) -> Bool {
     and books.by_place.get(request.to)?.balance == measurement.to
 }
 
-// Says that the transfer has just made an entry for its sending vat, and then one for its receiving
-// vat. If that was for its closing measurement, they give the record's amounts.
-spec fn Plant.has_entered(self, was: Plant, transfer: Transfer, record: Record?) -> Bool {
-  sending = @books.made.get(was.books.made.size) else return false
-  receiving = @books.made.get(was.books.made.size + 1) else return false
-  @books.have_gained(was.books, [sending, receiving])
-    and @has_measured_by(sending, was, transfer.request.from, transfer.request.transfer)
-    and @has_measured_by(receiving, was, transfer.request.to, transfer.request.transfer)
-    and if transfer.opening is none {
-      is_check(sending, was.books) and is_check(receiving, was.books)
-    } else {
-      record is some(closed)
-        and (sending.kind is :sent and sending.change == -closed.sent)
-        and (receiving.kind is :received and receiving.change == closed.received)
-    }
-}
-
-// Says that the stocktake has just made one entry, which takes its vat to these liters.
-spec fn Plant.has_taken_stock(self, was: Plant, stocktake: Request, liters: Int) -> Bool {
-  entry = @books.made.get(was.books.made.size) else return false
-  @books.have_gained(was.books, [entry])
-    and @has_measured_by(entry, was, stocktake.from, stocktake.transfer)
-    and entry.balance == liters
-    and is_check(entry, was.books)
-}
-
-// Says that the entry is for this vat and number, and names any suspect that the vat's book showed,
-// which is now cleared.
-spec fn Plant.has_measured_by(self, entry: Entry, was: Plant, vat: Int, number: Int) -> Bool {
-  entry.vat == vat
-    and entry.number == number
-    and was.books.by_place.get(vat) is some(before)
-    and entry.suspect == before.suspect
-    and @books.by_place.get(vat) is some(after)
-    and after.suspect is none
-}
-
-// Says that the entry gives what was found less the vat's earlier balance, or all of it if there
-// was none.
-spec fn is_check(entry: Entry, was: Books) -> Bool {
-  if was.by_place.get(entry.vat)?.balance is some(balance) {
-    entry.kind is :checked and entry.change == entry.balance - balance
-  } else {
-    entry.kind is :first and entry.change == entry.balance
-  }
-}
-
-// Says that the valve is the suspect of each vat that it touches and that had none, and that
-// nothing else in the books has changed.
-spec fn Plant.has_suspected_vats(self, was: Plant, valve: Int) -> Bool {
-  @books.made == was.books.made
-    and @books.fetched == was.books.fetched
-    and @books.by_place.size == was.books.by_place.size
-    and @layout.valves.get(valve) is some(ends)
-    and every place, book in @books.by_place {
-      before = was.books.by_place[place]
-      is_first = (ends.a == place or ends.b == place) and before.suspect is none
-      book.balance == before.balance
-        and book.suspect == if is_first { valve } else { before.suspect }
-    }
+// Says that the last two entries give the record's amounts.
+spec fn end_with(books: Books, record: Record) -> Bool {
+  books.made.get(books.made.size - 2)?.change == -record.sent
+    and books.made.get(books.made.size - 1)?.change == record.received
 }
 
 spec fn Plant.has_same_suspects(self, was: Plant) -> Bool {

@@ -114,6 +114,7 @@ pub fn Transfer.next_order(
   }
 
   claim @has_fit_pipes(residues)
+  claim if result is some(:start(_)) { @is_confirmed(states) }
   claim if @is_let_in_by(result) {
     (old residues).suit(@route.pipes(), @request.liquid)
       and residues.follow(old residues, @route.pipes(), :opened_to(@request.liquid))
@@ -304,6 +305,33 @@ fn Transfer.break_off(edit self) {
 pub fn Transfer.measure(edit self, measurement: Measurement, edit states: [ValveState]) -> Record? {
   proved require @route.is_within(states.size), measurement.is_in_range()
   proved require @is_measuring(), not @request.is_stocktake()
+  claim if result is some(record) {
+    @stage is :over
+      and record.is_balanced()
+      and record.request == @request
+      and record.outcome == @outcome
+      and record.opening == (old @opening else measurement)
+      and record.closing == measurement
+  } else {
+    @stage is :proving and @activity is :setting_valves and @opening == measurement
+  }
+
+  claim @outcome
+    == if old @opening is none {
+      foreseen_outcome(@request, measurement, @capacity)
+    } else {
+      old @outcome
+    }
+
+  claim (result is none) == (old @opening is none and @outcome is :pumped)
+  claim if result is none {
+    every id, state in states {
+      before = (old states)[id]
+      if @route.branches.has(id) { state.is_doubted_from(before) } else { identical(state, before) }
+    }
+  } else {
+    identical(states, old states)
+  }
 
   @activity = :setting_valves
   opening = @opening else measurement
@@ -549,6 +577,8 @@ pub spec fn Transfer.has_pipes_in(self, residues: Residues) -> Bool {
 }
 
 fn Transfer.task(self, job: Job) -> Task {
+  claim @owns(result) and result.job == job
+
   Task {
     transfer: @request.transfer,
     job,
