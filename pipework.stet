@@ -65,7 +65,7 @@ pub type Plant {
   claim every transfer in @active { transfer.has_fit_pipes(@residues) }
   // **Entered.** Between a transfer's two measurements, its vats' balances are the opening one.
   claim every transfer in @active {
-    if transfer.opening is some(opening) { show(@books, transfer.request, opening) }
+    if transfer.opening is some(opening) { balances_match(@books, transfer.request, opening) }
   }
   // **Shut off.** Off the routes of measured transfers, every valve is meant to be shut, and one
   // that's reported otherwise is among the strays.
@@ -616,7 +616,7 @@ export fn Plant.report_measurement(
   // **Entered.** A measurement that counts leaves each vat's balance at what was measured, by one
   // entry for each. Any other changes no book.
   claim if succeeds and was is some(before) and before.activity is :running(_) {
-    show(@books, before.request, measurement)
+    balances_match(@books, before.request, measurement)
       and @books.have_measured(old @books, before.request, job, measurement)
   } else {
     identical(@books, old @books)
@@ -624,7 +624,7 @@ export fn Plant.report_measurement(
 
   // **Entered.** A closing measurement's entries agree with the record.
   claim if succeeds and job is :closing_measurement and result is some(record) {
-    end_with(@books, record)
+    last_entries_match(@books, record)
   }
 
   at = @find(transfer) else fail :no_such_transfer
@@ -656,7 +656,7 @@ export fn Plant.report_measurement(
     return none
   }
 
-  prove if job is :closing_measurement { end_with(@books, record) }
+  prove if job is :closing_measurement { last_entries_match(@books, record) }
   if record.shows_delivery() { @residues.note_delivery(@active[at].route.pipes()) }
   queue.reallocate(@layout, edit @waiting, edit @active)
   record
@@ -903,6 +903,12 @@ fn Plant.next_order_of(edit self, at: Size) -> Order? {
   }
 
   claim if result is some(:shut_valve(valve)) { not @is_unattended(valve) }
+  claim if result is some(:open_valve(valve)) {
+    @active[at].route.valves.has(valve)
+      and @active[at].opening is not none
+      and every id in @active[at].route.branches { is_known(@states[id], :shut) }
+  }
+
   claim every i, transfer in @active {
     @lets_in(result, transfer) == (i == at and transfer.is_let_in_by(result))
   }

@@ -113,6 +113,18 @@ pub fn reallocate(layout: Layout, edit waiting: List<Request>, edit active: List
   active.retain(transfer => transfer.stage is not :over)
   starting = plan(layout, waiting, free_places(layout, active))
   waiting.retain(request => not starting.any(each => each.request.transfer == request.transfer))
+
+  // A request that's left is still behind each older one that's left.
+  prove every at, request in waiting {
+    every was_at, same in old waiting {
+      every i in 0..was_at {
+        if same == request and not is_started(starting, (old waiting)[i]) {
+          any older in 0..at { waiting[older] == (old waiting)[i] }
+        }
+      }
+    }
+  }
+
   active.append(starting)
 }
 

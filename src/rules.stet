@@ -238,13 +238,13 @@ spec fn Plant.differs_only_in_books(self, was: Plant) -> Bool {
 }
 
 // Says that the balances of the request's two vats are what this measurement found.
-spec fn show(books: Books, request: Request, measurement: Measurement) -> Bool {
+spec fn balances_match(books: Books, request: Request, measurement: Measurement) -> Bool {
   books.by_place.get(request.from)?.balance == measurement.from
     and books.by_place.get(request.to)?.balance == measurement.to
 }
 
 // Says that the last two entries give the record's amounts.
-spec fn end_with(books: Books, record: Record) -> Bool {
+spec fn last_entries_match(books: Books, record: Record) -> Bool {
   books.made.get(books.made.size - 2)?.change == -record.sent
     and books.made.get(books.made.size - 1)?.change == record.received
 }

@@ -102,12 +102,20 @@ pub fn Transfer.next_order(
   }
 
   claim if (old self).is_undisturbed(old states) { @is_undisturbed(states) }
+  claim every id, before in old states {
+    if before.is_confirmed(:shut) and not @route.valves.has(id) { identical(states[id], before) }
+  }
+
   claim if result is none {
     self == old self and identical(states, old states) and identical(residues, old residues)
   }
 
   claim if result is none and @stage is not :over { @awaits_answer(states) }
   claim if result is some(:open_valve(valve)) { @route.valves.has(valve) and @opening is not none }
+  claim if result is some(:open_valve(_)) {
+    every id in @route.branches { (old states)[id].is_confirmed(:shut) }
+  }
+
   claim @stage == if @is_let_in_by(result) { :pumping } else { old @stage }
   claim if result is some(:start(task)) and task.job is :pump {
     @gave(task) and @opening is not none and @outcome is :pumped
