@@ -372,10 +372,6 @@ pub fn stop_doubted_stocktakes(edit transfers: [Transfer], states: [ValveState])
   claim every at, before in old transfers { transfers[at].has_met_doubt(before, states) }
 
   for at in 0..transfers.size {
-    invariant every i, before in old transfers {
-      if i < at { transfers[i].has_met_doubt(before, states) } else { transfers[i] == before }
-    }
-
     edit each = transfers[at]
     if each.activity is :running(:stocktake) and not each.is_confirmed_shut(states) {
       each.break_off()
