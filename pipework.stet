@@ -136,7 +136,10 @@ export fn Plant.request(edit self, request: Request) fails Refusal {
   }
 
   claim if succeeds {
-    @has_queued(request) and 1 <= request.liters <= max_liters and can_be_routed(@layout, request)
+    @has_queued(request)
+      and queue.is_between_vats(@layout, request)
+      and 1 <= request.liters <= max_liters
+      and can_be_routed(@layout, request)
   }
 
   claim if fails { identical(self, old self) }

@@ -34,6 +34,8 @@ pub data Record {
 // Inside the library, a stocktake is a request that names its one vat twice and moves nothing, so
 // that it shares the transfers' queue and their rules for valves. Plant.request refuses one.
 pub fn Request.stocktake(number: Int, vat: Int) -> Request {
+  claim result.transfer == number and result.from == vat and result.to == vat
+
   Request { transfer: number, from: vat, to: vat, liquid: 0, liters: 0 }
 }
 
