@@ -39,12 +39,9 @@
 - A valve that's on or beside no held route is ordered shut if it was last reported open or unknown, even if that was its first report, or a transfer left it so with no order standing. That order comes after any stop, and before the transfers' other orders. A transfer that later gets a route beside it doesn't wait on that order, or on one from a transfer that has ended, and gives its own unless the valve has shut.
 - Otherwise, an order that a valve hasn't obeyed is given again only if the valve strays, or a transfer beside it is canceled. So once a jammed valve is mended, cancel the transfer that's waiting for it, even if it was canceled already.
 - Transfers and stocktakes share one series of numbers. A number can be used again once its transfer or stocktake is over.
-- A vat's balance is unknown at first, and changes only by an entry. The book never stops a transfer.
-- A measurement makes its entries as soon as it counts, even for a change of 0, and the sending vat's comes first. One that's refused or thrown away makes none. A transfer that ends for too little or no room makes no `sent` or `received`.
-- A measurement's entry names the first of that vat's own valves to stray since the vat was last measured, or ever if it never was. Until then, the book shows that valve. No other entry names or clears it. A valve that joins two vats is suspect in both books.
-- A declaration is refused if the balance is unknown, the amount is 0, or the new balance would be negative or above `max_liters`. It may exceed the vat's capacity.
-- A balance from 0 to `max_liters` can be brought forward, but only into an unknown book.
-- Declaring and bringing forward are refused for a place that isn't a vat, and while a transfer or stocktake holds the vat. One that's only waiting for the vat doesn't hold it.
-- A stocktake holds only its vat, so transfers may use the pipes beside it. Its one measurement is ordered once all that vat's valves are confirmed shut. The answer makes the entry and ends it, with no record. It never opens a valve, or orders a rinse.
-- For every other rule, a stocktake counts as a transfer that hasn't had its opening measurement, and whose route is just its vat. So each valve of that vat is a side branch.
+- The book never stops a transfer, whatever its balance or its suspect valve.
+- A measurement that counts is entered even for a change of 0. A transfer that ends for too little or no room enters only its opening measurement.
+- A valve that joins two vats is suspect in both books when it strays.
+- A declaration or a balance brought forward may exceed the vat's capacity. A transfer or stocktake that's only waiting for the vat doesn't hold it, so neither is refused for that.
+- Transfers may use the pipes beside a stocktake. Each valve of its vat is a side branch, so one that strays is ordered shut while the measurement is still stopping.
 - Nothing is saved. After a restart, transfers that were under way have no record, and entries that weren't fetched are gone. The plant program should stop the pumps, say that the pipes aren't clean, and bring each balance forward before it requests anything.

@@ -1,5 +1,5 @@
 # Pipework
-A library for a distillery's plant program, which is written in C. It finds and opens valve routes between vats, keeps simultaneous transfers apart, and pauses for the excise clerk's measurements. It touches no hardware and has no clock: the plant program reports what happens, and asks what to do next.
+A library for a distillery's plant program, which is written in C. It finds and opens valve routes between vats, keeps simultaneous transfers apart, pauses for the excise clerk's measurements, and keeps a book for each vat. It touches no hardware and has no clock: the plant program reports what happens, and asks what to do next.
 
 ## Build it and run the demo
 
@@ -7,9 +7,10 @@ A library for a distillery's plant program, which is written in C. It finds and 
     cc -O2 -iquote dist/c hosts/c/still_house.c dist/c/libpipework.a -pthread -o dist/still_house
     dist/still_house
 
-[hosts/c/still_house.c](hosts/c/still_house.c) is a small caller to start from. It runs two transfers through a simulated pump, and prints each order, and records such as this:
+[hosts/c/still_house.c](hosts/c/still_house.c) is a small caller to start from. It runs two transfers through a simulated pump, and then takes stock of a vat that has leaked. It prints each order, and records and entries such as these:
 
     RECORD 101: sent 9000 = received 8997 + difference 3
+    ENTRY for vat 2: checked -40, balance 8957, by 103, suspect valve 4
 
 ## Calling it
 The header, dist/c/pipework.h, describes every type. Each function's name begins with `pipework_Plant_`. Call a plant from one thread at a time, and free it with `pipework_drop_Plant`.
@@ -23,6 +24,12 @@ The header, dist/c/pipework.h, describes every type. Each function's name begins
 | `report_measurement` | Give the liters in both vats. The last measurement returns the transfer's record |
 | `report_ended` | Say that a pump has stopped, a drain or a rinse is done, or a job was broken off as ordered |
 | `is_waiting`, `route` | See whether a transfer has a route yet, and which places it holds |
+| `request_stocktake` | Ask for one vat to be measured, under a number from the same series. `cancel`, `is_waiting`, `route` and `report_ended` take that number too |
+| `report_stocktake` | Give the liters in that vat, which makes the entry and ends the stocktake |
+| `book` | Read a vat's balance and its suspect valve, at any time |
+| `next_entry` | Get the oldest entry that hasn't been fetched, of any vat |
+| `declare` | Say that liters went into a vat, or out of it, some other way |
+| `bring_forward` | Give a vat's balance after a restart |
 
 A route goes from a vat through suction pipes, one pump and delivery pipes to another vat. A transfer waits for a free one, and then the orders are:
 
@@ -38,19 +45,34 @@ A valve that's reported open or unknown is ordered shut even if no transfer is n
 
 Answer each job once, even if it ends by itself just as it's told to stop. [NOTES.md](NOTES.md) says what happens after a fault.
 
+### The books
+A vat's balance is unknown until its first entry. An entry gives the vat, a kind, the signed change, the new balance, the number of any transfer or stocktake that made it, and any suspect valve.
+
+| Kind | Made by | Its change |
+|-|-|-|
+| `first` | An opening measurement, a stocktake or `bring_forward`, while the balance is unknown | The whole amount |
+| `checked` | Any other opening measurement or stocktake | The measurement less the balance, so a loss is negative |
+| `sent` | A closing measurement | Minus the record's amount sent |
+| `received` | A closing measurement | The record's amount received |
+| `declared` | `declare` | The amount that was declared |
+
+A stocktake is ordered as a task whose job is `stocktake`, with its vat as both `from` and `to`.
+
 ## Limits
 - A measurement above a vat's capacity is accepted, since a vat may really be overfull. So a mistyped one goes into the record, or lets the pump start.
 - A request keeps its turn only at its vats. One that needs two busy lines can be overtaken for as long as later requests keep coming.
 - A route doesn't avoid a valve that's stuck, even if another route is free.
 - If a cancel has a valve ordered shut before it has begun to open, and it then opens late, that counts as a stray, and the record names it.
+- Entries are kept in memory until they're fetched, so a plant program that never fetches them grows by a few hundred bytes with each transfer.
+- A stocktake's measurement is stopped and ordered again each time that a transfer begins to prove a route beside its vat. So on busy pipes, a slow one can be put off for as long as transfers keep coming.
 
 ## What's proved
-These hold for every layout and every sequence of calls. The claims are in [pipework.stet](pipework.stet) under the same names, and the released header lists them.
+These hold for every layout and every sequence of calls. The claims are in [pipework.stet](pipework.stet) and [src/book.stet](src/book.stet) under the same names, and the released header lists those on each call. A stocktake counts as a transfer that hasn't had its opening measurement, and whose route is just its vat.
 
 - **Interlock.** A pump is started only when each valve of its route is confirmed open, and every other valve that touches the route or its vats is confirmed shut. A valve is confirmed when its latest report agrees with its latest order, and came after it. One that has had no order counts as ordered shut, but for a pump to start, each side branch needs an order and then a report since the opening measurement. That's judged from the orders that were returned and the calls of `report_valve`, which alone can say where a valve is.
-- **Kept apart.** No two transfers hold the same pipe, pump or vat at the same time. A route is an unbroken line of valves from the requested vat, through suction pipes, the pump that's named and delivery pipes, to the other requested vat.
+- **Kept apart.** No two transfers hold the same pipe, pump or vat at the same time. Except for a stocktake's, a route is an unbroken line of valves from the requested vat, through suction pipes, the pump that's named and delivery pipes, to the other requested vat.
 - **Balanced.** Each record's amount sent equals the amount received plus the stated difference, in whole liters. The first two are exactly the changes between the record's measurements.
-- **On the books.** No valve is opened and no pump is started before the opening measurement. A measurement or a rinse is ordered only when every valve of both vats is confirmed shut. A drain is ordered only when the way to the receiving vat is confirmed open, and all else beside the route is confirmed shut.
+- **On the books.** No valve is opened and no pump is started before the opening measurement. A measurement or a rinse is ordered only when every valve of its vats is confirmed shut. A drain is ordered only when the way to the receiving vat is confirmed open, and all else beside the route is confirmed shut.
 - **Never lost.** A measured transfer keeps its route until it gives its record, which it does once. No call drops a transfer that it doesn't name.
 - **As requested.** A pump is ordered to move the liters that were requested, only if the opening measurement showed that much to send and room for it, and never after a cancel, or if a valve has strayed since then.
 - **In order.** A transfer never goes back a stage. Once its sending vat's valve has been ordered open, or has broken off the proving by straying, a drain has to run to its end before the closing measurement.
@@ -59,12 +81,18 @@ These hold for every layout and every sequence of calls. The claims are in [pipe
 - **First fault.** A record says so if the opening measurement showed too little to send, or too little room. Otherwise it names the first valve that strayed on or beside its route after that measurement, even if a cancel came earlier. If none did, it says `canceled` for a cancel before the pump had stopped. Otherwise it says `pumped`, even if the pump stopped early, so compare `sent` with the request.
 - **Rinsed.** The sending vat's valve is opened only if each pipe of the route is clean, or last held that liquid or one that it may follow. A liquid takes the place of the one before it only when its record shows some sent and some received. The pump starts only if no valve has strayed beside them since. A valve that strays leaves its pipes needing a rinse, and only a rinse that runs to its end makes a pipe clean.
 - **In turn.** A request waits only while each of its possible routes has a place that a transfer holds, or a vat that an older request is waiting for. It's never overtaken at its own vats.
+- **Adds up.** A vat's entries always add up to its balance, and it has none while that's unknown.
+- **Fetched once.** `next_entry` returns each entry exactly once, oldest first, and has none only when all have been fetched.
+- **Entered.** After a measurement that counts, each measured vat's balance is what was measured. That makes one entry for each, the sending vat's first, with the kind and change in the table above, and its own number. A measurement that's refused or thrown away makes none, and nor does any other call but a declaration or a balance brought forward.
+- **Suspected.** A book shows the first of its vat's valves to stray since the vat was last measured. The next measurement's entry names it and clears it, and no other entry does either.
+- **Declared.** A declaration is accepted just when it isn't 0, and keeps a known balance from 0 to `max_liters`. A balance in that range is brought forward just when the book has none. Both need a vat that nothing holds. Each makes one entry, and changes nothing but that vat's book.
+- **Stocktakes.** A stocktake holds its vat alone, and shares it with nothing. It counts only if every valve of that vat stayed confirmed shut from the order to the answer. It opens no valve, has no other job and gives no record.
 - **Acted on.** Good layouts, requests, cancels and reports are accepted and take effect, and any other call is refused and changes nothing. `next_order` has no order only if each transfer with a route is waiting for a job to end, or for a valve to get where it was ordered. It doesn't wait on an order from before that valve strayed, or before a cancel beside it.
 - The library has no overflow, bad index or other panic.
 
 ### Where the proofs stop
 - They're about what the plant program reports, so they can't catch a switch that lies or an order that's ignored. Orders have no numbers, and a report doesn't say which one it answers, so a late answer to an earlier order counts for the latest one if it agrees.
-- A record covers only its own two vats, between its two measurements. A leak from another vat, or at another time, is in no record.
+- A record covers only its own two vats, between its two measurements. A leak from another vat, or at another time, is in no record, and gets into that vat's book only when it's next measured. A declaration or a balance brought forward is taken on trust until then.
 - **Rinsed** doesn't cover the drain after a fault, which sends what's already in the pipes on to the receiving vat.
 - Most claims are made on each call, so a new call that changes a plant needs its own.
 - They're about the Stet source, and for calls that return. The code that copies values to and from C isn't proved.
@@ -74,10 +102,10 @@ These hold for every layout and every sequence of calls. The claims are in [pipe
 - That every transfer does end, if the plant obeys its orders and requests stop coming. Until then, later requests may keep taking the pipes that one needs.
 - That the route's other valves are open before the sending vat's, that a leaking branch is shut while a job is still stopping, that a stray away from the routes is shut before the transfers get their orders, and that the oldest request gets a pipe that two want.
 - That a rinse for the next liquid comes before the closing measurement, and that there's none when the pipes are known to suit it.
-- Which reason is given for a refused layout, cancel or report.
-- The C callers. One runs 5,000 queued requests on 500 vats, in about a second.
+- Which reason is given for a refused layout, cancel, report, declaration or balance brought forward, and for a stocktake of a place that isn't a vat.
+- The C callers. One runs 5,000 queued requests on 500 vats, in about a second, and fetches 200,001 entries in far less.
 
-Besides examples, a model of the plumbing runs overlapping transfers with slow, stray and jammed valves, and pumps that trip. It checks where liquid could go, which valves are shut away from the routes, when there's a drain, each record's outcome, and that the books balance.
+Besides examples, a model of the plumbing runs overlapping transfers and stocktakes with slow, stray and jammed valves, and pumps that trip. It checks where liquid could go, which valves are shut away from the routes, when there's a drain, each record's outcome, and each entry against books that it keeps by hand.
 
 ## What's checked at run time
 A number that isn't one of an enum's constants is caught at run time, and aborts the process, as does running out of memory. To survive those, compile dist/c/pipework_rt.c too, and read about `pipework_TRY` in pipework_rt.h.
