@@ -1,7 +1,7 @@
 # Notes
 
 ## Open questions
-- **Should a stocktake start again when a transfer beside it proves its side branches?** After its opening measurement, a transfer has each side branch ordered shut and confirmed afresh, and one of those may be a valve of the vat that's being measured. We take "stayed confirmed shut" at its word, so that measurement is stopped, and ordered again once the valve has answered. The transfer isn't held up, but the clerk may have to measure twice. If "last reported shut" is enough, as it is for a transfer's own measurements, that stop can go.
+- **May a pump start beside a valve that's out of service and isn't confirmed shut?** You asked that work which doesn't go through such a valve shouldn't wait for it. But it may be a side branch, or a valve of a vat that's to be measured, and spirit could leave through it. So we kept rules 1, 4 and 12: it's ordered shut and has to answer, like any other. One that's stuck shut and says so holds nothing up. One that's silent, open or unknown still holds up the work beside it. If you blank off such valves, we'd need a way for the plant program to say so.
 
 ## Rules that must always hold
 1. A pump starts only after its whole route is confirmed open and every side branch is confirmed shut.
@@ -15,12 +15,16 @@
 9. If the sending vat's valve is ordered open, or its straying is what breaks off the proving, a drain runs to its end before the closing measurement.
 10. A vat's entries always add up to its balance, and each is fetched exactly once.
 11. After any measurement that counts, each measured vat's balance is what was measured.
-12. A stocktake never shares its vat, and counts only if all that vat's valves stayed confirmed shut while it was measured.
+12. A stocktake never shares its vat, and counts only if all that vat's valves were confirmed shut when it was ordered, and none was ordered open or reported anything but shut before the answer.
+13. No route is given through a valve that's out of service.
 
 ## Other rules
-- A request gets the free route with the fewest valves. A valve that bypasses the pumps, or joins two vats, is never on a route, and is kept shut as a side branch.
+- A request gets the free route with the fewest valves, among those through no valve that's out of service. A valve that bypasses the pumps, or joins two vats, is never on a route, and is kept shut as a side branch.
 - Each pipe is on the suction side or the delivery side, so a vat that's both filled and emptied has a valve to each.
 - Waiting requests are served oldest first. One that can't start may be overtaken, but never by a request for either of its vats.
+- A request whose every route goes through a valve that's out of service is accepted, and keeps its turn at both vats, even against a stocktake. When a valve is put back, requests that can now start get their routes at once.
+- A transfer that already has its route keeps it when one of its valves is taken out of service, and still orders that valve.
+- Taking a valve out or putting it back isn't a stray, changes no book, and doesn't repeat an order that the valve hasn't obeyed. A valve that strays while it's out is treated like any other.
 - If the opening measurement shows too little to send or too little room, no valve is opened. The record says which, and has that measurement as its closing one too.
 - A surplus is stated as a negative difference.
 - The library doesn't know what a vat holds, so it doesn't stop a request from mixing liquids in one.
@@ -30,7 +34,7 @@
 - A second outlet of the sending vat is a side branch. If it strays while the route is being proved, the record names it and states the loss, but there's no drain.
 - A drain, a rinse or a measurement that's disturbed by a valve is stopped, and done again once the valves are back in place.
 - Every change of liquid needs a rinse, unless the plant program lists that change as harmless.
-- The next liquid is that of a waiting transfer which would get one of the same pipes as soon as they're free. A liquid that's requested later gets its rinse before its own opening measurement.
+- The next liquid is that of a waiting transfer which would get one of the same pipes as soon as they're free, with the valves that are in service when the drain ends. A liquid that's requested later, or that gets those pipes because a valve is taken out or put back later, gets its rinse before its own opening measurement.
 - A pipe needs a rinse for any liquid once a valve of it has left its place, or its rinse was broken off. A fault after the opening measurement makes that so for the whole route.
 - Only the last liquid to come through a pipe decides whether it needs a rinse. A liquid has come through when its record shows some sent and some received. If it was let in and didn't, any other liquid needs a rinse first.
 - A transfer that's canceled before its opening measurement has no record. After it, it's wound up and recorded. Once the pump has stopped, canceling doesn't change the transfer or its record.
@@ -43,5 +47,5 @@
 - A measurement that counts is entered even for a change of 0. A transfer that ends for too little or no room enters only its opening measurement.
 - A valve that joins two vats is suspect in both books when it strays.
 - A declaration or a balance brought forward may exceed the vat's capacity. A transfer or stocktake that's only waiting for the vat doesn't hold it, so neither is refused for that.
-- Transfers may use the pipes beside a stocktake. Each valve of its vat is a side branch, so one that strays is ordered shut while the measurement is still stopping.
-- Nothing is saved. After a restart, transfers that were under way have no record, and entries that weren't fetched are gone. The plant program should stop the pumps, say that the pipes aren't clean, and bring each balance forward before it requests anything.
+- Transfers may use the pipes beside a stocktake. Each valve of its vat is a side branch, so one that strays is ordered shut while the measurement is still stopping. A stocktake that has begun goes on if a transfer orders one of them shut again, and needn't wait for the answer.
+- Nothing is saved. After a restart, transfers that were under way have no record, and entries that weren't fetched are gone. The plant program should stop the pumps, say that the pipes aren't clean, take any bad valve out of service again, and bring each balance forward before it requests anything.
