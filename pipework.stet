@@ -13,7 +13,7 @@ import ./src/queue
 import ./src/record { Measurement, Outcome, Record, Request }
 import ./src/residue { HarmlessChange, Residue, Residues }
 import ./src/route { Route }
-import ./src/transfer { Transfer, have_noted, note_stray_in, stop_doubted_stocktakes }
+import ./src/transfer { Transfer, have_noted, note_stray_in }
 import ./src/valves { Position, ValveState }
 
 // Why a call was refused. A refused call changes nothing.
@@ -53,11 +53,11 @@ pub type Plant {
   // **Watched.** For as long as a job is left running, every valve on or beside its route was last
   // ordered and last reported where the job needs it.
   claim every transfer in @active { transfer.is_undisturbed(@states) }
-  // **Stocktakes.** For as long as a stocktake's answer would count, every valve of its vat stays
-  // confirmed shut.
+  // **Stocktakes.** For as long as a stocktake's answer would count, no valve of its vat is ordered
+  // open, or reported anything but shut.
   claim every transfer in @active {
     if transfer.activity is :running(:stocktake) {
-      is_open_only_at(@layout, @states, transfer.route, [])
+      is_kept_shut(@layout, @states, transfer.request.from)
     }
   }
   // **Rinsed.** From its opening measurement to its drain, a transfer's pipes suit its liquid,
@@ -600,20 +600,14 @@ export fn Plant.report_measurement(
   claim queue.is_served_in_turn(old @waiting, @waiting)
 
   // **Never lost.** A measured transfer keeps its route until it gives its record, and then it's
-  // gone. No other transfer is disturbed, but a stocktake is stopped if its vat has one of the side
-  // branches that are to be proved afresh.
+  // gone. No other transfer is disturbed.
   claim if succeeds and result is not none {
     @under_way(transfer) is none and not @is_waiting(transfer)
   } else {
     @keeps_on_the_books(old self, transfer)
   }
 
-  claim if succeeds and result is none and was is some(before) and before.activity is :running(_) {
-    @has_stopped_stocktakes(old self, before)
-  } else {
-    @keeps_others(old self, transfer)
-  }
-
+  claim @keeps_others(old self, transfer)
   claim if fails { identical(self, old self) }
 
   // **Entered.** A measurement that counts leaves each vat's balance at what was measured, by one
@@ -641,24 +635,7 @@ export fn Plant.report_measurement(
   }
 
   @books.note_measurement(@active[at].request, job, measurement)
-  record = @active[at].measure(measurement, edit @states) else {
-    spec opened = (old @active)[at]
-    prove every i, other in @active {
-      if i != at {
-        other.is_sealed(@states)
-          == not (other.activity is :running(:stocktake)
-            and any id in other.route.branches { is_beside(@layout, id, opened.route) })
-      }
-    } by {
-      if i != at {
-        route.share_only_branches(@layout, opened.route, other.route)
-      }
-    }
-
-    stop_doubted_stocktakes(edit @active, @states)
-    return none
-  }
-
+  record = @active[at].measure(measurement, edit @states) else return none
   prove if job is :closing_measurement { last_entries_match(@books, record) }
   if record.shows_delivery() { @residues.note_delivery(@active[at].route.pipes()) }
   queue.reallocate(@layout, edit @waiting, edit @active)

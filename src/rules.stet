@@ -65,19 +65,6 @@ spec fn Plant.keeps_others(self, was: Plant, number: Int) -> Bool {
     }
 }
 
-// Says that each stocktake that was being measured, and has a valve beside this transfer's route,
-// is marked to be stopped. Every other transfer, stocktake and request is just as it was.
-spec fn Plant.has_stopped_stocktakes(self, was: Plant, opened: Transfer) -> Bool {
-  @keeps_all(was) and every at, other in was.active {
-    if other.activity is :running(:stocktake)
-        and any id in other.route.branches { is_beside(@layout, id, opened.route) } {
-      @active[at].is_interrupted_from(other)
-    } else {
-      other.request.transfer == opened.request.transfer or @active[at] == other
-    }
-  }
-}
-
 // Says that the request is waiting, or has only just been given a route.
 spec fn Plant.has_queued(self, request: Request) -> Bool {
   @waiting.has(request)
@@ -180,6 +167,15 @@ spec fn is_open_only_at(layout: Layout, states: [ValveState], line: Route, open:
       is_known(states[id], :open)
     } else if line.places.has(valve.a) or line.places.has(valve.b) {
       is_known(states[id], :shut)
+    }
+  }
+}
+
+// Says that each valve of the vat was last ordered shut, and last reported shut.
+spec fn is_kept_shut(layout: Layout, states: [ValveState], vat: Int) -> Bool {
+  states.size == layout.valves.size and every id, valve in layout.valves {
+    if valve.a == vat or valve.b == vat {
+      states[id].ordered is :shut and states[id].reported is some(:shut)
     }
   }
 }

@@ -365,37 +365,6 @@ pub fn Transfer.end_stocktake(edit self) {
   (@stage, @activity) = (:over, :setting_valves)
 }
 
-// Stops each stocktake that has a valve which is no longer confirmed shut. One that has strayed has
-// stopped it already, but a transfer beside the vat may be proving that valve afresh.
-pub fn stop_doubted_stocktakes(edit transfers: [Transfer], states: [ValveState]) {
-  proved require every each in transfers { each.route.is_within(states.size) }
-  claim every at, before in old transfers { transfers[at].has_met_doubt(before, states) }
-
-  for at in 0..transfers.size {
-    edit each = transfers[at]
-    if each.activity is :running(:stocktake) and not each.is_confirmed_shut(states) {
-      each.break_off()
-    }
-  }
-}
-
-pub spec fn Transfer.has_met_doubt(self, before: Transfer, states: [ValveState]) -> Bool {
-  if before.is_sealed(states) { self == before } else { @is_interrupted_from(before) }
-}
-
-// Says that if this is a stocktake that's being measured, each of its vat's valves is confirmed
-// shut.
-pub spec fn Transfer.is_sealed(self, states: [ValveState]) -> Bool {
-  if @activity is :running(:stocktake) {
-    every id in @route.branches { states.get(id) is some(state) and state.is_confirmed(:shut) }
-  }
-}
-
-// Says that a running job is marked to be stopped, though nothing has gone wrong.
-pub spec fn Transfer.is_interrupted_from(self, before: Transfer) -> Bool {
-  @is_broken_off_from(before, before.outcome, has_leaked: false)
-}
-
 fn doubt_all(valves: [Size], edit states: [ValveState]) {
   proved require every valve in valves { valve < states.size }
   claim every id, state in states {

@@ -20,7 +20,34 @@ pub fn shut_plant() -> Plant {
   plant
 }
 
-pub const transfer = Request { transfer: 1, from: 0, to: 1, liquid: 0, liters: 500 }
+// The short route from vat 0 to vat 1 has valves 0 to 3, and the long one has valves 4 to 8. Valve
+// 9 is vat 2's outlet, into the short route's suction pipe.
+pub fn two_line_plant() -> Plant {
+  var plant = Plant.new(
+    [
+      :vat(30_000),
+      :vat(30_000),
+      :vat(30_000),
+      :suction_pipe,
+      :pump,
+      :delivery_pipe,
+      :suction_pipe,
+      :pump,
+      :delivery_pipe,
+      :delivery_pipe,
+    ],
+    [(0, 3), (3, 4), (4, 5), (5, 1), (0, 6), (6, 7), (7, 8), (8, 9), (9, 1), (2, 3)].map(
+      ((a, b)) => Valve { a, b }
+    ),
+    [],
+    true,
+  )
+
+  for valve in 0..10 { plant.report_valve(valve, :shut) }
+  plant
+}
+
+pub const transfer = Request { transfer: 1, from: 0, to: 1, liquid: 1, liters: 500 }
 
 // Returns the orders that are due, in words. Each valve obeys at once, unless it's `silent`, or is
 // `jammed` and answers that it's open.
@@ -43,13 +70,18 @@ pub fn orders(edit plant: Plant, silent: [Int] = [], jammed: [Int] = []) -> Text
   words.join(", ")
 }
 
+// Has transfer 1's opening measurement ordered, and gives it.
+pub fn measure_opening(edit plant: Plant) {
+  expect orders(edit plant) == "opening_measurement"
+  expect plant.report_measurement(1, :opening_measurement, Measurement { from: 9000, to: 0 })
+    is none
+}
+
 // Returns a plant that has just taken transfer 1's opening measurement.
 pub fn measured_plant() -> Plant {
   var plant = shut_plant()
   plant.request(transfer)
-  expect orders(edit plant) == "opening_measurement"
-  expect plant.report_measurement(1, :opening_measurement, Measurement { from: 9000, to: 0 })
-    is none
+  measure_opening(edit plant)
   plant
 }
 

@@ -46,8 +46,6 @@ fn place_at(id: Int) -> Place {
 
 type Work { task: Task, places: List<Int>, is_due_to_stop: Bool = false, is_stopping: Bool = false }
 
-fn Work.is_taking_stock(self) -> Bool { @task.job is :stocktake and not @is_due_to_stop }
-
 // What really happened to one request.
 type Trip {
   request: Request,
@@ -162,7 +160,6 @@ fn World.follow_orders(edit self) {
 fn World.order_valve(edit self, valve: Int, position: Position) {
   is_by_a_job = @work.any(work => not work.is_due_to_stop and @is_beside(valve, work.places))
   if is_by_a_job { expect position is :shut and @positions[valve] is :shut }
-  expect not @work.any(work => work.is_taking_stock() and @is_beside(valve, work.places))
   if not @is_by_a_route(valve) { expect position is :shut and @is_neglected(valve) }
   for number in @trips.keys() {
     if position is :open and @is_outlet(valve, number) {
@@ -324,7 +321,6 @@ fn World.measure(edit self, work: Work) {
     for vat in [task.from, task.to] { @check_book(vat, task.transfer) }
     if seen.from < task.liters { @trips[task.transfer].mishaps.push(:too_little) }
     if seen.to + task.liters > capacity { @trips[task.transfer].mishaps.push(:no_room) }
-    if @trips[task.transfer].mishaps.is_empty() { @doubt_valves_beside(work.places) }
   }
 
   if task.job is :closing_measurement {
@@ -342,16 +338,6 @@ fn World.measure(edit self, work: Work) {
   expect record.outcome == (first_stray else trip.mishaps.first() else :pumped)
   if record.outcome is :pumped { expect trip.has_pump_stopped }
   @records.push(record)
-}
-
-// A stocktake doesn't count once a valve of its vat has to be confirmed again.
-fn World.doubt_valves_beside(edit self, places: [Int]) {
-  for valve in 0..@valves.size {
-    for i in 0..@work.size {
-      is_shared = @is_beside(valve, places) and @is_beside(valve, @work[i].places)
-      if is_shared and @work[i].is_taking_stock() { @work[i].is_due_to_stop = true }
-    }
-  }
 }
 
 fn World.take_stock(edit self, work: Work) {

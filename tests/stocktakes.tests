@@ -5,8 +5,10 @@ import ../src/book { Book }
 import ../src/layout { Valve, max_liters }
 import ../src/order { Job, Task }
 import ../src/record { Measurement, Request }
+import ../src/valves { Position }
 import ./helpers {
-  close, entries, orders, pumping_plant, shut_plant, transfer, unreported_plant, wind_up,
+  close, entries, measure_opening, orders, pumping_plant, shut_plant, transfer, two_line_plant,
+  unreported_plant, wind_up,
 }
 
 test "a stocktake measures one vat, and its entry names the valve that leaked" {
@@ -54,24 +56,59 @@ test "a stray stops both a stocktake and the pump beside it, and the vat is meas
   expect entries(edit plant) == ["(0, sent, -100, 8900) by 1", "(1, received, 130, 130) by 1"]
 }
 
-test "a stocktake starts again if a transfer has its vat's valve proved afresh" {
-  var plant = shut_plant()
-  plant.request(transfer)
+// Returns a plant that's taking stock of vat 2, and has had no answer from that vat's valve since
+// transfer 1 ordered it shut again.
+fn stocktake_beside_proving() -> Plant {
+  var plant = two_line_plant()
   plant.request_stocktake(7, 2)
-  expect orders(edit plant) == "opening_measurement, stocktake"
-  _ = plant.report_measurement(1, :opening_measurement, Measurement { from: 9000, to: 0 })
+  expect orders(edit plant) == "stocktake"
+  plant.request(transfer)
+  measure_opening(edit plant)
+  expect orders(edit plant, silent: [9]) == "shut 4, shut 8, shut 9"
   _ = entries(edit plant)
-  if each(false, true) {
-    expect orders(edit plant) == "stop stocktake, shut 4, open 1, open 2, open 3, open 0, pump"
-    plant.report_stocktake(7, 5000)
-    expect orders(edit plant) == "stocktake"
-  } else {
-    plant.report_stocktake(7, 5000)
-    expect orders(edit plant) == "shut 4, open 1, open 2, open 3, open 0, pump, stocktake"
-  }
+  plant
+}
 
-  plant.report_stocktake(7, 4990)
-  expect entries(edit plant) == ["(2, first, 4990, 4990) by 7"]
+test "a stocktake goes on if a transfer orders its vat's valve shut again" {
+  var plant = stocktake_beside_proving()
+  is_stocktake_first = each(true, false)
+  if is_stocktake_first { plant.report_stocktake(7, 5000) }
+  expect orders(edit plant) == ""
+  plant.report_valve(9, :shut)
+  expect orders(edit plant) == "open 1, open 2, open 3, open 0, pump"
+  if not is_stocktake_first { plant.report_stocktake(7, 5000) }
+  expect entries(edit plant) == ["(2, first, 5000, 5000) by 7"]
+  wind_up(edit plant)
+  expect close(edit plant, 8500, 497) == (:pumped, 500, 497, 3)
+}
+
+test "a stocktake starts again if that valve answers with anything but shut" {
+  var plant = stocktake_beside_proving()
+  plant.report_valve(9, each(Position.open, Position.unknown))
+  expect orders(edit plant, silent: [9]) == "stop stocktake, shut 9"
+  plant.report_stocktake(7, 5000)
+  expect entries(edit plant).is_empty() and orders(edit plant) == ""
+  plant.report_valve(9, :shut)
+  expect orders(edit plant) == "stocktake, closing_measurement"
+  plant.report_stocktake(7, 4970)
+  expect entries(edit plant) == ["(2, first, 4970, 4970) by 7, valve 9"]
+}
+
+test "a stocktake goes on if that transfer is canceled, and orders the valve a second time" {
+  var plant = stocktake_beside_proving()
+  expect plant.cancel(1) and orders(edit plant, silent: [9]) == "shut 9"
+  plant.report_stocktake(7, 5000)
+  expect entries(edit plant) == ["(2, first, 5000, 5000) by 7"]
+}
+
+test "a stocktake that hasn't begun waits for that valve's answer" {
+  var plant = two_line_plant()
+  plant.request(transfer)
+  measure_opening(edit plant)
+  plant.request_stocktake(7, 2)
+  expect orders(edit plant, silent: [9]) == "shut 4, shut 8, shut 9"
+  plant.report_valve(9, :shut)
+  expect orders(edit plant) == "open 1, open 2, open 3, open 0, pump, stocktake"
 }
 
 test "a stocktake goes on if the transfer beside it opens no route" {
