@@ -168,7 +168,7 @@ export fn Plant.request(edit self, request: Request) fails Refusal {
 
   if not 1 <= request.liters <= max_liters { fail :bad_amount }
   all_free = List.filled(@layout.places.size, true)
-  if route.find(@layout, request.from, request.to, all_free) is none { fail :no_route }
+  if route.find(@layout, request.from, request.to, all_free, Set()) is none { fail :no_route }
 
   @waiting.push(request)
   queue.reallocate(@layout, edit @waiting, edit @active)

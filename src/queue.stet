@@ -187,9 +187,14 @@ pub fn plan(layout: Layout, waiting: [Request], is_free: [Bool]) -> List<Transfe
 
 fn find_route(layout: Layout, request: Request, is_free: [Bool]) -> Route? {
   proved require is_free.size == layout.places.size, is_well_formed(layout, request)
-  claim if result is none { route.is_blocked(layout, request.from, request.to, is_free) }
+  claim if result is none {
+    route.is_blocked(layout, request.from, request.to, is_free, Set())
+  }
 
-  if not request.is_stocktake() { return route.find(layout, request.from, request.to, is_free) }
+  if not request.is_stocktake() {
+    return route.find(layout, request.from, request.to, is_free, Set())
+  }
+
   if is_free[request.from] { route.only(layout, request.from) } else { none }
 }
 

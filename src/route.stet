@@ -50,10 +50,22 @@ pub spec fn Way.leads(self, layout: Layout, from: Int, to: Int) -> Bool {
     and @places.last() == to
 }
 
-// Says that each way from one vat to the other has a place that isn't free.
-pub spec fn is_blocked(layout: Layout, from: Int, to: Int, is_free: [Bool]) -> Bool {
+// Says that none of these valves is out of service.
+pub spec fn are_in_service(valves: [Size], out_of_service: Set<Size>) -> Bool {
+  every id in valves { not out_of_service.has(id) }
+}
+
+// Says that each way from one vat to the other has a valve that's out of service, or a place that
+// isn't free.
+pub spec fn is_blocked(
+  layout: Layout,
+  from: Int,
+  to: Int,
+  is_free: [Bool],
+  out_of_service: Set<Size>,
+) -> Bool {
   every way: Way {
-    if way.leads(layout, from, to) {
+    if way.leads(layout, from, to) and are_in_service(way.valves, out_of_service) {
       any place in way.places { is_free.get(place) == false }
     }
   }
@@ -122,8 +134,15 @@ table can_flow(from: Place, to: Place) -> Bool {
   _              | _                         => false
 }
 
-// Returns the route with the fewest valves that uses only free places, or none if there isn't one.
-pub fn find(layout: Layout, from: Size, to: Size, is_free: [Bool]) -> Route? {
+// Returns the route with the fewest valves that uses only free places and valves that are in
+// service, or none if there isn't one.
+pub fn find(
+  layout: Layout,
+  from: Size,
+  to: Size,
+  is_free: [Bool],
+  out_of_service: Set<Size>,
+) -> Route? {
   require is_free.size == layout.places.size
   require from < layout.places.size, to < layout.places.size
   require layout.places[from] is :vat(_), layout.places[to] is :vat(_), from != to
@@ -132,20 +151,21 @@ pub fn find(layout: Layout, from: Size, to: Size, is_free: [Bool]) -> Route? {
       and route.is_pumped(layout)
       and route.places.first() == from
       and route.places.last() == to
+      and are_in_service(route.valves, out_of_service)
       and every place in route.places { is_free[place] }
   }
 
   claim if result is none {
-    is_blocked(layout, from, to, is_free)
+    is_blocked(layout, from, to, is_free, out_of_service)
   } else {
     any way: Way { way.leads(layout, from, to) }
   }
 
   if not is_free[from] or not is_free[to] { return none }
-  exits = search_back(layout, from, to, is_free)
+  exits = search_back(layout, from, to, is_free, out_of_service)
   if exits[from] is none {
-    prove is_blocked(layout, from, to, is_free) by {
-      misses_no_way(layout, exits, from, to, is_free)
+    prove is_blocked(layout, from, to, is_free, out_of_service) by {
+      misses_no_way(layout, exits, from, to, is_free, out_of_service)
     }
 
     return none
@@ -156,6 +176,7 @@ pub fn find(layout: Layout, from: Size, to: Size, is_free: [Bool]) -> Route? {
   while place != to {
     invariant is_line(layout, places, valves) and places[0] == from and places[valves.size] == place
     invariant every passed in places { is_free[passed] }
+    invariant are_in_service(valves, out_of_service)
     invariant place == to or exits[place] is not none
     invariant if pump is some(id) {
       2 <= pump_at < places.size
@@ -198,10 +219,18 @@ pub fn only(layout: Layout, vat: Size) -> Route {
 
 // Searches breadth first from the receiving vat, against the flow, until it meets the sending one.
 // For each place that it reaches, it returns the valve that leads on toward the receiving vat.
-fn search_back(layout: Layout, from: Size, to: Size, is_free: [Bool]) -> List<Size?> {
+fn search_back(
+  layout: Layout,
+  from: Size,
+  to: Size,
+  is_free: [Bool],
+  out_of_service: Set<Size>,
+) -> List<Size?> {
   require is_free.size == layout.places.size, to < layout.places.size
-  claim leads_on(layout, result, to, is_free)
-  claim if result.get(from) is some(none) { is_exhausted(layout, result, from, to, is_free) }
+  claim leads_on(layout, result, to, is_free, out_of_service)
+  claim if result.get(from) is some(none) {
+    is_exhausted(layout, result, from, to, is_free, out_of_service)
+  }
 
   var exits = List<Size?>.filled(layout.places.size, none), queue: List<Size> = [to], done = 0
   while done < queue.size {
@@ -212,22 +241,23 @@ fn search_back(layout: Layout, from: Size, to: Size, is_free: [Bool]) -> List<Si
 
     invariant every at in 0..done {
       every valve in layout.valves_at[queue[at]] {
-        is_tried(layout, exits, from, is_free, queue[at], valve)
+        is_tried(layout, exits, from, is_free, out_of_service, queue[at], valve)
       }
     }
 
     place = queue[done]
     done += 1
     for tried, valve in layout.valves_at[place] {
-      invariant leads_on(layout, exits, to, is_free)
+      invariant leads_on(layout, exits, to, is_free, out_of_service)
 
       invariant every id in layout.valves_at[place][..tried] {
-        is_tried(layout, exits, from, is_free, place, id)
+        is_tried(layout, exits, from, is_free, out_of_service, place, id)
       }
 
       upstream = layout.valves[valve].other_end(place)
       if exits[upstream] is not none or not is_free[upstream] { continue }
       if not can_flow(layout.places[upstream], layout.places[place]) { continue }
+      if out_of_service.has(valve) { continue }
       if upstream == from {
         exits[upstream] = valve
         return exits
@@ -243,14 +273,21 @@ fn search_back(layout: Layout, from: Size, to: Size, is_free: [Bool]) -> List<Si
   exits
 }
 
-// Says that each exit leaves a free place with the flow, for the receiving vat or for another place
-// that has an exit.
-spec fn leads_on(layout: Layout, exits: [Size?], to: Size, is_free: [Bool]) -> Bool {
+// Says that each exit is in service, and leaves a free place with the flow, for the receiving vat
+// or for another place that has an exit.
+spec fn leads_on(
+  layout: Layout,
+  exits: [Size?],
+  to: Size,
+  is_free: [Bool],
+  out_of_service: Set<Size>,
+) -> Bool {
   exits.size == layout.places.size and is_free.size == exits.size and every place, exit in exits {
     if exit is some(id) {
       id < layout.valves.size and layout.valves[id].touches(place) and is_free[place] and {
         next = layout.valves[id].other_end(place)
-        can_flow(layout.places[place], layout.places[next])
+        not out_of_service.has(id)
+          and can_flow(layout.places[place], layout.places[next])
           and is_on_the_way(layout, exits, to, next)
       }
     }
@@ -269,10 +306,13 @@ spec fn is_exhausted(
   from: Size,
   to: Size,
   is_free: [Bool],
+  out_of_service: Set<Size>,
 ) -> Bool {
   every place, ids in layout.valves_at {
     if is_on_the_way(layout, exits, to, place) {
-      every id in ids { is_tried(layout, exits, from, is_free, place, id) }
+      every id in ids {
+        is_tried(layout, exits, from, is_free, out_of_service, place, id)
+      }
     }
   }
 }
@@ -284,12 +324,14 @@ spec fn is_tried(
   exits: [Size?],
   from: Size,
   is_free: [Bool],
+  out_of_service: Set<Size>,
   place: Int,
-  id: Int,
+  id: Size,
 ) -> Bool {
   valve = layout.valves.get(id) else return false
   upstream = valve.other_end(place)
   if is_free.get(upstream) == true
+      and not out_of_service.has(id)
       and layout.places.get(upstream) is some(source)
       and layout.places.get(place) is some(sink)
       and can_flow(source, sink) {
@@ -297,17 +339,26 @@ spec fn is_tried(
   }
 }
 
-proof fn misses_no_way(layout: Layout, exits: [Size?], from: Size, to: Size, is_free: [Bool]) {
+proof fn misses_no_way(
+  layout: Layout,
+  exits: [Size?],
+  from: Size,
+  to: Size,
+  is_free: [Bool],
+  out_of_service: Set<Size>,
+) {
   require is_free.size == layout.places.size, exits.get(from) is some(none)
-  require from != to, is_exhausted(layout, exits, from, to, is_free)
-  claim is_blocked(layout, from, to, is_free)
+  require from != to, is_exhausted(layout, exits, from, to, is_free, out_of_service)
+  claim is_blocked(layout, from, to, is_free, out_of_service)
 
   prove every way: Way {
-    if way.leads(layout, from, to) and (every place in way.places { is_free[place] }) {
+    if way.leads(layout, from, to)
+        and are_in_service(way.valves, out_of_service)
+        and (every place in way.places { is_free[place] }) {
       exits.get(way.places[0]) is some(some(_))
     }
   } by {
-    reaches(layout, exits, is_free, way, from, to, 0)
+    reaches(layout, exits, is_free, out_of_service, way, from, to, 0)
   }
 }
 
@@ -316,18 +367,23 @@ proof fn reaches(
   layout: Layout,
   exits: [Size?],
   is_free: [Bool],
+  out_of_service: Set<Size>,
   way: Way,
   from: Size,
   to: Size,
   at: Int,
 ) {
-  require is_free.size == layout.places.size, is_exhausted(layout, exits, from, to, is_free)
+  require is_free.size == layout.places.size,
+    is_exhausted(layout, exits, from, to, is_free, out_of_service)
   require from != to, way.leads(layout, from, to), every place in way.places { is_free[place] }
-  require 0 <= at < way.valves.size
+  require are_in_service(way.valves, out_of_service), 0 <= at < way.valves.size
   claim exits.get(way.places[at]) is some(some(_))
   decreases way.valves.size - at
 
-  if at + 1 < way.valves.size { reaches(layout, exits, is_free, way, from, to, at + 1) }
+  if at + 1 < way.valves.size {
+    reaches(layout, exits, is_free, out_of_service, way, from, to, at + 1)
+  }
+
   prove layout.valves_at[way.places[at + 1]].has(way.valves[at])
 }
 

@@ -15,15 +15,31 @@ fn two_ways() -> Layout {
 fn all_free_but(busy: [Int]) -> List<Bool> { List.filled_by(7, place => not busy.has(place)) }
 
 test "the shortest route through a pump is taken, and the valves beside it are its branches" {
-  route = find(two_ways(), 0, 4, all_free_but([])) else panic("no route")
+  route = find(two_ways(), 0, 4, all_free_but([]), Set()) else panic("no route")
   expect route.places == [0, 1, 2, 3, 4] and route.pump == 2
   expect route.valves == [0, 1, 2, 3] and route.branches == [4, 6, 7]
 }
 
 test "a route goes around what's busy" {
-  route = find(two_ways(), 0, 4, all_free_but([2])) else panic("no route")
+  route = find(two_ways(), 0, 4, all_free_but([2]), Set()) else panic("no route")
   expect route.places == [0, 1, 5, 6, 3, 4] and route.branches == [1, 2, 7]
-  expect find(two_ways(), 0, 4, all_free_but([2, each(0, 1, 3, 4, 5, 6)])) is none
+  expect find(two_ways(), 0, 4, all_free_but([2, each(0, 1, 3, 4, 5, 6)]), Set()) is none
+}
+
+test "a route goes around a valve that's out of service, and has it as a branch" {
+  route = find(two_ways(), 0, 4, all_free_but([]), Set.of([1])) else panic("no route")
+  expect route.places == [0, 1, 5, 6, 3, 4] and route.branches == [1, 2, 7]
+  expect find(two_ways(), 0, 4, all_free_but([]), Set.of([1, each(0, 3, 4, 5, 6)])) is none
+}
+
+test "of two valves between the same places, a route takes the one that's in service" {
+  layout = layout_of(
+    [:vat(9), :suction_pipe, :pump, :delivery_pipe, :vat(9)],
+    [(0, 1), (0, 1), (1, 2), (2, 3), (3, 4)],
+  )
+  (bad, good) = each((0, 1), (1, 0))
+  route = find(layout, 0, 4, List.filled(5, true), Set.of([bad])) else panic("no route")
+  expect route.valves == [good, 2, 3, 4] and route.branches == [bad]
 }
 
 test "a route that's just one vat has no pipe, and each of the vat's valves is a branch" {
@@ -34,7 +50,9 @@ test "a route that's just one vat has no pipe, and each of the vat's valves is a
   expect route.valves.is_empty() and route.branches == [0, 3]
 }
 
-test "a route doesn't run backward" { expect find(two_ways(), 4, 0, all_free_but([])) is none }
+test "a route doesn't run backward" {
+  expect find(two_ways(), 4, 0, all_free_but([]), Set()) is none
+}
 
 test "a route doesn't pass through a third vat" {
   layout = layout_of(
@@ -52,7 +70,7 @@ test "a route doesn't pass through a third vat" {
     List.filled_by(8, i => (i, i + 1)),
   )
 
-  expect find(layout, 0, 8, List.filled(9, true)) is none
+  expect find(layout, 0, 8, List.filled(9, true), Set()) is none
 }
 
 // The model spells a path with a letter for each place, and tries every path.
@@ -116,7 +134,19 @@ test "a route is found whenever there is one, and none is shorter" (seed: u32) {
 
   layout = layout_of(places, joints)
   is_free = List.filled_by(10, _ => rng.below(10) > 0)
-  found = find(layout, 0, 9, is_free)
-  expect found.map(route => route.places.size) == fewest_places(layout, [0], 9, is_free)
-  if found is some(route) { expect is_pumped(spell(layout, route.places)) }
+
+  // To the model, a valve that's out of service just isn't there.
+  percent_out = each(0, 20)
+  var out_of_service = Set<Size>(), left = List<(Int, Int)>()
+  for id, joint in joints {
+    if rng.below(100) < percent_out { out_of_service.add(id) } else { left.push(joint) }
+  }
+
+  found = find(layout, 0, 9, is_free, out_of_service)
+  expect found.map(route => route.places.size)
+    == fewest_places(layout_of(places, left), [0], 9, is_free)
+  if found is some(route) {
+    expect is_pumped(spell(layout, route.places))
+      and not out_of_service.has_any(Set.of(route.valves))
+  }
 }

@@ -10,7 +10,7 @@ fn Rig.new() -> Rig {
     [(0, 1), (1, 2), (2, 3), (3, 4), (3, 5)].map(((a, b)) => Valve { a, b }),
   )
 
-  found = route.find(layout, 0, 4, List.filled(6, true)) else panic("no route")
+  found = route.find(layout, 0, 4, List.filled(6, true), Set()) else panic("no route")
   request = Request { transfer: 1, from: 0, to: 4, liquid: 7, liters: 400 }
   Rig {
     transfer: Transfer(request, found, 500),
