@@ -21,7 +21,7 @@ pub type Refusal =
   | number_in_use  // A transfer or stocktake with that number is waiting or under way.
   | not_two_vats  // A request has to name two different vats.
   | bad_amount  // An amount or a balance would be negative or over max_liters, or is for nothing.
-  | no_route  // The vats aren't joined through a pump, even when every pipe is free.
+  | no_route  // The vats aren't joined through a pump, whatever is free or in service.
   | no_such_valve
   | no_such_transfer
   | not_ordered  // The transfer isn't waiting for that report.
@@ -38,6 +38,7 @@ pub type Plant {
   waiting: List<Request> = [],  // Oldest first.
   active: List<Transfer> = [],
   strays: Set<Size> = Set(),  // The valves that have strayed, and not been reported shut since.
+  out_of_service: Set<Size> = Set(),  // The valves that no new route may go through.
 }
   claim @states.size == @layout.valves.size and @residues.by_place.size == @layout.places.size
   claim @books.by_place.size == @layout.places.size
@@ -45,9 +46,9 @@ pub type Plant {
   claim every transfer in @active { queue.is_routed(@layout, transfer) }
   claim every transfer in @active { transfer.stage is not :over }
   claim queue.are_numbered_apart(@waiting, @active)
-  // **In turn.** A request waits only while each of its routes has a place that a transfer holds,
-  // or a vat that an older request is waiting for.
-  claim queue.are_held_up(@layout, @waiting, @active)
+  // **In turn.** A request waits only while each of its routes has a valve that's out of
+  // service, a place that a transfer holds, or a vat that an older request is waiting for.
+  claim queue.are_held_up(@layout, @out_of_service, @waiting, @active)
   // **Kept apart.** Two transfers never share a pipe, a pump or a vat.
   claim queue.are_apart(@active)
   // **Watched.** For as long as a job is left running, every valve on or beside its route was last
@@ -171,7 +172,7 @@ export fn Plant.request(edit self, request: Request) fails Refusal {
   if route.find(@layout, request.from, request.to, all_free, Set()) is none { fail :no_route }
 
   @waiting.push(request)
-  queue.reallocate(@layout, edit @waiting, edit @active)
+  queue.reallocate(@layout, @out_of_service, edit @waiting, edit @active)
 }
 
 // Asks for one vat to be measured, under a number from the same series as the transfers. It waits
@@ -205,7 +206,7 @@ export fn Plant.request_stocktake(edit self, number: Int, vat: Int) fails Refusa
   if @layout.capacity(vat) is none { fail :not_a_vat }
 
   @waiting.push(Request.stocktake(number, vat))
-  queue.reallocate(@layout, edit @waiting, edit @active)
+  queue.reallocate(@layout, @out_of_service, edit @waiting, edit @active)
 }
 
 // Calls a transfer off. It returns true if the opening measurement has been taken, in which case
@@ -271,7 +272,7 @@ export fn Plant.cancel(edit self, transfer: Int) -> Bool fails Refusal {
 
   if @is_waiting(transfer) {
     @waiting.retain(request => request.transfer != transfer)
-    queue.reallocate(@layout, edit @waiting, edit @active)
+    queue.reallocate(@layout, @out_of_service, edit @waiting, edit @active)
     return false
   }
 
@@ -279,7 +280,10 @@ export fn Plant.cancel(edit self, transfer: Int) -> Bool fails Refusal {
   is_on_the_books = @active[at].opening is not none
   @active[at].stop_waiting(edit @states)
   @active[at].cancel()
-  if @active[at].stage is :over { queue.reallocate(@layout, edit @waiting, edit @active) }
+  if @active[at].stage is :over {
+    queue.reallocate(@layout, @out_of_service, edit @waiting, edit @active)
+  }
+
   is_on_the_books
 }
 
@@ -638,7 +642,7 @@ export fn Plant.report_measurement(
   record = @active[at].measure(measurement, edit @states) else return none
   prove if job is :closing_measurement { last_entries_match(@books, record) }
   if record.shows_delivery() { @residues.note_delivery(@active[at].route.pipes()) }
-  queue.reallocate(@layout, edit @waiting, edit @active)
+  queue.reallocate(@layout, @out_of_service, edit @waiting, edit @active)
   record
 }
 
@@ -689,7 +693,7 @@ export fn Plant.report_stocktake(edit self, number: Int, liters: Int) fails Refu
 
   @books.check(@active[at].request.from, liters, number)
   @active[at].end_stocktake()
-  queue.reallocate(@layout, edit @waiting, edit @active)
+  queue.reallocate(@layout, @out_of_service, edit @waiting, edit @active)
 }
 
 // Reports that a pump has stopped, for whatever reason, that a drain or a rinse is done, or that a
@@ -739,6 +743,27 @@ export fn Plant.report_ended(edit self, transfer: Int, job: Job) fails Refusal {
   if @active[at].job() != job or @active[at].is_measuring() { fail :not_ordered }
 
   @end_job(at)
+}
+
+// Keeps new routes from going through a valve. A transfer that already has a route through it keeps
+// that route. The valve still has to be confirmed shut for any work beside it.
+export fn Plant.take_out_of_service(edit self, valve: Int) fails Refusal {
+  if not 0 <= valve < @states.size { fail :no_such_valve }
+  @out_of_service.add(valve)
+}
+
+// Lets routes go through a valve again, and gives one to each request that can now start.
+export fn Plant.put_back_in_service(edit self, valve: Int) fails Refusal {
+  if not 0 <= valve < @states.size { fail :no_such_valve }
+  if @out_of_service.swap_remove(valve) {
+    queue.reallocate(@layout, @out_of_service, edit @waiting, edit @active)
+  }
+}
+
+// Whether the valve has been taken out of service, and not put back.
+export fn Plant.is_out_of_service(self, valve: Int) -> Bool fails Refusal {
+  if not 0 <= valve < @states.size { fail :no_such_valve }
+  @out_of_service.has(valve)
 }
 
 // Whether the transfer has been requested, and has no route yet.
@@ -929,7 +954,7 @@ fn Plant.end_job(edit self, at: Size) {
     }
 
     @active[at].give_up_orders(@active, edit @states)
-    queue.reallocate(@layout, edit @waiting, edit @active)
+    queue.reallocate(@layout, @out_of_service, edit @waiting, edit @active)
   }
 }
 
@@ -941,7 +966,7 @@ fn Plant.would_taint_next(self, ending: Transfer) -> Bool {
   var expected = copy @residues
   expected.note_delivery(ending.route.pipes())
   others = @active.filter(each => each.request.transfer != ending.request.transfer)
-  queue.plan(@layout, @waiting, queue.free_places(@layout, others)).any(next => {
+  queue.plan(@layout, @out_of_service, @waiting, queue.free_places(@layout, others)).any(next => {
     shared = next.route.pipes().filter(pipe => ending.route.places.has(pipe))
     expected.would_taint(shared, next.request.liquid)
   })

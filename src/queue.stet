@@ -2,7 +2,7 @@
 
 import ./layout { Layout }
 import ./record { Request }
-import ./route { Route, Way }
+import ./route { Route, Way, are_in_service }
 import ./transfer { Transfer }
 
 pub spec fn is_between_vats(layout: Layout, request: Request) -> Bool {
@@ -51,12 +51,18 @@ pub spec fn are_numbered_apart(waiting: [Request], active: [Transfer]) -> Bool {
     }
 }
 
-// Says that each way for each waiting request has a place that a transfer holds, or a vat that an
-// older request is waiting for.
-pub spec fn are_held_up(layout: Layout, waiting: [Request], active: [Transfer]) -> Bool {
+// Says that each way for each waiting request has a valve that's out of service, a place that a
+// transfer holds, or a vat that an older request is waiting for.
+pub spec fn are_held_up(
+  layout: Layout,
+  out_of_service: Set<Size>,
+  waiting: [Request],
+  active: [Transfer],
+) -> Bool {
   every at, request in waiting {
     every way: Way {
-      if way.leads(layout, request.from, request.to) {
+      if way.leads(layout, request.from, request.to)
+          and are_in_service(way.valves, out_of_service) {
         any place in way.places {
           is_held(active, place) or any older in 0..at { names(waiting[older], place) }
         }
@@ -90,18 +96,26 @@ spec fn is_started(transfers: [Transfer], request: Request) -> Bool {
 }
 
 // Frees the routes of transfers that are over, and starts the requests that now can.
-pub fn reallocate(layout: Layout, edit waiting: List<Request>, edit active: List<Transfer>) {
+pub fn reallocate(
+  layout: Layout,
+  out_of_service: Set<Size>,
+  edit waiting: List<Request>,
+  edit active: List<Transfer>,
+) {
   proved require every request in waiting { is_well_formed(layout, request) }
   proved require every transfer in active { is_routed(layout, transfer) }
   proved require are_apart(active), are_numbered_apart(waiting, active)
   claim are_apart(active) and are_numbered_apart(waiting, active)
-  claim are_held_up(layout, waiting, active) and is_served_in_turn(old waiting, waiting)
+  claim are_held_up(layout, out_of_service, waiting, active)
+    and is_served_in_turn(old waiting, waiting)
   claim every transfer in old active { transfer.stage is :over or active.has(transfer) }
   claim every transfer in active {
     is_routed(layout, transfer)
       and transfer.stage is not :over
       and ((old active).has(transfer)
-        or (transfer.is_new() and (old waiting).has(transfer.request)))
+        or (transfer.is_new()
+          and (old waiting).has(transfer.request)
+          and are_in_service(transfer.route.valves, out_of_service)))
   }
 
   claim every request in waiting { (old waiting).has(request) }
@@ -111,7 +125,7 @@ pub fn reallocate(layout: Layout, edit waiting: List<Request>, edit active: List
   }
 
   active.retain(transfer => transfer.stage is not :over)
-  starting = plan(layout, waiting, free_places(layout, active))
+  starting = plan(layout, out_of_service, waiting, free_places(layout, active))
   waiting.retain(request => not starting.any(each => each.request.transfer == request.transfer))
 
   // A request that's left is still behind each older one that's left.
@@ -142,14 +156,22 @@ pub fn free_places(layout: Layout, transfers: [Transfer]) -> List<Bool> {
 }
 
 // Gives a route to each request that can have one, oldest first.
-pub fn plan(layout: Layout, waiting: [Request], is_free: [Bool]) -> List<Transfer> {
+pub fn plan(
+  layout: Layout,
+  out_of_service: Set<Size>,
+  waiting: [Request],
+  is_free: [Bool],
+) -> List<Transfer> {
   proved require is_free.size == layout.places.size
   proved require every request in waiting { is_well_formed(layout, request) }
   proved require are_numbered_apart(waiting, [])
   claim are_apart(result)
-  claim every at in 0..waiting.size { has_had_its_turn(layout, waiting, at, is_free, result) }
+  claim every at in 0..waiting.size {
+    has_had_its_turn(layout, out_of_service, waiting, at, is_free, result)
+  }
+
   claim every transfer in result {
-    is_fresh(layout, transfer, is_free) and waiting.has(transfer.request)
+    is_fresh(layout, out_of_service, transfer, is_free) and waiting.has(transfer.request)
   }
 
   var starting = List<Transfer>(), is_left = copy is_free
@@ -164,16 +186,20 @@ pub fn plan(layout: Layout, waiting: [Request], is_free: [Bool]) -> List<Transfe
         or is_taken([waiting[older].from, waiting[older].to], is_left)
     }
 
-    invariant every older in 0..at { has_had_its_turn(layout, waiting, older, is_free, starting) }
+    invariant every older in 0..at {
+      has_had_its_turn(layout, out_of_service, waiting, older, is_free, starting)
+    }
+
     invariant every place, flag in is_left {
       if flag { is_free[place] }
     }
 
     invariant every transfer in starting {
-      is_fresh(layout, transfer, is_free) and is_taken(transfer.route.places, is_left)
+      is_fresh(layout, out_of_service, transfer, is_free)
+        and is_taken(transfer.route.places, is_left)
     }
 
-    if find_route(layout, request, is_left) is some(found) {
+    if find_route(layout, out_of_service, request, is_left) is some(found) {
       take_places(found.places, edit is_left)
       starting.push(Transfer(request, found, layout.capacity(request.to) else never))
     } else {
@@ -185,14 +211,19 @@ pub fn plan(layout: Layout, waiting: [Request], is_free: [Bool]) -> List<Transfe
   starting
 }
 
-fn find_route(layout: Layout, request: Request, is_free: [Bool]) -> Route? {
+fn find_route(
+  layout: Layout,
+  out_of_service: Set<Size>,
+  request: Request,
+  is_free: [Bool],
+) -> Route? {
   proved require is_free.size == layout.places.size, is_well_formed(layout, request)
   claim if result is none {
-    route.is_blocked(layout, request.from, request.to, is_free, Set())
+    route.is_blocked(layout, request.from, request.to, is_free, out_of_service)
   }
 
   if not request.is_stocktake() {
-    return route.find(layout, request.from, request.to, is_free, Set())
+    return route.find(layout, request.from, request.to, is_free, out_of_service)
   }
 
   if is_free[request.from] { route.only(layout, request.from) } else { none }
@@ -202,6 +233,7 @@ fn find_route(layout: Layout, request: Request, is_free: [Bool]) -> Route? {
 // doesn't, or else has no way left to it.
 spec fn has_had_its_turn(
   layout: Layout,
+  out_of_service: Set<Size>,
   waiting: [Request],
   at: Int,
   is_free: [Bool],
@@ -214,7 +246,8 @@ spec fn has_had_its_turn(
     }
   } else {
     every way: Way {
-      if way.leads(layout, request.from, request.to) {
+      if way.leads(layout, request.from, request.to)
+          and are_in_service(way.valves, out_of_service) {
         any place in way.places { is_kept_from(waiting, at, is_free, starting, place) }
       }
     }
@@ -233,9 +266,15 @@ spec fn is_kept_from(
   }
 }
 
-spec fn is_fresh(layout: Layout, transfer: Transfer, is_free: [Bool]) -> Bool {
+spec fn is_fresh(
+  layout: Layout,
+  out_of_service: Set<Size>,
+  transfer: Transfer,
+  is_free: [Bool],
+) -> Bool {
   is_routed(layout, transfer)
     and transfer.is_new()
+    and are_in_service(transfer.route.valves, out_of_service)
     and every place in transfer.route.places { is_free.get(place) == true }
 }
 

@@ -44,7 +44,7 @@ fn starting(trips: [(Int, Int)], busy: [Int] = []) -> List<Int> {
   })
 
   is_free = List.filled_by(12, place => not busy.has(place))
-  plan(layout, waiting, is_free).map(transfer => transfer.request.transfer)
+  plan(layout, Set(), waiting, is_free).map(transfer => transfer.request.transfer)
 }
 
 test "requests with nothing in common start together" {

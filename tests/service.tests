@@ -1,0 +1,154 @@
+// Taking a valve out of service, and putting it back.
+
+import ../pipework { Plant }
+import ../src/book { Book }
+import ../src/record { Request }
+import ../src/valves { Position }
+import ./helpers { close, entries, measure_opening, orders, transfer, two_line_plant, wind_up }
+
+const short_route: List<Size> = [0, 3, 4, 5, 1]
+const long_route: List<Size> = [0, 6, 7, 8, 9, 1]
+const second_transfer = Request { ..transfer, transfer: 2 }
+
+// Takes transfer 1 along the long route, from its opening measurement to its record.
+fn finish_on_long_route(edit plant: Plant) {
+  expect plant.route(1) == long_route
+  measure_opening(edit plant)
+  expect orders(edit plant) == "shut 0, shut 3, open 5, open 6, open 7, open 8, open 4, pump"
+  plant.report_ended(1, :pump)
+  expect orders(edit plant) == "shut 4, drain"
+  plant.report_ended(1, :drain)
+  expect orders(edit plant) == "shut 5, shut 6, shut 7, shut 8, closing_measurement"
+  expect close(edit plant, 8500, 497) == (:pumped, 500, 497, 3)
+}
+
+// Takes transfer 1 from its request to the start of its pump.
+fn pump_on_short_route(edit plant: Plant) {
+  plant.request(transfer)
+  measure_opening(edit plant)
+  expect orders(edit plant) == "shut 4, shut 8, shut 9, open 1, open 2, open 3, open 0, pump"
+}
+
+test "a route avoids a valve until it's put back" {
+  var plant = two_line_plant()
+  plant.take_out_of_service(1)
+  plant.request(transfer)
+  finish_on_long_route(edit plant)
+  plant.put_back_in_service(1)
+  plant.request(second_transfer)
+  expect plant.route(2) == short_route and orders(edit plant) == "opening_measurement"
+}
+
+test "a transfer keeps its route through a valve that won't open, and the next one avoids it" {
+  var plant = two_line_plant()
+  plant.request(transfer)
+  measure_opening(edit plant)
+  expect orders(edit plant, silent: [1]) == "shut 4, shut 8, shut 9, open 1, open 2, open 3"
+  plant.report_valve(1, :shut)
+  plant.take_out_of_service(1)
+  plant.request(second_transfer)
+  expect plant.route(1) == short_route and plant.is_waiting(2) and orders(edit plant) == ""
+  expect plant.cancel(1) and orders(edit plant) == "shut 1, shut 2, shut 3, closing_measurement"
+  expect close(edit plant, 9000, 0) == (:canceled, 0, 0, 0)
+  expect plant.route(2) == long_route
+}
+
+test "a request with no route in service waits in its turn, and starts when a valve is put back" {
+  var plant = two_line_plant()
+  for valve in [1, 6] { plant.take_out_of_service(valve) }
+  plant.request(transfer)
+  plant.request_stocktake(7, 0)
+  expect plant.is_waiting(1) and plant.is_waiting(7) and orders(edit plant) == ""
+  expect plant.request(Request { ..second_transfer, from: 1, to: 0 }) fails :no_route
+  plant.put_back_in_service(6)
+  expect plant.route(1) == long_route and plant.is_waiting(7)
+  finish_on_long_route(edit plant)
+  expect orders(edit plant) == "stocktake"
+}
+
+test "such a request holds up no other vat, and frees its own when it's canceled" {
+  var plant = two_line_plant()
+  plant.take_out_of_service(9)
+  plant.request(Request { ..second_transfer, from: 2 })
+  plant.request_stocktake(7, 0)
+  plant.request_stocktake(8, 2)
+  expect plant.route(7) == [0] and plant.is_waiting(8)
+  expect not plant.cancel(2) and plant.route(8) == [2]
+}
+
+test "a valve that doesn't exist is refused, and a repeated call changes nothing" {
+  var plant = two_line_plant()
+  for valve in [-1, 10] {
+    expect plant.take_out_of_service(valve) fails :no_such_valve
+    expect plant.put_back_in_service(valve) fails :no_such_valve
+    expect plant.is_out_of_service(valve) fails :no_such_valve
+  }
+
+  plant.put_back_in_service(2)
+  for _ in 0..2 { plant.take_out_of_service(1) }
+  for valve in 0..10 { expect plant.is_out_of_service(valve) == (valve == 1) }
+  plant.put_back_in_service(1)
+  expect not plant.is_out_of_service(1)
+  expect orders(edit plant) == "" and entries(edit plant).is_empty()
+  plant.request(transfer)
+  expect plant.route(1) == short_route
+}
+
+test "a pump runs on, and its pipes aren't rinsed for a liquid that will now go another way" {
+  var plant = two_line_plant()
+  pump_on_short_route(edit plant)
+  plant.request(Request { ..second_transfer, liquid: 2 })
+  plant.take_out_of_service(1)
+  expect plant.is_waiting(2) and orders(edit plant) == ""
+  wind_up(edit plant)
+  expect close(edit plant, 8500, 497) == (:pumped, 500, 497, 3)
+  expect plant.route(2) == long_route and orders(edit plant) == "opening_measurement"
+}
+
+test "that liquid has its own rinse if the valve is put back after the drain" {
+  var plant = two_line_plant()
+  pump_on_short_route(edit plant)
+  plant.request(Request { ..second_transfer, liquid: 2 })
+  plant.take_out_of_service(1)
+  wind_up(edit plant)
+  plant.put_back_in_service(1)
+  _ = close(edit plant, 8500, 497)
+  expect plant.route(2) == short_route and orders(edit plant) == "rinse"
+}
+
+test "taking out a vat's valve and putting it back isn't a stray" {
+  var plant = two_line_plant()
+  plant.request_stocktake(7, 0)
+  expect orders(edit plant) == "stocktake"
+  plant.take_out_of_service(0)
+  plant.put_back_in_service(0)
+  expect orders(edit plant) == "" and plant.book(0) == Book {}
+  plant.report_stocktake(7, 9000)
+  pump_on_short_route(edit plant)
+}
+
+test "a side branch that's out of service still has to be confirmed shut before the pump starts" {
+  var plant = two_line_plant()
+  plant.take_out_of_service(9)
+  plant.request(transfer)
+  measure_opening(edit plant)
+  expect orders(edit plant, silent: [9]) == "shut 4, shut 8, shut 9"
+  plant.report_valve(9, :shut)
+  expect orders(edit plant) == "open 1, open 2, open 3, open 0, pump"
+  plant.report_valve(9, each(Position.open, Position.unknown))
+  expect orders(edit plant) == "stop pump, shut 9"
+}
+
+test "a valve that's out of service and stuck open is ordered shut, and its vat isn't measured" {
+  var plant = two_line_plant()
+  plant.take_out_of_service(9)
+  plant.report_valve(9, :open)
+  expect orders(edit plant, jammed: [9]) == "shut 9" and plant.book(2).suspect == 9
+  plant.request_stocktake(7, 2)
+  expect orders(edit plant, jammed: [9]) == "shut 9"
+
+  // The other line can be used, once routes are kept off the pipe beside that valve.
+  plant.take_out_of_service(1)
+  plant.request(transfer)
+  finish_on_long_route(edit plant)
+}
