@@ -50,6 +50,7 @@ type Work { task: Task, places: List<Int>, is_due_to_stop: Bool = false, is_stop
 type Trip {
   request: Request,
   is_stocktake: Bool = false,
+  route: List<Int> = [],  // The places that it was given, once it has been.
   is_measured: Bool = false,
   is_canceled: Bool = false,
   has_pump_stopped: Bool = false,
@@ -69,6 +70,7 @@ type World {
   jammed: Set<Int> = Set(),  // The valves that gave up on their latest order.
   holdups: Set<Int> = Set(),  // Those beside a route, with no cancel there since.
   unordered: Set<Int> = Set(),  // The valves with no order since a knock, or a cancel beside them.
+  out_of_service: Set<Int> = Set(),
   work: List<Work> = [],
   liters: List<Int>,
   film: List<Int?>,  // The liquid that's on each pipe's walls. It's -1 for water or a leak.
@@ -131,7 +133,24 @@ fn World.is_by_a_route(self, valve: Int) -> Bool {
   @trips.any((number, _) => @is_beside(valve, @route(number)))
 }
 
+// A route is given through no valve that's out of service, and is then kept.
+fn World.check_routes(edit self) {
+  for number in @trips.keys() {
+    places = @route(number)
+    if places.is_empty() or places == @trips[number].route { continue }
+    expect @trips[number].route.is_empty()
+    for at in 1..places.size {
+      expect not @out_of_service.any(
+        valve => @is_beside(valve, [places[at - 1]]) and @is_beside(valve, [places[at]])
+      )
+    }
+
+    @trips[number].route = places
+  }
+}
+
 fn World.follow_orders(edit self) {
+  @check_routes()
   while @plant.next_order() is some(order) {
     match order {
       :shut_valve(valve) => @order_valve(valve, :shut)
@@ -467,6 +486,30 @@ fn World.cancel_held_up(edit self) {
   @cancel(@trips.keys().first_where(number => not @holdups_of(number).is_empty()) else return)
 }
 
+// Now and then takes a valve out of service, or puts one back, whatever it's doing.
+fn World.do_maintenance(edit self) {
+  valve = @rng.below(@valves.size)
+  match @rng.below(40) {
+    0 => {
+      @plant.take_out_of_service(valve)
+      @out_of_service.add(valve)
+    }
+    1..=5 => @put_back(valve)
+    else => return
+  }
+
+  for id in 0..@valves.size {
+    expect @plant.is_out_of_service(id) == @out_of_service.has(id)
+  }
+
+  @follow_orders()
+}
+
+fn World.put_back(edit self, valve: Int) {
+  @plant.put_back_in_service(valve)
+  _ = @out_of_service.swap_remove(valve)
+}
+
 // Answers every order. A transfer that then stands still must be held up by a jam, and is canceled.
 fn World.come_to_rest(edit self) {
   loop {
@@ -492,6 +535,7 @@ fn run(
   mishaps: Int,
   requests: Int = 25,
   has_clerk: Bool = false,
+  has_fitter: Bool = false,
 ) -> World {
   var world = World(seed)
   for _ in 0..event_count {
@@ -514,9 +558,15 @@ fn run(
 
     if has_clerk { world.do_paperwork() }
     world.follow_orders()
+    if has_fitter { world.do_maintenance() }
   }
 
   world.come_to_rest()
+  for valve in world.out_of_service.keys() {
+    world.put_back(valve)
+    world.follow_orders()
+    world.come_to_rest()
+  }
 
   // Every request has ended, with a record unless it was canceled before it was measured.
   for number, trip in world.trips {
@@ -546,6 +596,13 @@ test "the books are right while the clerk works beside the transfers" (
   requests: u8,
 ) {
   _ = run(seed, 400, mishaps % 60, requests % 30, has_clerk: true)
+}
+
+test "routes avoid the valves that are out of service, and all work ends once they're back" (
+  seed: u32,
+  mishaps: u8,
+) {
+  _ = run(seed, 400, mishaps % 60, has_clerk: true, has_fitter: true)
 }
 
 test "transfers all end when a valve jams after the transfer that ordered it has gone" {
