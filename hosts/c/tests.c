@@ -102,6 +102,9 @@ static void test_bad_input_is_refused(void) {
   EXPECT(is_refused(pipework_Plant_bring_forward(&plant, 0, INT64_MAX), pipework_Refusal_bad_amount));
   EXPECT(is_refused(pipework_Plant_declare(&plant, 0, INT64_MIN), pipework_Refusal_balance_unknown));
   EXPECT(pipework_Plant_book(&plant, INT64_MAX).kind == pipework_BookOrRefusal_failed);
+  EXPECT(is_refused(pipework_Plant_take_out_of_service(&plant, INT64_MIN), pipework_Refusal_no_such_valve));
+  EXPECT(is_refused(pipework_Plant_put_back_in_service(&plant, INT64_MAX), pipework_Refusal_no_such_valve));
+  EXPECT(pipework_Plant_is_out_of_service(&plant, -1).kind == pipework_BoolOrRefusal_failed);
   EXPECT(!pipework_Plant_next_entry(&plant).is_some);
   EXPECT(!pipework_Plant_next_order(&plant).is_some);
   pipework_drop_Plant(&plant);
@@ -252,6 +255,26 @@ static void test_every_vat_of_a_large_plant_has_its_stock_taken_at_once(void) {
   pipework_drop_Plant(&plant);
 }
 
+static void test_a_large_plant_waits_until_its_valves_are_put_back(void) {
+  enum { VATS = 500, LINES = 50, VALVES = 2 * VATS + 4 * LINES - 2, REQUESTS = 5000 };
+  pipework_Plant plant = make_plant(VATS, LINES);
+  for (int valve = 0; valve < VALVES; valve++) EXPECT_OK(pipework_Plant_take_out_of_service(&plant, valve));
+  for (int n = 0; n < REQUESTS; n++) {
+    int from = n % VATS, to = (from + LINES) % VATS;  // Both are on line n % LINES.
+    EXPECT_OK(pipework_Plant_request(&plant, &(pipework_Request){.transfer = n, .from = from, .to = to, .liters = 100}));
+  }
+  EXPECT(!pipework_Plant_next_order(&plant).is_some);
+
+  for (int valve = 0; valve < VALVES; valve++) {
+    pipework_BoolOrRefusal is_out = pipework_Plant_is_out_of_service(&plant, valve);
+    EXPECT(is_out.kind == pipework_BoolOrRefusal_ok && is_out.ok);
+    EXPECT_OK(pipework_Plant_put_back_in_service(&plant, valve));
+  }
+
+  for (int n = 0; n < REQUESTS; n++) EXPECT(pipework_Plant_is_waiting(&plant, n) == (n >= LINES));
+  pipework_drop_Plant(&plant);
+}
+
 int main(void) {
   test_bad_input_is_refused();
   test_a_side_branch_holds_up_the_pump_and_then_stops_it();
@@ -259,6 +282,7 @@ int main(void) {
   test_every_stray_of_a_large_plant_is_ordered_shut_once();
   test_many_entries_wait_and_come_in_order();
   test_every_vat_of_a_large_plant_has_its_stock_taken_at_once();
+  test_a_large_plant_waits_until_its_valves_are_put_back();
   puts("The C tests passed.");
   return 0;
 }
