@@ -116,6 +116,9 @@ export fn Plant.new(
     result.books.made.is_empty() and every book in result.books.by_place { book == Book {} }
   }
 
+  // **Out of service.** All valves start in service.
+  claim if succeeds { result.out_of_service.is_empty() }
+
   Plant {
     layout: Layout.new(places, valves),
     states: List.filled(valves.size, ValveState()),
@@ -160,6 +163,9 @@ export fn Plant.request(edit self, request: Request) fails Refusal {
   // **Entered.** No book changes.
   claim identical(@books, old @books)
 
+  // **Out of service.** The same valves are out, and no route is given through one.
+  claim @heeds_service(old self)
+
   if @has_number(request.transfer) { fail :number_in_use }
   if request.from == request.to
       or @layout.capacity(request.from) is none
@@ -201,6 +207,9 @@ export fn Plant.request_stocktake(edit self, number: Int, vat: Int) fails Refusa
 
   // **Entered.** No book changes.
   claim identical(@books, old @books)
+
+  // **Out of service.** The same valves are out, and no route is given through one.
+  claim @heeds_service(old self)
 
   if @has_number(number) { fail :number_in_use }
   if @layout.capacity(vat) is none { fail :not_a_vat }
@@ -269,6 +278,9 @@ export fn Plant.cancel(edit self, transfer: Int) -> Bool fails Refusal {
 
   // **Entered.** No book changes.
   claim identical(@books, old @books)
+
+  // **Out of service.** The same valves are out, and no route is given through one.
+  claim @heeds_service(old self)
 
   if @is_waiting(transfer) {
     @waiting.retain(request => request.transfer != transfer)
@@ -430,6 +442,9 @@ export fn Plant.next_order(edit self) -> Order? {
   // **Entered.** No book changes.
   claim identical(@books, old @books)
 
+  // **Out of service.** The same valves are out, and no route is given through one.
+  claim @heeds_service(old self)
+
   if @active.find_where(transfer => transfer.activity is :to_stop(_)) is some(at) {
     return @next_order_of(at)
   }
@@ -511,6 +526,9 @@ export fn Plant.report_valve(edit self, valve: Int, position: Position) fails Re
   } else {
     identical(@books, old @books)
   }
+
+  // **Out of service.** The same valves are out, and no route is given through one.
+  claim @heeds_service(old self)
 
   if not 0 <= valve < @states.size { fail :no_such_valve }
   if @states[valve].would_stray(position) {
@@ -628,6 +646,9 @@ export fn Plant.report_measurement(
     last_entries_match(@books, record)
   }
 
+  // **Out of service.** The same valves are out, and no route is given through one.
+  claim @heeds_service(old self)
+
   at = @find(transfer) else fail :no_such_transfer
   if @active[at].job() != job or not job.is_measurement() { fail :not_ordered }
   if not measurement.is_in_range() { fail :bad_amount }
@@ -685,6 +706,9 @@ export fn Plant.report_stocktake(edit self, number: Int, liters: Int) fails Refu
   // **Rinsed.** What's in the pipes stays as it was.
   claim identical(@residues, old @residues)
 
+  // **Out of service.** The same valves are out, and no route is given through one.
+  claim @heeds_service(old self)
+
   at = @find(number) else fail :no_such_transfer
   if @active[at].job() != :stocktake { fail :not_ordered }
   if not 0 <= liters <= max_liters { fail :bad_amount }
@@ -739,6 +763,9 @@ export fn Plant.report_ended(edit self, transfer: Int, job: Job) fails Refusal {
   // **Entered.** No book changes.
   claim identical(@books, old @books)
 
+  // **Out of service.** The same valves are out, and no route is given through one.
+  claim @heeds_service(old self)
+
   at = @find(transfer) else fail :no_such_transfer
   if @active[at].job() != job or @active[at].is_measuring() { fail :not_ordered }
 
@@ -748,12 +775,49 @@ export fn Plant.report_ended(edit self, transfer: Int, job: Job) fails Refusal {
 // Keeps new routes from going through a valve. A transfer that already has a route through it keeps
 // that route. The valve still has to be confirmed shut for any work beside it.
 export fn Plant.take_out_of_service(edit self, valve: Int) fails Refusal {
+  // **Out of service.** Any valve that exists can be taken out, and that changes nothing else.
+  claim (fails :no_such_valve) == not 0 <= valve < @states.size
+  claim if 0 <= valve < @states.size {
+    succeeds and @has_set_service(old self, valve, is_out: true)
+  } else {
+    identical(self, old self)
+  }
+
+  claim identical(self, Plant { ..old self, out_of_service: @out_of_service })
+
   if not 0 <= valve < @states.size { fail :no_such_valve }
   @out_of_service.add(valve)
 }
 
 // Lets routes go through a valve again, and gives one to each request that can now start.
 export fn Plant.put_back_in_service(edit self, valve: Int) fails Refusal {
+  // **Out of service.** Any valve that exists can be put back, which changes nothing unless it was
+  // out. No route is given through one that's still out.
+  claim (fails :no_such_valve) == not 0 <= valve < @states.size
+  claim if 0 <= valve < @states.size {
+    succeeds and @has_set_service(old self, valve, is_out: false)
+  }
+
+  claim (0 <= valve < @states.size and (old @out_of_service).has(valve))
+    or identical(self, old self)
+  claim @has_new_routes_in_service(old self)
+
+  // **In turn.** No request overtakes an older one for either of its vats.
+  claim queue.is_served_in_turn(old @waiting, @waiting)
+
+  // **Never lost.** No transfer is disturbed, whatever its number, though one that was waiting may
+  // be given a route.
+  claim every number: Int { @keeps_others(old self, number) }
+
+  // **Interlock.** Only the plant program can say where a valve is.
+  claim identical(@states, old @states)
+
+  // **Rinsed.** What's in the pipes stays as it was.
+  claim identical(@residues, old @residues)
+
+  // **Entered.** No book changes.
+  claim identical(@books, old @books)
+
   if not 0 <= valve < @states.size { fail :no_such_valve }
   if @out_of_service.swap_remove(valve) {
     queue.reallocate(@layout, @out_of_service, edit @waiting, edit @active)
@@ -762,6 +826,12 @@ export fn Plant.put_back_in_service(edit self, valve: Int) fails Refusal {
 
 // Whether the valve has been taken out of service, and not put back.
 export fn Plant.is_out_of_service(self, valve: Int) -> Bool fails Refusal {
+  claim if 0 <= valve < @states.size {
+    succeeds and result == @out_of_service.has(valve)
+  } else {
+    fails :no_such_valve
+  }
+
   if not 0 <= valve < @states.size { fail :no_such_valve }
   @out_of_service.has(valve)
 }
@@ -939,6 +1009,7 @@ fn Plant.end_job(edit self, at: Size) {
   claim @has_ended_job_of((old @active)[at])
   claim queue.is_served_in_turn(old @waiting, @waiting)
   claim @keeps_others(old self, (old @active)[at].request.transfer)
+  claim @heeds_service(old self)
   claim if is_called_off((old @active)[at]) {
     @has_given_up_orders(old self, (old @active)[at].request.transfer)
   } else {

@@ -79,6 +79,28 @@ spec fn Plant.keeps_all(self, was: Plant) -> Bool {
     and every at, transfer in @active { transfer.follows(was.active[at]) }
 }
 
+// Says that the same valves are out of service, and that no route has been given through one.
+spec fn Plant.heeds_service(self, was: Plant) -> Bool {
+  identical(@out_of_service, was.out_of_service) and @has_new_routes_in_service(was)
+}
+
+// Says that a route goes through a valve that's out of service only if its transfer had it already.
+spec fn Plant.has_new_routes_in_service(self, was: Plant) -> Bool {
+  every transfer in @active {
+    (every id in transfer.route.valves { not @out_of_service.has(id) })
+      or any before in was.active {
+        before.request == transfer.request and before.route == transfer.route
+      }
+  }
+}
+
+// Says that this valve is out of service or in it, as given, and that every other is as it was.
+spec fn Plant.has_set_service(self, was: Plant, valve: Int, is_out: Bool) -> Bool {
+  every id: Size {
+    @out_of_service.has(id) == if id == valve { is_out } else { was.out_of_service.has(id) }
+  }
+}
+
 // Says that if this transfer had been measured, it still has its route and that measurement.
 spec fn Plant.keeps_on_the_books(self, was: Plant, number: Int) -> Bool {
   if was.under_way(number) is some(before) and before.opening is not none {
@@ -229,6 +251,7 @@ spec fn Plant.differs_only_in_books(self, was: Plant) -> Bool {
     and identical(@states, was.states)
     and identical(@residues, was.residues)
     and identical(@strays, was.strays)
+    and identical(@out_of_service, was.out_of_service)
     and @waiting == was.waiting
     and @active == was.active
 }
