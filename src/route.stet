@@ -248,8 +248,6 @@ fn search_back(
     place = queue[done]
     done += 1
     for tried, valve in layout.valves_at[place] {
-      invariant leads_on(layout, exits, to, is_free, out_of_service)
-
       invariant every id in layout.valves_at[place][..tried] {
         is_tried(layout, exits, from, is_free, out_of_service, place, id)
       }
