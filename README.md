@@ -19,11 +19,14 @@ The header, dist/c/pipework.h, describes every type. Each function's name begins
 |-|-|
 | `new` | Describe the vats, pipes, pumps and valves, and the changes of liquid that need no rinse |
 | `request`, `cancel` | Ask for a transfer, under a number of your own, or call it off. A cancel also retries the orders that its valves haven't obeyed |
-| `next_order` | Get one order. After any call that reports or asks for something, call it until there are none, and carry out each at once |
+| `next_order` | Get one order. After any call that reports, asks for or puts back something, call it until there are none, and carry out each at once |
 | `report_valve` | Say where a valve is: on every change, and in answer to every order for it, even if it didn't have to move |
 | `report_measurement` | Give the liters in both vats. The last measurement returns the transfer's record |
 | `report_ended` | Say that a pump has stopped, a drain or a rinse is done, or a job was broken off as ordered |
 | `is_waiting`, `route` | See whether a transfer has a route yet, and which places it holds |
+| `take_out_of_service` | Keep new routes from going through a valve. A transfer that has its route keeps it, so cancel one that's stuck and ask again |
+| `put_back_in_service` | Let routes use the valve again. Requests that can now start get their routes at once |
+| `is_out_of_service` | See whether a valve has been taken out. None has in a new plant |
 | `request_stocktake` | Ask for one vat to be measured, under a number from the same series. `cancel`, `is_waiting`, `route` and `report_ended` take that number too |
 | `report_stocktake` | Give the liters in that vat, which makes the entry and ends the stocktake |
 | `book` | Read a vat's balance and its suspect valve, at any time |
@@ -31,7 +34,7 @@ The header, dist/c/pipework.h, describes every type. Each function's name begins
 | `declare` | Say that liters went into a vat, or out of it, some other way |
 | `bring_forward` | Give a vat's balance after a restart |
 
-A route goes from a vat through suction pipes, one pump and delivery pipes to another vat. A transfer waits for a free one, and then the orders are:
+A route goes from a vat through suction pipes, one pump and delivery pipes to another vat. A transfer waits for a free one whose valves are in service, and then the orders are:
 
 1. Shut any valve on or beside the route that isn't known to be shut, and rinse the pipes if this liquid needs it.
 2. Take the opening measurement.
@@ -61,10 +64,11 @@ A stocktake is ordered as a task whose job is `stocktake`, with its vat as both 
 ## Limits
 - A measurement above a vat's capacity is accepted, since a vat may really be overfull. So a mistyped one goes into the record, or lets the pump start.
 - A request keeps its turn only at its vats. One that needs two busy lines can be overtaken for as long as later requests keep coming.
-- A route doesn't avoid a valve that's stuck, even if another route is free.
+- A route doesn't avoid a valve that's stuck until the plant program takes it out of service.
+- A valve that's out of service still has to be confirmed shut when it's a side branch, or belongs to a vat that's to be measured. If it's silent or won't shut, that work waits. To keep routes off the pipe beside it, take that pipe's other valves out too.
+- A request whose every route is out of service holds up later transfers and stocktakes at both its vats, until a valve is put back or it's canceled.
 - If a cancel has a valve ordered shut before it has begun to open, and it then opens late, that counts as a stray, and the record names it.
 - Entries are kept in memory until they're fetched, so a plant program that never fetches them grows by a few hundred bytes with each transfer.
-- A stocktake's measurement is stopped and ordered again each time that a transfer begins to prove a route beside its vat. So on busy pipes, a slow one can be put off for as long as transfers keep coming.
 
 ## What's proved
 These hold for every layout and every sequence of calls. The claims are in [pipework.stet](pipework.stet) and [src/book.stet](src/book.stet) under the same names, and the released header lists those on each call. A stocktake counts as a transfer that hasn't had its opening measurement, and whose route is just its vat.
@@ -80,13 +84,14 @@ These hold for every layout and every sequence of calls. The claims are in [pipe
 - **Shut off.** `next_order` has no order only if each valve away from the held routes that was last reported open or unknown has been ordered shut since it strayed, and since any cancel beside it. No other valve there gets an order, and no transfer waits on such an order, or on one that a canceled transfer left there.
 - **First fault.** A record says so if the opening measurement showed too little to send, or too little room. Otherwise it names the first valve that strayed on or beside its route after that measurement, even if a cancel came earlier. If none did, it says `canceled` for a cancel before the pump had stopped. Otherwise it says `pumped`, even if the pump stopped early, so compare `sent` with the request.
 - **Rinsed.** The sending vat's valve is opened only if each pipe of the route is clean, or last held that liquid or one that it may follow. A liquid takes the place of the one before it only when its record shows some sent and some received. The pump starts only if no valve has strayed beside them since. A valve that strays leaves its pipes needing a rinse, and only a rinse that runs to its end makes a pipe clean.
-- **In turn.** A request waits only while each of its possible routes has a place that a transfer holds, or a vat that an older request is waiting for. It's never overtaken at its own vats.
+- **In turn.** A request waits only while each of its possible routes has a valve that's out of service, a place that a transfer holds, or a vat that an older request is waiting for. It's never overtaken at its own vats.
+- **Out of service.** No route is given through a valve that's out of service. A valve is out just from when it's taken out until it's put back. Neither call changes a route that's held, a job, a valve's orders and reports, a pipe or a book, and repeating one changes nothing.
 - **Adds up.** A vat's entries always add up to its balance, and it has none while that's unknown.
 - **Fetched once.** `next_entry` returns each entry exactly once, oldest first, and has none only when all have been fetched.
 - **Entered.** After a measurement that counts, each measured vat's balance is what was measured. That makes one entry for each, the sending vat's first, with the kind and change in the table above, and its own number. A measurement that's refused or thrown away makes none, and nor does any other call but a declaration or a balance brought forward.
 - **Suspected.** A book shows the first of its vat's valves to stray since the vat was last measured. The next measurement's entry names it and clears it, and no other entry does either.
 - **Declared.** A declaration is accepted just when it isn't 0, and keeps a known balance from 0 to `max_liters`. A balance in that range is brought forward just when the book has none. Both need a vat that nothing holds. Each makes one entry, and changes nothing but that vat's book.
-- **Stocktakes.** A stocktake holds its vat alone, and shares it with nothing. It counts only if every valve of that vat stayed confirmed shut from the order to the answer. It opens no valve, has no other job and gives no record.
+- **Stocktakes.** A stocktake holds its vat alone, and shares it with nothing. It counts only if every valve of that vat was confirmed shut when it was ordered, and none was ordered open or reported anything but shut before the answer. Once it has begun, only a cancel or a stray of one of those valves stops it. It opens no valve, has no other job and gives no record.
 - **Acted on.** Good layouts, requests, cancels and reports are accepted and take effect, and any other call is refused and changes nothing. `next_order` has no order only if each transfer with a route is waiting for a job to end, or for a valve to get where it was ordered. It doesn't wait on an order from before that valve strayed, or before a cancel beside it.
 - The library has no overflow, bad index or other panic.
 
@@ -98,14 +103,14 @@ These hold for every layout and every sequence of calls. The claims are in [pipe
 - They're about the Stet source, and for calls that return. The code that copies values to and from C isn't proved.
 
 ## What's only tested
-- That the route search ends, and that its route is the shortest. It's compared with a search of every path.
-- That every transfer does end, if the plant obeys its orders and requests stop coming. Until then, later requests may keep taking the pipes that one needs.
+- That the route search ends, and that its route is the shortest of those that are free and in service. It's compared with a search of every path.
+- That every transfer does end, if the plant obeys its orders, its valves are in service and requests stop coming. Until then, later requests may keep taking the pipes that one needs.
 - That the route's other valves are open before the sending vat's, that a leaking branch is shut while a job is still stopping, that a stray away from the routes is shut before the transfers get their orders, and that the oldest request gets a pipe that two want.
 - That a rinse for the next liquid comes before the closing measurement, and that there's none when the pipes are known to suit it.
 - Which reason is given for a refused layout, cancel, report, declaration or balance brought forward, and for a stocktake of a place that isn't a vat.
 - The C callers. One runs 5,000 queued requests on 500 vats, in about a second, and fetches 200,001 entries in far less.
 
-Besides examples, a model of the plumbing runs overlapping transfers and stocktakes with slow, stray and jammed valves, and pumps that trip. It checks where liquid could go, which valves are shut away from the routes, when there's a drain, each record's outcome, and each entry against books that it keeps by hand.
+Besides examples, a model of the plumbing runs overlapping transfers and stocktakes with slow, stray and jammed valves, valves that are taken out of service, and pumps that trip. It checks where liquid could go, which valves a new route has, which valves are shut away from the routes, when there's a drain, each record's outcome, and each entry against books that it keeps by hand.
 
 ## What's checked at run time
 A number that isn't one of an enum's constants is caught at run time, and aborts the process, as does running out of memory. To survive those, compile dist/c/pipework_rt.c too, and read about `pipework_TRY` in pipework_rt.h.
