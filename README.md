@@ -71,32 +71,43 @@ A stocktake is ordered as a task whose job is `stocktake`, with its vat as both 
 - Entries are kept in memory until they're fetched, so a plant program that never fetches them grows by a few hundred bytes with each transfer.
 
 ## What's proved
-These hold for every layout and every sequence of calls. The claims are in [pipework.stet](pipework.stet) and [src/book.stet](src/book.stet) under the same names, and the released header lists those on each call. A stocktake counts as a transfer that hasn't had its opening measurement, and whose route is just its vat.
+These hold for every layout and every sequence of calls. The claims are in [pipework.stet](pipework.stet) and [src/book.stet](src/book.stet) under the same names, and the released header lists those on each call. The rules use these terms:
 
-- **Interlock.** A pump is started only when each valve of its route is confirmed open, and every other valve that touches the route or its vats is confirmed shut. A valve is confirmed when its latest report agrees with its latest order, and came after it. One that has had no order counts as ordered shut, but for a pump to start, each side branch needs an order and then a report since the opening measurement. That's judged from the orders that were returned and the calls of `report_valve`, which alone can say where a valve is.
+- A valve is *beside* a route, or is its *side branch*, if it isn't on the route but touches its pipes, its pump or its vats.
+- A valve is *confirmed* when its latest report agrees with its latest order, and came after it. One that has had no order counts as ordered shut.
+- A valve *strays* when it's reported to have left the position that it was ordered to. A first report of open or unknown counts too. A valve that just fails to obey an order hasn't strayed.
+- A measurement *counts* unless it's refused, or its job was marked to be stopped before the answer came.
+- A stocktake is treated as a transfer that hasn't had its opening measurement, and whose route is just its vat.
+
+The rules are:
+
+- **Interlock.** A pump is started only when each valve of its route is confirmed open, and each side branch has been ordered shut and confirmed since the opening measurement. Only `report_valve` can confirm a valve.
 - **Kept apart.** No two transfers hold the same pipe, pump or vat at the same time. Except for a stocktake's, a route is an unbroken line of valves from the requested vat, through suction pipes, the pump that's named and delivery pipes, to the other requested vat.
-- **Balanced.** Each record's amount sent equals the amount received plus the stated difference, in whole liters. The first two are exactly the changes between the record's measurements.
-- **On the books.** No valve is opened and no pump is started before the opening measurement. A measurement or a rinse is ordered only when every valve of its vats is confirmed shut. A drain is ordered only when the way to the receiving vat is confirmed open, and all else beside the route is confirmed shut.
+- **Balanced.** Each record's amount sent equals the amount received plus the stated difference, in whole liters. Sent and received are exactly the two vats' changes between the record's measurements.
+- **On the books.** No valve is opened and no pump is started before the opening measurement. A measurement or a rinse is ordered only when every valve of its vats is confirmed shut. A drain is ordered only when the way to the receiving vat is confirmed open, and the sending vat's valve and each side branch are confirmed shut.
 - **Never lost.** A measured transfer keeps its route until it gives its record, which it does once. No call drops a transfer that it doesn't name.
-- **As requested.** A pump is ordered to move the liters that were requested, only if the opening measurement showed that much to send and room for it, and never after a cancel, or if a valve has strayed since then.
-- **In order.** A transfer never goes back a stage. Once its sending vat's valve has been ordered open, or has broken off the proving by straying, a drain has to run to its end before the closing measurement.
-- **Watched.** A job is never left running with a valve on or beside its route reported or ordered out of place. Such a report marks the job to be stopped, and stops come before any other order.
-- **Shut off.** `next_order` has no order only if each valve away from the held routes that was last reported open or unknown has been ordered shut since it strayed, and since any cancel beside it. No other valve there gets an order, and no transfer waits on such an order, or on one that a canceled transfer left there.
-- **First fault.** A record says so if the opening measurement showed too little to send, or too little room. Otherwise it names the first valve that strayed on or beside its route after that measurement, even if a cancel came earlier. If none did, it says `canceled` for a cancel before the pump had stopped. Otherwise it says `pumped`, even if the pump stopped early, so compare `sent` with the request.
-- **Rinsed.** The sending vat's valve is opened only if each pipe of the route is clean, or last held that liquid or one that it may follow. A liquid takes the place of the one before it only when its record shows some sent and some received. The pump starts only if no valve has strayed beside them since. A valve that strays leaves its pipes needing a rinse, and only a rinse that runs to its end makes a pipe clean.
-- **In turn.** A request waits only while each of its possible routes has a valve that's out of service, a place that a transfer holds, or a vat that an older request is waiting for. It's never overtaken at its own vats.
-- **Out of service.** No route is given through a valve that's out of service. A valve is out just from when it's taken out until it's put back. Neither call changes a route that's held, a job, a valve's orders and reports, a pipe or a book, and repeating one changes nothing.
+- **As requested.** A pump is ordered to move the liters that were requested, only if the opening measurement showed that much to send and room for it. It's never started after a cancel, or if a valve on or beside its route has strayed since that measurement.
+- **In order.** A transfer never goes back a stage. Once its sending vat's valve has been ordered open, a drain has to run to its end before the closing measurement. The same holds if that valve strays after the opening measurement, before anything else has gone wrong and before it's ordered open.
+- **Watched.** If a valve on or beside a job's route is reported out of place, the job is marked to be stopped, and stops come before any other order. No valve there is ordered out of place while the job is meant to be running.
+- **Shut off.** Away from the held routes, a valve that was last reported open or unknown is ordered shut before `next_order` runs out of orders. An order from before it last strayed, or from before a cancel beside it, doesn't count. No other valve there gets an order. A later transfer doesn't wait on such an order, or on one that a canceled transfer left there.
+- **First fault.** A record says `too_little` or `no_room` if the opening measurement showed too little to send, or too little room. Otherwise it names the first valve that strayed on or beside its route after that measurement, even if a cancel came earlier. If none did, it says `canceled` for a cancel before the pump had stopped. Otherwise it says `pumped`, even if the pump stopped early, so compare `sent` with the request.
+- **Rinsed.** The sending vat's valve is opened only if each pipe of the route is clean, or last held that liquid or one that it may follow. The pump starts only if no valve of those pipes has strayed since then. A liquid takes the place of the one before it only when its record shows some sent and some received. A valve that strays leaves its pipes needing a rinse, and only a rinse that runs to its end makes a pipe clean.
+- **In turn.** A request waits for a route only while each of its possible routes has a valve that's out of service, a place that a transfer holds, or a vat that an older request is waiting for. It's never overtaken at its own vats.
+- **Out of service.** No route is given through a valve that's out of service. A valve is out from when it's taken out until it's put back, and at no other time. Neither call changes a route that's held, a job, a valve's orders and reports, a pipe or a book, and repeating one changes nothing.
 - **Adds up.** A vat's entries always add up to its balance, and it has none while that's unknown.
 - **Fetched once.** `next_entry` returns each entry exactly once, oldest first, and has none only when all have been fetched.
 - **Entered.** After a measurement that counts, each measured vat's balance is what was measured. That makes one entry for each, the sending vat's first, with the kind and change in the table above, and its own number. A measurement that's refused or thrown away makes none, and nor does any other call but a declaration or a balance brought forward.
 - **Suspected.** A book shows the first of its vat's valves to stray since the vat was last measured. The next measurement's entry names it and clears it, and no other entry does either.
 - **Declared.** A declaration is accepted just when it isn't 0, and keeps a known balance from 0 to `max_liters`. A balance in that range is brought forward just when the book has none. Both need a vat that nothing holds. Each makes one entry, and changes nothing but that vat's book.
 - **Stocktakes.** A stocktake holds its vat alone, and shares it with nothing. It counts only if every valve of that vat was confirmed shut when it was ordered, and none was ordered open or reported anything but shut before the answer. Once it has begun, only a cancel or a stray of one of those valves stops it. It opens no valve, has no other job and gives no record.
-- **Acted on.** Good layouts, requests, cancels and reports are accepted and take effect, and any other call is refused and changes nothing. `next_order` has no order only if each transfer with a route is waiting for a job to end, or for a valve to get where it was ordered. It doesn't wait on an order from before that valve strayed, or before a cancel beside it.
+- **Acted on.** Good layouts, requests, cancels and reports are accepted and take effect. Bad ones are refused, and change nothing. When `next_order` has no order, each transfer with a route is waiting for a job to end, or for a valve on or beside its route to obey an order. That's never an order from before the valve strayed, or from before a cancel beside it.
 - The library has no overflow, bad index or other panic.
 
 ### Where the proofs stop
 - They're about what the plant program reports, so they can't catch a switch that lies or an order that's ignored. Orders have no numbers, and a report doesn't say which one it answers, so a late answer to an earlier order counts for the latest one if it agrees.
+- No rule says that a transfer ends, even after a cancel. Once measured, it keeps its route and both vats until any drain is done and each valve on or beside that route is confirmed shut, even one that's out of service.
+- **First fault** and **Suspected** name only valves that stray. If the sending vat's valve won't shut after the pump has stopped, more may run out, and the record still says `pumped`.
+- **Shut off** doesn't cover valves on or beside a held route. If one of the route's own valves strays open during a job, it isn't ordered shut until the plant has reported that the job has stopped.
 - A record covers only its own two vats, between its two measurements. A leak from another vat, or at another time, is in no record, and gets into that vat's book only when it's next measured. A declaration or a balance brought forward is taken on trust until then.
 - **Rinsed** doesn't cover the drain after a fault, which sends what's already in the pipes on to the receiving vat.
 - Most claims are made on each call, so a new call that changes a plant needs its own.
@@ -104,7 +115,7 @@ These hold for every layout and every sequence of calls. The claims are in [pipe
 
 ## What's only tested
 - That the route search ends, and that its route is the shortest of those that are free and in service. It's compared with a search of every path.
-- That every transfer does end, if the plant obeys its orders, its valves are in service and requests stop coming. Until then, later requests may keep taking the pipes that one needs.
+- That `next_order` runs out of orders, and that every transfer does end, if the plant obeys its orders, its valves are in service and requests stop coming. Until then, later requests may keep taking the pipes that one needs.
 - That the route's other valves are open before the sending vat's, that a leaking branch is shut while a job is still stopping, that a stray away from the routes is shut before the transfers get their orders, and that the oldest request gets a pipe that two want.
 - That a rinse for the next liquid comes before the closing measurement, and that there's none when the pipes are known to suit it.
 - Which reason is given for a refused layout, cancel, report, declaration or balance brought forward, and for a stocktake of a place that isn't a vat.
