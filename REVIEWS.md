@@ -37,3 +37,22 @@ These are as the owner settled them in an earlier ticket, and can still hurt:
 - If vat 2 leaks into the route during pumping, the mixture is drained into vat 1. The record names the valve, but vat 2 isn't measured.
 - On a plant with two linked lines, a request that needs both was still waiting after 1,000 later transfers.
 - A late "shut", in answer to an order to open, confirms a later order to shut.
+
+## 2027-01-09, a second review, at c1c9b05
+I found no new bug. Bug 1 above is still there. I called the released C library from programs that aren't committed, and looked where the first review didn't.
+
+- 6,000 random plants, whose valves report unknown as they travel, whose plant program may repeat its reports, and whose liquids flow through whatever isn't shut. Each job started with the right number of valves open, no liquid that had flowed in tainted a pump's route (but see question 3), and all work ended. With no fault or cancel, every record said `pumped` and no valve was suspected.
+- A twin of each plant, with its valves' ends swapped, its harmless changes listed twice and refused calls mixed in, gave the same answers.
+- The boundary with C: arrays overwritten after `new`, a plant that's moved and handed from thread to thread, four plants at once, and 402 memory limits under `pipework_TRY`. The answers didn't depend on the thread, and each limit gave a normal end or "out of memory". Valgrind found no bad access, and no leak but the plant that's lost in question 7.
+- Every valve going unknown at once during transfers, as when the air fails. Fetching the orders took 0.1 s for 1,600 valves, 1.3 s for 4,000 and 22 s for 10,000. With a stocktake at every vat, it took 0.5 s, 8 s and 88 s. I took the larger two to be beyond any real distillery.
+
+### For the owner to decide
+I saw each of these, and none breaks a rule as written. They use the first review's plant and transfer 1, unless they say otherwise.
+
+1. **Should the route be shut while a leaking branch can't be?** During pumping, valve 9 opens and jams. The pump is stopped and valve 0 is shut, but valves 1, 2 and 3 stay open for a drain that can't start. A cancel, with valve 9 out of service, only orders valve 9 shut again. So vat 2 has an open way through the stopped pump into vat 1 until the valve is mended. If valve 9 opens while the route is being proved, those three valves are shut at once.
+2. **Should starting one transfer be able to strand another that's already pumping?** Two lines, each with its own two vats, share only a valve between their suction pipes. Transfer 1 is pumping, with that valve confirmed shut. The valve is then taken out of service, and answers no more orders. Left alone, transfer 1 drains and gives its record. But if transfer 2 has its opening measurement on the other line, the valve is ordered shut again, and transfer 1 gets no drain and no record until it answers. Canceling both doesn't help. If that order comes while transfer 1's valve 0 is opening, it waits with its whole route open and no pump. This goes with the open question in NOTES.md.
+3. **Is a clean pipe still clean once it has been opened to a used one?** Suction pipe A last carried liquid 1 and was drained, and suction pipe B is clean. A transfer of liquid 1 through B and A has the valve between them opened, and is canceled before its sending vat's valve is ordered open. Liquid 2, which may not follow 1, then goes through B with no rinse. That's safe only if nothing creeps out of a drained pipe. Had the same valve strayed, both pipes would need a rinse.
+4. **Should README.md say to fetch orders after a cancel?** It says to call `next_order` after a call that "reports, asks for or puts back something", and the header says that there's none "until there's another report". A cancel during pumping just returns true, and the order to stop comes only from `next_order`. A plant program that follows those words leaves the pump running.
+5. **Should a book suspect a valve that was only slow?** Valve 3 has been ordered open and hasn't begun to move when valve 9 strays, so it's ordered shut. It carries out both orders in turn. The record rightly names valve 9, but vat 1's `received` entry names valve 3. README.md warns of this only after a cancel.
+6. **Should a tie between routes go to the one that needs no rinse?** Two equal lines join the same two vats, and four transfers of two liquids alternate, one at a time. All four get the first line, with three rinses, while the second stays clean and idle.
+7. **Should README.md say that `pipework_TRY` saves the process but not the plant?** It offers that as the way to survive a bad enum. After a report of position 3, the plant's heap was freed, with an entry that hadn't been fetched, and the next call gave `pipework_HEAP_LOST`. Only pipework_rt.h says so.
