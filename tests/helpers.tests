@@ -22,7 +22,7 @@ pub fn shut_plant() -> Plant {
 
 // The short route from vat 0 to vat 1 has valves 0 to 3, and the long one has valves 4 to 8. Valve
 // 9 is vat 2's outlet, into the short route's suction pipe.
-pub fn two_line_plant() -> Plant {
+pub fn two_line_plant(are_pipes_clean: Bool = true) -> Plant {
   var plant = Plant.new(
     [
       :vat(30_000),
@@ -40,7 +40,7 @@ pub fn two_line_plant() -> Plant {
       ((a, b)) => Valve { a, b }
     ),
     [],
-    true,
+    are_pipes_clean,
   )
 
   for valve in 0..10 { plant.report_valve(valve, :shut) }
@@ -104,6 +104,13 @@ pub fn pumping_plant() -> Plant {
   var plant = measured_plant()
   expect orders(edit plant) == "shut 4, open 1, open 2, open 3, open 0, pump"
   plant
+}
+
+// Takes transfer 1 from its request to the start of its pump, in the plant with two lines.
+pub fn pump_on_short_route(edit plant: Plant) {
+  plant.request(transfer)
+  measure_opening(edit plant)
+  expect orders(edit plant) == "shut 4, shut 8, shut 9, open 1, open 2, open 3, open 0, pump"
 }
 
 // Takes transfer 1 from the end of its pumping to the order for its closing measurement.

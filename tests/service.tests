@@ -4,7 +4,9 @@ import ../pipework { Plant }
 import ../src/book { Book }
 import ../src/record { Request }
 import ../src/valves { Position }
-import ./helpers { close, entries, measure_opening, orders, transfer, two_line_plant, wind_up }
+import ./helpers {
+  close, entries, measure_opening, orders, pump_on_short_route, transfer, two_line_plant, wind_up,
+}
 
 const short_route: List<Size> = [0, 3, 4, 5, 1]
 const long_route: List<Size> = [0, 6, 7, 8, 9, 1]
@@ -20,13 +22,6 @@ fn finish_on_long_route(edit plant: Plant) {
   plant.report_ended(1, :drain)
   expect orders(edit plant) == "shut 5, shut 6, shut 7, shut 8, closing_measurement"
   expect close(edit plant, 8500, 497) == (:pumped, 500, 497, 3)
-}
-
-// Takes transfer 1 from its request to the start of its pump.
-fn pump_on_short_route(edit plant: Plant) {
-  plant.request(transfer)
-  measure_opening(edit plant)
-  expect orders(edit plant) == "shut 4, shut 8, shut 9, open 1, open 2, open 3, open 0, pump"
 }
 
 test "a route avoids a valve until it's put back" {
