@@ -405,6 +405,23 @@ export fn Plant.next_order(edit self) -> Order? {
     every id, state in @states { not (@is_unattended(id) and is_left_open(state)) }
   }
 
+  // **Shut off.** The same goes for each valve on or beside a route, even while a job is stopping,
+  // unless it's one that the transfer needs open.
+  claim if result is none {
+    every transfer in @active {
+      every id, state in @states {
+        if is_beside(@layout, id, transfer.route) and is_left_open(state) {
+          needs_open(transfer, id)
+        }
+      }
+    }
+  }
+
+  // **Watched.** A valve that a job needs open isn't ordered shut until that job has stopped.
+  claim if result is some(:shut_valve(valve)) {
+    every transfer in @active { transfer.job() is none or not needs_open(transfer, valve) }
+  }
+
   // **Shut off.** No other valve away from the routes is ordered shut, and no transfer will wait on
   // such an order.
   claim if result is some(:shut_valve(valve)) and @is_unattended(valve) {

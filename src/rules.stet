@@ -139,6 +139,15 @@ spec fn is_left_open(state: ValveState) -> Bool {
   state.reported is some(:open | :unknown) and not valves.is_told_to_shut(state.history)
 }
 
+// Says that the transfer is at a stage that has this valve open. Only pumping has the sending
+// vat's.
+spec fn needs_open(transfer: Transfer, valve: Int) -> Bool {
+  any at, id in transfer.route.valves {
+    id == valve
+      and (transfer.stage is :pumping or (at > 0 and transfer.stage is :proving | :draining))
+  }
+}
+
 // Says that the pipes that a stray valve could have let something into need a rinse, and that no
 // other has changed. Those are the two that it joins, and all of any measured transfer's beside it.
 spec fn Plant.has_suspected_pipes(self, was: Plant, valve: Int) -> Bool {
