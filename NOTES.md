@@ -17,6 +17,7 @@
 11. After any measurement that counts, each measured vat's balance is what was measured.
 12. A stocktake never shares its vat, and counts only if all that vat's valves were confirmed shut when it was ordered, and none was ordered open or reported anything but shut before the answer.
 13. No route is given through a valve that's out of service.
+14. A valve that a job needs shut never waits for that job to stop before it's ordered shut.
 
 ## Other rules
 - A request gets the free route with the fewest valves, among those through no valve that's out of service. A valve that bypasses the pumps, or joins two vats, is never on a route, and is kept shut as a side branch.
@@ -32,7 +33,7 @@
 - If a valve leaves its place before the pump has stopped, and after the opening measurement, the pumping is given up. The route is drained if the sending vat's valve had been ordered open, and the transfer ends with a record that names the valve.
 - If the sending vat's valve strays while the route is being proved, it's shut, the rest of the route is confirmed open and the branches shut, and the drain comes before any rinse. The pump never starts. If a cancel or another stray had already broken the proving off, there's no drain.
 - A second outlet of the sending vat is a side branch. If it strays while the route is being proved, the record names it and states the loss, but there's no drain.
-- A drain, a rinse or a measurement that's disturbed by a valve is stopped, and done again once the valves are back in place.
+- A drain, a rinse or a measurement that's disturbed by a valve is stopped, and done again once the valves are back in place. While any job is stopping, a valve that it needs open gets no order.
 - Every change of liquid needs a rinse, unless the plant program lists that change as harmless.
 - The next liquid is that of a waiting transfer which would get one of the same pipes as soon as they're free, with the valves that are in service when the drain ends. A liquid that's requested later, or that gets those pipes because a valve is taken out or put back later, gets its rinse before its own opening measurement.
 - A pipe needs a rinse for any liquid once a valve of it has left its place, or its rinse was broken off. A fault after the opening measurement makes that so for the whole route.

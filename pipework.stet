@@ -14,7 +14,7 @@ import ./src/record { Measurement, Outcome, Record, Request }
 import ./src/residue { HarmlessChange, Residue, Residues }
 import ./src/route { Route }
 import ./src/transfer { Transfer, have_noted, note_stray_in }
-import ./src/valves { Position, ValveState }
+import ./src/valves { Position, ValveState, is_left_open }
 
 // Why a call was refused. A refused call changes nothing.
 pub type Refusal =
@@ -462,6 +462,7 @@ export fn Plant.next_order(edit self) -> Order? {
   // **Out of service.** The same valves are out, and no route is given through one.
   claim @heeds_service(old self)
 
+  proof unfold Plant.next_order_of
   if @active.find_where(transfer => transfer.activity is :to_stop(_)) is some(at) {
     return @next_order_of(at)
   }
@@ -470,7 +471,9 @@ export fn Plant.next_order(edit self) -> Order? {
 
   for at in 0..@active.size {
     invariant identical(self, old self)
-    invariant every done in 0..at { @active[done].awaits_answer(@states) }
+    invariant every done in 0..at {
+      @active[done].awaits_answer(@states) and @active[done].has_shut_leaks(@states)
+    }
 
     if @next_order_of(at) is some(order) { return order }
   }
@@ -987,7 +990,9 @@ fn Plant.shut_off_stray(edit self) -> Size? {
 fn Plant.next_order_of(edit self, at: Size) -> Order? {
   proved require at < @active.size
   claim if result is none {
-    identical(self, old self) and @active[at].awaits_answer(@states)
+    identical(self, old self)
+      and @active[at].awaits_answer(@states)
+      and @active[at].has_shut_leaks(@states)
   }
 
   claim if result is some(:start(task) | :stop(task)) {
@@ -995,6 +1000,10 @@ fn Plant.next_order_of(edit self, at: Size) -> Order? {
   }
 
   claim if result is some(:shut_valve(valve)) { not @is_unattended(valve) }
+  claim if result is some(:shut_valve(valve)) {
+    every transfer in @active { transfer.job() is none or not needs_open(transfer, valve) }
+  }
+
   claim if result is some(:open_valve(valve)) {
     @active[at].route.valves.has(valve)
       and @active[at].opening is not none

@@ -133,12 +133,6 @@ spec fn Plant.is_unattended(self, valve: Int) -> Bool {
   every transfer in @active { not is_beside(@layout, valve, transfer.route) }
 }
 
-// Says that the valve was last reported open or unknown, and hasn't been ordered shut since it
-// strayed, or since a cancel beside it.
-spec fn is_left_open(state: ValveState) -> Bool {
-  state.reported is some(:open | :unknown) and not valves.is_told_to_shut(state.history)
-}
-
 // Says that the transfer is at a stage that has this valve open. Only pumping has the sending
 // vat's.
 spec fn needs_open(transfer: Transfer, valve: Int) -> Bool {

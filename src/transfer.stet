@@ -5,7 +5,7 @@ import ./order { Job, Order, Task }
 import ./record { Measurement, Outcome, Record, Request }
 import ./residue { Residues }
 import ./route { Route }
-import ./valves { Position, ValveState }
+import ./valves { Position, ValveState, is_left_open }
 
 // A stage sets its valves, waits until they're confirmed, and then runs its job. Side branches are
 // shut in every stage.
@@ -90,7 +90,8 @@ pub fn Transfer.next_order(
   proved require @route.is_within(states.size), @has_pipes_in(residues), @has_fit_pipes(residues)
   proved require every at in 1..@route.valves.size { @route.valves[at] != @route.valves[0] }
 
-  claim have_noted(states, old states, result)
+  claim have_noted(states, old states, result) and @has_been_told(result, old self)
+  claim if result is some(:start(task) | :stop(task)) { @owns(task) }
 
   // It moves only its own valves, apart from shutting its branches.
   claim every id, state in states {
@@ -111,6 +112,11 @@ pub fn Transfer.next_order(
   }
 
   claim if result is none and @stage is not :over { @awaits_answer(states) }
+  claim if result is none and @is_undisturbed(states) { @has_shut_leaks(states) }
+  claim if result is some(:shut_valve(valve)) and @job() is not none {
+    @route.branches.has(valve) or @route.valves[..@shut_count()].has(valve)
+  }
+
   claim if result is some(:open_valve(valve)) { @route.valves.has(valve) and @opening is not none }
   claim if result is some(:open_valve(_)) {
     every id in @route.branches { (old states)[id].is_confirmed(:shut) }
@@ -137,9 +143,9 @@ pub fn Transfer.next_order(
       @activity = :stopping(job)
       :stop(@task(job))
     }
-    // A branch may be leaking, so it can't wait. The route can, since a pump mustn't run against a
-    // shut valve.
-    :stopping(_) => :shut_valve(try order_first(@route.branches, :shut, edit states))
+    // A valve that should be shut may be leaking, so it can't wait. The rest of the route can,
+    // since a pump mustn't run against a shut valve.
+    :stopping(_) => @order_shut(edit states)
   }
 }
 
@@ -412,6 +418,13 @@ fn Transfer.order_valve(self, edit states: [ValveState]) -> Order? {
     return :open_valve(try order_first(@route.valves[@shut_count()..], :open, edit states))
   }
 
+  @order_shut(edit states)
+}
+
+// Orders the first valve that this stage has shut and that needs an order, branches first.
+fn Transfer.order_shut(self, edit states: [ValveState]) -> Order? {
+  proved require @route.is_within(states.size)
+
   if order_first(@route.branches, :shut, edit states) is some(valve) { return :shut_valve(valve) }
   :shut_valve(try order_first(@route.valves[..@shut_count()], :shut, edit states))
 }
@@ -533,6 +546,13 @@ pub spec fn Transfer.awaits_answer(self, states: [ValveState]) -> Bool {
   @activity is :running(_) | :stopping(_)
     or (@activity is :setting_valves
       and any id, state in states { @route.depends_on(id) and state.is_awaited() })
+}
+
+// Says that none of the valves that this stage has shut is left open.
+pub spec fn Transfer.has_shut_leaks(self, states: [ValveState]) -> Bool {
+  @route.is_within(states.size)
+    and (every valve in @route.branches { not is_left_open(states[valve]) })
+    and every at, valve in @route.valves { at >= @shut_count() or not is_left_open(states[valve]) }
 }
 
 // Says that while nothing has gone wrong, the pipes suit the liquid from the opening measurement

@@ -117,9 +117,9 @@ test "a drain that's broken off is done again" {
   rig.end_job()
   _ = rig.obey()
   rig.stray(0, :unknown)
-  expect rig.obey() == "stop drain"
+  expect rig.obey() == "stop drain, shut 0"
   rig.end_job()
-  expect rig.obey() == "shut 0, drain"
+  expect rig.obey() == "drain"
 }
 
 test "a fault while the route is being opened ends the transfer, with a drain only if it's wet" {

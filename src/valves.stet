@@ -71,6 +71,12 @@ pub spec fn is_told_to_shut(history: [Event]) -> Bool {
   }
 }
 
+// Says that the valve was last reported open or unknown, and hasn't been ordered shut since it
+// strayed, or since a cancel beside it.
+pub spec fn is_left_open(state: ValveState) -> Bool {
+  state.reported is some(:open | :unknown) and not is_told_to_shut(state.history)
+}
+
 pub fn ValveState.new() -> ValveState { ValveState {} }
 
 // Whether the valve's last order and its last report both say `position`.

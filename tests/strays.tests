@@ -60,15 +60,15 @@ test "a valve that a canceled transfer leaves open is ordered shut" {
 }
 
 test "a valve that strays while a canceled transfer's job is stopping is ordered shut just once" {
-  (valve, at_once, afterward) = each((0, "", "shut 0"), (4, "shut 4", ""))
+  valve = each(0, 4)
   var plant = shut_plant()
   plant.request(transfer)
   expect orders(edit plant) == "opening_measurement"
   expect not plant.cancel(1) and orders(edit plant) == "stop opening_measurement"
   plant.report_valve(valve, :open)
-  expect orders(edit plant, jammed: [valve]) == at_once
+  expect orders(edit plant, jammed: [valve]) == "shut {valve}"
   plant.report_ended(1, :opening_measurement)
-  expect orders(edit plant, jammed: [valve]) == afterward
+  expect orders(edit plant, jammed: [valve]) == ""
 }
 
 test "a transfer doesn't wait on an order from one that has ended" {
