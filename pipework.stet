@@ -417,6 +417,18 @@ export fn Plant.next_order(edit self) -> Order? {
     }
   }
 
+  // **Shut off.** A leaking side branch isn't left with an open way along a route, once any job
+  // there has stopped.
+  claim if result is none {
+    every transfer in @active {
+      if transfer.job() is none and has_leaking_branch(@layout, @states, transfer.route) {
+        every id in transfer.route.valves {
+          is_known(@states[id], :shut) or valves.is_told_to_shut(@states[id].history)
+        }
+      }
+    }
+  }
+
   // **Watched.** A valve that a job needs open isn't ordered shut until that job has stopped.
   claim if result is some(:shut_valve(valve)) {
     every transfer in @active { transfer.job() is none or not needs_open(transfer, valve) }

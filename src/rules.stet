@@ -133,6 +133,15 @@ spec fn Plant.is_unattended(self, valve: Int) -> Bool {
   every transfer in @active { not is_beside(@layout, valve, transfer.route) }
 }
 
+// Says that a side branch of the route was last reported open or unknown.
+spec fn has_leaking_branch(layout: Layout, states: [ValveState], line: Route) -> Bool {
+  any id, state in states {
+    is_beside(layout, id, line)
+      and not line.valves.has(id)
+      and state.reported is some(:open | :unknown)
+  }
+}
+
 // Says that the transfer is at a stage that has this valve open. Only pumping has the sending
 // vat's.
 spec fn needs_open(transfer: Transfer, valve: Int) -> Bool {
