@@ -34,6 +34,7 @@
 - If the sending vat's valve strays while the route is being proved, it's shut, the rest of the route is confirmed open and the branches shut, and the drain comes before any rinse. The pump never starts. If a cancel or another stray had already broken the proving off, there's no drain.
 - A second outlet of the sending vat is a side branch. If it strays while the route is being proved, the record names it and states the loss, but there's no drain.
 - A drain, a rinse or a measurement that's disturbed by a valve is stopped, and done again once the valves are back in place. While any job is stopping, a valve that it needs open gets no order.
+- While a drain is due, the transfer has no job, and a side branch was last reported open or unknown, the whole route is ordered shut. Once it and the branches are all confirmed shut, the way to the receiving vat is opened again for the drain. If the branch shuts before that way has been ordered shut, the way stays open. So it does for a branch that's only silent.
 - Every change of liquid needs a rinse, unless the plant program lists that change as harmless.
 - The next liquid is that of a waiting transfer which would get one of the same pipes as soon as they're free, with the valves that are in service when the drain ends. A liquid that's requested later, or that gets those pipes because a valve is taken out or put back later, gets its rinse before its own opening measurement.
 - A pipe needs a rinse for any liquid once a valve of it has left its place, or its rinse was broken off. A fault after the opening measurement makes that so for the whole route.

@@ -89,7 +89,7 @@ The rules are:
 - **As requested.** A pump is ordered to move the liters that were requested, only if the opening measurement showed that much to send and room for it. It's never started after a cancel, or if a valve on or beside its route has strayed since that measurement.
 - **In order.** A transfer never goes back a stage. Once its sending vat's valve has been ordered open, a drain has to run to its end before the closing measurement. The same holds if that valve strays after the opening measurement, before anything else has gone wrong and before it's ordered open.
 - **Watched.** If a valve on or beside a job's route is reported out of place, the job is marked to be stopped, and stops come before any other order. No valve there is ordered out of place while the job is meant to be running, and one that it needs open isn't ordered shut until it has stopped.
-- **Shut off.** Away from the held routes, a valve that was last reported open or unknown is ordered shut before `next_order` runs out of orders. An order from before it last strayed, or from before a cancel beside it, doesn't count. No other valve there gets an order. A later transfer doesn't wait on such an order, or on one that a canceled transfer left there. Such a valve on or beside a held route is ordered shut too, without waiting for a job to stop, unless its transfer is at a step that has it open.
+- **Shut off.** Away from the held routes, a valve that was last reported open or unknown is ordered shut before `next_order` runs out of orders. An order from before it last strayed, or from before a cancel beside it, doesn't count. No other valve there gets an order. A later transfer doesn't wait on such an order, or on one that a canceled transfer left there. Such a valve on or beside a held route is ordered shut too, without waiting for a job to stop, unless its transfer is at a step that has it open. While a side branch was last reported open or unknown and the transfer has no job, every valve of the route is confirmed or ordered shut.
 - **First fault.** A record says `too_little` or `no_room` if the opening measurement showed too little to send, or too little room. Otherwise it names the first valve that strayed on or beside its route after that measurement, even if a cancel came earlier. If none did, it says `canceled` for a cancel before the pump had stopped. Otherwise it says `pumped`, even if the pump stopped early, so compare `sent` with the request.
 - **Rinsed.** The sending vat's valve is opened only if each pipe of the route is clean, or last held that liquid or one that it may follow. The pump starts only if no valve of those pipes has strayed since then. A liquid takes the place of the one before it only when its record shows some sent and some received. A valve that strays leaves its pipes needing a rinse, and only a rinse that runs to its end makes a pipe clean.
 - **In turn.** A request waits for a route only while each of its possible routes has a valve that's out of service, a place that a transfer holds, or a vat that an older request is waiting for. It's never overtaken at its own vats.
@@ -115,6 +115,7 @@ The rules are:
 ## What's only tested
 - That the route search ends, and that its route is the shortest of those that are free and in service. It's compared with a search of every path.
 - That `next_order` runs out of orders, and that every transfer does end, if the plant obeys its orders, its valves are in service and requests stop coming. Until then, later requests may keep taking the pipes that one needs.
+- That a route which was shut for a leaking branch is all confirmed shut before it's opened for the drain, and that a route is left open for the drain if no branch is leaking.
 - That the route's other valves are open before the sending vat's, that a stray away from the routes is shut before the transfers get their orders, and that the oldest request gets a pipe that two want.
 - That a rinse for the next liquid comes before the closing measurement, and that there's none when the pipes are known to suit it.
 - Which reason is given for a refused layout, cancel, report, declaration or balance brought forward, and for a stocktake of a place that isn't a vat.

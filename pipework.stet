@@ -52,7 +52,8 @@ pub type Plant {
   // **Kept apart.** Two transfers never share a pipe, a pump or a vat.
   claim queue.are_apart(@active)
   // **Watched.** For as long as a job is left running, every valve on or beside its route was last
-  // ordered and last reported where the job needs it.
+  // ordered and last reported where the job needs it. So was each side branch, for as long as the
+  // route is being opened for the pump.
   claim every transfer in @active { transfer.is_undisturbed(@states) }
   // **Stocktakes.** For as long as a stocktake's answer would count, no valve of its vat is ordered
   // open, or reported anything but shut.

@@ -33,6 +33,8 @@ pub type Transfer {
   pub readonly opening: Measurement? = none,
   pub readonly capacity: Int,  // The receiving vat's.
   pub readonly outcome: Outcome = :pumped,
+  // The whole route is being shut, since a branch leaked while the drain was due.
+  pub readonly is_sealed: Bool = false,
 }
   claim if @opening is some(opening) { opening.is_in_range() } else { @stage is :preparing | :over }
   claim @request.is_stocktake() == @route.valves.is_empty()
@@ -51,6 +53,7 @@ pub type Transfer {
   claim if @outcome is not :pumped and @stage is :preparing | :proving | :pumping {
     @activity is :to_stop(_) | :stopping(_)
   }
+  claim if @is_sealed { @stage is :draining and @activity is :setting_valves }
   claim every method { @follows(old self) }
 
 table is_job_of(stage: Stage, job: Job) -> Bool {
@@ -89,6 +92,7 @@ pub fn Transfer.next_order(
 ) -> Order? {
   proved require @route.is_within(states.size), @has_pipes_in(residues), @has_fit_pipes(residues)
   proved require every at in 1..@route.valves.size { @route.valves[at] != @route.valves[0] }
+  proved require every valve in @route.branches { not @route.valves.has(valve) }
 
   claim have_noted(states, old states, result) and @has_been_told(result, old self)
   claim if result is some(:start(task) | :stop(task)) { @owns(task) }
@@ -112,7 +116,10 @@ pub fn Transfer.next_order(
   }
 
   claim if result is none and @stage is not :over { @awaits_answer(states) }
-  claim if result is none and @is_undisturbed(states) { @has_shut_leaks(states) }
+  claim if result is none and @stage is not :over and @is_undisturbed(states) {
+    @has_shut_leaks(states)
+  }
+
   claim if result is some(:shut_valve(valve)) and @job() is not none {
     @route.branches.has(valve) or @route.valves[..@shut_count()].has(valve)
   }
@@ -155,12 +162,29 @@ fn Transfer.set_valves(edit self, edit states: [ValveState], edit residues: Resi
     @has_pipes_in(residues),
     @activity is :setting_valves
 
+  if @order_shut(edit states) is some(order) { return order }
+
+  // A branch that leaks holds up the drain, and mustn't have a way into the receiving vat
+  // meanwhile.
+  if @stage is :draining
+      and @has_leaking_branch(states)
+      and order_first(@route.valves, :shut, edit states) is some(valve) {
+    @is_sealed = true
+    return :shut_valve(valve)
+  }
+
+  // Nothing is opened until all that should be shut is confirmed shut.
+  if not @is_confirmed_shut(states) { return none }
+
+  @is_sealed = false
   if @stage is :proving and @is_confirmed(states) {
     @stage = :pumping
     residues.set(@route.pipes(), :opened_to(@request.liquid))
   }
 
-  if not @is_confirmed(states) { return @order_valve(edit states) }
+  if not @is_confirmed(states) {
+    return :open_valve(try order_first(@route.valves[@shut_count()..], :open, edit states))
+  }
 
   job: Job = match @stage {
     :preparing if @request.is_stocktake() => :stocktake
@@ -391,6 +415,7 @@ fn foreseen_outcome(request: Request, opening: Measurement, capacity: Int) -> Ou
 pub fn Transfer.shut_count(self) -> Size {
   match @stage {
     :pumping => 0
+    :draining if @is_sealed => @route.valves.size
     :proving | :draining => 1
     :preparing | :rinsing | :closing | :over => @route.valves.size
   }
@@ -410,15 +435,10 @@ fn Transfer.is_confirmed_shut(self, states: [ValveState]) -> Bool {
     and @route.valves[..@shut_count()].all(valve => states[valve].is_confirmed(:shut))
 }
 
-// Nothing is opened until all that should be shut is confirmed shut.
-fn Transfer.order_valve(self, edit states: [ValveState]) -> Order? {
+fn Transfer.has_leaking_branch(self, states: [ValveState]) -> Bool {
   proved require @route.is_within(states.size)
 
-  if @is_confirmed_shut(states) {
-    return :open_valve(try order_first(@route.valves[@shut_count()..], :open, edit states))
-  }
-
-  @order_shut(edit states)
+  @route.branches.any(valve => states[valve].reported is some(:open | :unknown))
 }
 
 // Orders the first valve that this stage has shut and that needs an order, branches first.
@@ -538,6 +558,8 @@ pub spec fn Transfer.is_undisturbed(self, states: [ValveState]) -> Bool {
       and every i, valve in @route.valves {
         states[valve].is_at(if i < @shut_count() { :shut } else { :open })
       }
+  } else if @activity is :setting_valves and @stage is :proving | :pumping {
+    @route.is_within(states.size) and every valve in @route.branches { states[valve].is_at(:shut) }
   }
 }
 
@@ -548,11 +570,16 @@ pub spec fn Transfer.awaits_answer(self, states: [ValveState]) -> Bool {
       and any id, state in states { @route.depends_on(id) and state.is_awaited() })
 }
 
-// Says that none of the valves that this stage has shut is left open.
+// Says that none of the valves that this stage has shut is left open, and that if a branch is
+// leaking and there's no job, the whole route is shut or has been ordered shut.
 pub spec fn Transfer.has_shut_leaks(self, states: [ValveState]) -> Bool {
   @route.is_within(states.size)
     and (every valve in @route.branches { not is_left_open(states[valve]) })
     and every at, valve in @route.valves { at >= @shut_count() or not is_left_open(states[valve]) }
+    and if @job() is none
+        and any valve in @route.branches { states[valve].reported is some(:open | :unknown) } {
+          every valve in @route.valves { not states[valve].needs_order(:shut) }
+        }
 }
 
 // Says that while nothing has gone wrong, the pipes suit the liquid from the opening measurement

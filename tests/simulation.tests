@@ -181,6 +181,11 @@ fn World.order_valve(edit self, valve: Int, position: Position) {
   if is_by_a_job { expect position is :shut and @positions[valve] is :shut }
   if not @is_by_a_route(valve) { expect position is :shut and @is_neglected(valve) }
   for number in @trips.keys() {
+    places = @route(number)
+    if position is :open and @is_beside(valve, places) {
+      expect not @moving.any((other, target) => target is :shut and @is_beside(other, places))
+    }
+
     if position is :open and @is_outlet(valve, number) {
       expect @trips[number].mishaps.is_empty()
       @trips[number].is_let_in = true
