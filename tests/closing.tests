@@ -1,0 +1,97 @@
+// Which valves a closing measurement waits for.
+
+import ../pipework { Plant }
+import ../src/record { Request }
+import ../src/valves { Position }
+import ./helpers { close, measure_opening, orders, pump_on_short_route, transfer, two_line_plant }
+
+// Returns a plant whose transfer has been measured, and has had no answer from this side branch.
+fn waiting_for(valve: Int) -> Plant {
+  var plant = two_line_plant()
+  plant.request(transfer)
+  measure_opening(edit plant)
+  expect orders(edit plant, silent: [valve]) == "shut 4, shut 8, shut 9"
+  plant
+}
+
+// Returns a plant whose transfer was canceled for valve 9's silence, and is being measured.
+fn closing_beside_silence() -> Plant {
+  var plant = waiting_for(9)
+  expect plant.cancel(1) and orders(edit plant, silent: [9]) == "shut 9, closing_measurement"
+  plant
+}
+
+test "a cancel frees the vats from a silent side branch, and the next transfer orders it itself" {
+  var plant = closing_beside_silence()
+  expect close(edit plant, 9000, 0) == (:canceled, 0, 0, 0)
+  expect orders(edit plant) == ""
+  plant.request(Request { ..transfer, transfer: 2 })
+  expect orders(edit plant, silent: [9]) == "shut 9"
+}
+
+test "that branch still stops the measurement if it strays, and is named in the record" {
+  var plant = closing_beside_silence()
+  plant.report_valve(9, each(Position.open, Position.unknown))
+  expect orders(edit plant, silent: [9]) == "stop closing_measurement, shut 9"
+  plant.report_ended(1, :closing_measurement)
+  expect orders(edit plant) == "closing_measurement"
+  expect close(edit plant, 9000, 0) == (:valve_fault(9), 0, 0, 0)
+}
+
+test "another cancel orders that branch again, and the measurement goes on" {
+  var plant = closing_beside_silence()
+  expect plant.cancel(1) and orders(edit plant, silent: [9]) == "shut 9"
+  expect close(edit plant, 9000, 0) == (:canceled, 0, 0, 0)
+}
+
+test "a transfer ends while a side branch is jammed open, if there's nothing to drain" {
+  var plant = two_line_plant()
+  plant.request(transfer)
+  measure_opening(edit plant)
+  expect orders(edit plant, silent: [1]) == "shut 4, shut 8, shut 9, open 1, open 2, open 3"
+  plant.report_valve(9, :open)
+  expect orders(edit plant, jammed: [9]) == "shut 9, shut 1, shut 2, shut 3, closing_measurement"
+  expect close(edit plant, 9000, 0) == (:valve_fault(9), 0, 0, 0)
+  plant.declare(0, 5)
+  expect orders(edit plant) == ""
+}
+
+test "the closing measurement waits for a silent valve of either vat" {
+  valve = each(4, 8)
+  var plant = waiting_for(valve)
+  plant.take_out_of_service(valve)
+  expect plant.cancel(1) and orders(edit plant, silent: [valve]) == "shut {valve}"
+  plant.report_valve(valve, :shut)
+  expect orders(edit plant) == "closing_measurement"
+}
+
+test "after the drain, it waits for the route's own valves and for any rinse, but for no other" {
+  var plant = two_line_plant()
+  pump_on_short_route(edit plant)
+  is_rinse_due = each(false, true)
+  if is_rinse_due {
+    plant.request(Request { ..transfer, transfer: 2, liquid: 2 })
+  }
+
+  plant.report_ended(1, :pump)
+  expect orders(edit plant) == "shut 0, drain"
+  plant.report_ended(1, :drain)
+  plant.report_valve(9, :open)
+  expect orders(edit plant, silent: [2], jammed: [9]) == "shut 9, shut 1, shut 2, shut 3"
+  plant.report_valve(2, :shut)
+  expect orders(edit plant) == if is_rinse_due { "" } else { "closing_measurement" }
+}
+
+test "a transfer doesn't wait on an order that an ended one left to a stocktake" {
+  var plant = two_line_plant()
+  plant.request_stocktake(7, 2)
+  expect orders(edit plant) == "stocktake"
+  plant.request(transfer)
+  measure_opening(edit plant)
+  expect orders(edit plant, silent: [9]) == "shut 4, shut 8, shut 9"
+  expect plant.cancel(1) and orders(edit plant, silent: [9]) == "shut 9, closing_measurement"
+  _ = close(edit plant, 9000, 0)
+  plant.report_stocktake(7, 5000)
+  plant.request(Request { ..transfer, transfer: 2 })
+  expect orders(edit plant) == "shut 9, opening_measurement"
+}
