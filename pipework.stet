@@ -400,6 +400,17 @@ export fn Plant.next_order(edit self) -> Order? {
     every transfer in @active { transfer.awaits_answer(@states) }
   }
 
+  // **Acted on.** A closing measurement waits only for a valve of the route, or of one of its vats.
+  claim if result is none {
+    every transfer in @active {
+      if transfer.stage is :closing and transfer.job() is none {
+        any id, state in @states {
+          is_needed_to_close(@layout, id, transfer) and state.is_awaited()
+        }
+      }
+    }
+  }
+
   // **Shut off.** There's no order only if each valve away from the routes that's reported open or
   // unknown has been ordered shut since it strayed, and since any cancel beside it.
   claim if result is none {

@@ -133,6 +133,13 @@ spec fn Plant.is_unattended(self, valve: Int) -> Bool {
   every transfer in @active { not is_beside(@layout, valve, transfer.route) }
 }
 
+// Says that the valve is on the transfer's route, or touches one of its vats.
+spec fn is_needed_to_close(layout: Layout, valve: Int, transfer: Transfer) -> Bool {
+  transfer.route.valves.any(id => id == valve)
+    or (layout.valves.get(valve) is some(ends)
+      and (ends.touches(transfer.request.from) or ends.touches(transfer.request.to)))
+}
+
 // Says that a side branch of the route was last reported open or unknown.
 spec fn has_leaking_branch(layout: Layout, states: [ValveState], line: Route) -> Bool {
   any id, state in states {
