@@ -1,7 +1,7 @@
 # Notes
 
 ## Open questions
-- **May a pump start beside a valve that's out of service and isn't confirmed shut?** You asked that work which doesn't go through such a valve shouldn't wait for it. But it may be a side branch, or a valve of a vat that's to be measured, and spirit could leave through it. So we kept rules 1, 4 and 12: it's ordered shut and has to answer, like any other. One that's stuck shut and says so holds nothing up. One that's silent, open or unknown still holds up the work beside it. If you blank off such valves, we'd need a way for the plant program to say so.
+There are none.
 
 ## Rules that must always hold
 1. A pump starts only after its whole route is confirmed open and every side branch is confirmed shut.
@@ -18,6 +18,8 @@
 12. A stocktake never shares its vat, and counts only if all that vat's valves were confirmed shut when it was ordered, and none was ordered open or reported anything but shut before the answer.
 13. No route is given through a valve that's out of service.
 14. A valve that a job needs shut never waits for that job to stop before it's ordered shut.
+15. No vat is measured until all its own valves are confirmed shut.
+16. No pump, drain or rinse starts beside a valve that isn't confirmed shut, even one that's out of service.
 
 ## Other rules
 - A request gets the free route with the fewest valves, among those through no valve that's out of service. A valve that bypasses the pumps, or joins two vats, is never on a route, and is kept shut as a side branch.
@@ -41,8 +43,9 @@
 - Only the last liquid to come through a pipe decides whether it needs a rinse. A liquid has come through when its record shows some sent and some received. If it was let in and didn't, any other liquid needs a rinse first.
 - A transfer that's canceled before its opening measurement has no record. After it, it's wound up and recorded. Once the pump has stopped, canceling doesn't change the transfer or its record.
 - A record names the first valve that strayed, even if a cancel came earlier, so `canceled` means that none did.
-- Nothing times out. A transfer waits for a valve that doesn't answer until it's canceled. If that valve is needed to drain or to shut the route, the transfer keeps its route until the valve is mended.
-- A valve that's on or beside no held route is ordered shut if it was last reported open or unknown, even if that was its first report, or a transfer left it so with no order standing. That order comes after any stop, and before the transfers' other orders. A transfer that later gets a route beside it doesn't wait on that order, or on one from a transfer that has ended, and gives its own unless the valve has shut.
+- Nothing times out. A transfer waits for a valve that doesn't answer until it's canceled. If that valve is on the route, belongs to either vat, or is beside a drain or a rinse that's due, a measured transfer keeps its route until the valve is mended.
+- Any other side branch is ordered shut before the closing measurement, which doesn't wait for its answer. If it strays, it still stops that measurement, and can be named in the record.
+- A valve that's on or beside no held route is ordered shut if it was last reported open or unknown, even if that was its first report, or a transfer left it so with no order standing. That order comes after any stop, and before the transfers' other orders. A transfer that later gets a route beside it doesn't wait on that order, or on one from a transfer that has ended, and gives its own unless the valve has shut. But a transfer that ends leaves its order to any other transfer or stocktake that's beside the valve, and it stands until that one ends too.
 - Otherwise, an order that a valve hasn't obeyed is given again only if the valve strays, or a transfer beside it is canceled. So once a jammed valve is mended, cancel the transfer that's waiting for it, even if it was canceled already.
 - Transfers and stocktakes share one series of numbers. A number can be used again once its transfer or stocktake is over.
 - The book never stops a transfer, whatever its balance or its suspect valve.

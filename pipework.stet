@@ -52,8 +52,9 @@ pub type Plant {
   // **Kept apart.** Two transfers never share a pipe, a pump or a vat.
   claim queue.are_apart(@active)
   // **Watched.** For as long as a job is left running, every valve on or beside its route was last
-  // ordered and last reported where the job needs it. So was each side branch, for as long as the
-  // route is being opened for the pump.
+  // ordered and last reported where the job needs it, except that a closing measurement needs no
+  // report from a side branch away from its vats. For as long as the route is being opened for the
+  // pump, each side branch was last ordered and last reported shut.
   claim every transfer in @active { transfer.is_undisturbed(@states) }
   // **Stocktakes.** For as long as a stocktake's answer would count, no valve of its vat is ordered
   // open, or reported anything but shut.
@@ -379,6 +380,16 @@ export fn Plant.next_order(edit self) -> Order? {
     }
   }
 
+  // **On the books.** A closing measurement also needs its route confirmed shut, and each other
+  // side branch to have been ordered shut.
+  claim if result is some(:start(task)) and task.job is :closing_measurement {
+    any transfer in @active {
+      transfer.gave(task)
+        and (every id in transfer.route.valves { is_known(@states[id], :shut) })
+        and every id in transfer.route.branches { is_shut_or_told_to(@states[id]) }
+    }
+  }
+
   // **On the books.** A rinse starts only with every valve confirmed shut, so that no vat is open
   // to it. A drain starts only with the way to the receiving vat confirmed open, and all else shut.
   claim if result is some(:start(task)) and task.job is :rinse | :drain {
@@ -432,13 +443,7 @@ export fn Plant.next_order(edit self) -> Order? {
   // **Shut off.** A leaking side branch isn't left with an open way along a route, once any job
   // there has stopped.
   claim if result is none {
-    every transfer in @active {
-      if transfer.job() is none and has_leaking_branch(@layout, @states, transfer.route) {
-        every id in transfer.route.valves {
-          is_known(@states[id], :shut) or valves.is_told_to_shut(@states[id].history)
-        }
-      }
-    }
+    every transfer in @active { is_shut_for_any_leak(@layout, @states, transfer) }
   }
 
   // **Watched.** A valve that a job needs open isn't ordered shut until that job has stopped.
@@ -496,7 +501,9 @@ export fn Plant.next_order(edit self) -> Order? {
   for at in 0..@active.size {
     invariant identical(self, old self)
     invariant every done in 0..at {
-      @active[done].awaits_answer(@states) and @active[done].has_shut_leaks(@states)
+      @active[done].awaits_answer(@states)
+        and @active[done].has_shut_leaks(@states)
+        and is_shut_for_any_leak(@layout, @states, @active[done])
     }
 
     if @next_order_of(at) is some(order) { return order }
@@ -648,7 +655,7 @@ export fn Plant.report_measurement(
   // report. No valve changes otherwise, except that a transfer which ends gives up its orders.
   claim if succeeds and result is none and was is some(before) and before.activity is :running(_) {
     @has_doubted_branches(old self, before.route)
-  } else if succeeds and was is some(before) and is_called_off(before) {
+  } else if succeeds and was is some(before) and (result is not none or is_called_off(before)) {
     @has_given_up_orders(old self, transfer)
   } else {
     identical(@states, old @states)
@@ -707,6 +714,12 @@ export fn Plant.report_measurement(
   record = @active[at].measure(measurement, edit @states) else return none
   prove if job is :closing_measurement { last_entries_match(@books, record) }
   if record.shows_delivery() { @residues.note_delivery(@active[at].route.pipes()) }
+  prove every id in 0..@states.size {
+    (@active[at].route.depends_on(id) and not @active[at].shares(id, @active))
+      == is_only_beside(@layout, id, old @active, transfer)
+  }
+
+  @active[at].give_up_orders(@active, edit @states)
   queue.reallocate(@layout, @out_of_service, edit @waiting, edit @active)
   record
 }
@@ -740,8 +753,10 @@ export fn Plant.report_stocktake(edit self, number: Int, liters: Int) fails Refu
   // **Interlock.** Only the plant program can say where a valve is.
   claim @has_same_reports(old self)
 
-  // **Shut off.** A stocktake that was canceled gives up its orders. No valve changes otherwise.
-  claim if succeeds and was is some(before) and is_called_off(before) {
+  // **Shut off.** A stocktake that ends gives up its orders. No valve changes otherwise.
+  claim if succeeds
+      and was is some(before)
+      and (before.activity is :running(_) or is_called_off(before)) {
     @has_given_up_orders(old self, number)
   } else {
     identical(@states, old @states)
@@ -761,6 +776,12 @@ export fn Plant.report_stocktake(edit self, number: Int, liters: Int) fails Refu
 
   @books.check(@active[at].request.from, liters, number)
   @active[at].end_stocktake()
+  prove every id in 0..@states.size {
+    (@active[at].route.depends_on(id) and not @active[at].shares(id, @active))
+      == is_only_beside(@layout, id, old @active, number)
+  }
+
+  @active[at].give_up_orders(@active, edit @states)
   queue.reallocate(@layout, @out_of_service, edit @waiting, edit @active)
 }
 
@@ -1017,6 +1038,7 @@ fn Plant.next_order_of(edit self, at: Size) -> Order? {
     identical(self, old self)
       and @active[at].awaits_answer(@states)
       and @active[at].has_shut_leaks(@states)
+      and is_shut_for_any_leak(@layout, @states, @active[at])
   }
 
   claim if result is some(:start(task) | :stop(task)) {
@@ -1051,7 +1073,12 @@ fn Plant.next_order_of(edit self, at: Size) -> Order? {
     }
   }
 
-  @active[at].next_order(edit @states, edit @residues)
+  order = @active[at].next_order(edit @states, edit @residues)
+  prove if order is some(:shut_valve(valve)) and @active[at].job() is not none {
+    not needs_open(@active[at], valve)
+  }
+
+  order
 }
 
 fn Plant.end_job(edit self, at: Size) {

@@ -5,11 +5,13 @@ import ./layout { Layout, Place, Valve }
 pub type Route {
   // In the order of flow, from the sending vat to the receiving one.
   pub readonly places: List<Size>,
-  pub readonly valves: List<Size>,    // The valve after each place but the last.
-  pub readonly branches: List<Size>,  // Every other valve that touches one of the places.
-  pub readonly pump: Size?,           // There's none if the route is just one vat.
+  pub readonly valves: List<Size>,        // The valve after each place but the last.
+  pub readonly branches: List<Size>,      // Every other valve that touches one of the places.
+  pub readonly vat_branches: List<Size>,  // Those of the branches that touch one of its vats.
+  pub readonly pump: Size?,               // There's none if the route is just one vat.
 }
   claim @places.size == @valves.size + 1
+  claim every id in @vat_branches { @branches.has(id) }
 
 // Says that the route is an unbroken line of this layout's valves, and that its branches are
 // exactly the other valves that lead off it.
@@ -18,6 +20,9 @@ pub spec fn Route.fits(self, layout: Layout) -> Bool {
     and @is_within(layout.valves.size)
     and every id, valve in layout.valves {
       @branches.has(id) == (touches_any(valve, @places) and not @valves.has(id))
+        and @vat_branches.has(id)
+          == (@branches.has(id)
+            and (valve.touches(@places[0]) or valve.touches(@places[@valves.size])))
     }
 }
 
@@ -206,7 +211,9 @@ pub fn find(
 
   prove Way { places, valves, pump_at }.leads(layout, from, to)
   branches = branches_of(layout, places, valves)
-  Route { places, valves, branches, pump }
+  vat_branches =
+    branches.filter(id => layout.valves[id].touches(from) or layout.valves[id].touches(to))
+  Route { places, valves, branches, vat_branches, pump }
 }
 
 // Returns the route that's just this vat, so that each of its valves is a branch.
@@ -214,7 +221,8 @@ pub fn only(layout: Layout, vat: Size) -> Route {
   require vat < layout.places.size
   claim result.fits(layout) and result.places == [vat]
 
-  Route { places: [vat], valves: [], branches: layout.valves_at[vat], pump: none }
+  branches = layout.valves_at[vat]
+  Route { places: [vat], valves: [], branches, vat_branches: branches, pump: none }
 }
 
 // Searches breadth first from the receiving vat, against the flow, until it meets the sending one.

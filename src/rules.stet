@@ -140,6 +140,16 @@ spec fn is_needed_to_close(layout: Layout, valve: Int, transfer: Transfer) -> Bo
       and (ends.touches(transfer.request.from) or ends.touches(transfer.request.to)))
 }
 
+// Says that if the transfer has no job and a leaking branch, each valve of its route is confirmed
+// shut or has been ordered shut.
+spec fn is_shut_for_any_leak(layout: Layout, states: [ValveState], transfer: Transfer) -> Bool {
+  if transfer.job() is none and has_leaking_branch(layout, states, transfer.route) {
+    every id in transfer.route.valves {
+      states.get(id) is some(state) and is_shut_or_told_to(state)
+    }
+  }
+}
+
 // Says that a side branch of the route was last reported open or unknown.
 spec fn has_leaking_branch(layout: Layout, states: [ValveState], line: Route) -> Bool {
   any id, state in states {
@@ -225,6 +235,10 @@ spec fn is_known(state: ValveState, position: Position) -> Bool {
   state.reported == position
     and state.ordered == position
     and valves.confirms(state.history, position)
+}
+
+spec fn is_shut_or_told_to(state: ValveState) -> Bool {
+  is_known(state, :shut) or valves.is_told_to_shut(state.history)
 }
 
 spec fn Plant.has_same_reports(self, was: Plant) -> Bool {

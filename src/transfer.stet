@@ -8,7 +8,7 @@ import ./route { Route }
 import ./valves { Position, ValveState, is_left_open }
 
 // A stage sets its valves, waits until they're confirmed, and then runs its job. Side branches are
-// shut in every stage.
+// ordered shut in every stage.
 pub type Stage =
   // The route is shut, for any rinse that this liquid needs and then the opening measurement.
   | preparing
@@ -16,7 +16,8 @@ pub type Stage =
   | pumping   // It's all open.
   | draining  // The sending vat's valve is shut again.
   | rinsing   // The route is shut, for a rinse that the next liquid needs.
-  | closing   // The route is shut, for the closing measurement.
+  // The route is shut, for the closing measurement. That waits for no branch but the vats' own.
+  | closing
   | over
 
 pub type Activity =
@@ -96,6 +97,7 @@ pub fn Transfer.next_order(
 
   claim have_noted(states, old states, result) and @has_been_told(result, old self)
   claim if result is some(:start(task) | :stop(task)) { @owns(task) }
+  claim if old @activity is :to_stop(_) { result is some(:stop(_)) }
 
   // It moves only its own valves, apart from shutting its branches.
   claim every id, state in states {
@@ -135,7 +137,11 @@ pub fn Transfer.next_order(
   }
 
   claim @has_fit_pipes(residues)
-  claim if result is some(:start(_)) { @is_confirmed(states) }
+  claim if result is some(:start(_)) {
+    @is_confirmed(states)
+      and every valve in @route.branches { not states[valve].needs_order(:shut) }
+  }
+
   claim if @is_let_in_by(result) {
     (old residues).suit(@route.pipes(), @request.liquid)
       and residues.follow(old residues, @route.pipes(), :opened_to(@request.liquid))
@@ -145,6 +151,8 @@ pub fn Transfer.next_order(
 
   match @activity {
     :setting_valves => @set_valves(edit states, edit residues)
+    // A branch that it didn't wait for may need its order again.
+    :running(:closing_measurement) => @order_shut(edit states)
     :running(_) => none
     :to_stop(job) => {
       @activity = :stopping(job)
@@ -320,7 +328,7 @@ pub fn Transfer.give_up_orders(self, transfers: [Transfer], edit states: [ValveS
       if is_left { state.is_disowned_from(before) } else { identical(state, before) }
     }
 
-    if not @shares(valve, transfers) { states[valve].disown() }
+    if states[valve].is_outstanding() and not @shares(valve, transfers) { states[valve].disown() }
   }
 }
 
@@ -421,6 +429,11 @@ pub fn Transfer.shut_count(self) -> Size {
   }
 }
 
+// Returns the branches that have to be confirmed shut in this stage.
+fn Transfer.needed_branches(self) -> [Size] {
+  if @stage is :closing { @route.vat_branches } else { @route.branches }
+}
+
 fn Transfer.is_confirmed(self, states: [ValveState]) -> Bool {
   proved require @route.is_within(states.size)
 
@@ -431,7 +444,7 @@ fn Transfer.is_confirmed(self, states: [ValveState]) -> Bool {
 fn Transfer.is_confirmed_shut(self, states: [ValveState]) -> Bool {
   proved require @route.is_within(states.size)
 
-  @route.branches.all(valve => states[valve].is_confirmed(:shut))
+  @needed_branches().all(valve => states[valve].is_confirmed(:shut))
     and @route.valves[..@shut_count()].all(valve => states[valve].is_confirmed(:shut))
 }
 
@@ -554,7 +567,8 @@ spec fn Transfer.owns(self, task: Task) -> Bool {
 pub spec fn Transfer.is_undisturbed(self, states: [ValveState]) -> Bool {
   if @activity is :running(_) {
     @route.is_within(states.size)
-      and (every valve in @route.branches { states[valve].is_at(:shut) })
+      and (every valve in @route.branches { states[valve].ordered is :shut })
+      and (every valve in @needed_branches() { states[valve].is_at(:shut) })
       and every i, valve in @route.valves {
         states[valve].is_at(if i < @shut_count() { :shut } else { :open })
       }
@@ -563,11 +577,13 @@ pub spec fn Transfer.is_undisturbed(self, states: [ValveState]) -> Bool {
   }
 }
 
-// Says that the plant has yet to answer the transfer's job, or else an order for one of its valves.
+// Says that the plant has yet to answer the transfer's job, or else an order for a valve that this
+// stage needs.
 pub spec fn Transfer.awaits_answer(self, states: [ValveState]) -> Bool {
   @activity is :running(_) | :stopping(_)
-    or (@activity is :setting_valves
-      and any id, state in states { @route.depends_on(id) and state.is_awaited() })
+    or (@activity is :setting_valves and any id, state in states {
+      (@route.valves.has(id) or @needed_branches().has(id)) and state.is_awaited()
+    })
 }
 
 // Says that none of the valves that this stage has shut is left open, and that if a branch is

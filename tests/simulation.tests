@@ -118,6 +118,18 @@ fn World.is_beside(self, valve: Int, places: [Int]) -> Bool {
   places.has(@valves[valve].a) or places.has(@valves[valve].b)
 }
 
+fn World.is_on(self, valve: Int, places: [Int]) -> Bool {
+  places.find(@valves[valve].a) is some(a)
+    and places.find(@valves[valve].b) is some(b)
+    and (a - b).abs() == 1
+}
+
+// Whether this job can't go on unless the valve is in its place.
+fn World.is_needed(self, valve: Int, task: Task, places: [Int]) -> Bool {
+  if task.job is not :closing_measurement { return @is_beside(valve, places) }
+  @is_on(valve, places) or @is_beside(valve, [task.from, task.to])
+}
+
 // Whether the valve leads from this transfer's sending vat into its route.
 fn World.is_outlet(self, valve: Int, number: Int) -> Bool {
   [vat, pipe, ..] = @route(number) else return false
@@ -139,12 +151,7 @@ fn World.check_routes(edit self) {
     places = @route(number)
     if places.is_empty() or places == @trips[number].route { continue }
     expect @trips[number].route.is_empty()
-    for at in 1..places.size {
-      expect not @out_of_service.any(
-        valve => @is_beside(valve, [places[at - 1]]) and @is_beside(valve, [places[at]])
-      )
-    }
-
+    expect not @out_of_service.any(valve => @is_on(valve, places))
     @trips[number].route = places
   }
 }
@@ -177,8 +184,12 @@ fn World.follow_orders(edit self) {
 }
 
 fn World.order_valve(edit self, valve: Int, position: Position) {
-  is_by_a_job = @work.any(work => not work.is_due_to_stop and @is_beside(valve, work.places))
-  if is_by_a_job { expect position is :shut and @positions[valve] is :shut }
+  for work in @work {
+    if work.is_due_to_stop or not @is_beside(valve, work.places) { continue }
+    expect position is :shut
+    if @is_needed(valve, work.task, work.places) { expect @positions[valve] is :shut }
+  }
+
   if not @is_by_a_route(valve) { expect position is :shut and @is_neglected(valve) }
   for number in @trips.keys() {
     places = @route(number)
@@ -204,14 +215,21 @@ fn World.start(edit self, task: Task) {
   liquid = @trips[task.transfer].request.liquid
   expect @work.all(work => work.task.transfer != task.transfer)
   for valve in 0..@valves.size {
-    if not @is_beside(valve, places) { continue }
+    if @is_beside(valve, places) and @positions[valve] is not :shut and not @is_on(valve, places) {
+      expect not @unordered.has(valve)
+    }
+
+    if not @is_needed(valve, task, places) { continue }
     expect @positions[valve] is not :unknown
       and (@moving.get(valve) else @positions[valve]) == @positions[valve]
   }
 
   match task.job {
     :opening_measurement | :closing_measurement | :rinse => {
-      expect places.all(place => @flood(place) == [place])
+      for valve, position in @positions {
+        if @is_needed(valve, task, places) { expect position is :shut }
+      }
+
       expect @trips[task.transfer].is_drained == @trips[task.transfer].is_let_in
     }
     :stocktake => {

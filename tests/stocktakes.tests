@@ -85,18 +85,18 @@ test "a stocktake goes on if a transfer orders its vat's valve shut again" {
 test "a stocktake starts again if that valve answers with anything but shut" {
   var plant = stocktake_beside_proving()
   plant.report_valve(9, each(Position.open, Position.unknown))
-  expect orders(edit plant, silent: [9]) == "stop stocktake, shut 9"
+  expect orders(edit plant, silent: [9]) == "stop stocktake, shut 9, closing_measurement"
   plant.report_stocktake(7, 5000)
   expect entries(edit plant).is_empty() and orders(edit plant) == ""
   plant.report_valve(9, :shut)
-  expect orders(edit plant) == "stocktake, closing_measurement"
+  expect orders(edit plant) == "stocktake"
   plant.report_stocktake(7, 4970)
   expect entries(edit plant) == ["(2, first, 4970, 4970) by 7, valve 9"]
 }
 
 test "a stocktake goes on if that transfer is canceled, and orders the valve a second time" {
   var plant = stocktake_beside_proving()
-  expect plant.cancel(1) and orders(edit plant, silent: [9]) == "shut 9"
+  expect plant.cancel(1) and orders(edit plant, silent: [9]) == "shut 9, closing_measurement"
   plant.report_stocktake(7, 5000)
   expect entries(edit plant) == ["(2, first, 5000, 5000) by 7"]
 }
