@@ -2,7 +2,9 @@
 
 import ../pipework { Plant }
 import ../src/book { Book }
-import ../src/record { Request }
+import ../src/layout { Place, Valve }
+import ../src/order { Job }
+import ../src/record { Measurement, Outcome, Request }
 import ../src/valves { Position }
 import ./helpers {
   close, entries, measure_opening, orders, pump_on_short_route, transfer, two_line_plant, wind_up,
@@ -146,4 +148,103 @@ test "a valve that's out of service and stuck open is ordered shut, and its vat 
   plant.take_out_of_service(1)
   plant.request(transfer)
   finish_on_long_route(edit plant)
+}
+
+test "a route keeps clear of a bad side branch, unless none can" {
+  var plant = two_line_plant()
+  plant.take_out_of_service(9)
+  plant.request(transfer)
+  finish_on_long_route(edit plant)
+  plant.take_out_of_service(6)
+  plant.request(transfer)
+  expect plant.route(1) == short_route
+  measure_opening(edit plant)
+  expect orders(edit plant, silent: [9]) == "shut 4, shut 8, shut 9"
+  plant.report_valve(9, :shut)
+  expect orders(edit plant) == "open 1, open 2, open 3, open 0, pump"
+}
+
+test "a transfer that's canceled for a silent side branch can be asked for again, clear of it" {
+  var plant = two_line_plant()
+  plant.request(transfer)
+  measure_opening(edit plant)
+  expect orders(edit plant, silent: [9]) == "shut 4, shut 8, shut 9"
+  plant.take_out_of_service(9)
+  expect plant.cancel(1)
+  plant.request(second_transfer)
+  expect orders(edit plant, silent: [9]) == "shut 9, closing_measurement"
+  expect close(edit plant, 9000, 0) == (:canceled, 0, 0, 0)
+  expect plant.route(2) == long_route and finish(edit plant, 2, silent: [9]) == :pumped
+  plant.put_back_in_service(9)
+  plant.request(Request { ..transfer, transfer: 3 })
+  expect plant.route(3) == short_route and orders(edit plant, silent: [9]) == "shut 9"
+}
+
+test "pipes aren't rinsed for a liquid that will now keep clear of them" {
+  var plant = two_line_plant()
+  pump_on_short_route(edit plant)
+  plant.request(Request { ..second_transfer, liquid: 2 })
+  plant.take_out_of_service(9)
+  wind_up(edit plant)
+  _ = close(edit plant, 8500, 497)
+  expect plant.route(2) == long_route and orders(edit plant) == "opening_measurement"
+}
+
+test "a bad valve that touches only a route's vats leaves it clear" {
+  var plant = two_line_plant()
+  plant.take_out_of_service(each(4, 8))
+  plant.request(transfer)
+  expect plant.route(1) == short_route
+}
+
+// Takes a transfer that has its route to its record, and returns the outcome.
+fn finish(edit plant: Plant, number: Int, silent: [Int] = []) -> Outcome? {
+  _ = orders(edit plant, silent)
+  _ = plant.report_measurement(number, :opening_measurement, Measurement { from: 9000, to: 0 })
+  for job in [Job.pump, Job.drain] {
+    _ = orders(edit plant, silent)
+    plant.report_ended(number, job)
+  }
+
+  _ = orders(edit plant, silent)
+  closing = Measurement { from: 8500, to: 497 }
+  plant.report_measurement(number, :closing_measurement, closing)?.outcome
+}
+
+const outlet_to_a = 12
+const outlet_to_b = 13
+
+// Five vats each have an outlet to, and an inlet from, line A of places 5 to 7 and line B of places
+// 8 to 10. Vat 4's outlet to A is out of service, so transfer 1 has B, and transfer 2 is waiting.
+fn waiting_for_line_b() -> Plant {
+  line: List<Place> = [:suction_pipe, :pump, :delivery_pipe]
+  var joints: List<(Int, Int)> = [(5, 6), (6, 7), (8, 9), (9, 10)]
+  for vat in 0..5 { joints.append([(vat, 5), (vat, 8)]) }
+  for vat in 0..5 { joints.append([(7, vat), (10, vat)]) }
+  places = List.filled(5, Place.vat(30_000)) + line + line
+  var plant = Plant.new(places, joints.map(((a, b)) => Valve { a, b }), [], true)
+  for valve in 0..joints.size { plant.report_valve(valve, :shut) }
+
+  plant.take_out_of_service(outlet_to_a)
+  plant.request(transfer)
+  plant.request(Request { ..second_transfer, from: 2, to: 3 })
+  expect plant.route(1) == [0, 8, 9, 10, 1] and plant.is_waiting(2)
+  plant
+}
+
+test "a request waits for a clear route, though another is free" {
+  var plant = waiting_for_line_b()
+  expect finish(edit plant, 1) == :pumped and plant.route(2) == [2, 8, 9, 10, 3]
+}
+
+test "it gets the free one at once if that becomes clear, or if no route is clear any more" {
+  var plant = waiting_for_line_b()
+  if each(true, false) {
+    plant.put_back_in_service(outlet_to_a)
+  } else {
+    plant.take_out_of_service(outlet_to_b)
+  }
+
+  expect plant.route(2) == [2, 5, 6, 7, 3] and plant.route(1) == [0, 8, 9, 10, 1]
+  expect orders(edit plant) == "opening_measurement, opening_measurement"
 }
