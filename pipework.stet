@@ -165,7 +165,7 @@ export fn Plant.request(edit self, request: Request) fails Refusal {
   // **Entered.** No book changes.
   claim identical(@books, old @books)
 
-  // **Out of service.** The same valves are out, and no route is given through one.
+  // **Out of service.** The same valves are out, and each new route avoids them.
   claim @heeds_service(old self)
 
   if @has_number(request.transfer) { fail :number_in_use }
@@ -210,7 +210,7 @@ export fn Plant.request_stocktake(edit self, number: Int, vat: Int) fails Refusa
   // **Entered.** No book changes.
   claim identical(@books, old @books)
 
-  // **Out of service.** The same valves are out, and no route is given through one.
+  // **Out of service.** The same valves are out, and each new route avoids them.
   claim @heeds_service(old self)
 
   if @has_number(number) { fail :number_in_use }
@@ -281,7 +281,7 @@ export fn Plant.cancel(edit self, transfer: Int) -> Bool fails Refusal {
   // **Entered.** No book changes.
   claim identical(@books, old @books)
 
-  // **Out of service.** The same valves are out, and no route is given through one.
+  // **Out of service.** The same valves are out, and each new route avoids them.
   claim @heeds_service(old self)
 
   if @is_waiting(transfer) {
@@ -488,7 +488,7 @@ export fn Plant.next_order(edit self) -> Order? {
   // **Entered.** No book changes.
   claim identical(@books, old @books)
 
-  // **Out of service.** The same valves are out, and no route is given through one.
+  // **Out of service.** The same valves are out, and each new route avoids them.
   claim @heeds_service(old self)
 
   proof unfold Plant.next_order_of
@@ -578,7 +578,7 @@ export fn Plant.report_valve(edit self, valve: Int, position: Position) fails Re
     identical(@books, old @books)
   }
 
-  // **Out of service.** The same valves are out, and no route is given through one.
+  // **Out of service.** The same valves are out, and each new route avoids them.
   claim @heeds_service(old self)
 
   if not 0 <= valve < @states.size { fail :no_such_valve }
@@ -697,7 +697,7 @@ export fn Plant.report_measurement(
     last_entries_match(@books, record)
   }
 
-  // **Out of service.** The same valves are out, and no route is given through one.
+  // **Out of service.** The same valves are out, and each new route avoids them.
   claim @heeds_service(old self)
 
   at = @find(transfer) else fail :no_such_transfer
@@ -765,7 +765,7 @@ export fn Plant.report_stocktake(edit self, number: Int, liters: Int) fails Refu
   // **Rinsed.** What's in the pipes stays as it was.
   claim identical(@residues, old @residues)
 
-  // **Out of service.** The same valves are out, and no route is given through one.
+  // **Out of service.** The same valves are out, and each new route avoids them.
   claim @heeds_service(old self)
 
   at = @find(number) else fail :no_such_transfer
@@ -828,7 +828,7 @@ export fn Plant.report_ended(edit self, transfer: Int, job: Job) fails Refusal {
   // **Entered.** No book changes.
   claim identical(@books, old @books)
 
-  // **Out of service.** The same valves are out, and no route is given through one.
+  // **Out of service.** The same valves are out, and each new route avoids them.
   claim @heeds_service(old self)
 
   at = @find(transfer) else fail :no_such_transfer
@@ -857,7 +857,7 @@ export fn Plant.take_out_of_service(edit self, valve: Int) fails Refusal {
 // Lets routes go through a valve again, and gives one to each request that can now start.
 export fn Plant.put_back_in_service(edit self, valve: Int) fails Refusal {
   // **Out of service.** Any valve that exists can be put back, which changes nothing unless it was
-  // out. No route is given through one that's still out.
+  // out. Each new route avoids those that are still out.
   claim (fails :no_such_valve) == not 0 <= valve < @states.size
   claim if 0 <= valve < @states.size {
     succeeds and @has_set_service(old self, valve, is_out: false)
@@ -865,7 +865,7 @@ export fn Plant.put_back_in_service(edit self, valve: Int) fails Refusal {
 
   claim (0 <= valve < @states.size and (old @out_of_service).has(valve))
     or identical(self, old self)
-  claim @has_new_routes_in_service(old self)
+  claim @has_given_good_routes(old self)
 
   // **In turn.** No request overtakes an older one for either of its vats.
   claim queue.is_served_in_turn(old @waiting, @waiting)

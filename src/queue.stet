@@ -34,6 +34,19 @@ pub spec fn is_routed(layout: Layout, transfer: Transfer) -> Bool {
     and layout.capacity(transfer.request.to) == transfer.capacity
 }
 
+// Says that this line goes through no valve that's out of service, and that it's clear of them if
+// the request has any way that is.
+pub spec fn may_take(
+  layout: Layout,
+  out_of_service: Set<Size>,
+  request: Request,
+  places: [Size],
+  valves: [Size],
+) -> Bool {
+  are_in_service(valves, out_of_service)
+    and route.keeps_clear(layout, request.from, request.to, places, out_of_service)
+}
+
 pub spec fn are_apart(transfers: [Transfer]) -> Bool {
   every i, one in transfers {
     every j, other in transfers { i == j or one.route.is_apart_from(other.route) }

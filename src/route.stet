@@ -60,6 +60,29 @@ pub spec fn are_in_service(valves: [Size], out_of_service: Set<Size>) -> Bool {
   every id in valves { not out_of_service.has(id) }
 }
 
+// Says that no valve that's out of service touches the place, unless it's a vat.
+pub spec fn is_clear_at(layout: Layout, place: Int, out_of_service: Set<Size>) -> Bool {
+  layout.places.get(place) is some(:vat(_))
+    or every id, valve in layout.valves { not (out_of_service.has(id) and valve.touches(place)) }
+}
+
+spec fn are_clear(layout: Layout, places: [Size], out_of_service: Set<Size>) -> Bool {
+  every place in places { is_clear_at(layout, place, out_of_service) }
+}
+
+// Says that these places are clear, or else that no way between the two vats is, free or not.
+pub spec fn keeps_clear(
+  layout: Layout,
+  from: Int,
+  to: Int,
+  places: [Size],
+  out_of_service: Set<Size>,
+) -> Bool {
+  are_clear(layout, places, out_of_service) or every way: Way {
+    not (way.leads(layout, from, to) and are_clear(layout, way.places, out_of_service))
+  }
+}
+
 // Says that each way from one vat to the other has a valve that's out of service, or a place that
 // isn't free.
 pub spec fn is_blocked(

@@ -79,15 +79,17 @@ spec fn Plant.keeps_all(self, was: Plant) -> Bool {
     and every at, transfer in @active { transfer.follows(was.active[at]) }
 }
 
-// Says that the same valves are out of service, and that no route has been given through one.
+// Says that the same valves are out of service, and that each new route avoids them.
 spec fn Plant.heeds_service(self, was: Plant) -> Bool {
-  identical(@out_of_service, was.out_of_service) and @has_new_routes_in_service(was)
+  identical(@out_of_service, was.out_of_service) and @has_given_good_routes(was)
 }
 
-// Says that a route goes through a valve that's out of service only if its transfer had it already.
-spec fn Plant.has_new_routes_in_service(self, was: Plant) -> Bool {
+// Says that each route is one that its request may take now, unless its transfer had it already.
+spec fn Plant.has_given_good_routes(self, was: Plant) -> Bool {
   every transfer in @active {
-    (every id in transfer.route.valves { not @out_of_service.has(id) })
+    queue.may_take(
+      @layout, @out_of_service, transfer.request, transfer.route.places, transfer.route.valves,
+    )
       or any before in was.active {
         before.request == transfer.request and before.route == transfer.route
       }
