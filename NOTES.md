@@ -20,12 +20,13 @@ There are none.
 14. A valve that a job needs shut never waits for that job to stop before it's ordered shut.
 15. No vat is measured until all its own valves are confirmed shut.
 16. No pump, drain or rinse starts beside a valve that isn't confirmed shut, even one that's out of service.
+17. A request that has a clear route is never given any other. A route is clear if no valve that's out of service touches its pipes or its pump.
 
 ## Other rules
-- A request gets the free route with the fewest valves, among those through no valve that's out of service. A valve that bypasses the pumps, or joins two vats, is never on a route, and is kept shut as a side branch.
+- A request that has a clear route gets the free clear one with the fewest valves, and waits in its turn if none is free, even if the bad valve answers. Any other gets the free route with the fewest valves, among those through no valve that's out of service. A valve that bypasses the pumps, or joins two vats, is never on a route, and is kept shut as a side branch.
 - Each pipe is on the suction side or the delivery side, so a vat that's both filled and emptied has a valve to each.
 - Waiting requests are served oldest first. One that can't start may be overtaken, but never by a request for either of its vats.
-- A request whose every route goes through a valve that's out of service is accepted, and keeps its turn at both vats, even against a stocktake. When a valve is put back, requests that can now start get their routes at once.
+- A request whose every route goes through a valve that's out of service is accepted, and keeps its turn at both vats, even against a stocktake. When a valve is taken out or put back, requests that can now start get their routes at once.
 - A transfer that already has its route keeps it when one of its valves is taken out of service, and still orders that valve.
 - Taking a valve out or putting it back isn't a stray, changes no book, and doesn't repeat an order that the valve hasn't obeyed. A valve that strays while it's out is treated like any other.
 - If the opening measurement shows too little to send or too little room, no valve is opened. The record says which, and has that measurement as its closing one too.
@@ -38,7 +39,7 @@ There are none.
 - A drain, a rinse or a measurement that's disturbed by a valve is stopped, and done again once the valves are back in place. While any job is stopping, a valve that it needs open gets no order.
 - While a drain is due, the transfer has no job, and a side branch was last reported open or unknown, the whole route is ordered shut. Once it and the branches are all confirmed shut, the way to the receiving vat is opened again for the drain. If the branch shuts before that way has been ordered shut, the way stays open. So it does for a branch that's only silent.
 - Every change of liquid needs a rinse, unless the plant program lists that change as harmless.
-- The next liquid is that of a waiting transfer which would get one of the same pipes as soon as they're free, with the valves that are in service when the drain ends. A liquid that's requested later, or that gets those pipes because a valve is taken out or put back later, gets its rinse before its own opening measurement.
+- The next liquid is that of a waiting transfer which would get one of the same pipes as soon as they're free, by the same choice of route, with the valves that are in service when the drain ends. A liquid that's requested later, or that gets those pipes because a valve is taken out or put back later, gets its rinse before its own opening measurement.
 - A pipe needs a rinse for any liquid once a valve of it has left its place, or its rinse was broken off. A fault after the opening measurement makes that so for the whole route.
 - Only the last liquid to come through a pipe decides whether it needs a rinse. A liquid has come through when its record shows some sent and some received. If it was let in and didn't, any other liquid needs a rinse first.
 - A transfer that's canceled before its opening measurement has no record. After it, it's wound up and recorded. Once the pump has stopped, canceling doesn't change the transfer or its record.

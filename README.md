@@ -24,7 +24,7 @@ The header, dist/c/pipework.h, describes every type. Each function's name begins
 | `report_measurement` | Give the liters in both vats. The last measurement returns the transfer's record |
 | `report_ended` | Say that a pump has stopped, a drain or a rinse is done, or a job was broken off as ordered |
 | `is_waiting`, `route` | See whether a transfer has a route yet, and which places it holds |
-| `take_out_of_service` | Keep new routes from going through a valve. A transfer that has its route keeps it, so cancel one that's stuck and ask again |
+| `take_out_of_service` | Keep new routes from going through a valve, and from going beside it if they can. A transfer that has its route keeps it, so cancel one that's stuck and ask again. Requests that can now start get their routes at once |
 | `put_back_in_service` | Let routes use the valve again. Requests that can now start get their routes at once |
 | `is_out_of_service` | See whether a valve has been taken out. None has in a new plant |
 | `request_stocktake` | Ask for one vat to be measured, under a number from the same series. `cancel`, `is_waiting`, `route` and `report_ended` take that number too |
@@ -34,7 +34,7 @@ The header, dist/c/pipework.h, describes every type. Each function's name begins
 | `declare` | Say that liters went into a vat, or out of it, some other way |
 | `bring_forward` | Give a vat's balance after a restart |
 
-A route goes from a vat through suction pipes, one pump and delivery pipes to another vat. A transfer waits for a free one whose valves are in service, and then the orders are:
+A route goes from a vat through suction pipes, one pump and delivery pipes to another vat. It's *clear* if no valve that's out of service touches its pipes or its pump. A request that has any clear route waits for a clear one to be free. Any other waits for a free one whose own valves are in service. Then the orders are:
 
 1. Shut any valve on or beside the route that isn't known to be shut, and rinse the pipes if this liquid needs it.
 2. Take the opening measurement.
@@ -65,7 +65,8 @@ A stocktake is ordered as a task whose job is `stocktake`, with its vat as both 
 - A measurement above a vat's capacity is accepted, since a vat may really be overfull. So a mistyped one goes into the record, or lets the pump start.
 - A request keeps its turn only at its vats. One that needs two busy lines can be overtaken for as long as later requests keep coming.
 - A route doesn't avoid a valve that's stuck until the plant program takes it out of service.
-- No pump, drain or rinse starts beside a valve that isn't confirmed shut, even one that's out of service, or that another transfer has ordered shut again. There's no way to say that a valve is blanked off. An opening measurement waits for it too, and so does any measurement of a vat that it touches. So if a drain or a rinse is due, a silent or jammed side branch holds both vats until it's mended, even after a cancel. To keep routes off the pipe beside it, take that pipe's other valves out too.
+- No pump, drain or rinse starts beside a valve that isn't confirmed shut, even one that's out of service, or that another transfer has ordered shut again. There's no way to say that a valve is blanked off. An opening measurement waits for it too, and so does any measurement of a vat that it touches. So if a drain or a rinse is due, a silent or jammed side branch holds both vats until it's mended, even after a cancel.
+- A request with no clear route may be sent beside a valve that's out of service, and wait for it. No route avoids a bad valve of its own vats.
 - A request whose every route is out of service holds up later transfers and stocktakes at both its vats, until a valve is put back or it's canceled.
 - If a cancel has a valve ordered shut before it has begun to open, and it then opens late, that counts as a stray, and the record names it.
 - Entries are kept in memory until they're fetched, so a plant program that never fetches them grows by a few hundred bytes with each transfer.
@@ -92,8 +93,8 @@ The rules are:
 - **Shut off.** Away from the held routes, a valve that was last reported open or unknown is ordered shut before `next_order` runs out of orders. An order from before it last strayed, or from before a cancel beside it, doesn't count. No other valve there gets an order. A later transfer doesn't wait on such an order, or on one that a transfer left there when it ended. Such a valve on or beside a held route is ordered shut too, without waiting for a job to stop, unless its transfer is at a step that has it open. While a side branch was last reported open or unknown and the transfer has no job, every valve of the route is confirmed or ordered shut.
 - **First fault.** A record says `too_little` or `no_room` if the opening measurement showed too little to send, or too little room. Otherwise it names the first valve that strayed on or beside its route after that measurement, even if a cancel came earlier. If none did, it says `canceled` for a cancel before the pump had stopped. Otherwise it says `pumped`, even if the pump stopped early, so compare `sent` with the request.
 - **Rinsed.** The sending vat's valve is opened only if each pipe of the route is clean, or last held that liquid or one that it may follow. The pump starts only if no valve of those pipes has strayed since then. A liquid takes the place of the one before it only when its record shows some sent and some received. A valve that strays leaves its pipes needing a rinse, and only a rinse that runs to its end makes a pipe clean.
-- **In turn.** A request waits for a route only while each of its possible routes has a valve that's out of service, a place that a transfer holds, or a vat that an older request is waiting for. It's never overtaken at its own vats.
-- **Out of service.** No route is given through a valve that's out of service. A valve is out from when it's taken out until it's put back, and at no other time. Neither call changes a route that's held, a job, a valve's orders and reports, a pipe or a book, and repeating one changes nothing.
+- **In turn.** A request waits for a route only while each route that it may take, under the next rule, has a place that a transfer holds, or a vat that an older request is waiting for. It's never overtaken at its own vats.
+- **Out of service.** No route is given through a valve that's out of service, and a request that has a clear route, free or not, is never given any other. A valve is out from when it's taken out until it's put back, and at no other time. Neither call changes a route that's held, a job, a valve's orders and reports, a pipe or a book, and repeating one changes nothing.
 - **Adds up.** A vat's entries always add up to its balance, and it has none while that's unknown.
 - **Fetched once.** `next_entry` returns each entry exactly once, oldest first, and has none only when all have been fetched.
 - **Entered.** After a measurement that counts, each measured vat's balance is what was measured. That makes one entry for each, the sending vat's first, with the kind and change in the table above, and its own number. A measurement that's refused or thrown away makes none, and nor does any other call but a declaration or a balance brought forward.
@@ -113,7 +114,7 @@ The rules are:
 - They're about the Stet source, and for calls that return. The code that copies values to and from C isn't proved.
 
 ## What's only tested
-- That the route search ends, and that its route is the shortest of those that are free and in service. It's compared with a search of every path.
+- That the route search ends, and that its route is the shortest of the free ones that the request may take. It's compared with a search of every path.
 - That `next_order` runs out of orders, and that every transfer does end, if the plant obeys its orders, its valves are in service and requests stop coming. Until then, later requests may keep taking the pipes that one needs.
 - That a route which was shut for a leaking branch is all confirmed shut before it's opened for the drain, and that a route is left open for the drain if no branch is leaking.
 - That the route's other valves are open before the sending vat's, that a stray away from the routes is shut before the transfers get their orders, and that the oldest request gets a pipe that two want.
@@ -121,7 +122,7 @@ The rules are:
 - Which reason is given for a refused layout, cancel, report, declaration or balance brought forward, and for a stocktake of a place that isn't a vat.
 - The C callers. One runs 5,000 queued requests on 500 vats, in about a second, and fetches 200,001 entries in far less.
 
-Besides examples, a model of the plumbing runs overlapping transfers and stocktakes with slow, stray and jammed valves, valves that are taken out of service, and pumps that trip. It checks where liquid could go, which valves a new route has, which valves are shut away from the routes, when there's a drain, each record's outcome, and each entry against books that it keeps by hand.
+Besides examples, a model of the plumbing runs overlapping transfers and stocktakes with slow, stray and jammed valves, valves that are taken out of service, and pumps that trip. It checks where liquid could go, which valves a new route has, whether it's clear, which valves are shut away from the routes, when there's a drain, each record's outcome, and each entry against books that it keeps by hand.
 
 ## What's checked at run time
 A number that isn't one of an enum's constants is caught at run time, and aborts the process, as does running out of memory. To survive those, compile dist/c/pipework_rt.c too, and read about `pipework_TRY` in pipework_rt.h.

@@ -46,8 +46,8 @@ pub type Plant {
   claim every transfer in @active { queue.is_routed(@layout, transfer) }
   claim every transfer in @active { transfer.stage is not :over }
   claim queue.are_numbered_apart(@waiting, @active)
-  // **In turn.** A request waits only while each of its routes has a valve that's out of
-  // service, a place that a transfer holds, or a vat that an older request is waiting for.
+  // **In turn.** A request waits only while each route that it may take has a place that a
+  // transfer holds, or a vat that an older request is waiting for.
   claim queue.are_held_up(@layout, @out_of_service, @waiting, @active)
   // **Kept apart.** Two transfers never share a pipe, a pump or a vat.
   claim queue.are_apart(@active)
@@ -837,21 +837,41 @@ export fn Plant.report_ended(edit self, transfer: Int, job: Job) fails Refusal {
   @end_job(at)
 }
 
-// Keeps new routes from going through a valve. A transfer that already has a route through it keeps
-// that route. The valve still has to be confirmed shut for any work beside it.
+// Keeps new routes from going through a valve, and off the pipes and pumps that it touches if their
+// requests have another way. Held routes are kept, and a request that's left with no such way may
+// get a route at once. The valve still has to be confirmed shut for a pump, a drain or a rinse
+// beside it.
 export fn Plant.take_out_of_service(edit self, valve: Int) fails Refusal {
-  // **Out of service.** Any valve that exists can be taken out, and that changes nothing else.
+  // **Out of service.** Any valve that exists can be taken out, which changes nothing if it was out
+  // already. Each new route avoids those that are out.
   claim (fails :no_such_valve) == not 0 <= valve < @states.size
   claim if 0 <= valve < @states.size {
     succeeds and @has_set_service(old self, valve, is_out: true)
-  } else {
-    identical(self, old self)
   }
 
-  claim identical(self, Plant { ..old self, out_of_service: @out_of_service })
+  claim (0 <= valve < @states.size and not (old @out_of_service).has(valve))
+    or identical(self, old self)
+  claim @has_given_good_routes(old self)
+
+  // **In turn.** No request overtakes an older one for either of its vats.
+  claim queue.is_served_in_turn(old @waiting, @waiting)
+
+  // **Never lost.** No transfer is disturbed, whatever its number, though one that was waiting may
+  // be given a route.
+  claim every number: Int { @keeps_others(old self, number) }
+
+  // **Out of service.** Nothing else changes.
+  claim identical(self, Plant {
+    ..old self,
+    out_of_service: @out_of_service,
+    waiting: @waiting,
+    active: @active,
+  })
 
   if not 0 <= valve < @states.size { fail :no_such_valve }
-  @out_of_service.add(valve)
+  if @out_of_service.add(valve) {
+    queue.reallocate(@layout, @out_of_service, edit @waiting, edit @active)
+  }
 }
 
 // Lets routes go through a valve again, and gives one to each request that can now start.

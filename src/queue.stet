@@ -47,6 +47,11 @@ pub spec fn may_take(
     and route.keeps_clear(layout, request.from, request.to, places, out_of_service)
 }
 
+spec fn is_way_for(layout: Layout, out_of_service: Set<Size>, request: Request, way: Way) -> Bool {
+  way.leads(layout, request.from, request.to)
+    and may_take(layout, out_of_service, request, way.places, way.valves)
+}
+
 pub spec fn are_apart(transfers: [Transfer]) -> Bool {
   every i, one in transfers {
     every j, other in transfers { i == j or one.route.is_apart_from(other.route) }
@@ -64,8 +69,8 @@ pub spec fn are_numbered_apart(waiting: [Request], active: [Transfer]) -> Bool {
     }
 }
 
-// Says that each way for each waiting request has a valve that's out of service, a place that a
-// transfer holds, or a vat that an older request is waiting for.
+// Says that each way that a waiting request may take has a place that a transfer holds, or a vat
+// that an older request is waiting for.
 pub spec fn are_held_up(
   layout: Layout,
   out_of_service: Set<Size>,
@@ -74,8 +79,7 @@ pub spec fn are_held_up(
 ) -> Bool {
   every at, request in waiting {
     every way: Way {
-      if way.leads(layout, request.from, request.to)
-          and are_in_service(way.valves, out_of_service) {
+      if is_way_for(layout, out_of_service, request, way) {
         any place in way.places {
           is_held(active, place) or any older in 0..at { names(waiting[older], place) }
         }
@@ -128,7 +132,9 @@ pub fn reallocate(
       and ((old active).has(transfer)
         or (transfer.is_new()
           and (old waiting).has(transfer.request)
-          and are_in_service(transfer.route.valves, out_of_service)))
+          and may_take(
+            layout, out_of_service, transfer.request, transfer.route.places, transfer.route.valves,
+          )))
   }
 
   claim every request in waiting { (old waiting).has(request) }
@@ -231,8 +237,14 @@ fn find_route(
   is_free: [Bool],
 ) -> Route? {
   proved require is_free.size == layout.places.size, is_well_formed(layout, request)
-  claim if result is none {
-    route.is_blocked(layout, request.from, request.to, is_free, out_of_service)
+  claim if result is some(found) {
+    may_take(layout, out_of_service, request, found.places, found.valves)
+  } else {
+    every way: Way {
+      if is_way_for(layout, out_of_service, request, way) {
+        any place in way.places { is_free.get(place) == false }
+      }
+    }
   }
 
   if not request.is_stocktake() {
@@ -259,8 +271,7 @@ spec fn has_had_its_turn(
     }
   } else {
     every way: Way {
-      if way.leads(layout, request.from, request.to)
-          and are_in_service(way.valves, out_of_service) {
+      if is_way_for(layout, out_of_service, request, way) {
         any place in way.places { is_kept_from(waiting, at, is_free, starting, place) }
       }
     }
@@ -287,7 +298,9 @@ spec fn is_fresh(
 ) -> Bool {
   is_routed(layout, transfer)
     and transfer.is_new()
-    and are_in_service(transfer.route.valves, out_of_service)
+    and may_take(
+      layout, out_of_service, transfer.request, transfer.route.places, transfer.route.valves,
+    )
     and every place in transfer.route.places { is_free.get(place) == true }
 }
 

@@ -45,7 +45,7 @@ spec fn is_pumped_at(layout: Layout, places: [Size], pump_at: Int) -> Bool {
 }
 
 // Any line of places and valves that might be a route, whether or not the search would find it.
-pub spec data Way { places: List<Size>, valves: List<Size>, pump_at: Int }
+pub data Way { places: List<Size>, valves: List<Size>, pump_at: Int }
 
 // The only way from a vat to itself is a stocktake's, which is just that vat.
 pub spec fn Way.leads(self, layout: Layout, from: Int, to: Int) -> Bool {
@@ -61,7 +61,7 @@ pub spec fn are_in_service(valves: [Size], out_of_service: Set<Size>) -> Bool {
 }
 
 // Says that no valve that's out of service touches the place, unless it's a vat.
-pub spec fn is_clear_at(layout: Layout, place: Int, out_of_service: Set<Size>) -> Bool {
+spec fn is_clear_at(layout: Layout, place: Int, out_of_service: Set<Size>) -> Bool {
   layout.places.get(place) is some(:vat(_))
     or every id, valve in layout.valves { not (out_of_service.has(id) and valve.touches(place)) }
 }
@@ -85,7 +85,7 @@ pub spec fn keeps_clear(
 
 // Says that each way from one vat to the other has a valve that's out of service, or a place that
 // isn't free.
-pub spec fn is_blocked(
+spec fn is_blocked(
   layout: Layout,
   from: Int,
   to: Int,
@@ -162,8 +162,8 @@ table can_flow(from: Place, to: Place) -> Bool {
   _              | _                         => false
 }
 
-// Returns the route with the fewest valves that uses only free places and valves that are in
-// service, or none if there isn't one.
+// Returns the free route with the fewest valves, of those whose valves are in service. If any route
+// between the vats is clear, even a busy one, then only a clear one will do.
 pub fn find(
   layout: Layout,
   from: Size,
@@ -180,13 +180,67 @@ pub fn find(
       and route.places.first() == from
       and route.places.last() == to
       and are_in_service(route.valves, out_of_service)
+      and keeps_clear(layout, from, to, route.places, out_of_service)
       and every place in route.places { is_free[place] }
   }
 
   claim if result is none {
-    is_blocked(layout, from, to, is_free, out_of_service)
+    every way: Way {
+      if way.leads(layout, from, to)
+          and are_in_service(way.valves, out_of_service)
+          and keeps_clear(layout, from, to, way.places, out_of_service) {
+        any place in way.places { is_free.get(place) == false }
+      }
+    }
   } else {
     any way: Way { way.leads(layout, from, to) }
+  }
+
+  var way = try shortest_way(layout, from, to, is_free, out_of_service)
+  is_clear = clear_places(layout, out_of_service)
+  if not way.places.all(place => is_clear[place])
+      and shortest_way(layout, from, to, is_clear, Set()) is not none {
+    is_usable = List.filled_by(is_free.size, place => is_free[place] and is_clear[place])
+    way = try shortest_way(layout, from, to, is_usable, out_of_service)
+  }
+
+  Way { places, valves, pump_at } = take way
+  branches = branches_of(layout, places, valves)
+  vat_branches =
+    branches.filter(id => layout.valves[id].touches(from) or layout.valves[id].touches(to))
+  pump = places[pump_at]
+  Route { places, valves, branches, vat_branches, pump }
+}
+
+// Returns a flag for each place, which is set unless it's a pipe or a pump with a valve that's out
+// of service.
+fn clear_places(layout: Layout, out_of_service: Set<Size>) -> List<Bool> {
+  claim result.size == layout.places.size
+  claim every place, flag in result { flag == is_clear_at(layout, place, out_of_service) }
+
+  List.filled_by(layout.places.size, place => {
+    layout.places[place] is :vat(_) or not layout.valves_at[place].any(id => out_of_service.has(id))
+  })
+}
+
+// Returns the way with the fewest valves that uses only free places and valves that are in service,
+// or none if there isn't one.
+fn shortest_way(
+  layout: Layout,
+  from: Size,
+  to: Size,
+  is_free: [Bool],
+  out_of_service: Set<Size>,
+) -> Way? {
+  require is_free.size == layout.places.size
+  require from < layout.places.size, to < layout.places.size
+  require layout.places[from] is :vat(_), layout.places[to] is :vat(_), from != to
+  claim if result is some(way) {
+    way.leads(layout, from, to)
+      and are_in_service(way.valves, out_of_service)
+      and every place in way.places { is_free[place] }
+  } else {
+    is_blocked(layout, from, to, is_free, out_of_service)
   }
 
   if not is_free[from] or not is_free[to] { return none }
@@ -199,23 +253,21 @@ pub fn find(
     return none
   }
 
-  var places: List<Size> = [from], valves = List<Size>(), pump: Size? = none, place = from
-  spec var pump_at = 0
+  var places: List<Size> = [from], valves = List<Size>(), pump_at = 0, place = from
   while place != to {
     invariant is_line(layout, places, valves) and places[0] == from and places[valves.size] == place
     invariant every passed in places { is_free[passed] }
     invariant are_in_service(valves, out_of_service)
     invariant place == to or exits[place] is not none
-    invariant if pump is some(id) {
+    invariant if pump_at != 0 {
       2 <= pump_at < places.size
-        and places[pump_at] == id
-        and layout.places[id] is :pump
+        and layout.places[places[pump_at]] is :pump
         and (place != to or pump_at < places.size - 2)
     }
 
     invariant every at in 1..places.size {
       kind = layout.places[places[at]]
-      if pump is none or at < pump_at {
+      if pump_at == 0 or at < pump_at {
         kind is :suction_pipe
       } else if at > pump_at {
         kind is :delivery_pipe or (at == valves.size and place == to)
@@ -226,17 +278,10 @@ pub fn find(
     place = layout.valves[valve].other_end(place)
     valves.push(valve)
     places.push(place)
-    if layout.places[place] is :pump {
-      pump = place
-      spec pump_at = valves.size
-    }
+    if layout.places[place] is :pump { pump_at = valves.size }
   }
 
-  prove Way { places, valves, pump_at }.leads(layout, from, to)
-  branches = branches_of(layout, places, valves)
-  vat_branches =
-    branches.filter(id => layout.valves[id].touches(from) or layout.valves[id].touches(to))
-  Route { places, valves, branches, vat_branches, pump }
+  Way { places, valves, pump_at }
 }
 
 // Returns the route that's just this vat, so that each of its valves is a branch.

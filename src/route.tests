@@ -135,11 +135,19 @@ test "a route is found whenever there is one, and none is shorter" (seed: u32) {
   layout = layout_of(places, joints)
   is_free = List.filled_by(10, _ => rng.below(10) > 0)
 
-  // To the model, a valve that's out of service just isn't there.
-  percent_out = each(0, 20)
+  // To the model, a valve that's out of service just isn't there. Nor is any valve of the pipes and
+  // pumps that it touches, so long as that leaves some path.
+  percent_out = each(0, 5, 20)
   var out_of_service = Set<Size>(), left = List<(Int, Int)>()
   for id, joint in joints {
     if rng.below(100) < percent_out { out_of_service.add(id) } else { left.push(joint) }
+  }
+
+  bad_ends = out_of_service.keys().flat_map(id => [joints[id].0, joints[id].1])
+  spoiled = bad_ends.filter(place => places[place] is not :vat(_))
+  clear = left.filter(((a, b)) => not spoiled.has(a) and not spoiled.has(b))
+  if fewest_places(layout_of(places, clear), [0], 9, List.filled(10, true)) is not none {
+    left = clear
   }
 
   found = find(layout, 0, 9, is_free, out_of_service)

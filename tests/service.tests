@@ -126,7 +126,7 @@ test "taking out a vat's valve and putting it back isn't a stray" {
 
 test "a side branch that's out of service still has to be confirmed shut before the pump starts" {
   var plant = two_line_plant()
-  plant.take_out_of_service(9)
+  for valve in [9, 6] { plant.take_out_of_service(valve) }
   plant.request(transfer)
   measure_opening(edit plant)
   expect orders(edit plant, silent: [9]) == "shut 4, shut 8, shut 9"
@@ -144,8 +144,7 @@ test "a valve that's out of service and stuck open is ordered shut, and its vat 
   plant.request_stocktake(7, 2)
   expect orders(edit plant, jammed: [9]) == "shut 9"
 
-  // The other line can be used, once routes are kept off the pipe beside that valve.
-  plant.take_out_of_service(1)
+  // The other line can still be used.
   plant.request(transfer)
   finish_on_long_route(edit plant)
 }

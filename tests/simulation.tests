@@ -145,13 +145,30 @@ fn World.is_by_a_route(self, valve: Int) -> Bool {
   @trips.any((number, _) => @is_beside(valve, @route(number)))
 }
 
-// A route is given through no valve that's out of service, and is then kept.
+fn World.is_clear(self, place: Int) -> Bool {
+  place < vat_count or not @out_of_service.any(valve => @is_beside(valve, [place]))
+}
+
+// Whether the vats are joined by clear places, busy or not. Each ring's pipes are all joined to
+// each other.
+fn World.has_clear_route(self, from: Int, to: Int) -> Bool {
+  @is_clear(6 + from % 3)
+    and @is_clear(12 + to / 2)
+    and [9, 10, 11].any(pump => [pump - 3, pump, pump + 3].all(place => @is_clear(place)))
+}
+
+// A route is given through no valve that's out of service, is clear of them if any is, and is then
+// kept.
 fn World.check_routes(edit self) {
   for number in @trips.keys() {
     places = @route(number)
     if places.is_empty() or places == @trips[number].route { continue }
     expect @trips[number].route.is_empty()
     expect not @out_of_service.any(valve => @is_on(valve, places))
+    if @has_clear_route(places[0], places[places.size - 1]) {
+      expect places.all(place => @is_clear(place))
+    }
+
     @trips[number].route = places
   }
 }

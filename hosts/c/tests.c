@@ -139,9 +139,11 @@ static void test_a_side_branch_holds_up_the_pump_and_then_stops_it(void) {
 }
 
 // This is far larger than any distillery, with all of its requests made at once.
-static void test_a_large_plant_accounts_for_every_liter(void) {
+static void test_a_large_plant_accounts_for_every_liter(bool has_bad_valve) {
   enum { VATS = 500, LINES = 50, REQUESTS = 5000 };
+  enum { BAD_VALVE = 1098 };  // It leads to the middle line's pump.
   pipework_Plant plant = make_plant(VATS, LINES);
+  if (has_bad_valve) EXPECT_OK(pipework_Plant_take_out_of_service(&plant, BAD_VALVE));
   int64_t liters[VATS];
   for (int vat = 0; vat < VATS; vat++) liters[vat] = CAPACITY / 2;
   for (int n = 0; n < REQUESTS; n++) {
@@ -278,7 +280,8 @@ static void test_a_large_plant_waits_until_its_valves_are_put_back(void) {
 int main(void) {
   test_bad_input_is_refused();
   test_a_side_branch_holds_up_the_pump_and_then_stops_it();
-  test_a_large_plant_accounts_for_every_liter();
+  test_a_large_plant_accounts_for_every_liter(false);
+  test_a_large_plant_accounts_for_every_liter(true);
   test_every_stray_of_a_large_plant_is_ordered_shut_once();
   test_many_entries_wait_and_come_in_order();
   test_every_vat_of_a_large_plant_has_its_stock_taken_at_once();
