@@ -259,6 +259,12 @@ test "a transfer that's canceled before it's measured frees its route, once its 
   expect plant.obey() == "opening_measurement 3"
 }
 
+test "a cancel makes an order to stop the pump, with no report in between" {
+  var plant = both_pumping()
+  expect plant.next_order() is none and plant.cancel(1)
+  expect plant.next_order() is some(:stop(Task { transfer: 1, job: :pump, .. }))
+}
+
 test "a transfer that's canceled while pumping is drained and recorded" {
   var plant = both_pumping()
   expect plant.cancel(1) and plant.obey() == "stop pump 1"

@@ -8,6 +8,18 @@ stet release pipework.stet --lib c -o dist/c
 grep -q 'Only the plant program can say where a valve is' dist/c/pipework.h
 if grep -A 1 -e 'and not proved' -e 'claims are weak' dist/c/pipework.h; then exit 1; fi
 
+# README.md and the header each say after which calls to fetch orders.
+in_readme=$(grep '^| `next_order` |' README.md)
+in_header=$(sed -n '/^\/\/ Returns the next thing for the plant to do/,/^\/\/$/p' dist/c/pipework.h)
+for call in cancel; do
+  for instructions in "$in_readme" "$in_header"; do
+    if ! echo "$instructions" | grep -qw "$call"; then
+      echo "This doesn't say to fetch orders after $call: $instructions"
+      exit 1
+    fi
+  done
+done
+
 compile() {
   cc -O2 -Wall -Wextra -Werror -iquote dist/c "hosts/c/$1.c" dist/c/libpipework.a -pthread -o "dist/$1"
 }
