@@ -8,10 +8,17 @@ stet release pipework.stet --lib c -o dist/c
 grep -q 'Only the plant program can say where a valve is' dist/c/pipework.h
 if grep -A 1 -e 'and not proved' -e 'claims are weak' dist/c/pipework.h; then exit 1; fi
 
-# README.md and the header each say after which calls to fetch orders.
+# README.md and the header each say after which calls to fetch orders. That has to be every call
+# that may change the plant, unless it's proved to change only the books.
+calls=$(awk '
+  /^\/\/ - `@differs_only_in_books/ { is_only_books = 1 }
+  /^static inline .*;$/ {
+    if (!is_only_books) print
+    is_only_books = 0
+  }' dist/c/pipework.h | sed -n 's/.* pipework_Plant_\(.*\)(pipework_Plant \*self.*/\1/p' | grep -vx next_order)
 in_readme=$(grep '^| `next_order` |' README.md)
 in_header=$(sed -n '/^\/\/ Returns the next thing for the plant to do/,/^\/\/$/p' dist/c/pipework.h)
-for call in cancel; do
+for call in $calls; do
   for instructions in "$in_readme" "$in_header"; do
     if ! echo "$instructions" | grep -qw "$call"; then
       echo "This doesn't say to fetch orders after $call: $instructions"
