@@ -18,8 +18,8 @@ The header, dist/c/pipework.h, describes every type. Each function's name begins
 | Call | To |
 |-|-|
 | `new` | Describe the vats, pipes, pumps and valves, and the changes of liquid that need no rinse |
-| `request`, `cancel` | Ask for a transfer, under a number of your own, or call it off. A cancel also retries the orders that its valves haven't obeyed |
-| `next_order` | Get one order. After any call that reports, asks for or puts back something, call it until there are none, and carry out each at once |
+| `request`, `cancel` | Ask for a transfer, under a number of your own, or call it off. A cancel stops a pump only through `next_order`. It also retries the orders that its valves haven't obeyed |
+| `next_order` | Get one order. After each `request`, `request_stocktake`, `cancel`, `report_valve`, `report_measurement`, `report_stocktake`, `report_ended`, `take_out_of_service` or `put_back_in_service`, call it until there are none, and carry out each at once |
 | `report_valve` | Say where a valve is: on every change, and in answer to every order for it, even if it didn't have to move |
 | `report_measurement` | Give the liters in both vats. The last measurement returns the transfer's record |
 | `report_ended` | Say that a pump has stopped, a drain or a rinse is done, or a job was broken off as ordered |

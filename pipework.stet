@@ -1,5 +1,6 @@
 // Sets valve routes between a distillery's vats, for a plant program in C. That program reports
-// what happens, and after each report calls next_order until there's nothing more to do.
+// what happens, and after each report, request, cancel or change in a valve's service, calls
+// next_order until there's nothing more to do.
 
 // A panic would end the plant program, perhaps with a pump running.
 must not panic
@@ -223,7 +224,7 @@ export fn Plant.request_stocktake(edit self, number: Int, vat: Int) fails Refusa
 // Calls a transfer off. It returns true if the opening measurement has been taken, in which case
 // the transfer is wound up in the usual way, and still ends with a record. Any valve on or beside
 // its route that hasn't obeyed its last order is ordered again, when a transfer needs it or if
-// it's left open.
+// it's left open. Call next_order afterward, since the order to stop a pump comes only from that.
 export fn Plant.cancel(edit self, transfer: Int) -> Bool fails Refusal {
   spec was = (old self).under_way(transfer)
 
@@ -301,8 +302,10 @@ export fn Plant.cancel(edit self, transfer: Int) -> Bool fails Refusal {
   is_on_the_books
 }
 
-// Returns the next thing for the plant to do, or none until there's another report. An order is
-// worked out from the reports so far, so carry it out at once, and don't queue it.
+// Returns the next thing for the plant to do, if any. Call it until there's none after each
+// request, request_stocktake, cancel, report_valve, report_measurement, report_stocktake,
+// report_ended, take_out_of_service or put_back_in_service, since any of those can make an order.
+// An order is worked out from the calls so far, so carry it out at once, and don't queue it.
 export fn Plant.next_order(edit self) -> Order? {
   // **Interlock.** A pump starts only after its whole route is confirmed open, and every side
   // branch confirmed shut.
