@@ -36,7 +36,7 @@ There are none.
 - If a valve leaves its place before the pump has stopped, and after the opening measurement, the pumping is given up. The route is drained if the sending vat's valve had been ordered open, and the transfer ends with a record that names the valve.
 - If the sending vat's valve strays while the route is being proved, it's shut, the rest of the route is confirmed open and the branches shut, and the drain comes before any rinse. The pump never starts. If a cancel or another stray had already broken the proving off, there's no drain.
 - A second outlet of the sending vat is a side branch. If it strays while the route is being proved, the record names it and states the loss, but there's no drain.
-- A drain, a rinse or a measurement that's disturbed by a valve is stopped, and done again once the valves are back in place. While any job is stopping, a valve that it needs open gets no order.
+- A drain, a rinse or a measurement that's disturbed by a valve is stopped, and done again once the valves that it needs are back in place. While any job is stopping, a valve that it needs open gets no order.
 - While a drain is due, the transfer has no job, and a side branch was last reported open or unknown, the whole route is ordered shut. Once it and the branches are all confirmed shut, the way to the receiving vat is opened again for the drain. If the branch shuts before that way has been ordered shut, the way stays open. So it does for a branch that's only silent.
 - Every change of liquid needs a rinse, unless the plant program lists that change as harmless.
 - The next liquid is that of a waiting transfer which would get one of the same pipes as soon as they're free, by the same choice of route, with the valves that are in service when the drain ends. A liquid that's requested later, or that gets those pipes because a valve is taken out or put back later, gets its rinse before its own opening measurement.
@@ -45,7 +45,7 @@ There are none.
 - A transfer that's canceled before its opening measurement has no record. After it, it's wound up and recorded. Once the pump has stopped, canceling doesn't change the transfer or its record.
 - A record names the first valve that strayed, even if a cancel came earlier, so `canceled` means that none did.
 - Nothing times out. A transfer waits for a valve that doesn't answer until it's canceled. If that valve is on the route, belongs to either vat, or is beside a drain or a rinse that's due, a measured transfer keeps its route until the valve is mended.
-- Any other side branch is ordered shut before the closing measurement, which doesn't wait for its answer. If it strays, it still stops that measurement, and can be named in the record.
+- A side branch that touches neither vat is ordered shut before the closing measurement, which doesn't wait for its answer. If it strays, it still stops that measurement, and can be named in the record.
 - A valve that's on or beside no held route is ordered shut if it was last reported open or unknown, even if that was its first report, or a transfer left it so with no order standing. That order comes after any stop, and before the transfers' other orders. A transfer that later gets a route beside it doesn't wait on that order, or on one from a transfer that has ended, and gives its own unless the valve has shut. But a transfer that ends leaves its order to any other transfer or stocktake that's beside the valve, and it stands until that one ends too.
 - Otherwise, an order that a valve hasn't obeyed is given again only if the valve strays, or a transfer beside it is canceled. So once a jammed valve is mended, cancel the transfer that's waiting for it, even if it was canceled already.
 - Transfers and stocktakes share one series of numbers. A number can be used again once its transfer or stocktake is over.

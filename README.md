@@ -40,7 +40,7 @@ A route goes from a vat through suction pipes, one pump and delivery pipes to an
 2. Take the opening measurement.
 3. Shut each side branch, even if it seems to be shut. Once they're confirmed, open the route, with the sending vat's valve last.
 4. Pump. The plant program stops the pump at the requested amount.
-5. Shut the sending vat's valve, and drain the pipes into the receiving vat.
+5. Shut the sending vat's valve, and drain the pipes into the receiving vat. While a side branch is open or unknown, the whole route is shut, and the drain waits.
 6. Shut the route, and rinse it if the next liquid needs that.
 7. Take the closing measurement, which waits for no side branch but those of the two vats. A positive `difference` in the record is a shortfall.
 
@@ -65,10 +65,10 @@ A stocktake is ordered as a task whose job is `stocktake`, with its vat as both 
 - A measurement above a vat's capacity is accepted, since a vat may really be overfull. So a mistyped one goes into the record, or lets the pump start.
 - A request keeps its turn only at its vats. One that needs two busy lines can be overtaken for as long as later requests keep coming.
 - A route doesn't avoid a valve that's stuck until the plant program takes it out of service.
-- No pump, drain or rinse starts beside a valve that isn't confirmed shut, even one that's out of service, or that another transfer has ordered shut again. There's no way to say that a valve is blanked off. An opening measurement waits for it too, and so does any measurement of a vat that it touches. So if a drain or a rinse is due, a silent or jammed side branch holds both vats until it's mended, even after a cancel.
+- No pump, drain or rinse starts beside a valve that isn't confirmed shut, even one that's out of service, or that another transfer has ordered shut again. There's no way to say that a valve is blanked off. An opening measurement waits for it too, and so does any measurement of a vat that it touches. If a drain or a rinse is due, a silent or jammed side branch holds both vats until it's mended, even after a cancel.
 - A request with no clear route may be sent beside a valve that's out of service, and wait for it. No route avoids a bad valve of its own vats.
 - A request whose every route is out of service holds up later transfers and stocktakes at both its vats, until a valve is put back or it's canceled.
-- If a cancel has a valve ordered shut before it has begun to open, and it then opens late, that counts as a stray, and the record names it.
+- If a cancel has a valve ordered shut before it has begun to open, and it then opens late, that counts as a stray, and the record names it. If it was ordered shut for another valve's stray, the record names that one, but a vat's book may suspect the late one.
 - Entries are kept in memory until they're fetched, so a plant program that never fetches them grows by a few hundred bytes with each transfer.
 
 ## What's proved
@@ -90,7 +90,7 @@ The rules are:
 - **As requested.** A pump is ordered to move the liters that were requested, only if the opening measurement showed that much to send and room for it. It's never started after a cancel, or if a valve on or beside its route has strayed since that measurement.
 - **In order.** A transfer never goes back a stage. Once its sending vat's valve has been ordered open, a drain has to run to its end before the closing measurement. The same holds if that valve strays after the opening measurement, before anything else has gone wrong and before it's ordered open.
 - **Watched.** If a valve on or beside a job's route is reported out of place, the job is marked to be stopped, and stops come before any other order. No valve there is ordered out of place while the job is meant to be running, and one that it needs open isn't ordered shut until it has stopped.
-- **Shut off.** Away from the held routes, a valve that was last reported open or unknown is ordered shut before `next_order` runs out of orders. An order from before it last strayed, or from before a cancel beside it, doesn't count. No other valve there gets an order. A later transfer doesn't wait on such an order, or on one that a transfer left there when it ended. Such a valve on or beside a held route is ordered shut too, without waiting for a job to stop, unless its transfer is at a step that has it open. While a side branch was last reported open or unknown and the transfer has no job, every valve of the route is confirmed or ordered shut.
+- **Shut off.** Away from the held routes, a valve that was last reported open or unknown is ordered shut before `next_order` runs out of orders. An order from before it last strayed, or from before a cancel beside it, doesn't count. No other valve there gets an order. A later transfer doesn't wait on such an order, or on one that a transfer left there when it ended. On or beside a held route, a valve that was last reported open or unknown is ordered shut too, without waiting for a job to stop, unless it's one that the transfer opens at that step. While a side branch was last reported open or unknown and the transfer has no job, every valve of the route is confirmed or ordered shut.
 - **First fault.** A record says `too_little` or `no_room` if the opening measurement showed too little to send, or too little room. Otherwise it names the first valve that strayed on or beside its route after that measurement, even if a cancel came earlier. If none did, it says `canceled` for a cancel before the pump had stopped. Otherwise it says `pumped`, even if the pump stopped early, so compare `sent` with the request.
 - **Rinsed.** The sending vat's valve is opened only if each pipe of the route is clean, or last held that liquid or one that it may follow. The pump starts only if no valve of those pipes has strayed since then. A liquid takes the place of the one before it only when its record shows some sent and some received. A valve that strays leaves its pipes needing a rinse, and only a rinse that runs to its end makes a pipe clean.
 - **In turn.** A request waits for a route only while each route that it may take, under the next rule, has a place that a transfer holds, or a vat that an older request is waiting for. It's never overtaken at its own vats.
@@ -101,7 +101,7 @@ The rules are:
 - **Suspected.** A book shows the first of its vat's valves to stray since the vat was last measured. The next measurement's entry names it and clears it, and no other entry does either.
 - **Declared.** A declaration is accepted just when it isn't 0, and keeps a known balance from 0 to `max_liters`. A balance in that range is brought forward just when the book has none. Both need a vat that nothing holds. Each makes one entry, and changes nothing but that vat's book.
 - **Stocktakes.** A stocktake holds its vat alone, and shares it with nothing. It counts only if every valve of that vat was confirmed shut when it was ordered, and none was ordered open or reported anything but shut before the answer. Once it has begun, only a cancel or a stray of one of those valves stops it. It opens no valve, has no other job and gives no record.
-- **Acted on.** Good layouts, requests, cancels and reports are accepted and take effect. Bad ones are refused, and change nothing. When `next_order` has no order, each transfer with a route is waiting for a job to end, or for a valve on or beside its route to obey an order. Before a closing measurement, that's a valve of the route or of one of its vats. It's never an order from before the valve strayed, or from before a cancel beside it.
+- **Acted on.** Good layouts, requests, cancels and reports are accepted and take effect. Bad ones are refused, and change nothing. When `next_order` has no order, each transfer with a route is waiting for a job to end, or for a valve on or beside its route to obey an order. When only its closing measurement is left, that's a valve of the route or of one of its vats. It's never an order from before the valve strayed, or from before a cancel beside it.
 - The library has no overflow, bad index or other panic.
 
 ### Where the proofs stop

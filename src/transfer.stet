@@ -328,6 +328,7 @@ pub fn Transfer.give_up_orders(self, transfers: [Transfer], edit states: [ValveS
       if is_left { state.is_disowned_from(before) } else { identical(state, before) }
     }
 
+    // Few valves have an order outstanding, so this spares most of them the search.
     if states[valve].is_outstanding() and not @shares(valve, transfers) { states[valve].disown() }
   }
 }

@@ -18,7 +18,7 @@ test "a vat's valve that opens during a rinse is ordered shut while the rinse is
   expect orders(edit plant) == "rinse"
 }
 
-test "so is one that opens during a drain" {
+test "a vat's valve that opens during a drain is ordered shut while the drain is stopping" {
   var plant = two_line_plant()
   pump_on_short_route(edit plant)
   plant.report_ended(1, :pump)
@@ -29,7 +29,7 @@ test "so is one that opens during a drain" {
   expect orders(edit plant) == "drain"
 }
 
-test "so is any valve of the route that isn't shut during a measurement" {
+test "any valve of the route that strays during a measurement is ordered shut while that's stopping" {
   var plant = two_line_plant()
   job = each(Job.opening_measurement, Job.closing_measurement)
   if job is :opening_measurement {
