@@ -1,26 +1,16 @@
 # Notes
 
-## Open questions
-There are none.
-
 ## Rules that must always hold
-1. A pump starts only after its whole route is confirmed open and every side branch is confirmed shut.
-2. Two transfers never share a pipe, a pump or a vat.
+1. No pump, drain or rinse starts until every side branch is confirmed shut, even one that's out of service. A pump also needs its whole route confirmed open.
+2. No two transfers or stocktakes ever share a pipe, a pump or a vat.
 3. Each record's amount sent equals the amount received plus the stated difference, in whole liters.
-4. No spirit moves off the books: both vats are measured, with all their valves shut, before and after a transfer.
-5. If a valve moves when it shouldn't, the work beside it is stopped.
-6. No liquid goes through a pipe that needs a rinse first, except that after a fault, what's in the pipes is drained into the receiving vat and measured.
-7. When there's no order to give, no valve away from the held routes is reported open or unknown without having been ordered shut since it strayed.
-8. A record names a valve exactly when one strayed on or beside its route after its opening measurement.
+4. No spirit moves off the books: both vats are measured before and after a transfer. No vat is measured, for a transfer or a stocktake, until all its own valves are confirmed shut, and the answer counts only if none was ordered open or reported anything but shut meanwhile.
+5. A vat's entries always add up to its balance, and each is fetched exactly once. After a measurement that counts, that balance is what was measured.
+6. If a valve strays, the work beside it is stopped, and a valve that a job needs shut is ordered shut without waiting for that. When there's no order to give, no valve away from the held routes is reported open or unknown without having been ordered shut since it strayed.
+7. A record names a valve exactly when one strayed on or beside its route after its opening measurement.
+8. No liquid goes through a pipe that needs a rinse first, except that after a fault, what's in the pipes is drained into the receiving vat and measured.
 9. If the sending vat's valve is ordered open, or its straying is what breaks off the proving, a drain runs to its end before the closing measurement.
-10. A vat's entries always add up to its balance, and each is fetched exactly once.
-11. After any measurement that counts, each measured vat's balance is what was measured.
-12. A stocktake never shares its vat, and counts only if all that vat's valves were confirmed shut when it was ordered, and none was ordered open or reported anything but shut before the answer.
-13. No route is given through a valve that's out of service.
-14. A valve that a job needs shut never waits for that job to stop before it's ordered shut.
-15. No vat is measured until all its own valves are confirmed shut.
-16. No pump, drain or rinse starts beside a valve that isn't confirmed shut, even one that's out of service.
-17. A request that has a clear route is never given any other. A route is clear if no valve that's out of service touches its pipes or its pump.
+10. No route is given through a valve that's out of service, and a request that has a clear route is never given any other. A route is clear if no such valve touches its pipes or its pump.
 
 ## Other rules
 - A request that has a clear route gets the free clear one with the fewest valves, and waits in its turn if none is free, even if the bad valve answers. Any other gets the free route with the fewest valves, among those through no valve that's out of service. A valve that bypasses the pumps, or joins two vats, is never on a route, and is kept shut as a side branch.
