@@ -1,5 +1,6 @@
 import ./src/order { Task }
 import ./src/record { Outcome }
+import ./tests/helpers { jobs, obey }
 
 // Vats 0 and 1 share pump 6, vat 2 has pump 9, and both pumps can fill vats 3 and 4.
 const places: List<Place> = [
@@ -38,63 +39,36 @@ fn still_house(are_pipes_clean: Bool = true) -> Plant {
   plant
 }
 
-fn trip(transfer: Int, from: Int, to: Int, liquid: Int = 0) -> Request {
-  Request { transfer, from, to, liquid, liters: 400 }
+fn trip(number: Int, from: Int, to: Int, liquid: Int = 0) -> Request {
+  Request { transfer: number, from, to, liquid, liters: 400 }
 }
 
 const before = Measurement { from: 900, to: 100 }
 const after = Measurement { from: 500, to: 497 }
 
-// Reports each valve in place as soon as it's ordered, and returns the other orders in words.
-fn Plant.obey(edit self) -> Text {
-  var words = List<Text>()
-  while @next_order() is some(order) {
-    match order {
-      :shut_valve(valve) => @report_valve(valve, :shut)
-      :open_valve(valve) => @report_valve(valve, :open)
-      :start(task) => words.push("{task.job.name} {task.transfer}")
-      :stop(task) => words.push("stop {task.job.name} {task.transfer}")
-    }
-  }
-
-  words.join(", ")
-}
-
-// Reports each valve in place as soon as it's ordered, until a job is started.
-fn Plant.next_start(edit self) -> Task? {
-  loop {
-    match try @next_order() {
-      :shut_valve(valve) => @report_valve(valve, :shut)
-      :open_valve(valve) => @report_valve(valve, :open)
-      :start(task) => return task
-      :stop(_) => panic("a job was stopped")
-    }
-  }
-}
-
-// Answers these jobs in turn, and returns the orders that follow the last of them.
-fn Plant.answer(edit self, transfer: Int, jobs: [Job]) -> Text {
-  var orders = @obey()
-  for job in jobs {
+// Answers each of these jobs in turn, and returns the jobs that are ordered after the last of them.
+fn answer(edit plant: Plant, number: Int, due: [Job]) -> Text {
+  var ordered = jobs(edit plant)
+  for job in due {
     match job {
-      :opening_measurement => _ = @report_measurement(transfer, job, before)
-      :closing_measurement => _ = @report_measurement(transfer, job, after)
-      else => @report_ended(transfer, job)
+      :opening_measurement => _ = plant.report_measurement(number, job, before)
+      :closing_measurement => _ = plant.report_measurement(number, job, after)
+      else => plant.report_ended(number, job)
     }
 
-    orders = @obey()
+    ordered = jobs(edit plant)
   }
 
-  orders
+  ordered
 }
 
 // Knocks a shut valve open and back again, or else cancels the transfer.
-fn Plant.suffer(edit self, transfer: Int, mishap: Outcome) {
+fn suffer(edit plant: Plant, number: Int, mishap: Outcome) {
   if mishap is :valve_fault(valve) {
-    @report_valve(valve, :open)
-    @report_valve(valve, :shut)
+    plant.report_valve(valve, :open)
+    plant.report_valve(valve, :shut)
   } else {
-    _ = @cancel(transfer)
+    _ = plant.cancel(number)
   }
 }
 
@@ -102,7 +76,7 @@ test "a transfer ends with its record, and gives up its route and its number" {
   var plant = still_house()
   plant.request(trip(1, 0, 3))
   expect plant.route(1) == [0, 5, 6, 7, 3]
-  expect plant.answer(1, [:opening_measurement, :pump, :drain]) == "closing_measurement 1"
+  expect answer(edit plant, 1, [:opening_measurement, :pump, :drain]) == "closing_measurement 1"
   expect plant.report_measurement(1, :closing_measurement, after) == Record {
     request: trip(1, 0, 3),
     outcome: :pumped,
@@ -120,29 +94,29 @@ test "a transfer ends with its record, and gives up its route and its number" {
 test "the pump is ordered to move what was requested, from and to the vats that were named" {
   var plant = still_house()
   plant.request(Request { ..trip(7, 2, 4), liters: 321 })
-  _ = plant.obey()
+  _ = jobs(edit plant)
   _ = plant.report_measurement(7, :opening_measurement, before)
-  expect plant.next_start()
-    == Task { transfer: 7, job: :pump, from: 2, to: 4, pump: 9, liters: 321 }
+  expect obey(edit plant).first_where(order => order is :start(_) | :stop(_))
+    == :start(Task { transfer: 7, job: :pump, from: 2, to: 4, pump: 9, liters: 321 })
 }
 
 test "two transfers run at once, while a third waits for a pipe" {
   var plant = still_house()
   for request in [trip(1, 0, 3), trip(2, 2, 4), trip(3, 1, 3)] { plant.request(request) }
-  expect plant.obey() == "opening_measurement 1, opening_measurement 2" and plant.is_waiting(3)
-  expect plant.answer(2, [:opening_measurement]) == "pump 2"
-  expect plant.answer(1, [:opening_measurement, :pump, :drain]) == "closing_measurement 1"
-  expect plant.answer(1, [:closing_measurement]) == "opening_measurement 3"
+  expect jobs(edit plant) == "opening_measurement 1, opening_measurement 2" and plant.is_waiting(3)
+  expect answer(edit plant, 2, [:opening_measurement]) == "pump 2"
+  expect answer(edit plant, 1, [:opening_measurement, :pump, :drain]) == "closing_measurement 1"
+  expect answer(edit plant, 1, [:closing_measurement]) == "opening_measurement 3"
   expect not plant.is_waiting(3)
 }
 
 test "a transfer keeps its route until its closing measurement, whatever else comes and goes" {
   var plant = still_house()
   plant.request(trip(1, 0, 3))
-  expect plant.answer(1, [:opening_measurement, :pump, :drain]) == "closing_measurement 1"
+  expect answer(edit plant, 1, [:opening_measurement, :pump, :drain]) == "closing_measurement 1"
   for request in [trip(2, 1, 4), trip(3, 1, 3)] { plant.request(request) }
   _ = plant.cancel(each(1, 2, 3))
-  expect plant.route(1) == [0, 5, 6, 7, 3] and plant.obey() == ""
+  expect plant.route(1) == [0, 5, 6, 7, 3] and jobs(edit plant) == ""
   expect plant.report_measurement(1, :closing_measurement, after)?.sent == 400
 }
 
@@ -165,7 +139,7 @@ test "a report that wasn't asked for, or makes no sense, is refused" {
   var plant = still_house()
   plant.request(trip(1, 0, 3))
   expect plant.report_measurement(1, :opening_measurement, before) fails :not_ordered
-  expect plant.obey() == "opening_measurement 1"
+  expect jobs(edit plant) == "opening_measurement 1"
   expect plant.report_valve(each(-1, 11), :open) fails :no_such_valve
   expect plant.report_ended(2, :pump) fails :no_such_transfer
   expect plant.report_measurement(2, :opening_measurement, before) fails :no_such_transfer
@@ -173,7 +147,7 @@ test "a report that wasn't asked for, or makes no sense, is refused" {
   expect plant.report_measurement(1, :closing_measurement, before) fails :not_ordered
   bad = each(Measurement { from: -1, to: 0 }, Measurement { from: 0, to: max_liters + 1 })
   expect plant.report_measurement(1, :opening_measurement, bad) fails :bad_amount
-  expect plant.answer(1, [:opening_measurement]) == "pump 1"
+  expect answer(edit plant, 1, [:opening_measurement]) == "pump 1"
   expect plant.report_measurement(1, :pump, before) fails :not_ordered
 }
 
@@ -181,8 +155,8 @@ fn both_pumping() -> Plant {
   var plant = still_house()
   plant.request(trip(1, 0, 3))
   plant.request(trip(2, 2, 4))
-  expect plant.answer(1, [:opening_measurement]) == "pump 1"
-  expect plant.answer(2, [:opening_measurement]) == "pump 2"
+  expect answer(edit plant, 1, [:opening_measurement]) == "pump 1"
+  expect answer(edit plant, 2, [:opening_measurement]) == "pump 2"
   plant
 }
 
@@ -191,13 +165,13 @@ test "a stray valve stops each pump that's beside it, even if it's back in place
   var plant = both_pumping()
   plant.report_valve(valve, :unknown)
   plant.report_valve(valve, :shut)
-  expect plant.obey() == expected
+  expect jobs(edit plant) == expected
 }
 
 test "a side branch isn't confirmed by a report that comes before its new order" {
   var plant = still_house()
   plant.request(trip(1, 0, 3))
-  _ = plant.obey()
+  _ = jobs(edit plant)
   _ = plant.report_measurement(1, :opening_measurement, before)
   branches = [1, 5, 9]
   for valve in branches { plant.report_valve(valve, :shut) }
@@ -209,7 +183,7 @@ test "a side branch isn't confirmed by a report that comes before its new order"
 
   expect plant.next_order() is none
   plant.report_valve(slow, :shut)
-  expect plant.obey() == "pump 1"
+  expect jobs(edit plant) == "pump 1"
 }
 
 test "a stop comes before an older transfer's orders" {
@@ -222,7 +196,7 @@ test "a stop comes before an older transfer's orders" {
 test "a valve away from every route is ordered shut after a stop, and before other orders" {
   var plant = still_house()
   plant.request(trip(1, 0, 3))
-  expect plant.answer(1, [:opening_measurement]) == "pump 1"
+  expect answer(edit plant, 1, [:opening_measurement]) == "pump 1"
   for valve in [6, 1] { plant.report_valve(valve, :open) }
   expect plant.next_order() is some(:stop(Task { transfer: 1, job: :pump, .. }))
   expect plant.next_order() == :shut_valve(6)
@@ -232,31 +206,31 @@ test "a valve away from every route is ordered shut after a stop, and before oth
 test "a measurement doesn't count if a valve moved while it was being taken" {
   var plant = still_house()
   plant.request(trip(1, 0, 3))
-  expect plant.obey() == "opening_measurement 1"
+  expect jobs(edit plant) == "opening_measurement 1"
   plant.report_valve(9, :open)
-  expect plant.answer(1, [:opening_measurement]) == "opening_measurement 1"
-  expect plant.answer(1, [:opening_measurement, :pump, :drain]) == "closing_measurement 1"
+  expect answer(edit plant, 1, [:opening_measurement]) == "opening_measurement 1"
+  expect answer(edit plant, 1, [:opening_measurement, :pump, :drain]) == "closing_measurement 1"
   plant.report_valve(0, :open)
   expect plant.report_measurement(1, :closing_measurement, after) is none
-  expect plant.obey() == "closing_measurement 1"
+  expect jobs(edit plant) == "closing_measurement 1"
   expect plant.report_measurement(1, :closing_measurement, after)?.outcome == :valve_fault(0)
 }
 
 test "canceling a waiting request lets the one behind it start" {
   var plant = still_house()
   for request in [trip(1, 0, 3), trip(2, 1, 4), trip(3, 2, 4)] { plant.request(request) }
-  expect plant.obey() == "opening_measurement 1"
-  expect not plant.cancel(2) and plant.obey() == "opening_measurement 3"
+  expect jobs(edit plant) == "opening_measurement 1"
+  expect not plant.cancel(2) and jobs(edit plant) == "opening_measurement 3"
   expect plant.cancel(2) fails :no_such_transfer
 }
 
 test "a transfer that's canceled before it's measured frees its route, once its job has stopped" {
   var plant = still_house()
   for request in [trip(1, 0, 3), trip(2, 1, 4), trip(3, 1, 4)] { plant.request(request) }
-  expect not plant.cancel(1) and plant.obey() == "opening_measurement 2"
-  expect not plant.cancel(2) and plant.obey() == "stop opening_measurement 2"
+  expect not plant.cancel(1) and jobs(edit plant) == "opening_measurement 2"
+  expect not plant.cancel(2) and jobs(edit plant) == "stop opening_measurement 2"
   plant.report_ended(2, :opening_measurement)
-  expect plant.obey() == "opening_measurement 3"
+  expect jobs(edit plant) == "opening_measurement 3"
 }
 
 test "a cancel makes an order to stop the pump, with no report in between" {
@@ -267,8 +241,8 @@ test "a cancel makes an order to stop the pump, with no report in between" {
 
 test "a transfer that's canceled while pumping is drained and recorded" {
   var plant = both_pumping()
-  expect plant.cancel(1) and plant.obey() == "stop pump 1"
-  expect plant.answer(1, [:pump, :drain]) == "closing_measurement 1"
+  expect plant.cancel(1) and jobs(edit plant) == "stop pump 1"
+  expect answer(edit plant, 1, [:pump, :drain]) == "closing_measurement 1"
   expect plant.report_measurement(1, :closing_measurement, after)?.outcome == :canceled
 }
 
@@ -277,10 +251,10 @@ test "a record names the first valve that strayed, even after a cancel" {
   (first, second) = (mishaps[each(0..3)], mishaps[each(0..3)])
   var plant = both_pumping()
   is_stop_ordered_between = each(false, true)
-  plant.suffer(1, first)
-  if is_stop_ordered_between { _ = plant.obey() }
-  plant.suffer(1, second)
-  expect plant.answer(1, [:pump, :drain]) == "closing_measurement 1"
+  suffer(edit plant, 1, first)
+  if is_stop_ordered_between { _ = jobs(edit plant) }
+  suffer(edit plant, 1, second)
+  expect answer(edit plant, 1, [:pump, :drain]) == "closing_measurement 1"
   expected = if first is :canceled { second } else { first }
   expect plant.report_measurement(1, :closing_measurement, after)?.outcome == expected
 }
@@ -288,21 +262,21 @@ test "a record names the first valve that strayed, even after a cancel" {
 test "a valve that strays before the opening measurement isn't in the record" {
   var plant = still_house()
   plant.request(trip(1, 0, 3))
-  plant.suffer(1, :valve_fault(1))
-  _ = plant.answer(1, [:rinse, :opening_measurement, :pump, :drain])
+  suffer(edit plant, 1, :valve_fault(1))
+  _ = answer(edit plant, 1, [:rinse, :opening_measurement, :pump, :drain])
   expect plant.report_measurement(1, :closing_measurement, after)?.outcome == :pumped
 }
 
 test "canceling is the way out when a valve never opens" {
   var plant = still_house()
   plant.request(trip(1, 0, 3))
-  _ = plant.obey()
+  _ = jobs(edit plant)
   _ = plant.report_measurement(1, :opening_measurement, before)
   while plant.next_order() is some(order) {
     if order is :shut_valve(valve) { plant.report_valve(valve, :shut) }
   }
 
-  expect plant.cancel(1) and plant.obey() == "closing_measurement 1"
+  expect plant.cancel(1) and jobs(edit plant) == "closing_measurement 1"
   expect plant.report_measurement(1, :closing_measurement, before)?.sent == 0
 }
 
@@ -314,7 +288,7 @@ test "a new transfer orders a valve that jammed for the one before it" {
   plant.report_valve(1, each(Position.open, Position.unknown))
   expect plant.next_order() is none and not plant.cancel(1)
   plant.request(trip(2, 0, 3))
-  expect plant.obey() == "rinse 2"
+  expect jobs(edit plant) == "rinse 2"
 }
 
 test "canceling orders a jammed valve again, even if it's needed for the drain" {
@@ -323,24 +297,24 @@ test "canceling orders a jammed valve again, even if it's needed for the drain" 
   expect plant.next_order() == :shut_valve(0)
   plant.report_valve(0, :open)
   expect plant.next_order() is none
-  expect plant.cancel(1) and plant.obey() == "drain 1"
+  expect plant.cancel(1) and jobs(edit plant) == "drain 1"
 }
 
 test "a side branch that opens just after it was ordered shut is ordered shut again" {
   var plant = still_house()
   plant.request(trip(1, 0, 3))
-  _ = plant.obey()
+  _ = jobs(edit plant)
   _ = plant.report_measurement(1, :opening_measurement, before)
   expect plant.next_order() == :shut_valve(1)
   plant.report_valve(1, :open)
-  expect plant.obey() == "closing_measurement 1"
+  expect jobs(edit plant) == "closing_measurement 1"
 }
 
 test "canceling after the pump has stopped changes nothing" {
   var plant = both_pumping()
-  expect plant.answer(1, [:pump]) == "drain 1"
-  expect plant.cancel(1) and plant.obey() == ""
-  _ = plant.answer(1, [:drain])
+  expect answer(edit plant, 1, [:pump]) == "drain 1"
+  expect plant.cancel(1) and jobs(edit plant) == ""
+  _ = answer(edit plant, 1, [:drain])
   expect plant.report_measurement(1, :closing_measurement, after)?.outcome == :pumped
 }
 
@@ -348,62 +322,63 @@ test "the pipes are rinsed between the drain and the closing measurement, if the
   var plant = still_house()
   plant.request(trip(1, 0, 3))
   plant.request(trip(2, 1, 4, liquid: 2))
-  expect plant.answer(1, [:opening_measurement, :pump, :drain]) == "rinse 1"
-  expect plant.answer(1, [:rinse]) == "closing_measurement 1"
-  expect plant.answer(1, [:closing_measurement]) == "opening_measurement 2"
+  expect answer(edit plant, 1, [:opening_measurement, :pump, :drain]) == "rinse 1"
+  expect answer(edit plant, 1, [:rinse]) == "closing_measurement 1"
+  expect answer(edit plant, 1, [:closing_measurement]) == "opening_measurement 2"
 }
 
 test "there's no rinse for the same liquid, a harmless one, or one that takes other pipes" {
   var plant = still_house()
   plant.request(trip(1, 0, 3))
   plant.request(each(trip(2, 1, 4), trip(2, 1, 4, liquid: 1), trip(2, 2, 3, liquid: 2)))
-  expect plant.answer(1, [:opening_measurement, :pump, :drain]) == "closing_measurement 1"
-  expect plant.answer(1, [:closing_measurement]) == "opening_measurement 2"
+  expect answer(edit plant, 1, [:opening_measurement, :pump, :drain]) == "closing_measurement 1"
+  expect answer(edit plant, 1, [:closing_measurement]) == "opening_measurement 2"
 }
 
 test "a liquid that's requested later has its rinse first" {
   var plant = still_house()
   plant.request(trip(1, 0, 3, liquid: 1))
-  _ = plant.answer(1, [:opening_measurement, :pump, :drain, :closing_measurement])
+  _ = answer(edit plant, 1, [:opening_measurement, :pump, :drain, :closing_measurement])
   plant.request(trip(2, 1, 4, liquid: 0))
-  expect plant.obey() == "rinse 2" and plant.answer(2, [:rinse]) == "opening_measurement 2"
+  expect jobs(edit plant) == "rinse 2"
+    and answer(edit plant, 2, [:rinse]) == "opening_measurement 2"
 }
 
 // Returns a plant that has moved liquid 0, and has just started transfer 2's pump for liquid 1.
 fn changing_liquid() -> Plant {
   var plant = still_house()
   plant.request(trip(1, 0, 3))
-  _ = plant.answer(1, [:opening_measurement, :pump, :drain, :closing_measurement])
+  _ = answer(edit plant, 1, [:opening_measurement, :pump, :drain, :closing_measurement])
   plant.request(trip(2, 1, 4, liquid: 1))
-  expect plant.answer(2, [:opening_measurement]) == "pump 2"
+  expect answer(edit plant, 2, [:opening_measurement]) == "pump 2"
   plant
 }
 
 test "a transfer that moved nothing doesn't stand in for a rinse" {
   var plant = changing_liquid()
   if each(false, true) { _ = plant.cancel(2) }
-  expect plant.answer(2, [:pump, :drain]) == "closing_measurement 2"
+  expect answer(edit plant, 2, [:pump, :drain]) == "closing_measurement 2"
   closing = each(before, Measurement { ..before, from: 895 }, Measurement { ..before, to: 101 })
   expect plant.report_measurement(2, :closing_measurement, closing) is not none
   (liquid, expected) = each((3, "rinse 3"), (0, "rinse 3"), (1, "opening_measurement 3"))
   plant.request(trip(3, 1, 4, liquid))
-  expect plant.obey() == expected
+  expect jobs(edit plant) == expected
 }
 
 test "a liquid that came through takes the place of the one before, even if it was canceled" {
   var plant = changing_liquid()
   if each(false, true) { _ = plant.cancel(2) }
   plant.request(trip(3, 1, 4, liquid: 3))
-  expect plant.answer(2, [:pump, :drain, :closing_measurement]) == "opening_measurement 3"
+  expect answer(edit plant, 2, [:pump, :drain, :closing_measurement]) == "opening_measurement 3"
 }
 
 test "a rinse that's broken off doesn't count" {
   var plant = still_house(are_pipes_clean: false)
   plant.request(trip(1, 0, 3))
   plant.request(trip(2, 0, 3))
-  expect plant.obey() == "rinse 1"
-  expect not plant.cancel(1) and plant.obey() == "stop rinse 1"
-  expect plant.answer(1, [:rinse]) == "rinse 2"
+  expect jobs(edit plant) == "rinse 1"
+  expect not plant.cancel(1) and jobs(edit plant) == "stop rinse 1"
+  expect answer(edit plant, 1, [:rinse]) == "rinse 2"
 }
 
 test "a pipe is rinsed if a valve of it was opened by hand" {
@@ -411,14 +386,14 @@ test "a pipe is rinsed if a valve of it was opened by hand" {
   plant.report_valve(1, :open)
   plant.report_valve(1, :shut)
   plant.request(trip(1, 0, 3))
-  expect plant.obey() == "rinse 1"
+  expect jobs(edit plant) == "rinse 1"
 }
 
 test "a fault on an open route makes all of its pipes suspect" {
   var plant = both_pumping()
   plant.report_valve(0, :unknown)
   plant.report_valve(0, :open)
-  _ = plant.answer(1, [:pump, :drain, :closing_measurement])
+  _ = answer(edit plant, 1, [:pump, :drain, :closing_measurement])
   expect plant.residues.by_place[each(5, 6, 7)] == :unknown
 }
 
@@ -426,16 +401,16 @@ test "a pipe isn't taken to be clean if the first news of a valve is that it's n
   var plant = Plant.new(places, joints.map(((a, b)) => Valve { a, b }), [], true)
   plant.report_valve(1, each(Position.open, Position.unknown))
   plant.request(trip(1, 0, 3))
-  expect plant.obey() == "rinse 1"
+  expect jobs(edit plant) == "rinse 1"
 }
 
 test "water from a rinse that was broken off is rinsed out, even for the liquid that was there before" {
   var plant = still_house()
   plant.request(trip(1, 0, 3))
-  _ = plant.answer(1, [:opening_measurement, :pump, :drain, :closing_measurement])
+  _ = answer(edit plant, 1, [:opening_measurement, :pump, :drain, :closing_measurement])
   plant.request(trip(2, 1, 4, liquid: 2))
-  expect plant.obey() == "rinse 2" and not plant.cancel(2)
-  _ = plant.answer(2, [:rinse])
+  expect jobs(edit plant) == "rinse 2" and not plant.cancel(2)
+  _ = answer(edit plant, 2, [:rinse])
   plant.request(trip(3, 0, 3))
-  expect plant.obey() == "rinse 3"
+  expect jobs(edit plant) == "rinse 3"
 }

@@ -2,6 +2,7 @@
 
 import ../pipework { Plant }
 import ../src/layout { Valve }
+import ../src/order { Job, Order }
 import ../src/record { Measurement, Outcome, Request }
 
 // Valves 0 to 3 lead from vat 0 through pump 4 to vat 1, and valve 4 is vat 2's outlet.
@@ -49,23 +50,46 @@ pub fn two_line_plant(are_pipes_clean: Bool = true) -> Plant {
 
 pub const transfer = Request { transfer: 1, from: 0, to: 1, liquid: 1, liters: 500 }
 
-// Returns the orders that are due, in words. Each valve obeys at once, unless it's `silent`, or is
-// `jammed` and answers that it's open.
-pub fn orders(edit plant: Plant, silent: [Int] = [], jammed: [Int] = []) -> Text {
-  var words = List<Text>()
-  while plant.next_order() is some(order) {
-    words.push(match order {
-      :shut_valve(valve) => "shut {valve}"
-      :open_valve(valve) => "open {valve}"
-      :start(task) => "{task.job.name}"
-      :stop(task) => "stop {task.job.name}"
-    })
-
-    if order is :shut_valve(valve) | :open_valve(valve) and not silent.has(valve) {
-      is_open = order is :open_valve(_) or jammed.has(valve)
-      plant.report_valve(valve, if is_open { :open } else { :shut })
-    }
+// Returns the next order. If that's for a valve, the valve obeys at once, unless it's `silent`, or
+// is `jammed` and answers that it's open.
+pub fn obey_next(edit plant: Plant, silent: [Int] = [], jammed: [Int] = []) -> Order? {
+  order = try plant.next_order()
+  if order is :shut_valve(valve) | :open_valve(valve) and not silent.has(valve) {
+    is_open = order is :open_valve(_) or jammed.has(valve)
+    plant.report_valve(valve, if is_open { :open } else { :shut })
   }
+
+  order
+}
+
+// Does that until there are no more orders, and returns them all.
+pub fn obey(edit plant: Plant, silent: [Int] = [], jammed: [Int] = []) -> List<Order> {
+  var all = List<Order>()
+  while obey_next(edit plant, silent, jammed) is some(order) { all.push(order) }
+
+  all
+}
+
+// Obeys the orders that are due, and returns them in words, such as "shut 0, drain".
+pub fn orders(edit plant: Plant, silent: [Int] = [], jammed: [Int] = []) -> Text {
+  words = obey(edit plant, silent, jammed).map(order => match order {
+    :shut_valve(valve) => "shut {valve}"
+    :open_valve(valve) => "open {valve}"
+    :start(task) => "{task.job.name}"
+    :stop(task) => "stop {task.job.name}"
+  })
+
+  words.join(", ")
+}
+
+// Obeys the orders that are due, and returns just those for jobs, each with its transfer's number,
+// such as "stop pump 1, drain 2".
+pub fn jobs(edit plant: Plant) -> Text {
+  words = obey(edit plant).filter_map(order => match order {
+    :shut_valve(_) | :open_valve(_) => none
+    :start(task) => "{task.job.name} {task.transfer}"
+    :stop(task) => "stop {task.job.name} {task.transfer}"
+  })
 
   words.join(", ")
 }
@@ -86,9 +110,9 @@ pub fn measured_plant() -> Plant {
 }
 
 // Gives the closing measurement, and returns the record's outcome, sent, received and difference.
-pub fn close(edit plant: Plant, from: Int, to: Int) -> (Outcome, Int, Int, Int) {
-  answer = plant.report_measurement(1, :closing_measurement, Measurement { from, to })
-  record = answer else panic("there's no record")
+pub fn close(edit plant: Plant, from: Int, to: Int, number: Int = 1) -> (Outcome, Int, Int, Int) {
+  ending = plant.report_measurement(number, :closing_measurement, Measurement { from, to })
+  record = ending else panic("there's no record")
   (record.outcome, record.sent, record.received, record.difference)
 }
 
@@ -119,6 +143,22 @@ pub fn wind_up(edit plant: Plant) {
   expect orders(edit plant) == "shut 0, drain"
   plant.report_ended(1, :drain)
   expect orders(edit plant) == "shut 1, shut 2, shut 3, closing_measurement"
+}
+
+// Takes a transfer of 500 liters that has its route to its record, with nothing going wrong. It
+// returns the orders that lead up to each of the four jobs.
+pub fn finish(edit plant: Plant, number: Int, silent: [Int] = []) -> List<Text> {
+  var steps: List<Text> = [orders(edit plant, silent)]
+  expect plant.report_measurement(number, :opening_measurement, Measurement { from: 9000, to: 0 })
+    is none
+  for job in [Job.pump, Job.drain] {
+    steps.push(orders(edit plant, silent))
+    plant.report_ended(number, job)
+  }
+
+  steps.push(orders(edit plant, silent))
+  expect close(edit plant, 8500, 497, number) == (:pumped, 500, 497, 3)
+  steps
 }
 
 // Fetches the entries that are waiting, and returns them in words.

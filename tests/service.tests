@@ -3,34 +3,29 @@
 import ../pipework { Plant }
 import ../src/book { Book }
 import ../src/layout { Place, Valve }
-import ../src/order { Job }
-import ../src/record { Measurement, Outcome, Request }
+import ../src/record { Request }
 import ../src/valves { Position }
 import ./helpers {
-  close, entries, measure_opening, orders, pump_on_short_route, transfer, two_line_plant, wind_up,
+  close, entries, finish, measure_opening, orders, pump_on_short_route, transfer, two_line_plant,
+  wind_up,
 }
 
 const short_route: List<Size> = [0, 3, 4, 5, 1]
 const long_route: List<Size> = [0, 6, 7, 8, 9, 1]
 const second_transfer = Request { ..transfer, transfer: 2 }
 
-// Takes transfer 1 along the long route, from its opening measurement to its record.
-fn finish_on_long_route(edit plant: Plant) {
-  expect plant.route(1) == long_route
-  measure_opening(edit plant)
-  expect orders(edit plant) == "shut 0, shut 3, open 5, open 6, open 7, open 8, open 4, pump"
-  plant.report_ended(1, :pump)
-  expect orders(edit plant) == "shut 4, drain"
-  plant.report_ended(1, :drain)
-  expect orders(edit plant) == "shut 5, shut 6, shut 7, shut 8, closing_measurement"
-  expect close(edit plant, 8500, 497) == (:pumped, 500, 497, 3)
-}
+const orders_on_long_route: List<Text> = [
+  "opening_measurement",
+  "shut 0, shut 3, open 5, open 6, open 7, open 8, open 4, pump",
+  "shut 4, drain",
+  "shut 5, shut 6, shut 7, shut 8, closing_measurement",
+]
 
 test "a route avoids a valve until it's put back" {
   var plant = two_line_plant()
   plant.take_out_of_service(1)
   plant.request(transfer)
-  finish_on_long_route(edit plant)
+  expect plant.route(1) == long_route and finish(edit plant, 1) == orders_on_long_route
   plant.put_back_in_service(1)
   plant.request(second_transfer)
   expect plant.route(2) == short_route and orders(edit plant) == "opening_measurement"
@@ -59,7 +54,7 @@ test "a request with no route in service waits in its turn, and starts when a va
   expect plant.request(Request { ..second_transfer, from: 1, to: 0 }) fails :no_route
   plant.put_back_in_service(6)
   expect plant.route(1) == long_route and plant.is_waiting(7)
-  finish_on_long_route(edit plant)
+  expect finish(edit plant, 1) == orders_on_long_route
   expect orders(edit plant) == "stocktake"
 }
 
@@ -146,14 +141,14 @@ test "a valve that's out of service and stuck open is ordered shut, and its vat 
 
   // The other line can still be used.
   plant.request(transfer)
-  finish_on_long_route(edit plant)
+  expect plant.route(1) == long_route and finish(edit plant, 1) == orders_on_long_route
 }
 
 test "a route keeps clear of a bad side branch, unless none can" {
   var plant = two_line_plant()
   plant.take_out_of_service(9)
   plant.request(transfer)
-  finish_on_long_route(edit plant)
+  expect plant.route(1) == long_route and finish(edit plant, 1) == orders_on_long_route
   plant.take_out_of_service(6)
   plant.request(transfer)
   expect plant.route(1) == short_route
@@ -173,7 +168,7 @@ test "a transfer that's canceled for a silent side branch can be asked for again
   plant.request(second_transfer)
   expect orders(edit plant, silent: [9]) == "shut 9, closing_measurement"
   expect close(edit plant, 9000, 0) == (:canceled, 0, 0, 0)
-  expect plant.route(2) == long_route and finish(edit plant, 2, silent: [9]) == :pumped
+  expect plant.route(2) == long_route and finish(edit plant, 2, silent: [9]) == orders_on_long_route
   plant.put_back_in_service(9)
   plant.request(Request { ..transfer, transfer: 3 })
   expect plant.route(3) == short_route and orders(edit plant, silent: [9]) == "shut 9"
@@ -194,20 +189,6 @@ test "a bad valve that touches only a route's vats leaves it clear" {
   plant.take_out_of_service(each(4, 8))
   plant.request(transfer)
   expect plant.route(1) == short_route
-}
-
-// Takes a transfer that has its route to its record, and returns the outcome.
-fn finish(edit plant: Plant, number: Int, silent: [Int] = []) -> Outcome? {
-  _ = orders(edit plant, silent)
-  _ = plant.report_measurement(number, :opening_measurement, Measurement { from: 9000, to: 0 })
-  for job in [Job.pump, Job.drain] {
-    _ = orders(edit plant, silent)
-    plant.report_ended(number, job)
-  }
-
-  _ = orders(edit plant, silent)
-  closing = Measurement { from: 8500, to: 497 }
-  plant.report_measurement(number, :closing_measurement, closing)?.outcome
 }
 
 const outlet_to_a = 12
@@ -233,7 +214,8 @@ fn waiting_for_line_b() -> Plant {
 
 test "a request waits for a clear route, though another is free" {
   var plant = waiting_for_line_b()
-  expect finish(edit plant, 1) == :pumped and plant.route(2) == [2, 8, 9, 10, 3]
+  _ = finish(edit plant, 1)
+  expect plant.route(2) == [2, 8, 9, 10, 3]
 }
 
 test "it gets the free one at once if that becomes clear, or if no route is clear any more" {

@@ -4,7 +4,8 @@ import ../pipework { Plant }
 import ../src/record { Measurement, Request }
 import ../src/valves { Position }
 import ./helpers {
-  close, measured_plant, orders, proving_plant, shut_plant, transfer, unreported_plant,
+  close, measured_plant, orders, proving_plant, pumping_plant, shut_plant, transfer,
+  unreported_plant,
 }
 
 test "a valve with no transfer beside it is ordered shut, once each time that it strays" {
@@ -90,8 +91,7 @@ test "a transfer doesn't wait on an order from one that has ended" {
 
 // Returns a plant whose transfer was canceled while pumping, and is being drained.
 fn canceled_plant() -> Plant {
-  var plant = measured_plant()
-  expect orders(edit plant) == "shut 4, open 1, open 2, open 3, open 0, pump"
+  var plant = pumping_plant()
   expect plant.cancel(1) and orders(edit plant) == "stop pump"
   plant.report_ended(1, :pump)
   expect orders(edit plant) == "shut 0, drain"
