@@ -1,65 +1,8 @@
 import ./src/order { Task }
 import ./src/record { Outcome }
 import ./tests/helpers { jobs, obey }
-
-// Vats 0 and 1 share pump 6, vat 2 has pump 9, and both pumps can fill vats 3 and 4.
-const places: List<Place> = [
-  :vat(1000),
-  :vat(1000),
-  :vat(1000),
-  :vat(1000),
-  :vat(1000),
-  :suction_pipe,
-  :pump,
-  :delivery_pipe,
-  :suction_pipe,
-  :pump,
-  :delivery_pipe,
-]
-
-const joints: List<(Int, Int)> = [
-  (0, 5),
-  (1, 5),
-  (5, 6),
-  (6, 7),
-  (7, 3),
-  (7, 4),
-  (2, 8),
-  (8, 9),
-  (9, 10),
-  (10, 3),
-  (10, 4),
-]
-
-// With no rinse, liquid 1 may follow liquid 0, and liquid 3 may follow liquid 1.
-fn still_house(are_pipes_clean: Bool = true) -> Plant {
-  harmless = [HarmlessChange { earlier: 0, later: 1 }, HarmlessChange { earlier: 1, later: 3 }]
-  var plant = Plant.new(places, joints.map(((a, b)) => Valve { a, b }), harmless, are_pipes_clean)
-  for valve in 0..joints.size { plant.report_valve(valve, :shut) }
-  plant
-}
-
-fn trip(number: Int, from: Int, to: Int, liquid: Int = 0) -> Request {
-  Request { transfer: number, from, to, liquid, liters: 400 }
-}
-
-const before = Measurement { from: 900, to: 100 }
-const after = Measurement { from: 500, to: 497 }
-
-// Answers each of these jobs in turn, and returns the jobs that are ordered after the last of them.
-fn answer(edit plant: Plant, number: Int, due: [Job]) -> Text {
-  var ordered = jobs(edit plant)
-  for job in due {
-    match job {
-      :opening_measurement => _ = plant.report_measurement(number, job, before)
-      :closing_measurement => _ = plant.report_measurement(number, job, after)
-      else => plant.report_ended(number, job)
-    }
-
-    ordered = jobs(edit plant)
-  }
-
-  ordered
+import ./tests/plants {
+  after, answer, before, both_pumping, still_house, trip, unreported_still_house,
 }
 
 // Knocks a shut valve open and back again, or else cancels the transfer.
@@ -149,15 +92,6 @@ test "a report that wasn't asked for, or makes no sense, is refused" {
   expect plant.report_measurement(1, :opening_measurement, bad) fails :bad_amount
   expect answer(edit plant, 1, [:opening_measurement]) == "pump 1"
   expect plant.report_measurement(1, :pump, before) fails :not_ordered
-}
-
-fn both_pumping() -> Plant {
-  var plant = still_house()
-  plant.request(trip(1, 0, 3))
-  plant.request(trip(2, 2, 4))
-  expect answer(edit plant, 1, [:opening_measurement]) == "pump 1"
-  expect answer(edit plant, 2, [:opening_measurement]) == "pump 2"
-  plant
 }
 
 test "a stray valve stops each pump that's beside it, even if it's back in place by then" {
@@ -398,7 +332,7 @@ test "a fault on an open route makes all of its pipes suspect" {
 }
 
 test "a pipe isn't taken to be clean if the first news of a valve is that it's not shut" {
-  var plant = Plant.new(places, joints.map(((a, b)) => Valve { a, b }), [], true)
+  var plant = unreported_still_house()
   plant.report_valve(1, each(Position.open, Position.unknown))
   plant.request(trip(1, 0, 3))
   expect jobs(edit plant) == "rinse 1"

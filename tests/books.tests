@@ -4,9 +4,8 @@ import ../pipework { Plant }
 import ../src/book { Book }
 import ../src/layout { Valve, max_liters }
 import ../src/record { Measurement, Outcome, Request }
-import ./helpers {
-  close, entries, orders, proving_plant, pumping_plant, shut_plant, transfer, wind_up,
-}
+import ./helpers { close, entries, orders, second_transfer, transfer, wind_up }
+import ./plants { proving_plant, pumping_plant, shut_plant }
 
 test "a balance is unknown until it's brought forward, which is done only once" {
   var plant = shut_plant()
@@ -58,7 +57,7 @@ test "nothing is declared or brought forward while a transfer holds the vat" {
 test "a transfer that's only waiting doesn't hold its vat" {
   var plant = shut_plant()
   plant.request(transfer)
-  plant.request(Request { ..transfer, transfer: 2, from: 2 })
+  plant.request(Request { ..second_transfer, from: 2 })
   plant.bring_forward(2, 5000)
   plant.declare(2, -1000)
   expect plant.is_waiting(2) and plant.book(2) == Book { balance: 4000 }
@@ -84,7 +83,7 @@ test "a transfer enters both of its measurements, and the next one finds a loss 
   ]
 
   expect plant.book(2).balance is none
-  plant.request(Request { ..transfer, transfer: 2, liters: 8500 })
+  plant.request(Request { ..second_transfer, liters: 8500 })
   expect orders(edit plant) == "opening_measurement"
   record = plant.report_measurement(2, :opening_measurement, Measurement { from: 8200, to: 497 })
   expect record?.outcome == Outcome.too_little

@@ -3,7 +3,8 @@
 import ../pipework { Plant }
 import ../src/record { Request }
 import ../src/valves { Position }
-import ./helpers { close, measure_opening, orders, pump_on_short_route, transfer, two_line_plant }
+import ./helpers { close, measure_opening, orders, second_transfer, transfer }
+import ./plants { pump_on_short_route, two_line_plant }
 
 // Returns a plant whose transfer has been measured, and has had no answer from this side branch.
 fn waiting_for(valve: Int) -> Plant {
@@ -25,7 +26,7 @@ test "a cancel frees the vats from a silent side branch, and the next transfer o
   var plant = closing_beside_silence()
   expect close(edit plant, 9000, 0) == (:canceled, 0, 0, 0)
   expect orders(edit plant) == ""
-  plant.request(Request { ..transfer, transfer: 2 })
+  plant.request(second_transfer)
   expect orders(edit plant, silent: [9]) == "shut 9"
 }
 
@@ -69,9 +70,7 @@ test "after the drain, it waits for the route's own valves and for any rinse, bu
   var plant = two_line_plant()
   pump_on_short_route(edit plant)
   is_rinse_due = each(false, true)
-  if is_rinse_due {
-    plant.request(Request { ..transfer, transfer: 2, liquid: 2 })
-  }
+  if is_rinse_due { plant.request(Request { ..second_transfer, liquid: 2 }) }
 
   plant.report_ended(1, :pump)
   expect orders(edit plant) == "shut 0, drain"
@@ -92,6 +91,6 @@ test "a transfer doesn't wait on an order that an ended one left to a stocktake"
   expect plant.cancel(1) and orders(edit plant, silent: [9]) == "shut 9, closing_measurement"
   _ = close(edit plant, 9000, 0)
   plant.report_stocktake(7, 5000)
-  plant.request(Request { ..transfer, transfer: 2 })
+  plant.request(second_transfer)
   expect orders(edit plant) == "shut 9, opening_measurement"
 }

@@ -1,54 +1,12 @@
-// The small plant that the tickets' cases use, and ways to drive it.
+// Ways to drive a plant in a test. The plants themselves are in plants.tests.
 
 import ../pipework { Plant }
-import ../src/layout { Valve }
 import ../src/order { Job, Order }
 import ../src/record { Measurement, Outcome, Request }
 
-// Valves 0 to 3 lead from vat 0 through pump 4 to vat 1, and valve 4 is vat 2's outlet.
-pub fn unreported_plant() -> Plant {
-  Plant.new(
-    [:vat(30_000), :vat(30_000), :vat(30_000), :suction_pipe, :pump, :delivery_pipe],
-    [(0, 3), (3, 4), (4, 5), (5, 1), (2, 3)].map(((a, b)) => Valve { a, b }),
-    [],
-    true,
-  )
-}
-
-pub fn shut_plant() -> Plant {
-  var plant = unreported_plant()
-  for valve in 0..5 { plant.report_valve(valve, :shut) }
-  plant
-}
-
-// The short route from vat 0 to vat 1 has valves 0 to 3, and the long one has valves 4 to 8. Valve
-// 9 is vat 2's outlet, into the short route's suction pipe.
-pub fn two_line_plant(are_pipes_clean: Bool = true) -> Plant {
-  var plant = Plant.new(
-    [
-      :vat(30_000),
-      :vat(30_000),
-      :vat(30_000),
-      :suction_pipe,
-      :pump,
-      :delivery_pipe,
-      :suction_pipe,
-      :pump,
-      :delivery_pipe,
-      :delivery_pipe,
-    ],
-    [(0, 3), (3, 4), (4, 5), (5, 1), (0, 6), (6, 7), (7, 8), (8, 9), (9, 1), (2, 3)].map(
-      ((a, b)) => Valve { a, b }
-    ),
-    [],
-    are_pipes_clean,
-  )
-
-  for valve in 0..10 { plant.report_valve(valve, :shut) }
-  plant
-}
-
+// What most tests ask for.
 pub const transfer = Request { transfer: 1, from: 0, to: 1, liquid: 1, liters: 500 }
+pub const second_transfer = Request { ..transfer, transfer: 2 }
 
 // Returns the next order. If that's for a valve, the valve obeys at once, unless it's `silent`, or
 // is `jammed` and answers that it's open.
@@ -101,40 +59,11 @@ pub fn measure_opening(edit plant: Plant) {
     is none
 }
 
-// Returns a plant that has just taken transfer 1's opening measurement.
-pub fn measured_plant() -> Plant {
-  var plant = shut_plant()
-  plant.request(transfer)
-  measure_opening(edit plant)
-  plant
-}
-
 // Gives the closing measurement, and returns the record's outcome, sent, received and difference.
 pub fn close(edit plant: Plant, from: Int, to: Int, number: Int = 1) -> (Outcome, Int, Int, Int) {
   ending = plant.report_measurement(number, :closing_measurement, Measurement { from, to })
   record = ending else panic("there's no record")
   (record.outcome, record.sent, record.received, record.difference)
-}
-
-// Returns a plant that has ordered valves 1 to 3 open, and has had no answer from valve 3.
-pub fn proving_plant() -> Plant {
-  var plant = measured_plant()
-  expect orders(edit plant, silent: [3]) == "shut 4, open 1, open 2, open 3"
-  plant
-}
-
-// Returns a plant that has just started transfer 1's pump.
-pub fn pumping_plant() -> Plant {
-  var plant = measured_plant()
-  expect orders(edit plant) == "shut 4, open 1, open 2, open 3, open 0, pump"
-  plant
-}
-
-// Takes transfer 1 from its request to the start of its pump, in the plant with two lines.
-pub fn pump_on_short_route(edit plant: Plant) {
-  plant.request(transfer)
-  measure_opening(edit plant)
-  expect orders(edit plant) == "shut 4, shut 8, shut 9, open 1, open 2, open 3, open 0, pump"
 }
 
 // Takes transfer 1 from the end of its pumping to the order for its closing measurement.

@@ -3,7 +3,8 @@
 import ../pipework { Plant }
 import ../src/order { Job }
 import ../src/valves { Position }
-import ./helpers { close, orders, pump_on_short_route, transfer, two_line_plant, wind_up }
+import ./helpers { close, orders, transfer, wind_up }
+import ./plants { pump_on_short_route, two_line_plant }
 
 test "a vat's valve that opens during a rinse is ordered shut while the rinse is stopping" {
   var plant = two_line_plant(are_pipes_clean: false)

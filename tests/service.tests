@@ -2,17 +2,15 @@
 
 import ../pipework { Plant }
 import ../src/book { Book }
-import ../src/layout { Place, Valve }
 import ../src/record { Request }
 import ../src/valves { Position }
 import ./helpers {
-  close, entries, finish, measure_opening, orders, pump_on_short_route, transfer, two_line_plant,
-  wind_up,
+  close, entries, finish, measure_opening, orders, second_transfer, transfer, wind_up,
 }
-
-const short_route: List<Size> = [0, 3, 4, 5, 1]
-const long_route: List<Size> = [0, 6, 7, 8, 9, 1]
-const second_transfer = Request { ..transfer, transfer: 2 }
+import ./plants {
+  five_vat_plant, long_route, outlet_to_a, outlet_to_b, pump_on_short_route, short_route,
+  two_line_plant,
+}
 
 const orders_on_long_route: List<Text> = [
   "opening_measurement",
@@ -191,21 +189,11 @@ test "a bad valve that touches only a route's vats leaves it clear" {
   expect plant.route(1) == short_route
 }
 
-const outlet_to_a = 12
-const outlet_to_b = 13
-
-// Five vats each have an outlet to, and an inlet from, line A of places 5 to 7 and line B of places
-// 8 to 10. Vat 4's outlet to A is out of service, so transfer 1 has B, and transfer 2 is waiting.
+// Returns the plant with five vats. Vat 4's outlet to line A is out of service, so transfer 1 has
+// line B, and transfer 2 is waiting.
 fn waiting_for_line_b() -> Plant {
-  line: List<Place> = [:suction_pipe, :pump, :delivery_pipe]
-  var joints: List<(Int, Int)> = [(5, 6), (6, 7), (8, 9), (9, 10)]
-  for vat in 0..5 { joints.append([(vat, 5), (vat, 8)]) }
-  for vat in 0..5 { joints.append([(7, vat), (10, vat)]) }
-  places = List.filled(5, Place.vat(30_000)) + line + line
-  var plant = Plant.new(places, joints.map(((a, b)) => Valve { a, b }), [], true)
-  for valve in 0..joints.size { plant.report_valve(valve, :shut) }
-
-  plant.take_out_of_service(outlet_to_a)
+  var plant = five_vat_plant()
+  plant.take_out_of_service(outlet_to_a(4))
   plant.request(transfer)
   plant.request(Request { ..second_transfer, from: 2, to: 3 })
   expect plant.route(1) == [0, 8, 9, 10, 1] and plant.is_waiting(2)
@@ -221,9 +209,9 @@ test "a request waits for a clear route, though another is free" {
 test "it gets the free one at once if that becomes clear, or if no route is clear any more" {
   var plant = waiting_for_line_b()
   if each(true, false) {
-    plant.put_back_in_service(outlet_to_a)
+    plant.put_back_in_service(outlet_to_a(4))
   } else {
-    plant.take_out_of_service(outlet_to_b)
+    plant.take_out_of_service(outlet_to_b(4))
   }
 
   expect plant.route(2) == [2, 5, 6, 7, 3] and plant.route(1) == [0, 8, 9, 10, 1]

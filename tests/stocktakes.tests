@@ -6,10 +6,8 @@ import ../src/layout { Valve, max_liters }
 import ../src/order { Job, Task }
 import ../src/record { Measurement, Request }
 import ../src/valves { Position }
-import ./helpers {
-  close, entries, measure_opening, orders, pumping_plant, shut_plant, transfer, two_line_plant,
-  unreported_plant, wind_up,
-}
+import ./helpers { close, entries, measure_opening, orders, second_transfer, transfer, wind_up }
+import ./plants { pumping_plant, shut_plant, two_line_plant, unreported_plant }
 
 test "a stocktake measures one vat, and its entry names the valve that leaked" {
   var plant = shut_plant()
@@ -125,7 +123,7 @@ test "a stocktake goes on if the transfer beside it opens no route" {
 test "a stocktake takes its turn at its vat, and shares the transfers' numbers" {
   var plant = pumping_plant()
   plant.request_stocktake(7, 1)
-  plant.request(Request { ..transfer, transfer: 2, from: 2, liters: 100 })
+  plant.request(Request { ..second_transfer, from: 2, liters: 100 })
   expect plant.is_waiting(7) and plant.is_waiting(2) and plant.route(7).is_empty()
   expect plant.request_stocktake(each(1, 2, 7), 2) fails :number_in_use
   expect plant.request(Request { ..transfer, transfer: 7 }) fails :number_in_use
@@ -141,7 +139,7 @@ test "a stocktake takes its turn at its vat, and shares the transfers' numbers" 
 
 test "a stocktake doesn't overtake an older request that's waiting for its vat" {
   var plant = pumping_plant()
-  plant.request(Request { ..transfer, transfer: 2, from: 2 })
+  plant.request(Request { ..second_transfer, from: 2 })
   plant.request_stocktake(7, 2)
   expect plant.is_waiting(7) and orders(edit plant) == ""
   expect not plant.cancel(2) and orders(edit plant) == "stocktake"

@@ -1,12 +1,10 @@
 // What's ordered and recorded when a valve moves by itself.
 
 import ../pipework { Plant }
-import ../src/record { Measurement, Request }
+import ../src/record { Measurement }
 import ../src/valves { Position }
-import ./helpers {
-  close, measured_plant, orders, proving_plant, pumping_plant, shut_plant, transfer,
-  unreported_plant,
-}
+import ./helpers { close, orders, second_transfer, transfer }
+import ./plants { measured_plant, proving_plant, pumping_plant, shut_plant, unreported_plant }
 
 test "a valve with no transfer beside it is ordered shut, once each time that it strays" {
   var plant = shut_plant()
@@ -85,7 +83,7 @@ test "a transfer doesn't wait on an order from one that has ended" {
     _ = plant.report_measurement(1, :opening_measurement, Measurement { from: 9000, to: 0 })
   }
 
-  plant.request(Request { ..transfer, transfer: 2 })
+  plant.request(second_transfer)
   expect orders(edit plant) == "shut 4, rinse"
 }
 
@@ -142,7 +140,7 @@ test "what the sending vat lets out while the route is being proved is drained a
 
 test "that drain has the route opened for it, and comes before a rinse, whatever happens next" {
   var plant = measured_plant()
-  plant.request(Request { ..transfer, transfer: 2 })
+  plant.request(second_transfer)
   plant.report_valve(0, each(Position.open, Position.unknown))
   if each(false, true) { plant.report_valve(4, :open) }
   if each(false, true) { expect plant.cancel(1) }
