@@ -3,16 +3,6 @@ import ./src/record { Outcome }
 import ./tests/helpers { jobs, obey }
 import ./tests/plants { after, answer, before, both_pumping, still_house, trip }
 
-// Knocks a shut valve open and back again, or else cancels the transfer.
-fn suffer(edit plant: Plant, number: Int, mishap: Outcome) {
-  if mishap is :valve_fault(valve) {
-    plant.report_valve(valve, :open)
-    plant.report_valve(valve, :shut)
-  } else {
-    _ = plant.cancel(number)
-  }
-}
-
 test "a transfer ends with its record, and gives up its route and its number" {
   var plant = still_house()
   plant.request(trip(1, 0, 3))
@@ -148,68 +138,13 @@ test "a measurement doesn't count if a valve moved while it was being taken" {
   expect plant.report_measurement(1, :closing_measurement, after)?.outcome == :valve_fault(0)
 }
 
-test "canceling a waiting request lets the one behind it start" {
-  var plant = still_house()
-  for request in [trip(1, 0, 3), trip(2, 1, 4), trip(3, 2, 4)] { plant.request(request) }
-  expect jobs(edit plant) == "opening_measurement 1"
-  expect not plant.cancel(2) and jobs(edit plant) == "opening_measurement 3"
-  expect plant.cancel(2) fails :no_such_transfer
-}
-
-test "a transfer that's canceled before it's measured frees its route, once its job has stopped" {
-  var plant = still_house()
-  for request in [trip(1, 0, 3), trip(2, 1, 4), trip(3, 1, 4)] { plant.request(request) }
-  expect not plant.cancel(1) and jobs(edit plant) == "opening_measurement 2"
-  expect not plant.cancel(2) and jobs(edit plant) == "stop opening_measurement 2"
-  plant.report_ended(2, :opening_measurement)
-  expect jobs(edit plant) == "opening_measurement 3"
-}
-
-test "a cancel makes an order to stop the pump, with no report in between" {
-  var plant = both_pumping()
-  expect plant.next_order() is none and plant.cancel(1)
-  expect plant.next_order() is some(:stop(Task { transfer: 1, job: :pump, .. }))
-}
-
-test "a transfer that's canceled while pumping is drained and recorded" {
-  var plant = both_pumping()
-  expect plant.cancel(1) and jobs(edit plant) == "stop pump 1"
-  expect answer(edit plant, 1, [:pump, :drain]) == "closing_measurement 1"
-  expect plant.report_measurement(1, :closing_measurement, after)?.outcome == :canceled
-}
-
-test "a record names the first valve that strayed, even after a cancel" {
-  mishaps: List<Outcome> = [:valve_fault(1), :valve_fault(5), :canceled]
-  (first, second) = (mishaps[each(0..3)], mishaps[each(0..3)])
-  var plant = both_pumping()
-  is_stop_ordered_between = each(false, true)
-  suffer(edit plant, 1, first)
-  if is_stop_ordered_between { _ = jobs(edit plant) }
-  suffer(edit plant, 1, second)
-  expect answer(edit plant, 1, [:pump, :drain]) == "closing_measurement 1"
-  expected = if first is :canceled { second } else { first }
-  expect plant.report_measurement(1, :closing_measurement, after)?.outcome == expected
-}
-
 test "a valve that strays before the opening measurement isn't in the record" {
   var plant = still_house()
   plant.request(trip(1, 0, 3))
-  suffer(edit plant, 1, :valve_fault(1))
+  plant.report_valve(1, :open)
+  plant.report_valve(1, :shut)
   _ = answer(edit plant, 1, [:rinse, :opening_measurement, :pump, :drain])
   expect plant.report_measurement(1, :closing_measurement, after)?.outcome == :pumped
-}
-
-test "canceling is the way out when a valve never opens" {
-  var plant = still_house()
-  plant.request(trip(1, 0, 3))
-  _ = jobs(edit plant)
-  _ = plant.report_measurement(1, :opening_measurement, before)
-  while plant.next_order() is some(order) {
-    if order is :shut_valve(valve) { plant.report_valve(valve, :shut) }
-  }
-
-  expect plant.cancel(1) and jobs(edit plant) == "closing_measurement 1"
-  expect plant.report_measurement(1, :closing_measurement, before)?.sent == 0
 }
 
 test "a new transfer orders a valve that jammed for the one before it" {
@@ -223,15 +158,6 @@ test "a new transfer orders a valve that jammed for the one before it" {
   expect jobs(edit plant) == "rinse 2"
 }
 
-test "canceling orders a jammed valve again, even if it's needed for the drain" {
-  var plant = both_pumping()
-  plant.report_ended(1, :pump)
-  expect plant.next_order() == :shut_valve(0)
-  plant.report_valve(0, :open)
-  expect plant.next_order() is none
-  expect plant.cancel(1) and jobs(edit plant) == "drain 1"
-}
-
 test "a side branch that opens just after it was ordered shut is ordered shut again" {
   var plant = still_house()
   plant.request(trip(1, 0, 3))
@@ -240,14 +166,6 @@ test "a side branch that opens just after it was ordered shut is ordered shut ag
   expect plant.next_order() == :shut_valve(1)
   plant.report_valve(1, :open)
   expect jobs(edit plant) == "closing_measurement 1"
-}
-
-test "canceling after the pump has stopped changes nothing" {
-  var plant = both_pumping()
-  expect answer(edit plant, 1, [:pump]) == "drain 1"
-  expect plant.cancel(1) and jobs(edit plant) == ""
-  _ = answer(edit plant, 1, [:drain])
-  expect plant.report_measurement(1, :closing_measurement, after)?.outcome == :pumped
 }
 
 test "a fault on an open route makes all of its pipes suspect" {

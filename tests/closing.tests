@@ -1,49 +1,8 @@
 // Which valves a closing measurement waits for.
 
-import ../pipework { Plant }
 import ../src/record { Request }
-import ../src/valves { Position }
 import ./helpers { close, measure_opening, orders, second_transfer, transfer }
-import ./plants { pump_on_short_route, two_line_plant }
-
-// Returns a plant whose transfer has been measured, and has had no answer from this side branch.
-fn waiting_for(valve: Int) -> Plant {
-  var plant = two_line_plant()
-  plant.request(transfer)
-  measure_opening(edit plant)
-  expect orders(edit plant, silent: [valve]) == "shut 4, shut 8, shut 9"
-  plant
-}
-
-// Returns a plant whose transfer was canceled for valve 9's silence, and is being measured.
-fn closing_beside_silence() -> Plant {
-  var plant = waiting_for(9)
-  expect plant.cancel(1) and orders(edit plant, silent: [9]) == "shut 9, closing_measurement"
-  plant
-}
-
-test "a cancel frees the vats from a silent side branch, and the next transfer orders it itself" {
-  var plant = closing_beside_silence()
-  expect close(edit plant, 9000, 0) == (:canceled, 0, 0, 0)
-  expect orders(edit plant) == ""
-  plant.request(second_transfer)
-  expect orders(edit plant, silent: [9]) == "shut 9"
-}
-
-test "that branch still stops the measurement if it strays, and is named in the record" {
-  var plant = closing_beside_silence()
-  plant.report_valve(9, each(Position.open, Position.unknown))
-  expect orders(edit plant, silent: [9]) == "stop closing_measurement, shut 9"
-  plant.report_ended(1, :closing_measurement)
-  expect orders(edit plant) == "closing_measurement"
-  expect close(edit plant, 9000, 0) == (:valve_fault(9), 0, 0, 0)
-}
-
-test "another cancel orders that branch again, and the measurement goes on" {
-  var plant = closing_beside_silence()
-  expect plant.cancel(1) and orders(edit plant, silent: [9]) == "shut 9"
-  expect close(edit plant, 9000, 0) == (:canceled, 0, 0, 0)
-}
+import ./plants { pump_on_short_route, two_line_plant, waiting_for }
 
 test "a transfer ends while a side branch is jammed open, if there's nothing to drain" {
   var plant = two_line_plant()

@@ -72,6 +72,16 @@ pub fn pump_on_short_route(edit plant: Plant) {
   expect orders(edit plant) == "shut 4, shut 8, shut 9, open 1, open 2, open 3, open 0, pump"
 }
 
+// Returns the plant with two lines, whose transfer 1 has been measured, and has had no answer from
+// this side branch.
+pub fn waiting_for(valve: Int) -> Plant {
+  var plant = two_line_plant()
+  plant.request(transfer)
+  measure_opening(edit plant)
+  expect orders(edit plant, silent: [valve]) == "shut 4, shut 8, shut 9"
+  plant
+}
+
 // The plant with five vats. Each has an outlet to, and an inlet from, line A of places 5 to 7 and
 // line B of places 8 to 10.
 pub fn five_vat_plant() -> Plant {
