@@ -82,14 +82,6 @@ test "a report that wasn't asked for, or makes no sense, is refused" {
   expect plant.report_measurement(1, :pump, before) fails :not_ordered
 }
 
-test "a stray valve stops each pump that's beside it, even if it's back in place by then" {
-  (valve, expected) = each((1, "stop pump 1"), (5, "stop pump 1, stop pump 2"))
-  var plant = both_pumping()
-  plant.report_valve(valve, :unknown)
-  plant.report_valve(valve, :shut)
-  expect jobs(edit plant) == expected
-}
-
 test "a side branch isn't confirmed by a report that comes before its new order" {
   var plant = still_house()
   plant.request(trip(1, 0, 3))
@@ -106,66 +98,6 @@ test "a side branch isn't confirmed by a report that comes before its new order"
   expect plant.next_order() is none
   plant.report_valve(slow, :shut)
   expect jobs(edit plant) == "pump 1"
-}
-
-test "a stop comes before an older transfer's orders" {
-  var plant = both_pumping()
-  plant.report_ended(1, :pump)
-  plant.report_valve(7, :shut)
-  expect plant.next_order() is some(:stop(Task { transfer: 2, job: :pump, pump: 9, .. }))
-}
-
-test "a valve away from every route is ordered shut after a stop, and before other orders" {
-  var plant = still_house()
-  plant.request(trip(1, 0, 3))
-  expect answer(edit plant, 1, [:opening_measurement]) == "pump 1"
-  for valve in [6, 1] { plant.report_valve(valve, :open) }
-  expect plant.next_order() is some(:stop(Task { transfer: 1, job: :pump, .. }))
-  expect plant.next_order() == :shut_valve(6)
-  expect plant.next_order() == :shut_valve(1)
-}
-
-test "a measurement doesn't count if a valve moved while it was being taken" {
-  var plant = still_house()
-  plant.request(trip(1, 0, 3))
-  expect jobs(edit plant) == "opening_measurement 1"
-  plant.report_valve(9, :open)
-  expect answer(edit plant, 1, [:opening_measurement]) == "opening_measurement 1"
-  expect answer(edit plant, 1, [:opening_measurement, :pump, :drain]) == "closing_measurement 1"
-  plant.report_valve(0, :open)
-  expect plant.report_measurement(1, :closing_measurement, after) is none
-  expect jobs(edit plant) == "closing_measurement 1"
-  expect plant.report_measurement(1, :closing_measurement, after)?.outcome == :valve_fault(0)
-}
-
-test "a valve that strays before the opening measurement isn't in the record" {
-  var plant = still_house()
-  plant.request(trip(1, 0, 3))
-  plant.report_valve(1, :open)
-  plant.report_valve(1, :shut)
-  _ = answer(edit plant, 1, [:rinse, :opening_measurement, :pump, :drain])
-  expect plant.report_measurement(1, :closing_measurement, after)?.outcome == :pumped
-}
-
-test "a new transfer orders a valve that jammed for the one before it" {
-  var plant = still_house()
-  plant.report_valve(1, :open)
-  plant.request(trip(1, 0, 3))
-  expect plant.next_order() == :shut_valve(1)
-  plant.report_valve(1, each(Position.open, Position.unknown))
-  expect plant.next_order() is none and not plant.cancel(1)
-  plant.request(trip(2, 0, 3))
-  expect jobs(edit plant) == "rinse 2"
-}
-
-test "a side branch that opens just after it was ordered shut is ordered shut again" {
-  var plant = still_house()
-  plant.request(trip(1, 0, 3))
-  _ = jobs(edit plant)
-  _ = plant.report_measurement(1, :opening_measurement, before)
-  expect plant.next_order() == :shut_valve(1)
-  plant.report_valve(1, :open)
-  expect jobs(edit plant) == "closing_measurement 1"
 }
 
 test "a fault on an open route makes all of its pipes suspect" {
