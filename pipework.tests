@@ -1,7 +1,40 @@
 import ./src/order { Task }
 import ./src/record { Outcome }
-import ./tests/helpers { jobs, obey }
-import ./tests/plants { after, answer, before, both_pumping, still_house, trip }
+import ./tests/helpers { close, jobs, obey, orders, transfer, wind_up }
+import ./tests/plants {
+  after, answer, before, both_pumping, measured_plant, shut_plant, still_house, trip,
+  unreported_plant,
+}
+
+test "a transfer is measured, proved, pumped, drained and measured again" {
+  var plant = unreported_plant()
+  plant.request(transfer)
+  expect orders(edit plant) == "shut 4, shut 0, shut 1, shut 2, shut 3, opening_measurement"
+  just_enough = Measurement { from: 500, to: 29_500 }
+  expect plant.report_measurement(1, :opening_measurement, just_enough) is none
+  expect orders(edit plant) == "shut 4, open 1, open 2, open 3, open 0, pump"
+  wind_up(edit plant)
+  expect close(edit plant, 0, 29_997) == (:pumped, 500, 497, 3)
+  expect orders(edit plant) == "" and plant.route(1).is_empty()
+}
+
+test "no valve is opened if the liquid isn't there, or wouldn't fit" {
+  (from, to, outcome) = each((499, 29_500, Outcome.too_little), (500, 29_501, Outcome.no_room))
+  var plant = shut_plant()
+  plant.request(transfer)
+  _ = orders(edit plant)
+  ending = plant.report_measurement(1, :opening_measurement, Measurement { from, to })
+  expect ending is some(record) and record.outcome == outcome and record.sent == 0
+  expect orders(edit plant) == ""
+}
+
+test "the pump waits for whichever valve is slow" {
+  var plant = measured_plant()
+  slow = each(0..5)
+  expect obey(edit plant, silent: [slow]).all(order => order is not :start(_))
+  plant.report_valve(slow, if slow == 4 { :shut } else { :open })
+  expect orders(edit plant).ends_with("pump")
+}
 
 test "a transfer ends with its record, and gives up its route and its number" {
   var plant = still_house()

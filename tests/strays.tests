@@ -2,10 +2,10 @@
 
 import ../src/order { Job, Task }
 import ../src/valves { Position }
-import ./helpers { close, jobs, orders, second_transfer, transfer, wind_up }
+import ./helpers { close, jobs, obey_next, orders, second_transfer, transfer, wind_up }
 import ./plants {
   after, answer, before, both_pumping, measured_plant, proving_plant, pump_on_short_route,
-  shut_plant, still_house, trip, two_line_plant, unreported_plant,
+  pumping_plant, shut_plant, still_house, trip, two_line_plant, unreported_plant,
 }
 
 test "a valve with no transfer beside it is ordered shut, once each time that it strays" {
@@ -86,6 +86,41 @@ test "a side branch that opens just after it was ordered shut is ordered shut ag
   expect plant.next_order() == :shut_valve(1)
   plant.report_valve(1, :open)
   expect jobs(edit plant) == "closing_measurement 1"
+}
+
+test "a fault while the route is being opened ends the transfer, with a drain only if it's wet" {
+  (order_count, expected) =
+    each((4, "shut 1, shut 2, shut 3, closing_measurement"), (5, "shut 0, drain"))
+  var plant = measured_plant()
+  for _ in 0..order_count { _ = obey_next(edit plant) }
+  plant.report_valve(4, :unknown)
+  expect orders(edit plant) == "shut 4, {expected}"
+}
+
+test "a branch that opens stops the pump, and is shut without waiting for it" {
+  var plant = pumping_plant()
+  plant.report_valve(4, :open)
+  expect orders(edit plant) == "stop pump, shut 4"
+  wind_up(edit plant)
+  expect close(edit plant, 8900, 80) == (:valve_fault(4), 100, 80, 20)
+}
+
+test "a route valve that shuts stops the pump, and is opened again only for draining" {
+  var plant = pumping_plant()
+  plant.report_valve(3, :shut)
+  expect orders(edit plant) == "stop pump"
+  plant.report_ended(1, :pump)
+  expect orders(edit plant) == "shut 0, open 3, drain"
+}
+
+test "a drain that's broken off is done again" {
+  var plant = pumping_plant()
+  plant.report_ended(1, :pump)
+  _ = orders(edit plant)
+  plant.report_valve(0, :unknown)
+  expect orders(edit plant) == "stop drain, shut 0"
+  plant.report_ended(1, :drain)
+  expect orders(edit plant) == "drain"
 }
 
 test "a stray valve stops each pump that's beside it, even if it's back in place by then" {
