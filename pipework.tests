@@ -1,3 +1,16 @@
+// A transfer's ordinary course, and the calls that are refused. Any other test of a whole plant
+// goes in tests/, in the first of these files that names its subject:
+//
+// - service.tests: taking a valve out of service, or putting it back
+// - stocktakes.tests: a stocktake
+// - books.tests: a balance or an entry
+// - rinses.tests: whether pipes need a rinse
+// - cancels.tests: a cancel, or what happens after one
+// - jams.tests: a valve that doesn't obey an order
+// - strays.tests: a valve that moves by itself
+//
+// A test of one module goes beside it in src/.
+
 import ./src/order { Task }
 import ./src/record { Outcome }
 import ./tests/helpers { close, jobs, obey, orders, transfer, wind_up }
@@ -133,6 +146,7 @@ test "a side branch isn't confirmed by a report that comes before its new order"
   expect jobs(edit plant) == "pump 1"
 }
 
+// This is about rinses, but it's here because no other file can see a plant's fields.
 test "a fault on an open route makes all of its pipes suspect" {
   var plant = both_pumping()
   plant.report_valve(0, :unknown)

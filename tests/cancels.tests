@@ -133,7 +133,7 @@ test "a valve that strays while a canceled transfer's job is stopping is ordered
   expect orders(edit plant, jammed: [valve]) == ""
 }
 
-test "a transfer doesn't wait on an order from one that has ended" {
+test "a transfer doesn't wait on an order from one that was canceled and has ended" {
   var plant = shut_plant()
   plant.request(transfer)
   expect orders(edit plant) == "opening_measurement"
@@ -195,7 +195,7 @@ test "a cancel frees the vats from a silent side branch, and the next transfer o
   expect orders(edit plant, silent: [9]) == "shut 9"
 }
 
-test "that branch still stops the measurement if it strays, and is named in the record" {
+test "a silent branch that strays after a cancel stops the closing measurement, and is named" {
   var plant = closing_beside_silence()
   plant.report_valve(9, each(Position.open, Position.unknown))
   expect orders(edit plant, silent: [9]) == "stop closing_measurement, shut 9"
@@ -204,7 +204,7 @@ test "that branch still stops the measurement if it strays, and is named in the 
   expect close(edit plant, 9000, 0) == (:valve_fault(9), 0, 0, 0)
 }
 
-test "another cancel orders that branch again, and the measurement goes on" {
+test "a second cancel orders a silent branch again, and the closing measurement goes on" {
   var plant = closing_beside_silence()
   expect plant.cancel(1) and orders(edit plant, silent: [9]) == "shut 9"
   expect close(edit plant, 9000, 0) == (:canceled, 0, 0, 0)

@@ -72,7 +72,7 @@ test "the closing measurement waits for a silent valve of either vat" {
   expect orders(edit plant) == "closing_measurement"
 }
 
-test "after the drain, it waits for the route's own valves and for any rinse, but for no other" {
+test "a closing measurement waits for the route's valves and any rinse, but not a distant branch" {
   var plant = two_line_plant()
   pump_on_short_route(edit plant)
   is_rinse_due = each(false, true)
@@ -108,14 +108,14 @@ test "the route is shut while a jammed branch holds up the drain, and then opene
   expect close(edit plant, 8700, 340) == (:valve_fault(9), 300, 340, -40)
 }
 
-test "the route stays open for the drain if the branch shuts before the pump has stopped" {
+test "the route stays open for the drain if a jammed branch shuts before the pump has stopped" {
   var plant = jammed_while_pumping()
   plant.report_valve(9, :shut)
   expect orders(edit plant) == ""
   wind_up(edit plant)
 }
 
-test "nothing is opened again until the branch and the whole route are confirmed shut" {
+test "a route that was shut for a leak stays shut until it and the branch are all confirmed" {
   var plant = jammed_while_pumping()
   plant.report_ended(1, :pump)
   slow = each(0..4)

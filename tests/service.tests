@@ -56,7 +56,7 @@ test "a request with no route in service waits in its turn, and starts when a va
   expect orders(edit plant) == "stocktake"
 }
 
-test "such a request holds up no other vat, and frees its own when it's canceled" {
+test "a request with no route in service holds up only its vats, and frees them when it's canceled" {
   var plant = two_line_plant()
   plant.take_out_of_service(9)
   plant.request(Request { ..second_transfer, from: 2 })
@@ -66,7 +66,7 @@ test "such a request holds up no other vat, and frees its own when it's canceled
   expect not plant.cancel(2) and plant.route(8) == [2]
 }
 
-test "a valve that doesn't exist is refused, and a repeated call changes nothing" {
+test "only a valve that exists can be taken out or put back, and doing it twice changes nothing" {
   var plant = two_line_plant()
   for valve in [-1, 10] {
     expect plant.take_out_of_service(valve) fails :no_such_valve
@@ -84,7 +84,7 @@ test "a valve that doesn't exist is refused, and a repeated call changes nothing
   expect plant.route(1) == short_route
 }
 
-test "a pump runs on, and its pipes aren't rinsed for a liquid that will now go another way" {
+test "a pump runs on if its valve is taken out, with no rinse for a liquid that will go another way" {
   var plant = two_line_plant()
   pump_on_short_route(edit plant)
   plant.request(Request { ..second_transfer, liquid: 2 })
@@ -95,7 +95,7 @@ test "a pump runs on, and its pipes aren't rinsed for a liquid that will now go 
   expect plant.route(2) == long_route and orders(edit plant) == "opening_measurement"
 }
 
-test "that liquid has its own rinse if the valve is put back after the drain" {
+test "the next liquid has its own rinse if a valve that's put back after the drain gives it the pipes" {
   var plant = two_line_plant()
   pump_on_short_route(edit plant)
   plant.request(Request { ..second_transfer, liquid: 2 })
@@ -172,7 +172,7 @@ test "a transfer that's canceled for a silent side branch can be asked for again
   expect plant.route(3) == short_route and orders(edit plant, silent: [9]) == "shut 9"
 }
 
-test "pipes aren't rinsed for a liquid that will now keep clear of them" {
+test "pipes aren't rinsed for a liquid that will keep clear of their bad side branch" {
   var plant = two_line_plant()
   pump_on_short_route(edit plant)
   plant.request(Request { ..second_transfer, liquid: 2 })
@@ -206,7 +206,7 @@ test "a request waits for a clear route, though another is free" {
   expect plant.route(2) == [2, 8, 9, 10, 3]
 }
 
-test "it gets the free one at once if that becomes clear, or if no route is clear any more" {
+test "a request that waits for a clear route gets a free one that becomes clear, or any if none is" {
   var plant = waiting_for_line_b()
   if each(true, false) {
     plant.put_back_in_service(outlet_to_a(4))

@@ -80,7 +80,7 @@ test "a stocktake goes on if a transfer orders its vat's valve shut again" {
   expect close(edit plant, 8500, 497) == (:pumped, 500, 497, 3)
 }
 
-test "a stocktake starts again if that valve answers with anything but shut" {
+test "a stocktake starts again if its vat's valve answers a transfer's order with anything but shut" {
   var plant = stocktake_beside_proving()
   plant.report_valve(9, each(Position.open, Position.unknown))
   expect orders(edit plant, silent: [9]) == "stop stocktake, shut 9, closing_measurement"
@@ -92,14 +92,14 @@ test "a stocktake starts again if that valve answers with anything but shut" {
   expect entries(edit plant) == ["(2, first, 4970, 4970) by 7, valve 9"]
 }
 
-test "a stocktake goes on if that transfer is canceled, and orders the valve a second time" {
+test "a stocktake goes on if a canceled transfer orders its vat's valve shut a second time" {
   var plant = stocktake_beside_proving()
   expect plant.cancel(1) and orders(edit plant, silent: [9]) == "shut 9, closing_measurement"
   plant.report_stocktake(7, 5000)
   expect entries(edit plant) == ["(2, first, 5000, 5000) by 7"]
 }
 
-test "a stocktake that hasn't begun waits for that valve's answer" {
+test "a stocktake that hasn't begun waits for its vat's valve to answer a transfer's order" {
   var plant = two_line_plant()
   plant.request(transfer)
   measure_opening(edit plant)

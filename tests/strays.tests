@@ -41,7 +41,7 @@ test "what the sending vat lets out while the route is being proved is drained a
   expect close(edit plant, 8960, 40) == (:valve_fault(0), 40, 40, 0)
 }
 
-test "that drain has the route opened for it, and comes before a rinse, whatever happens next" {
+test "a drain after the sending vat's valve strays has the route opened, and comes before a rinse" {
   var plant = measured_plant()
   plant.request(second_transfer)
   plant.report_valve(0, each(Position.open, Position.unknown))
@@ -55,7 +55,7 @@ test "that drain has the route opened for it, and comes before a rinse, whatever
   expect close(edit plant, 8960, 38) == (:valve_fault(0), 40, 38, 2)
 }
 
-test "there's no drain if another valve breaks off the proving" {
+test "there's no drain if a side branch breaks off the proving" {
   var plant = proving_plant()
   plant.report_valve(4, :open)
   expect orders(edit plant) == "shut 4, shut 1, shut 2, shut 3, closing_measurement"
