@@ -14,34 +14,51 @@ import ../src/valves { Position }
 // Six vats, each with a valve to one of three suction pipes and one of three delivery pipes. The
 // pipes of each side form a ring, and there are three pumps between the rings.
 const vat_count = 6
-const place_count = 15
+const line_count = 3
+const place_count = vat_count + 3 * line_count
 const capacity = 2000
+const liters_at_first = 1000
+
+// The vats come first among the places, then the suction pipes, the pumps and the delivery pipes.
+fn suction_pipe(line: Int) -> Int { vat_count + line }
+fn pump(line: Int) -> Int { vat_count + line_count + line }
+fn delivery_pipe(line: Int) -> Int { vat_count + 2 * line_count + line }
+
+// A vat's two valves needn't lead to the same line.
+fn pipe_from(vat: Int) -> Int { suction_pipe(vat % line_count) }
+fn pipe_to(vat: Int) -> Int { delivery_pipe(vat * line_count / vat_count) }
+
+fn is_vat(place: Int) -> Bool { place < vat_count }
 
 // Each of three liquids may follow one other, so two harmless changes never add up to a third.
 const harmless: List<HarmlessChange> =
   List.filled_by(3, earlier => HarmlessChange { earlier, later: (earlier + 1) % 3 })
 
+// What water or a leak leaves in a pipe. No liquid may follow it.
+const taint = -1
+
 fn plumbing() -> List<Valve> {
   var valves = List<Valve>()
   for vat in 0..vat_count {
-    valves.append([Valve { a: vat, b: 6 + vat % 3 }, Valve { a: 12 + vat / 2, b: vat }])
+    valves.append([Valve { a: vat, b: pipe_from(vat) }, Valve { a: pipe_to(vat), b: vat }])
   }
 
-  for i in 0..3 {
-    valves.append([Valve { a: 6 + i, b: 9 + i }, Valve { a: 9 + i, b: 12 + i }])
-    for ring in [6, 12] { valves.push(Valve { a: ring + i, b: ring + (i + 1) % 3 }) }
+  for line in 0..line_count {
+    next = (line + 1) % line_count
+    valves.append([
+      Valve { a: suction_pipe(line), b: pump(line) },
+      Valve { a: pump(line), b: delivery_pipe(line) },
+      Valve { a: suction_pipe(line), b: suction_pipe(next) },
+      Valve { a: delivery_pipe(line), b: delivery_pipe(next) },
+    ])
   }
 
   valves
 }
 
 fn place_at(id: Int) -> Place {
-  match id {
-    0..=5 => :vat(capacity)
-    6..=8 => :suction_pipe
-    9..=11 => :pump
-    else => :delivery_pipe
-  }
+  if is_vat(id) { return :vat(capacity) }
+  if id < pump(0) { :suction_pipe } else if id < delivery_pipe(0) { :pump } else { :delivery_pipe }
 }
 
 type Work { task: Task, places: List<Int>, is_due_to_stop: Bool = false, is_stopping: Bool = false }
@@ -73,7 +90,7 @@ type World {
   out_of_service: Set<Int> = Set(),
   work: List<Work> = [],
   liters: List<Int>,
-  film: List<Int?>,  // The liquid that's on each pipe's walls. It's -1 for water or a leak.
+  film: List<Int?>,               // The liquid that's on each pipe's walls.
   trips: Map<Int, Trip> = Map(),  // Those that have still to be recorded.
   request_count: Int = 0,
   records: List<Record> = [],
@@ -91,7 +108,7 @@ fn World.new(seed: u32) -> World {
     rng: random.new(seed),
     valves,
     positions: List<Position>.filled(valves.size, :shut),
-    liters: List.filled(vat_count, 1000),
+    liters: List.filled(vat_count, liters_at_first),
     film: List<Int?>.filled(place_count, none),
   }
 }
@@ -146,15 +163,20 @@ fn World.is_by_a_route(self, valve: Int) -> Bool {
 }
 
 fn World.is_clear(self, place: Int) -> Bool {
-  place < vat_count or not @out_of_service.any(valve => @is_beside(valve, [place]))
+  is_vat(place) or not @out_of_service.any(valve => @is_beside(valve, [place]))
 }
 
 // Whether the vats are joined by clear places, busy or not. Each ring's pipes are all joined to
 // each other.
 fn World.has_clear_route(self, from: Int, to: Int) -> Bool {
-  @is_clear(6 + from % 3)
-    and @is_clear(12 + to / 2)
-    and [9, 10, 11].any(pump => [pump - 3, pump, pump + 3].all(place => @is_clear(place)))
+  if not @is_clear(pipe_from(from)) or not @is_clear(pipe_to(to)) { return false }
+  for line in 0..line_count {
+    if [suction_pipe(line), pump(line), delivery_pipe(line)].all(place => @is_clear(place)) {
+      return true
+    }
+  }
+
+  false
 }
 
 // A route is given through no valve that's out of service, is clear of them if any is, and is then
@@ -228,7 +250,7 @@ fn World.order_valve(edit self, valve: Int, position: Position) {
 
 fn World.start(edit self, task: Task) {
   places = @route(task.transfer)
-  pipes = places.filter(place => place >= vat_count)
+  pipes = places.filter(place => not is_vat(place))
   liquid = @trips[task.transfer].request.liquid
   expect @work.all(work => work.task.transfer != task.transfer)
   for valve in 0..@valves.size {
@@ -316,8 +338,8 @@ fn World.knock_valve(edit self) {
   }
 
   for end in [@valves[valve].a, @valves[valve].b] {
-    @film[end] = -1
-    if end < vat_count and @books[end].suspect is none { @books[end].suspect = valve }
+    @film[end] = taint
+    if is_vat(end) and @books[end].suspect is none { @books[end].suspect = valve }
   }
 
   @report(
@@ -347,7 +369,7 @@ fn World.finish_work(edit self) {
       @liters[task.from] -= trip.sent
       trip.has_pump_stopped = true
       for place in work.places {
-        if trip.sent > 0 and @film[place] != -1 { @film[place] = trip.request.liquid }
+        if trip.sent > 0 and @film[place] != taint { @film[place] = trip.request.liquid }
       }
     }
     :drain if not work.is_stopping => {
@@ -357,7 +379,7 @@ fn World.finish_work(edit self) {
     }
     :rinse => {
       for place in work.places {
-        @film[place] = if work.is_stopping { -1 } else { none }
+        @film[place] = if work.is_stopping { taint } else { none }
       }
     }
     else => {}
@@ -616,7 +638,7 @@ fn run(
 
   // The clerk's books account for every liter.
   expect world.liters.sum() + world.records.sum(record => record.difference)
-    == vat_count * 1000 + world.brought_in
+    == vat_count * liters_at_first + world.brought_in
   for _ in 0..=world.unfetched.size { world.fetch_entry() }
   for vat in 0..vat_count {
     changes = world.fetched.filter(entry => entry.vat == vat).map(entry => entry.change)
