@@ -4,8 +4,10 @@ import ../pipework { Plant }
 import ../src/book { Book }
 import ../src/layout { Valve, max_liters }
 import ../src/record { Measurement, Outcome, Request }
-import ./helpers { close, entries, orders, second_transfer, transfer, wind_up }
-import ./plants { proving_plant, pumping_plant, shut_plant }
+import ./helpers {
+  close, entries, jobs, measure_opening, orders, second_transfer, transfer, wind_up,
+}
+import ./plants { proving_plant, pumping_plant, shut_plant, two_line_plant }
 
 test "a balance is unknown until it's brought forward, which is done only once" {
   var plant = shut_plant()
@@ -187,4 +189,31 @@ test "a book keeps its first stray, and a valve between two vats is suspect in b
   (first, second) = each((0, 1), (1, 0))
   for valve in [first, second] { plant.report_valve(valve, :unknown) }
   expect plant.book(0).suspect == 0 and plant.book(1).suspect == first
+}
+
+test "a book suspects a valve that opens late, though the record names an earlier stray" {
+  var plant = two_line_plant()
+  plant.request(transfer)
+  measure_opening(edit plant)
+  _ = entries(edit plant)
+  expect orders(edit plant, silent: [3]) == "shut 4, shut 8, shut 9, open 1, open 2, open 3"
+  plant.report_valve(9, :open)
+  expect orders(edit plant, silent: [3]) == "shut 9, shut 1, shut 2, shut 3"
+  plant.report_valve(3, :open)
+  expect orders(edit plant) == "shut 3, closing_measurement"
+  expect close(edit plant, 9000, 0) == (:valve_fault(9), 0, 0, 0)
+  expect entries(edit plant) == ["(0, sent, 0, 9000) by 1", "(1, received, 0, 0) by 1, valve 3"]
+  expect plant.book(2).suspect == 9
+}
+
+test "a measurement over a vat's capacity is entered and recorded, and lets the pump start" {
+  var plant = two_line_plant()
+  plant.request(transfer)
+  expect orders(edit plant) == "opening_measurement"
+  mistyped = Measurement { from: 90_000, to: 0 }
+  expect plant.report_measurement(1, :opening_measurement, mistyped) is none
+  expect entries(edit plant) == ["(0, first, 90000, 90000) by 1", "(1, first, 0, 0) by 1"]
+  expect jobs(edit plant) == "pump 1"
+  wind_up(edit plant)
+  expect close(edit plant, 8500, 497) == (:pumped, 81_500, 497, 81_003)
 }

@@ -1,10 +1,15 @@
 // What waits for a valve that doesn't obey, because it's silent or jammed, and what goes on.
 
 import ../pipework { Plant }
-import ../src/record { Request }
+import ../src/record { Measurement, Request }
 import ../src/valves { Position }
-import ./helpers { close, jobs, measure_opening, orders, second_transfer, transfer, wind_up }
-import ./plants { pump_on_short_route, shut_plant, still_house, trip, two_line_plant, waiting_for }
+import ./helpers {
+  close, entries, jobs, measure_opening, obey, orders, second_transfer, transfer, wind_up,
+}
+import ./plants {
+  five_vat_plant, outlet_to_a, outlet_to_b, pump_on_short_route, shut_plant, still_house, trip,
+  two_line_plant, waiting_for,
+}
 
 test "a jammed valve is ordered shut again by a transfer beside it, and again after its cancel" {
   var plant = shut_plant()
@@ -145,4 +150,58 @@ test "the route is shut each time that a branch opens before the drain is done" 
   expect orders(edit plant, silent: [9]) == "shut 9, shut 1, shut 2, shut 3"
   plant.report_valve(9, :shut)
   expect orders(edit plant) == "open 1, open 2, open 3, drain"
+}
+
+test "the record says pumped, and nothing names a sending vat's valve that's only slow to shut" {
+  var plant = two_line_plant()
+  pump_on_short_route(edit plant)
+  plant.report_ended(1, :pump)
+  expect orders(edit plant, jammed: [0]) == "shut 0"
+  plant.report_valve(0, :shut)
+  expect orders(edit plant) == "drain"
+  plant.report_ended(1, :drain)
+  expect orders(edit plant) == "shut 1, shut 2, shut 3, closing_measurement"
+  expect close(edit plant, 7000, 1997) == (:pumped, 2000, 1997, 3)
+  expect entries(edit plant) == [
+    "(0, first, 9000, 9000) by 1",
+    "(1, first, 0, 0) by 1",
+    "(0, sent, -2000, 7000) by 1",
+    "(1, received, 1997, 1997) by 1",
+  ]
+}
+
+test "a route valve that sticks shut holds up the drain and holds the vats, until it opens" {
+  var plant = two_line_plant()
+  pump_on_short_route(edit plant)
+  plant.report_valve(2, :shut)
+  expect orders(edit plant) == "stop pump"
+  plant.report_ended(1, :pump)
+  expect orders(edit plant, silent: [2]) == "shut 0, open 2"
+  plant.take_out_of_service(2)
+  expect orders(edit plant) == ""
+  expect plant.cancel(1) and orders(edit plant, silent: [2]) == "open 2"
+  expect plant.declare(0, 100) fails :vat_held
+  plant.report_valve(2, :open)
+  expect orders(edit plant) == "drain"
+  plant.report_ended(1, :drain)
+  expect orders(edit plant) == "shut 1, shut 2, shut 3, closing_measurement"
+  expect close(edit plant, 8700, 298) == (:valve_fault(2), 300, 298, 2)
+}
+
+test "a silent branch that one transfer has ordered shut holds up another's drain, but not its pump" {
+  var plant = five_vat_plant()
+  plant.request(transfer)
+  measure_opening(edit plant)
+  expect jobs(edit plant) == "pump 1"
+  plant.request(Request { ..second_transfer, from: 2, to: 3 })
+  expect plant.route(2) == [2, 8, 9, 10, 3] and jobs(edit plant) == "opening_measurement 2"
+  _ = plant.report_measurement(2, :opening_measurement, Measurement { from: 9000, to: 0 })
+
+  shared = outlet_to_a(2)
+  given = obey(edit plant, silent: [shared])
+  expect given.has(:shut_valve(shared)) and given.all(order => order is :shut_valve(_))
+  plant.report_ended(1, :pump)
+  expect orders(edit plant) == "shut {outlet_to_a(0)}"
+  plant.report_valve(shared, :shut)
+  expect orders(edit plant) == "drain, open 2, open 3, open 21, open {outlet_to_b(2)}, pump"
 }

@@ -56,10 +56,10 @@ pub fn pumping_plant() -> Plant {
 
 // The plant with two lines. The short route from vat 0 to vat 1 has valves 0 to 3, and the long one
 // has valves 4 to 8. Valve 9 is vat 2's outlet, into the short route's suction pipe.
-pub fn two_line_plant(are_pipes_clean: Bool = true) -> Plant {
+pub fn two_line_plant(are_pipes_clean: Bool = true, harmless: [HarmlessChange] = []) -> Plant {
   places = [vat, vat, vat] + line + line + [Place.delivery_pipe]
   joints = [(0, 3), (3, 4), (4, 5), (5, 1), (0, 6), (6, 7), (7, 8), (8, 9), (9, 1), (2, 3)]
-  reported_shut(plant_of(places, joints, [], are_pipes_clean), joints.size)
+  reported_shut(plant_of(places, joints, harmless, are_pipes_clean), joints.size)
 }
 
 pub const short_route: List<Size> = [0, 3, 4, 5, 1]

@@ -1,10 +1,11 @@
 // When pipes are rinsed, and when they needn't be.
 
 import ../pipework { Plant }
-import ../src/record { Measurement }
+import ../src/record { Measurement, Request }
+import ../src/residue { HarmlessChange }
 import ../src/valves { Position }
-import ./helpers { jobs }
-import ./plants { answer, before, still_house, trip, unreported_still_house }
+import ./helpers { close, finish, jobs, second_transfer, transfer }
+import ./plants { answer, before, still_house, trip, two_line_plant, unreported_still_house }
 
 test "the pipes are rinsed between the drain and the closing measurement, if the next liquid needs it" {
   var plant = still_house()
@@ -93,4 +94,21 @@ test "a pipe isn't taken to be clean if the first news of a valve is that it's n
   plant.report_valve(1, each(Position.open, Position.unknown))
   plant.request(trip(1, 0, 3))
   expect jobs(edit plant) == "rinse 1"
+}
+
+test "one liter is enough for a liquid to take the place of the one before" {
+  harmless = [HarmlessChange { earlier: 1, later: 2 }, HarmlessChange { earlier: 2, later: 3 }]
+  var plant = two_line_plant(harmless: harmless)
+  plant.request(transfer)
+  _ = finish(edit plant, 1)
+
+  plant.request(Request { ..second_transfer, liquid: 2 })
+  expect jobs(edit plant) == "opening_measurement 2"
+  _ = plant.report_measurement(2, :opening_measurement, Measurement { from: 9000, to: 0 })
+  expect answer(edit plant, 2, [:pump, :drain]) == "closing_measurement 2"
+  (liters, expected) = each((1, "opening_measurement 3"), (0, "rinse 3"))
+  expect close(edit plant, 9000 - liters, liters, number: 2) == (:pumped, liters, liters, 0)
+
+  plant.request(Request { ..transfer, transfer: 3, liquid: 3 })
+  expect jobs(edit plant) == expected
 }

@@ -56,7 +56,7 @@ test "a request with no route in service waits in its turn, and starts when a va
   expect orders(edit plant) == "stocktake"
 }
 
-test "a request with no route in service holds up only its vats, and frees them when it's canceled" {
+test "a request with no route in service leaves a third vat free, and its own once it's canceled" {
   var plant = two_line_plant()
   plant.take_out_of_service(9)
   plant.request(Request { ..second_transfer, from: 2 })
@@ -216,4 +216,18 @@ test "a request that waits for a clear route gets a free one that becomes clear,
 
   expect plant.route(2) == [2, 5, 6, 7, 3] and plant.route(1) == [0, 8, 9, 10, 1]
   expect orders(edit plant) == "opening_measurement, opening_measurement"
+}
+
+test "a wait for a valve that's out of service spreads to other vats, through the queue" {
+  var plant = five_vat_plant()
+  for valve in [outlet_to_a(0), outlet_to_b(0)] { plant.take_out_of_service(valve) }
+  for number in 1..=3 {
+    plant.request(Request { ..transfer, transfer: number, from: number - 1, to: number })
+  }
+
+  plant.request_stocktake(7, 3)
+  plant.request_stocktake(8, 4)
+  expect [1, 2, 3, 7].all(number => plant.is_waiting(number)) and plant.route(8) == [4]
+  expect not plant.cancel(1)
+  expect plant.route(2) == [1, 5, 6, 7, 2] and plant.is_waiting(3) and plant.is_waiting(7)
 }
