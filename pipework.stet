@@ -293,10 +293,12 @@ export fn Plant.cancel(edit self, transfer: Int) -> Bool fails Refusal {
 
   at = @find(transfer) else fail :no_such_transfer
   is_on_the_books = @active[at].opening is not none
+
+  // These orders will be sent again, so a transfer that ends here has none left to give up.
   @active[at].stop_waiting(edit @states)
   @active[at].cancel()
   if @active[at].stage is :over {
-    queue.reallocate(@layout, @out_of_service, edit @waiting, edit @active)
+    end_transfer(at, @layout, @out_of_service, edit @states, edit @waiting, edit @active)
   }
 
   is_on_the_books
@@ -717,13 +719,7 @@ export fn Plant.report_measurement(
   record = @active[at].measure(measurement, edit @states) else return none
   prove if job is :closing_measurement { last_entries_match(@books, record) }
   if record.shows_delivery() { @residues.note_delivery(@active[at].route.pipes()) }
-  prove every id in 0..@states.size {
-    (@active[at].route.depends_on(id) and not @active[at].shares(id, @active))
-      == is_only_beside(@layout, id, old @active, transfer)
-  }
-
-  @active[at].give_up_orders(@active, edit @states)
-  queue.reallocate(@layout, @out_of_service, edit @waiting, edit @active)
+  end_transfer(at, @layout, @out_of_service, edit @states, edit @waiting, edit @active)
   record
 }
 
@@ -779,13 +775,7 @@ export fn Plant.report_stocktake(edit self, number: Int, liters: Int) fails Refu
 
   @books.check(@active[at].request.from, liters, number)
   @active[at].end_stocktake()
-  prove every id in 0..@states.size {
-    (@active[at].route.depends_on(id) and not @active[at].shares(id, @active))
-      == is_only_beside(@layout, id, old @active, number)
-  }
-
-  @active[at].give_up_orders(@active, edit @states)
-  queue.reallocate(@layout, @out_of_service, edit @waiting, edit @active)
+  end_transfer(at, @layout, @out_of_service, edit @states, edit @waiting, edit @active)
 }
 
 // Reports that a pump has stopped, for whatever reason, that a drain or a rinse is done, or that a
@@ -1119,14 +1109,38 @@ fn Plant.end_job(edit self, at: Size) {
   does_next_need_rinse = @active[at].stage is :draining and @would_taint_next(@active[at])
   @active[at].end_job(edit @residues, does_next_need_rinse)
   if @active[at].stage is :over {
-    prove every id in 0..@states.size {
-      (@active[at].route.depends_on(id) and not @active[at].shares(id, @active))
-        == is_only_beside(@layout, id, old @active, (old @active)[at].request.transfer)
-    }
-
-    @active[at].give_up_orders(@active, edit @states)
-    queue.reallocate(@layout, @out_of_service, edit @waiting, edit @active)
+    end_transfer(at, @layout, @out_of_service, edit @states, edit @waiting, edit @active)
   }
+}
+
+// Every transfer or stocktake that has had a route ends here. It gives up its unanswered orders, so
+// that no later one waits on them, and its route goes to the requests that can now start. This
+// takes a plant's fields, since a Plant may never be passed on with a transfer that's over.
+fn end_transfer(
+  at: Size,
+  layout: Layout,
+  out_of_service: Set<Size>,
+  edit states: [ValveState],
+  edit waiting: List<Request>,
+  edit active: List<Transfer>,
+) {
+  proved require at < active.size, active[at].stage is :over, states.size == layout.valves.size
+  proved require every request in waiting { queue.is_well_formed(layout, request) }
+  proved require every transfer in active { queue.is_routed(layout, transfer) }
+  proved require queue.are_apart(active), queue.are_numbered_apart(waiting, active)
+  claim every id, state in states {
+    before = (old states)[id]
+    is_left = is_only_beside(layout, id, old active, (old active)[at].request.transfer)
+    if is_left { state.is_disowned_from(before) } else { identical(state, before) }
+  }
+
+  prove every id in 0..states.size {
+    (active[at].route.depends_on(id) and not active[at].shares(id, active))
+      == is_only_beside(layout, id, active, active[at].request.transfer)
+  }
+
+  active[at].give_up_orders(active, edit states)
+  queue.reallocate(layout, out_of_service, edit waiting, edit active)
 }
 
 // Whether a request that would start if this transfer ended now would need one of its pipes rinsed.
