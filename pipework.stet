@@ -482,7 +482,12 @@ export fn Plant.next_order(edit self) -> Order? {
 
   // **In order.** No stage is skipped. Only the order that lets the liquid in moves a transfer on.
   claim every at, before in old @active {
-    @active[at].stage == if @lets_in(result, before) { :pumping } else { before.stage }
+    after = @active[at].stage
+    if @lets_in(result, before) {
+      after is :pumping
+    } else {
+      after.progress() == before.stage.progress()
+    }
   }
 
   // **First fault.** Giving orders changes no transfer's outcome, and doesn't count as measuring.
@@ -557,8 +562,9 @@ export fn Plant.report_valve(edit self, valve: Int, position: Position) fails Re
   // spirit out, whether its valve was ordered open or has just strayed while the route was proved.
   claim every at, before in old @active {
     has_leaked = (old self).is_stray(valve, position) and @is_outlet(valve, before)
-    if before.stage is :pumping | :draining or (before.stage is :proving and has_leaked) {
-      @active[at].stage is :pumping | :draining
+    if before.stage is :pumping | :draining | :sealing
+        or (before.stage is :proving and has_leaked) {
+      @active[at].stage is :pumping | :draining | :sealing
     }
   }
 

@@ -5,20 +5,8 @@ import ./order { Job, Order, Task }
 import ./record { Measurement, Outcome, Record, Request }
 import ./residue { Residues }
 import ./route { Route }
+import ./stage { Stage }
 import ./valves { Position, ValveState, is_left_open }
-
-// A stage sets its valves, waits until they're confirmed, and then runs its job. Side branches are
-// ordered shut in every stage.
-pub type Stage =
-  // The route is shut, for any rinse that this liquid needs and then the opening measurement.
-  | preparing
-  | proving   // It's open but for the sending vat's valve, so that it's still dry. There's no job.
-  | pumping   // It's all open.
-  | draining  // The sending vat's valve is shut again.
-  | rinsing   // The route is shut, for a rinse that the next liquid needs.
-  // The route is shut, for the closing measurement. That waits for no branch but the vats' own.
-  | closing
-  | over
 
 pub type Activity =
   | setting_valves
@@ -34,8 +22,6 @@ pub type Transfer {
   pub readonly opening: Measurement? = none,
   pub readonly capacity: Int,  // The receiving vat's.
   pub readonly outcome: Outcome = :pumped,
-  // The whole route is being shut, since a branch leaked while the drain was due.
-  pub readonly is_sealed: Bool = false,
 }
   claim if @opening is some(opening) { opening.is_in_range() } else { @stage is :preparing | :over }
   claim @request.is_stocktake() == @route.valves.is_empty()
@@ -54,7 +40,6 @@ pub type Transfer {
   claim if @outcome is not :pumped and @stage is :preparing | :proving | :pumping {
     @activity is :to_stop(_) | :stopping(_)
   }
-  claim if @is_sealed { @stage is :draining and @activity is :setting_valves }
   claim every method { @follows(old self) }
 
 table is_job_of(stage: Stage, job: Job) -> Bool {
@@ -131,7 +116,12 @@ pub fn Transfer.next_order(
     every id in @route.branches { (old states)[id].is_confirmed(:shut) }
   }
 
-  claim @stage == if @is_let_in_by(result) { :pumping } else { old @stage }
+  claim if @is_let_in_by(result) {
+    @stage is :pumping
+  } else {
+    @stage.progress() == (old @stage).progress()
+  }
+
   claim if result is some(:start(task)) and task.job is :pump {
     @gave(task) and @opening is not none and @outcome is :pumped
   }
@@ -149,11 +139,11 @@ pub fn Transfer.next_order(
     identical(residues, old residues)
   }
 
+  if @activity is :setting_valves { @change_stage(states, edit residues) }
   match @activity {
-    :setting_valves => @set_valves(edit states, edit residues)
-    // A branch that it didn't wait for may need its order again.
-    :running(:closing_measurement) => @order_shut(edit states)
-    :running(_) => none
+    :setting_valves => @work_toward_job(edit states, residues)
+    // A branch that the job didn't wait for may need its order again.
+    :running(_) => if @stage.needed_branches is :all { none } else { @order_shut(edit states) }
     :to_stop(job) => {
       @activity = :stopping(job)
       :stop(@task(job))
@@ -164,37 +154,52 @@ pub fn Transfer.next_order(
   }
 }
 
+// Makes the changes of stage that the valves call for. The others come from a job's end or a fault.
+fn Transfer.change_stage(edit self, states: [ValveState], edit residues: Residues) {
+  proved require @route.is_within(states.size), @has_pipes_in(residues)
+  proved require @activity is :setting_valves
+
+  match @stage {
+    :proving if @is_confirmed(states) => {
+      @stage = :pumping
+      residues.set(@route.pipes(), :opened_to(@request.liquid))
+    }
+    :draining if @has_to_seal(states) => @stage = :sealing
+    :sealing if @is_confirmed(states) => @stage = :draining
+    else => {}
+  }
+}
+
+// Whether a branch is leaking, and the way to the receiving vat is all that's left to order shut.
+// Until then that way stays open, in case the branch shuts first.
+fn Transfer.has_to_seal(self, states: [ValveState]) -> Bool {
+  proved require @route.is_within(states.size)
+
+  @route.branches.any(valve => states[valve].reported is some(:open | :unknown))
+    and @next_to_shut(states) is none
+    and first_needing_order(@route.valves, :shut, states) is not none
+}
+
 // Orders a valve that's out of place, or starts the stage's job once they're all confirmed.
-fn Transfer.set_valves(edit self, edit states: [ValveState], edit residues: Residues) -> Order? {
-  proved require @route.is_within(states.size),
-    @has_pipes_in(residues),
-    @activity is :setting_valves
+fn Transfer.work_toward_job(edit self, edit states: [ValveState], residues: Residues) -> Order? {
+  proved require @route.is_within(states.size), @has_pipes_in(residues)
+  proved require @activity is :setting_valves
 
   if @order_shut(edit states) is some(order) { return order }
 
-  // A branch that leaks holds up the drain, and mustn't have a way into the receiving vat
-  // meanwhile.
-  if @stage is :draining
-      and @has_leaking_branch(states)
-      and order_first(@route.valves, :shut, edit states) is some(valve) {
-    @is_sealed = true
-    return :shut_valve(valve)
-  }
-
   // Nothing is opened until all that should be shut is confirmed shut.
   if not @is_confirmed_shut(states) { return none }
+  if not @is_confirmed_open(states) { return @order_open(edit states) }
 
-  @is_sealed = false
-  if @stage is :proving and @is_confirmed(states) {
-    @stage = :pumping
-    residues.set(@route.pipes(), :opened_to(@request.liquid))
-  }
+  job = try @due_job(residues)
+  @activity = :running(job)
+  :start(@task(job))
+}
 
-  if not @is_confirmed(states) {
-    return :open_valve(try order_first(@route.valves[@shut_count()..], :open, edit states))
-  }
+fn Transfer.due_job(self, residues: Residues) -> Job? {
+  proved require @has_pipes_in(residues)
 
-  job: Job = match @stage {
+  match @stage {
     :preparing if @request.is_stocktake() => :stocktake
     :preparing if residues.would_taint(@route.pipes(), @request.liquid) => :rinse
     :preparing => :opening_measurement
@@ -202,11 +207,8 @@ fn Transfer.set_valves(edit self, edit states: [ValveState], edit residues: Resi
     :draining => :drain
     :rinsing => :rinse
     :closing => :closing_measurement
-    :proving | :over => return none
+    :proving | :sealing | :over => none
   }
-
-  @activity = :running(job)
-  :start(@task(job))
 }
 
 // Whether the transfer is waiting for a measurement that will count.
@@ -422,24 +424,31 @@ fn foreseen_outcome(request: Request, opening: Measurement, capacity: Int) -> Ou
 // Returns how many of the route's valves are shut in this stage, counting from the sending vat. The
 // rest are open.
 pub fn Transfer.shut_count(self) -> Size {
-  match @stage {
-    :pumping => 0
-    :draining if @is_sealed => @route.valves.size
-    :proving | :draining => 1
-    :preparing | :rinsing | :closing | :over => @route.valves.size
+  match @stage.opened {
+    :nothing => @route.valves.size
+    :all_but_outlet => 1
+    :all => 0
   }
 }
 
 // Returns the branches that have to be confirmed shut in this stage.
 fn Transfer.needed_branches(self) -> [Size] {
-  if @stage is :closing { @route.vat_branches } else { @route.branches }
+  match @stage.needed_branches {
+    :all => @route.branches
+    :those_of_the_vats => @route.vat_branches
+  }
 }
 
 fn Transfer.is_confirmed(self, states: [ValveState]) -> Bool {
   proved require @route.is_within(states.size)
 
-  @is_confirmed_shut(states)
-    and @route.valves[@shut_count()..].all(valve => states[valve].is_confirmed(:open))
+  @is_confirmed_open(states) and @is_confirmed_shut(states)
+}
+
+fn Transfer.is_confirmed_open(self, states: [ValveState]) -> Bool {
+  proved require @route.is_within(states.size)
+
+  @route.valves[@shut_count()..].all(valve => states[valve].is_confirmed(:open))
 }
 
 fn Transfer.is_confirmed_shut(self, states: [ValveState]) -> Bool {
@@ -449,27 +458,34 @@ fn Transfer.is_confirmed_shut(self, states: [ValveState]) -> Bool {
     and @route.valves[..@shut_count()].all(valve => states[valve].is_confirmed(:shut))
 }
 
-fn Transfer.has_leaking_branch(self, states: [ValveState]) -> Bool {
+// Returns the first valve that this stage has shut and that needs an order, branches first.
+fn Transfer.next_to_shut(self, states: [ValveState]) -> Size? {
   proved require @route.is_within(states.size)
 
-  @route.branches.any(valve => states[valve].reported is some(:open | :unknown))
+  first_needing_order(@route.branches, :shut, states)
+    else first_needing_order(@route.valves[..@shut_count()], :shut, states)
 }
 
-// Orders the first valve that this stage has shut and that needs an order, branches first.
 fn Transfer.order_shut(self, edit states: [ValveState]) -> Order? {
   proved require @route.is_within(states.size)
 
-  if order_first(@route.branches, :shut, edit states) is some(valve) { return :shut_valve(valve) }
-  :shut_valve(try order_first(@route.valves[..@shut_count()], :shut, edit states))
+  valve = try @next_to_shut(states)
+  states[valve].order(:shut)
+  :shut_valve(valve)
 }
 
-// Orders the first of these valves that needs it, and returns which that was.
-fn order_first(valves: [Size], position: Position, edit states: [ValveState]) -> Size? {
+fn Transfer.order_open(self, edit states: [ValveState]) -> Order? {
+  proved require @route.is_within(states.size)
+
+  valve = try first_needing_order(@route.valves[@shut_count()..], :open, states)
+  states[valve].order(:open)
+  :open_valve(valve)
+}
+
+fn first_needing_order(valves: [Size], position: Position, states: [ValveState]) -> Size? {
   proved require every valve in valves { valve < states.size }
 
-  valve = valves[try valves.find_where(valve => states[valve].needs_order(position))]
-  states[valve].order(position)
-  valve
+  valves[try valves.find_where(valve => states[valve].needs_order(position))]
 }
 
 // Says that the valve that the order names has had that order, and that no other valve changed.
@@ -498,12 +514,12 @@ pub spec fn Transfer.follows(self, before: Transfer) -> Bool {
     and (before.outcome is :pumped
       or @outcome == before.outcome
       or (before.outcome is :canceled and @outcome is :valve_fault(_)))
-    and Int(@stage) >= Int(before.stage)
+    and @stage.progress() >= before.stage.progress()
 }
 
 // Says that the transfer has been canceled, which changes nothing once its pump has stopped.
 pub spec fn Transfer.is_canceled_from(self, before: Transfer) -> Bool {
-  if before.stage is :draining | :rinsing | :closing { return self == before }
+  if before.stage is :draining | :sealing | :rinsing | :closing { return self == before }
   outcome = if before.outcome is :pumped { Outcome.canceled } else { before.outcome }
   @is_broken_off_from(before, outcome, has_leaked: false)
 }
@@ -604,7 +620,7 @@ pub spec fn Transfer.has_shut_leaks(self, states: [ValveState]) -> Bool {
 pub spec fn Transfer.has_fit_pipes(self, residues: Residues) -> Bool {
   if @activity is :running(:opening_measurement) or @stage is :proving {
     residues.suit(@route.pipes(), @request.liquid)
-  } else if @stage is :pumping | :draining and @outcome is :pumped {
+  } else if @stage is :pumping | :draining | :sealing and @outcome is :pumped {
     residues.are_opened_to(@route.pipes(), @request.liquid)
   }
 }
