@@ -309,140 +309,90 @@ export fn Plant.cancel(edit self, transfer: Int) -> Bool fails Refusal {
 // report_ended, take_out_of_service or put_back_in_service, since any of those can make an order.
 // An order is worked out from the calls so far, so carry it out at once, and don't queue it.
 export fn Plant.next_order(edit self) -> Order? {
-  // **Interlock.** A pump starts only after its whole route is confirmed open, and every side
-  // branch confirmed shut.
-  claim if result is some(:start(task)) and task.job is :pump {
-    any transfer in @active {
-      transfer.gave(task) and is_lined_up(@layout, @states, transfer.route)
-    }
+  // **As requested.** A job starts or stops just when that's ordered, and the order describes the
+  // job of a transfer that has a route. That transfer is the one that `started` returns below.
+  claim every at, before in old @active { @active[at].has_been_told(result, before) }
+  claim if result is some(:start(task) | :stop(task)) { @under_way(task.transfer) is not none }
+  claim if result is some(:start(task)) {
+    @started(result, task.job) is some(transfer) and transfer.gave(task)
   }
 
-  // **Interlock.** Only the plant program can say where a valve is.
-  claim @has_same_reports(old self)
+  // **As requested.** A pump starts only if an opening measurement showed enough to send and room
+  // for it, and never after a cancel or a fault.
+  claim if @started(result, :pump) is some(transfer) { may_pump(@layout, transfer) }
 
-  // **Interlock.** A valve's history gains just the order that's returned for it.
-  claim have_noted(@states, old @states, result)
+  // **Interlock.** A pump starts only after its whole route is confirmed open, and every side
+  // branch confirmed shut.
+  claim if @started(result, :pump) is some(transfer) {
+    is_lined_up(@layout, @states, transfer.route)
+  }
+
+  // **Interlock.** Only the plant program can say where a valve is. A valve's history gains just
+  // the order that's returned for it.
+  claim @has_same_reports(old self) and have_noted(@states, old @states, result)
 
   // **On the books.** A valve is opened only on the route of a transfer that has been measured, and
   // only while that route's side branches are confirmed shut.
   claim if result is some(:open_valve(valve)) {
-    any transfer in @active {
-      transfer.route.valves.has(valve)
-        and transfer.opening is not none
-        and every id in transfer.route.branches { is_known(@states[id], :shut) }
-    }
+    any transfer in @active { may_open(@states, transfer, valve) }
   }
-
-  // **Rinsed.** Liquid is let only into pipes that need no rinse for it, and they're then noted as
-  // opened to it. No other order changes what's in a pipe.
-  claim every transfer in @active {
-    if @lets_in(result, transfer) {
-      (old @residues).suit(transfer.route.pipes(), transfer.request.liquid)
-        and @residues.follow(
-          old @residues,
-          transfer.route.pipes(),
-          :opened_to(transfer.request.liquid),
-        )
-    }
-  }
-
-  claim identical(@residues, old @residues)
-    or any transfer in @active { @lets_in(result, transfer) }
-
-  // **Rinsed.** An order may come to nothing, so it never spares any liquid a rinse.
-  claim @residues.are_no_cleaner_than(old @residues)
-
-  // **Rinsed.** A pump starts only if nothing but its own liquid has got into its pipes since then.
-  claim if result is some(:start(task)) and task.job is :pump {
-    any transfer in @active {
-      transfer.gave(task)
-        and (old @residues).are_opened_to(transfer.route.pipes(), transfer.request.liquid)
-    }
-  }
-
-  // **As requested.** A pump is ordered to move the liters that were requested, and only if the
-  // opening measurement showed that much to send, and room for it.
-  claim if result is some(:start(task)) and task.job is :pump {
-    any transfer in @active {
-      transfer.gave(task)
-        and task.liters == transfer.request.liters
-        and transfer.opening is some(opening)
-        and 1 <= task.liters <= opening.from
-        and @layout.capacity(task.to) is some(capacity)
-        and opening.to + task.liters <= capacity
-    }
-  }
-
-  // **As requested.** A job starts or stops just when that's ordered, and the order describes it.
-  claim every at, before in old @active { @active[at].has_been_told(result, before) }
-  claim if result is some(:start(task) | :stop(task)) { @under_way(task.transfer) is not none }
 
   // **On the books.** A measurement is ordered only when nothing can get in or out of either vat.
   claim if result is some(:start(task))
       and task.job is :opening_measurement | :closing_measurement | :stocktake {
-    every id, valve in @layout.valves {
-      if valve.touches(task.from) or valve.touches(task.to) { is_known(@states[id], :shut) }
-    }
+    are_shut_in(@layout, @states, task.from, task.to)
   }
 
   // **On the books.** A closing measurement also needs its route confirmed shut, and each other
   // side branch to have been ordered shut.
-  claim if result is some(:start(task)) and task.job is :closing_measurement {
-    any transfer in @active {
-      transfer.gave(task)
-        and (every id in transfer.route.valves { is_known(@states[id], :shut) })
-        and every id in transfer.route.branches { is_shut_or_told_to(@states[id]) }
-    }
+  claim if @started(result, :closing_measurement) is some(transfer) {
+    is_shut_for_closing(@states, transfer.route)
   }
 
   // **On the books.** A rinse starts only with every valve confirmed shut, so that no vat is open
-  // to it. A drain starts only with the way to the receiving vat confirmed open, and all else shut.
-  claim if result is some(:start(task)) and task.job is :rinse | :drain {
-    any transfer in @active {
-      transfer.gave(task) and not transfer.route.valves.is_empty() and {
-        open = if task.job is :drain { transfer.route.valves[1..] } else { [] }
-        is_open_only_at(@layout, @states, transfer.route, open)
-      }
-    }
+  // to it.
+  claim if @started(result, :rinse) is some(transfer) {
+    not transfer.route.valves.is_empty() and is_open_only_at(@layout, @states, transfer.route, [])
   }
 
-  // **Stocktakes.** A stocktake's only job is to measure its vat, and no transfer has that job.
-  claim if result is some(:start(task) | :stop(task)) {
-    (task.job is :stocktake) == (task.from == task.to)
+  // **On the books.** A drain starts only with the way to the receiving vat confirmed open, and all
+  // else confirmed shut.
+  claim if @started(result, :drain) is some(transfer) {
+    not transfer.route.valves.is_empty()
+      and is_open_only_at(@layout, @states, transfer.route, transfer.route.valves[1..])
   }
 
-  // **Acted on.** There's no order only if each transfer is waiting for the plant to answer one.
+  // **Rinsed.** Liquid is let only into pipes that need no rinse for it, and they're then noted as
+  // opened to it. No other order changes what's in a pipe, and none spares any liquid a rinse.
+  claim every transfer in @active {
+    if @lets_in(result, transfer) { @has_opened_fit_pipes(old self, transfer) }
+  }
+
+  claim identical(@residues, old @residues)
+    or any transfer in @active { @lets_in(result, transfer) }
+  claim @residues.are_no_cleaner_than(old @residues)
+
+  // **Rinsed.** A pump starts only if nothing but its own liquid has got into its pipes since then.
+  claim if @started(result, :pump) is some(transfer) {
+    (old @residues).are_opened_to(transfer.route.pipes(), transfer.request.liquid)
+  }
+
+  // **Watched.** A job that has to stop is stopped before anything else is ordered.
+  claim if (old @active).any(transfer => transfer.activity is :to_stop(_)) {
+    result is some(:stop(_))
+  }
+
+  // **Watched.** A valve that a job needs open isn't ordered shut until that job has stopped.
+  claim if result is some(:shut_valve(valve)) {
+    every transfer in @active { transfer.job() is none or not needs_open(transfer, valve) }
+  }
+
+  // **Shut off.** There's no order only if each valve that's reported open or unknown has been
+  // ordered shut since it strayed, and since any cancel beside it. That goes for a valve away from
+  // the routes, and for one on or beside a route unless its transfer needs it open.
   claim if result is none {
-    every transfer in @active { transfer.awaits_answer(@states) }
-  }
-
-  // **Acted on.** A closing measurement waits only for a valve of the route, or of one of its vats.
-  claim if result is none {
-    every transfer in @active {
-      if transfer.stage is :closing and transfer.job() is none {
-        any id, state in @states {
-          is_needed_to_close(@layout, id, transfer) and state.is_awaited()
-        }
-      }
-    }
-  }
-
-  // **Shut off.** There's no order only if each valve away from the routes that's reported open or
-  // unknown has been ordered shut since it strayed, and since any cancel beside it.
-  claim if result is none {
-    every id, state in @states { not (@is_unattended(id) and is_left_open(state)) }
-  }
-
-  // **Shut off.** The same goes for each valve on or beside a route, even while a job is stopping,
-  // unless it's one that the transfer needs open.
-  claim if result is none {
-    every transfer in @active {
-      every id, state in @states {
-        if is_beside(@layout, id, transfer.route) and is_left_open(state) {
-          needs_open(transfer, id)
-        }
-      }
-    }
+    (every id, state in @states { not (@is_unattended(id) and is_left_open(state)) })
+      and every transfer in @active { leaves_open_only_what_it_needs(@layout, @states, transfer) }
   }
 
   // **Shut off.** A leaking side branch isn't left with an open way along a route, once any job
@@ -451,30 +401,25 @@ export fn Plant.next_order(edit self) -> Order? {
     every transfer in @active { is_shut_for_any_leak(@layout, @states, transfer) }
   }
 
-  // **Watched.** A valve that a job needs open isn't ordered shut until that job has stopped.
-  claim if result is some(:shut_valve(valve)) {
-    every transfer in @active { transfer.job() is none or not needs_open(transfer, valve) }
-  }
-
-  // **Shut off.** No other valve away from the routes is ordered shut, and no transfer will wait on
-  // such an order.
+  // **Shut off.** A valve away from the routes is ordered shut only if it was left open, and no
+  // transfer will wait on that order.
   claim if result is some(:shut_valve(valve)) and @is_unattended(valve) {
     (old @states).get(valve) is some(before)
       and is_left_open(before)
       and not @states[valve].is_awaited()
   }
 
-  // **Watched.** A job that has to stop is stopped before anything else is ordered.
-  claim if (old @active).any(transfer => transfer.activity is :to_stop(_)) {
-    result is some(:stop(_))
+  // **Acted on.** There's no order only if each transfer is waiting for the plant to answer one. A
+  // closing measurement waits only for a valve of the route, or of one of its vats.
+  claim if result is none {
+    every transfer in @active {
+      transfer.awaits_answer(@states) and waits_to_close_only_as_needed(@layout, @states, transfer)
+    }
   }
 
-  // **On the books.** A pump starts only after the opening measurement, and never after a cancel or
-  // a fault.
-  claim if result is some(:start(task)) and task.job is :pump {
-    any transfer in @active {
-      transfer.gave(task) and transfer.opening is not none and transfer.outcome is :pumped
-    }
+  // **Stocktakes.** A stocktake's only job is to measure its vat, and no transfer has that job.
+  claim if result is some(:start(task) | :stop(task)) {
+    (task.job is :stocktake) == (task.from == task.to)
   }
 
   // **Never lost.** Every transfer keeps its route, or its place in the queue.
@@ -482,11 +427,10 @@ export fn Plant.next_order(edit self) -> Order? {
 
   // **In order.** No stage is skipped. Only the order that lets the liquid in moves a transfer on.
   claim every at, before in old @active {
-    after = @active[at].stage
     if @lets_in(result, before) {
-      after is :pumping
+      @active[at].stage is :pumping
     } else {
-      after.progress() == before.stage.progress()
+      @active[at].stage.progress() == before.stage.progress()
     }
   }
 

@@ -135,6 +135,20 @@ spec fn Plant.is_unattended(self, valve: Int) -> Bool {
   every transfer in @active { not is_beside(@layout, valve, transfer.route) }
 }
 
+// Says that if only the closing measurement is left to order, the transfer is waiting for a valve
+// that it needs for that.
+spec fn waits_to_close_only_as_needed(
+  layout: Layout,
+  states: [ValveState],
+  transfer: Transfer,
+) -> Bool {
+  if transfer.stage is :closing and transfer.job() is none {
+    any id, state in states {
+      is_needed_to_close(layout, id, transfer) and state.is_awaited()
+    }
+  }
+}
+
 // Says that the valve is on the transfer's route, or touches one of its vats.
 spec fn is_needed_to_close(layout: Layout, valve: Int, transfer: Transfer) -> Bool {
   transfer.route.valves.any(id => id == valve)
@@ -158,6 +172,17 @@ spec fn has_leaking_branch(layout: Layout, states: [ValveState], line: Route) ->
     is_beside(layout, id, line)
       and not line.valves.has(id)
       and state.reported is some(:open | :unknown)
+  }
+}
+
+// Says that each valve on or beside the route that's left open is one that the transfer needs open.
+spec fn leaves_open_only_what_it_needs(
+  layout: Layout,
+  states: [ValveState],
+  transfer: Transfer,
+) -> Bool {
+  every id, state in states {
+    if is_beside(layout, id, transfer.route) and is_left_open(state) { needs_open(transfer, id) }
   }
 }
 
@@ -185,6 +210,36 @@ spec fn Plant.has_suspected_pipes(self, was: Plant, valve: Int) -> Bool {
 
       residue == if is_suspect { :unknown } else { was.residues.by_place[place] }
     }
+}
+
+// Returns the transfer that the order is for, if it's an order to start this job.
+spec fn Plant.started(self, order: Order?, job: Job) -> Transfer? {
+  if order is some(:start(task)) and task.job == job { @under_way(task.transfer) } else { none }
+}
+
+// Says that nothing has gone wrong, and that the opening measurement showed the requested liters in
+// the sending vat, and room for them in the receiving one.
+spec fn may_pump(layout: Layout, transfer: Transfer) -> Bool {
+  transfer.outcome is :pumped
+    and transfer.opening is some(opening)
+    and 1 <= transfer.request.liters <= opening.from
+    and layout.capacity(transfer.request.to) is some(capacity)
+    and opening.to + transfer.request.liters <= capacity
+}
+
+// Says that the valve is on the route of this measured transfer, whose branches are confirmed shut.
+spec fn may_open(states: [ValveState], transfer: Transfer, valve: Int) -> Bool {
+  transfer.route.valves.any(id => id == valve)
+    and transfer.opening is not none
+    and transfer.route.is_within(states.size)
+    and every id in transfer.route.branches { is_known(states[id], :shut) }
+}
+
+// Says that the transfer's pipes needed no rinse for its liquid, and are now opened to it, and that
+// no other pipe has changed.
+spec fn Plant.has_opened_fit_pipes(self, was: Plant, transfer: Transfer) -> Bool {
+  was.residues.suit(transfer.route.pipes(), transfer.request.liquid)
+    and @residues.follow(was.residues, transfer.route.pipes(), :opened_to(transfer.request.liquid))
 }
 
 // Says that the order opens the valve of this transfer's sending vat, which lets its liquid in.
@@ -222,6 +277,21 @@ spec fn is_open_only_at(layout: Layout, states: [ValveState], line: Route, open:
       is_known(states[id], :shut)
     }
   }
+}
+
+// Says that each valve of these two vats is confirmed shut.
+spec fn are_shut_in(layout: Layout, states: [ValveState], from: Int, to: Int) -> Bool {
+  states.size == layout.valves.size and every id, valve in layout.valves {
+    if valve.touches(from) or valve.touches(to) { is_known(states[id], :shut) }
+  }
+}
+
+// Says that the route is confirmed shut, and that each side branch is too, or has been ordered
+// shut.
+spec fn is_shut_for_closing(states: [ValveState], line: Route) -> Bool {
+  line.is_within(states.size)
+    and (every id in line.valves { is_known(states[id], :shut) })
+    and every id in line.branches { is_shut_or_told_to(states[id]) }
 }
 
 // Says that each valve of the vat was last ordered shut, and last reported shut.
