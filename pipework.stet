@@ -157,17 +157,11 @@ export fn Plant.request(edit self, request: Request) fails Refusal {
   // **Never lost.** No other transfer is disturbed.
   claim @keeps_others(old self, request.transfer)
 
-  // **Interlock.** Only the plant program can say where a valve is.
-  claim identical(@states, old @states)
-
-  // **Rinsed.** What's in the pipes stays as it was.
-  claim identical(@residues, old @residues)
-
-  // **Entered.** No book changes.
-  claim identical(@books, old @books)
-
   // **Out of service.** The same valves are out, and each new route avoids them.
   claim @heeds_service(old self)
+
+  // Nothing else changes, so no valve (**Interlock**), pipe (**Rinsed**) or book (**Entered**).
+  claim identical(self, Plant { ..old self, waiting: @waiting, active: @active })
 
   if @has_number(request.transfer) { fail :number_in_use }
   if request.from == request.to
@@ -202,17 +196,11 @@ export fn Plant.request_stocktake(edit self, number: Int, vat: Int) fails Refusa
   // **Never lost.** No other transfer is disturbed.
   claim @keeps_others(old self, number)
 
-  // **Interlock.** Only the plant program can say where a valve is.
-  claim identical(@states, old @states)
-
-  // **Rinsed.** What's in the pipes stays as it was.
-  claim identical(@residues, old @residues)
-
-  // **Entered.** No book changes.
-  claim identical(@books, old @books)
-
   // **Out of service.** The same valves are out, and each new route avoids them.
   claim @heeds_service(old self)
+
+  // Nothing else changes, so no valve (**Interlock**), pipe (**Rinsed**) or book (**Entered**).
+  claim identical(self, Plant { ..old self, waiting: @waiting, active: @active })
 
   if @has_number(number) { fail :number_in_use }
   if @layout.capacity(vat) is none { fail :not_a_vat }
@@ -803,7 +791,7 @@ export fn Plant.take_out_of_service(edit self, valve: Int) fails Refusal {
   // be given a route.
   claim every number: Int { @keeps_others(old self, number) }
 
-  // **Out of service.** Nothing else changes.
+  // Nothing else changes, so no valve (**Interlock**), pipe (**Rinsed**) or book (**Entered**).
   claim identical(self, Plant {
     ..old self,
     out_of_service: @out_of_service,
@@ -837,14 +825,13 @@ export fn Plant.put_back_in_service(edit self, valve: Int) fails Refusal {
   // be given a route.
   claim every number: Int { @keeps_others(old self, number) }
 
-  // **Interlock.** Only the plant program can say where a valve is.
-  claim identical(@states, old @states)
-
-  // **Rinsed.** What's in the pipes stays as it was.
-  claim identical(@residues, old @residues)
-
-  // **Entered.** No book changes.
-  claim identical(@books, old @books)
+  // Nothing else changes, so no valve (**Interlock**), pipe (**Rinsed**) or book (**Entered**).
+  claim identical(self, Plant {
+    ..old self,
+    out_of_service: @out_of_service,
+    waiting: @waiting,
+    active: @active,
+  })
 
   if not 0 <= valve < @states.size { fail :no_such_valve }
   if @out_of_service.swap_remove(valve) {
@@ -904,7 +891,9 @@ export fn Plant.next_entry(edit self) -> Entry? {
     == if result is some(entry) { old @books.fetched + [entry] } else { old @books.fetched }
 
   claim @books.made == old @books.made and @books.by_place == old @books.by_place
-  claim @differs_only_in_books(old self)
+
+  // Nothing but the books changes.
+  claim identical(self, Plant { ..old self, books: @books })
 
   @books.fetch()
 }
@@ -925,7 +914,9 @@ export fn Plant.bring_forward(edit self, vat: Int, balance: Int) fails Refusal {
 
   // **Suspected.** Only a measurement clears a suspect.
   claim @has_same_suspects(old self)
-  claim @differs_only_in_books(old self)
+
+  // Nothing but the books changes.
+  claim identical(self, Plant { ..old self, books: @books })
 
   if @idle_book(vat).balance is not none { fail :balance_known }
   if not 0 <= balance <= max_liters { fail :bad_amount }
@@ -952,7 +943,9 @@ export fn Plant.declare(edit self, vat: Int, change: Int) fails Refusal {
 
   // **Suspected.** Only a measurement clears a suspect.
   claim @has_same_suspects(old self)
-  claim @differs_only_in_books(old self)
+
+  // Nothing but the books changes.
+  claim identical(self, Plant { ..old self, books: @books })
 
   balance = @idle_book(vat).balance else fail :balance_unknown
   if change == 0 or not -balance <= change <= max_liters - balance { fail :bad_amount }

@@ -351,16 +351,6 @@ spec fn Plant.is_idle_vat(self, vat: Int) -> Bool {
   }
 }
 
-spec fn Plant.differs_only_in_books(self, was: Plant) -> Bool {
-  identical(@layout, was.layout)
-    and identical(@states, was.states)
-    and identical(@residues, was.residues)
-    and identical(@strays, was.strays)
-    and identical(@out_of_service, was.out_of_service)
-    and @waiting == was.waiting
-    and @active == was.active
-}
-
 // Says that the balances of the request's two vats are what this measurement found.
 spec fn balances_match(books: Books, request: Request, measurement: Measurement) -> Bool {
   books.by_place.get(request.from)?.balance == measurement.from

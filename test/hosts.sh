@@ -11,7 +11,7 @@ if grep -A 1 -e 'and not proved' -e 'claims are weak' dist/c/pipework.h; then ex
 # README.md and the header each say after which calls to fetch orders. That has to be every call
 # that may change the plant, unless it's proved to change only the books.
 calls=$(awk '
-  /^\/\/ - `@differs_only_in_books/ { is_only_books = 1 }
+  /^\/\/ - `identical\(self, Plant \{ \.\.old self, books: @books \}\)`/ { is_only_books = 1 }
   /^static inline .*;$/ {
     if (!is_only_books) print
     is_only_books = 0
