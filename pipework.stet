@@ -258,7 +258,7 @@ export fn Plant.cancel(edit self, transfer: Int) -> Bool fails Refusal {
   // **Interlock.** Those valves that hadn't obeyed need a new order. No valve changes otherwise.
   claim every id, state in @states {
     if was is some(before) and is_beside(@layout, id, before.route) {
-      state.has_stopped_waiting((old @states)[id])
+      state.is_retried_from((old @states)[id])
     } else {
       identical(state, (old @states)[id])
     }
@@ -282,8 +282,8 @@ export fn Plant.cancel(edit self, transfer: Int) -> Bool fails Refusal {
   at = @find(transfer) else fail :no_such_transfer
   is_on_the_books = @active[at].opening is not none
 
-  // These orders will be sent again, so a transfer that ends here has none left to give up.
-  @active[at].stop_waiting(edit @states)
+  // These orders will be sent again, so a transfer that ends here leaves none standing.
+  @active[at].retry_orders(edit @states)
   @active[at].cancel()
   if @active[at].stage is :over {
     end_transfer(at, @layout, @out_of_service, edit @states, edit @waiting, edit @active)
@@ -595,11 +595,11 @@ export fn Plant.report_measurement(
   claim @has_same_reports(old self)
 
   // **Interlock.** After the opening measurement, a side branch needs a new order and then a new
-  // report. No valve changes otherwise, except that a transfer which ends gives up its orders.
+  // report. No valve changes otherwise, except that nothing waits on an ended transfer's orders.
   claim if succeeds and result is none and was is some(before) and before.activity is :running(_) {
     @has_doubted_branches(old self, before.route)
   } else if succeeds and was is some(before) and (result is not none or is_called_off(before)) {
-    @has_given_up_orders(old self, transfer)
+    @has_left_orders_standing(old self, transfer)
   } else {
     identical(@states, old @states)
   }
@@ -644,7 +644,7 @@ export fn Plant.report_measurement(
   claim @heeds_service(old self)
 
   at = @find(transfer) else fail :no_such_transfer
-  if @active[at].job() != job or not job.is_measurement() { fail :not_ordered }
+  if @active[at].job() != job or not job.measures_both_vats() { fail :not_ordered }
   if not measurement.is_in_range() { fail :bad_amount }
 
   prove was == @active[at]
@@ -690,11 +690,11 @@ export fn Plant.report_stocktake(edit self, number: Int, liters: Int) fails Refu
   // **Interlock.** Only the plant program can say where a valve is.
   claim @has_same_reports(old self)
 
-  // **Shut off.** A stocktake that ends gives up its orders. No valve changes otherwise.
+  // **Shut off.** Nothing waits on an ended stocktake's orders. No valve changes otherwise.
   claim if succeeds
       and was is some(before)
       and (before.activity is :running(_) or is_called_off(before)) {
-    @has_given_up_orders(old self, number)
+    @has_left_orders_standing(old self, number)
   } else {
     identical(@states, old @states)
   }
@@ -740,10 +740,9 @@ export fn Plant.report_ended(edit self, transfer: Int, job: Job) fails Refusal {
   // **Interlock.** Only the plant program can say where a valve is.
   claim @has_same_reports(old self)
 
-  // **Shut off.** A transfer that ends gives up its orders, so that no later one waits on them. No
-  // valve changes otherwise.
+  // **Shut off.** Nothing waits on an ended transfer's orders. No valve changes otherwise.
   claim if succeeds and was is some(before) and is_called_off(before) {
-    @has_given_up_orders(old self, transfer)
+    @has_left_orders_standing(old self, transfer)
   } else {
     identical(@states, old @states)
   }
@@ -782,7 +781,7 @@ export fn Plant.take_out_of_service(edit self, valve: Int) fails Refusal {
 
   claim (0 <= valve < @states.size and not (old @out_of_service).has(valve))
     or identical(self, old self)
-  claim @has_given_good_routes(old self)
+  claim @has_routed_around_out_of_service(old self)
 
   // **In turn.** No request overtakes an older one for either of its vats.
   claim queue.is_served_in_turn(old @waiting, @waiting)
@@ -816,7 +815,7 @@ export fn Plant.put_back_in_service(edit self, valve: Int) fails Refusal {
 
   claim (0 <= valve < @states.size and (old @out_of_service).has(valve))
     or identical(self, old self)
-  claim @has_given_good_routes(old self)
+  claim @has_routed_around_out_of_service(old self)
 
   // **In turn.** No request overtakes an older one for either of its vats.
   claim queue.is_served_in_turn(old @waiting, @waiting)
@@ -920,7 +919,7 @@ export fn Plant.bring_forward(edit self, vat: Int, balance: Int) fails Refusal {
 
   if @idle_book(vat).balance is not none { fail :balance_known }
   if not 0 <= balance <= max_liters { fail :bad_amount }
-  @books.declare(vat, balance)
+  @books.bring_forward(vat, balance)
 }
 
 // Declares liters that went into a vat some other way than by a transfer, such as from the still.
@@ -949,7 +948,7 @@ export fn Plant.declare(edit self, vat: Int, change: Int) fails Refusal {
 
   balance = @idle_book(vat).balance else fail :balance_unknown
   if change == 0 or not -balance <= change <= max_liters - balance { fail :bad_amount }
-  @books.declare(vat, balance + change)
+  @books.declare(vat, change)
 }
 
 // Returns the book of a vat that no transfer or stocktake holds.
@@ -1044,7 +1043,7 @@ fn Plant.end_job(edit self, at: Size) {
   claim @keeps_others(old self, (old @active)[at].request.transfer)
   claim @heeds_service(old self)
   claim if is_called_off((old @active)[at]) {
-    @has_given_up_orders(old self, (old @active)[at].request.transfer)
+    @has_left_orders_standing(old self, (old @active)[at].request.transfer)
   } else {
     identical(@states, old @states)
   }
@@ -1056,9 +1055,9 @@ fn Plant.end_job(edit self, at: Size) {
   }
 }
 
-// Every transfer or stocktake that has had a route ends here. It gives up its unanswered orders, so
-// that no later one waits on them, and its route goes to the requests that can now start. This
-// takes a plant's fields, since a Plant may never be passed on with a transfer that's over.
+// Every transfer or stocktake that has had a route ends here. Its unanswered orders stand, but no
+// later one waits on them, and its route goes to the requests that can now start. This takes a
+// plant's fields, since a Plant may never be passed on with a transfer that's over.
 fn end_transfer(
   at: Size,
   layout: Layout,
@@ -1074,7 +1073,7 @@ fn end_transfer(
   claim every id, state in states {
     before = (old states)[id]
     is_left = is_only_beside(layout, id, old active, (old active)[at].request.transfer)
-    if is_left { state.is_disowned_from(before) } else { identical(state, before) }
+    if is_left { state.is_left_standing_from(before) } else { identical(state, before) }
   }
 
   prove every id in 0..states.size {
@@ -1082,7 +1081,7 @@ fn end_transfer(
       == is_only_beside(layout, id, active, active[at].request.transfer)
   }
 
-  active[at].give_up_orders(active, edit states)
+  active[at].leave_orders_standing(active, edit states)
   queue.reallocate(layout, out_of_service, edit waiting, edit active)
 }
 

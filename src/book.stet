@@ -1,6 +1,6 @@
 // Keeps a book for each vat. A balance changes only by an entry, which waits to be fetched.
 
-import ./layout { Liters, Valve }
+import ./layout { Liters, Valve, max_liters }
 import ./order { Job }
 import ./record { Measurement, Request }
 
@@ -49,12 +49,20 @@ pub fn Books.new(place_count: Size) -> Books {
   Books { by_place: List.filled(place_count, Book {}) }
 }
 
-// Makes the entry that takes a vat to a balance which the plant program gave without measuring.
-pub fn Books.declare(edit self, vat: Size, balance: Liters) {
-  proved require vat < @by_place.size
+// Starts a vat's book with a balance that the plant program gave without measuring.
+pub fn Books.bring_forward(edit self, vat: Size, balance: Liters) {
+  proved require vat < @by_place.size, @by_place[vat].balance is none
 
-  kind: EntryKind = if @by_place[vat].balance is none { :first } else { :declared }
-  @enter(vat, kind, balance, number: none, suspect: none)
+  @enter(vat, :first, balance, number: none, suspect: none)
+}
+
+// Makes the entry for liters that went into a vat, or out of it, some other way than by a transfer.
+pub fn Books.declare(edit self, vat: Size, change: Int) {
+  proved require vat < @by_place.size
+  proved require @by_place[vat].balance is some(was) and 0 <= was + change <= max_liters
+
+  balance = @by_place[vat].balance else never
+  @enter(vat, :declared, balance + change, number: none, suspect: none)
 }
 
 // Notes that the valve between these two places has strayed.

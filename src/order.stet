@@ -27,5 +27,4 @@ pub type Order =
   | start(Task)
   | stop(Task)  // Break off a task that was started, and then call Plant.report_ended.
 
-// Whether the job is to measure a transfer's two vats.
-pub fn Job.is_measurement(self) -> Bool { self is :opening_measurement | :closing_measurement }
+pub fn Job.measures_both_vats(self) -> Bool { self is :opening_measurement | :closing_measurement }

@@ -81,11 +81,11 @@ spec fn Plant.keeps_all(self, was: Plant) -> Bool {
 
 // Says that the same valves are out of service, and that each new route avoids them.
 spec fn Plant.heeds_service(self, was: Plant) -> Bool {
-  identical(@out_of_service, was.out_of_service) and @has_given_good_routes(was)
+  identical(@out_of_service, was.out_of_service) and @has_routed_around_out_of_service(was)
 }
 
 // Says that each route is one that its request may take now, unless its transfer had it already.
-spec fn Plant.has_given_good_routes(self, was: Plant) -> Bool {
+spec fn Plant.has_routed_around_out_of_service(self, was: Plant) -> Bool {
   every transfer in @active {
     queue.may_take(
       @layout, @out_of_service, transfer.request, transfer.route.places, transfer.route.valves,
@@ -331,10 +331,14 @@ spec fn Plant.has_doubted_branches(self, was: Plant, line: Route) -> Bool {
 
 // Says that no one is waiting for a valve that only this transfer was beside, and that no other
 // valve changed.
-spec fn Plant.has_given_up_orders(self, was: Plant, number: Int) -> Bool {
+spec fn Plant.has_left_orders_standing(self, was: Plant, number: Int) -> Bool {
   @states.size == was.states.size and every id, state in @states {
     is_left = is_only_beside(was.layout, id, was.active, number)
-    if is_left { state.is_disowned_from(was.states[id]) } else { identical(state, was.states[id]) }
+    if is_left {
+      state.is_left_standing_from(was.states[id])
+    } else {
+      identical(state, was.states[id])
+    }
   }
 }
 

@@ -211,7 +211,7 @@ fn Transfer.due_job(self, residues: Residues) -> Job? {
   }
 }
 
-// Whether the transfer is waiting for a measurement that will count.
+// Whether the plant is taking a measurement that will count, of two vats or a stocktake's one.
 pub fn Transfer.is_measuring(self) -> Bool {
   @activity is :running(:opening_measurement | :closing_measurement | :stocktake)
 }
@@ -301,25 +301,26 @@ pub fn Transfer.cancel(edit self) {
   if @stage is :preparing and @activity is :setting_valves { @stage = :over }
 }
 
-// Stops waiting on the orders for the route's valves and branches, since one may have jammed.
-pub fn Transfer.stop_waiting(self, edit states: [ValveState]) {
+// Has the unanswered orders for the route's valves and branches sent again, since one may have
+// jammed.
+pub fn Transfer.retry_orders(self, edit states: [ValveState]) {
   proved require @route.is_within(states.size)
   claim every id, state in states {
     before = (old states)[id]
-    if @route.depends_on(id) { state.has_stopped_waiting(before) } else { identical(state, before) }
+    if @route.depends_on(id) { state.is_retried_from(before) } else { identical(state, before) }
   }
 
-  for valve in @route.valves + @route.branches { states[valve].stop_waiting() }
+  for valve in @route.valves + @route.branches { states[valve].retry_order() }
 }
 
 // Lets the orders of a transfer that has ended stand, but with no one waiting on them. A valve that
 // another transfer depends on is left to that one.
-pub fn Transfer.give_up_orders(self, transfers: [Transfer], edit states: [ValveState]) {
+pub fn Transfer.leave_orders_standing(self, transfers: [Transfer], edit states: [ValveState]) {
   proved require @route.is_within(states.size)
   claim every id, state in states {
     before = (old states)[id]
     is_left = @route.depends_on(id) and not @shares(id, transfers)
-    if is_left { state.is_disowned_from(before) } else { identical(state, before) }
+    if is_left { state.is_left_standing_from(before) } else { identical(state, before) }
   }
 
   valves = @route.valves + @route.branches
@@ -327,11 +328,13 @@ pub fn Transfer.give_up_orders(self, transfers: [Transfer], edit states: [ValveS
     invariant every id, state in states {
       before = (old states)[id]
       is_left = valves[..done].has(id) and not @shares(id, transfers)
-      if is_left { state.is_disowned_from(before) } else { identical(state, before) }
+      if is_left { state.is_left_standing_from(before) } else { identical(state, before) }
     }
 
     // Few valves have an order outstanding, so this spares most of them the search.
-    if states[valve].is_outstanding() and not @shares(valve, transfers) { states[valve].disown() }
+    if states[valve].is_outstanding() and not @shares(valve, transfers) {
+      states[valve].leave_order_standing()
+    }
   }
 }
 

@@ -5,11 +5,11 @@ pub type Position =
   | shut
   | open
 
-type Proof =
-  | given
-  | to_ask_for  // An order has to be sent, even if the valve seems to be in place.
-  | awaited     // An order was sent, and the valve has neither obeyed it nor strayed since.
-  | unawaited   // The same, but it's no transfer's, so one that needs the valve sends its own.
+type OrderStatus =
+  | settled        // No order is pending.
+  | to_send        // An order has to be sent, even if the valve seems to be in place.
+  | awaited        // An order was sent, and the valve has neither obeyed it nor strayed since.
+  | left_standing  // The same, but it's no transfer's, so one that needs the valve sends its own.
 
 // Something that has happened to a valve.
 pub type Event =
@@ -20,18 +20,20 @@ pub type Event =
 pub type ValveState {
   pub readonly reported: Position? = none,
   pub readonly ordered: Position = :shut,  // Valves are meant to be shut unless they're in use.
-  proof: Proof = :given,
+  status: OrderStatus = :settled,
   // Oldest first. The claims judge a valve by this, and not by the fields that the code keeps.
   pub readonly history: ProofOnly<List<Event>> = proof_only([]),
 }
-  claim standing_order(@history) == if @proof is :to_ask_for { none } else { @ordered }
-  claim if @proof is :given and @reported is some(position) { @history.last() == :report(position) }
+  claim standing_order(@history) == if @status is :to_send { none } else { @ordered }
+  claim if @status is :settled and @reported is some(position) {
+    @history.last() == :report(position)
+  }
   claim if @history.last() is some(:report(position)) { @reported == position }
   claim if @is_outstanding() { @history.last() != :report(@ordered) }
   claim last_report(@history) == @reported
   claim is_told_to_shut(@history) == (@ordered is :shut and @is_outstanding())
   // Nothing but a report can confirm a valve.
-  claim every method except [report] { @proof is not :given or identical(self, old self) }
+  claim every method except [report] { @status is not :settled or identical(self, old self) }
   claim every method except [report] { @reported == old @reported }
 
 // Returns the position that was last ordered, or none if the valve has been doubted since.
@@ -90,46 +92,46 @@ pub fn ValveState.is_at(self, position: Position) -> Bool {
 pub fn ValveState.is_confirmed(self, position: Position) -> Bool {
   claim result == confirms(@history, position)
 
-  @is_at(position) and @proof is :given
+  @is_at(position) and @status is :settled
 }
 
 pub fn ValveState.needs_order(self, position: Position) -> Bool {
-  not @is_confirmed(position) and not (@ordered == position and @proof is :awaited)
+  not @is_confirmed(position) and not (@ordered == position and @status is :awaited)
 }
 
 pub fn ValveState.order(edit self, position: Position) {
   // An earlier report never confirms an order.
   claim not @is_confirmed(position)
 
-  (@ordered, @proof) = (position, :awaited)
+  (@ordered, @status) = (position, :awaited)
   @history = proof_only(@history + [:order(position)])
 }
 
 // Orders the valve shut, but not for any transfer.
 pub fn ValveState.shut_off(edit self) {
   @order(:shut)
-  @disown()
+  @leave_order_standing()
 }
 
 // Lets the valve's last order stand, but has any transfer that needs the valve send its own.
-pub fn ValveState.disown(edit self) {
-  claim @is_disowned_from(old self)
+pub fn ValveState.leave_order_standing(edit self) {
+  claim @is_left_standing_from(old self)
 
-  if @proof is :awaited { @proof = :unawaited }
+  if @status is :awaited { @status = :left_standing }
 }
 
 // Whether the valve's last order still stands, and has yet to be obeyed.
-pub fn ValveState.is_outstanding(self) -> Bool { @proof is :awaited | :unawaited }
+pub fn ValveState.is_outstanding(self) -> Bool { @status is :awaited | :left_standing }
 
 // Makes the valve unconfirmed until it has been ordered and reported again.
 pub fn ValveState.doubt(edit self) {
-  @proof = :to_ask_for
+  @status = :to_send
   @history = proof_only(@history + [:doubt])
 }
 
-// Stops waiting on the valve's last order, so that it's ordered again if it needs to be.
-pub fn ValveState.stop_waiting(edit self) {
-  claim @has_stopped_waiting(old self)
+// Forgets an order that the valve hasn't obeyed, so that it's sent again if it's still needed.
+pub fn ValveState.retry_order(edit self) {
+  claim @is_retried_from(old self)
 
   if @is_outstanding() { @doubt() }
 }
@@ -142,7 +144,7 @@ pub fn ValveState.would_stray(self, position: Position) -> Bool {
 
 pub fn ValveState.report(edit self, position: Position) {
   // A valve that strays isn't on its way to where it was ordered, so it needs another order.
-  if @is_outstanding() and (position == @ordered or @would_stray(position)) { @proof = :given }
+  if @is_outstanding() and (position == @ordered or @would_stray(position)) { @status = :settled }
   @reported = position
   @history = proof_only(@history + [:report(position)])
 }
@@ -160,13 +162,13 @@ pub spec fn ValveState.is_doubted_from(self, before: ValveState) -> Bool {
 }
 
 // Says that the valve has been doubted if it had an order outstanding, and is otherwise as it was.
-pub spec fn ValveState.has_stopped_waiting(self, before: ValveState) -> Bool {
+pub spec fn ValveState.is_retried_from(self, before: ValveState) -> Bool {
   not @is_outstanding()
     and if before.is_outstanding() { @is_doubted_from(before) } else { identical(self, before) }
 }
 
 // Says that nothing has happened to the valve, and that no transfer is waiting for it.
-pub spec fn ValveState.is_disowned_from(self, before: ValveState) -> Bool {
+pub spec fn ValveState.is_left_standing_from(self, before: ValveState) -> Bool {
   not @is_awaited()
     and @history == before.history
     and @reported == before.reported
@@ -175,5 +177,5 @@ pub spec fn ValveState.is_disowned_from(self, before: ValveState) -> Bool {
 
 // Says that the valve has been given an order by a transfer, and isn't yet confirmed.
 pub spec fn ValveState.is_awaited(self) -> Bool {
-  @proof is :awaited and standing_order(@history) == @ordered and not confirms(@history, @ordered)
+  @status is :awaited and standing_order(@history) == @ordered and not confirms(@history, @ordered)
 }

@@ -352,7 +352,7 @@ fn World.finish_work(edit self) {
   if @work.is_empty() { return }
   work = @work.swap_remove(@rng.below(@work.size))
   task = work.task
-  if task.job.is_measurement() and (not work.is_stopping or @rng.below(2) == 0) {
+  if task.job.measures_both_vats() and (not work.is_stopping or @rng.below(2) == 0) {
     return @measure(work)
   }
 
