@@ -8,6 +8,7 @@ must not panic
 part src/rules
 
 import ./src/book { Book, Books, Entry }
+import ./src/choice
 import ./src/layout { BadLayout, Layout, Place, Valve, is_sound, max_liters }
 import ./src/order { Job, Order }
 import ./src/queue
@@ -172,7 +173,7 @@ export fn Plant.request(edit self, request: Request) fails Refusal {
 
   if not 1 <= request.liters <= max_liters { fail :bad_amount }
   all_free = List.filled(@layout.places.size, true)
-  if route.find(@layout, request.from, request.to, all_free, Set()) is none { fail :no_route }
+  if choice.find(@layout, request.from, request.to, all_free, Set()) is none { fail :no_route }
 
   @waiting.push(request)
   queue.reallocate(@layout, @out_of_service, edit @waiting, edit @active)

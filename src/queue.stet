@@ -1,5 +1,6 @@
 // Decides which of the waiting requests can start.
 
+import ./choice
 import ./layout { Layout }
 import ./record { Request }
 import ./route { Route, Way, are_in_service }
@@ -44,7 +45,7 @@ pub spec fn may_take(
   valves: [Size],
 ) -> Bool {
   are_in_service(valves, out_of_service)
-    and route.keeps_clear(layout, request.from, request.to, places, out_of_service)
+    and choice.keeps_clear(layout, request.from, request.to, places, out_of_service)
 }
 
 spec fn is_way_for(layout: Layout, out_of_service: Set<Size>, request: Request, way: Way) -> Bool {
@@ -248,7 +249,7 @@ fn find_route(
   }
 
   if not request.is_stocktake() {
-    return route.find(layout, request.from, request.to, is_free, out_of_service)
+    return choice.find(layout, request.from, request.to, is_free, out_of_service)
   }
 
   if is_free[request.from] { route.only(layout, request.from) } else { none }
