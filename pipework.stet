@@ -172,8 +172,7 @@ export fn Plant.request(edit self, request: Request) fails Refusal {
   }
 
   if not 1 <= request.liters <= max_liters { fail :bad_amount }
-  all_free = List.filled(@layout.places.size, true)
-  if choice.find(@layout, request.from, request.to, all_free, Set()) is none { fail :no_route }
+  if not choice.are_joined(@layout, request.from, request.to) { fail :no_route }
 
   @waiting.push(request)
   queue.reallocate(@layout, @out_of_service, edit @waiting, edit @active)

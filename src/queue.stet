@@ -3,7 +3,6 @@
 import ./choice
 import ./layout { Layout }
 import ./record { Request }
-import ./route { Route, Way, are_in_service }
 import ./transfer { Transfer }
 
 pub spec fn is_between_vats(layout: Layout, request: Request) -> Bool {
@@ -35,22 +34,15 @@ pub spec fn is_routed(layout: Layout, transfer: Transfer) -> Bool {
     and layout.capacity(transfer.request.to) == transfer.capacity
 }
 
-// Says that this line goes through no valve that's out of service, and that it's clear of them if
-// the request has any way that is.
-pub spec fn may_take(
+// Says that the transfer's route is one that its request may take, with these valves out of
+// service.
+pub spec fn may_take_its_route(
   layout: Layout,
   out_of_service: Set<Size>,
-  request: Request,
-  places: [Size],
-  valves: [Size],
+  transfer: Transfer,
 ) -> Bool {
-  are_in_service(valves, out_of_service)
-    and choice.keeps_clear(layout, request.from, request.to, places, out_of_service)
-}
-
-spec fn is_way_for(layout: Layout, out_of_service: Set<Size>, request: Request, way: Way) -> Bool {
-  way.leads(layout, request.from, request.to)
-    and may_take(layout, out_of_service, request, way.places, way.valves)
+  (request, line) = (transfer.request, transfer.route)
+  choice.may_take(layout, out_of_service, request.from, request.to, line.places, line.valves)
 }
 
 pub spec fn are_apart(transfers: [Transfer]) -> Bool {
@@ -79,13 +71,9 @@ pub spec fn are_held_up(
   active: [Transfer],
 ) -> Bool {
   every at, request in waiting {
-    every way: Way {
-      if is_way_for(layout, out_of_service, request, way) {
-        any place in way.places {
-          is_held(active, place) or any older in 0..at { names(waiting[older], place) }
-        }
-      }
-    }
+    choice.is_blocked(layout, out_of_service, request.from, request.to, place => {
+      is_held(active, place) or any older in 0..at { names(waiting[older], place) }
+    })
   }
 }
 
@@ -133,9 +121,7 @@ pub fn reallocate(
       and ((old active).has(transfer)
         or (transfer.is_new()
           and (old waiting).has(transfer.request)
-          and may_take(
-            layout, out_of_service, transfer.request, transfer.route.places, transfer.route.valves,
-          )))
+          and may_take_its_route(layout, out_of_service, transfer)))
   }
 
   claim every request in waiting { (old waiting).has(request) }
@@ -145,7 +131,8 @@ pub fn reallocate(
   }
 
   active.retain(transfer => transfer.stage is not :over)
-  starting = plan(layout, out_of_service, waiting, free_places(layout, active))
+  is_free = free_places(layout, active)
+  starting = plan(layout, out_of_service, waiting, is_free)
   waiting.retain(request => not starting.any(each => each.request.transfer == request.transfer))
 
   // A request that's left is still behind each older one that's left.
@@ -154,6 +141,17 @@ pub fn reallocate(
       every i in 0..was_at {
         if same == request and not is_started(starting, (old waiting)[i]) {
           any older in 0..at { waiting[older] == (old waiting)[i] }
+        }
+      }
+    }
+  }
+
+  // So any place that the plan kept from it is held, or is a vat of an older request that's left.
+  prove every at, request in waiting {
+    every was_at, same in old waiting {
+      every place: Size {
+        if same == request and is_kept_from(old waiting, was_at, is_free, starting, place) {
+          is_held(active + starting, place) or any older in 0..at { names(waiting[older], place) }
         }
       }
     }
@@ -219,7 +217,7 @@ pub fn plan(
         and is_taken(transfer.route.places, is_left)
     }
 
-    if find_route(layout, out_of_service, request, is_left) is some(found) {
+    if choice.find(layout, request.from, request.to, is_left, out_of_service) is some(found) {
       take_places(found.places, edit is_left)
       starting.push(Transfer(request, found, layout.capacity(request.to) else never))
     } else {
@@ -229,30 +227,6 @@ pub fn plan(
   }
 
   starting
-}
-
-fn find_route(
-  layout: Layout,
-  out_of_service: Set<Size>,
-  request: Request,
-  is_free: [Bool],
-) -> Route? {
-  proved require is_free.size == layout.places.size, is_well_formed(layout, request)
-  claim if result is some(found) {
-    may_take(layout, out_of_service, request, found.places, found.valves)
-  } else {
-    every way: Way {
-      if is_way_for(layout, out_of_service, request, way) {
-        any place in way.places { is_free.get(place) == false }
-      }
-    }
-  }
-
-  if not request.is_stocktake() {
-    return choice.find(layout, request.from, request.to, is_free, out_of_service)
-  }
-
-  if is_free[request.from] { route.only(layout, request.from) } else { none }
 }
 
 // Says that the request at this position either starts, and takes no vat from an older one that
@@ -271,11 +245,9 @@ spec fn has_had_its_turn(
       is_started(starting, waiting[older]) or not shares_a_vat(waiting[older], request)
     }
   } else {
-    every way: Way {
-      if is_way_for(layout, out_of_service, request, way) {
-        any place in way.places { is_kept_from(waiting, at, is_free, starting, place) }
-      }
-    }
+    choice.is_blocked(layout, out_of_service, request.from, request.to, place => {
+      is_kept_from(waiting, at, is_free, starting, place)
+    })
   }
 }
 
@@ -299,9 +271,7 @@ spec fn is_fresh(
 ) -> Bool {
   is_routed(layout, transfer)
     and transfer.is_new()
-    and may_take(
-      layout, out_of_service, transfer.request, transfer.route.places, transfer.route.valves,
-    )
+    and may_take_its_route(layout, out_of_service, transfer)
     and every place in transfer.route.places { is_free.get(place) == true }
 }
 

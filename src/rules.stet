@@ -87,12 +87,9 @@ spec fn Plant.heeds_service(self, was: Plant) -> Bool {
 // Says that each route is one that its request may take now, unless its transfer had it already.
 spec fn Plant.has_routed_around_out_of_service(self, was: Plant) -> Bool {
   every transfer in @active {
-    queue.may_take(
-      @layout, @out_of_service, transfer.request, transfer.route.places, transfer.route.valves,
-    )
-      or any before in was.active {
-        before.request == transfer.request and before.route == transfer.route
-      }
+    queue.may_take_its_route(@layout, @out_of_service, transfer) or any before in was.active {
+      before.request == transfer.request and before.route == transfer.route
+    }
   }
 }
 

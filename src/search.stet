@@ -13,31 +13,31 @@ table can_flow(from: Place, to: Place) -> Bool {
   _              | _                         => false
 }
 
-// Returns the way with the fewest valves that uses only free places and valves that are in service,
-// or none if there isn't one.
+// Returns the way with the fewest valves that has only usable places and valves that are in
+// service, or none if there isn't one.
 pub fn shortest_way(
   layout: Layout,
   from: Size,
   to: Size,
-  is_free: [Bool],
+  is_usable: [Bool],
   out_of_service: Set<Size>,
 ) -> Way? {
-  require is_free.size == layout.places.size
+  require is_usable.size == layout.places.size
   require from < layout.places.size, to < layout.places.size
   require layout.places[from] is :vat(_), layout.places[to] is :vat(_), from != to
   claim if result is some(way) {
     way.leads(layout, from, to)
       and are_in_service(way.valves, out_of_service)
-      and every place in way.places { is_free[place] }
+      and every place in way.places { is_usable[place] }
   } else {
-    is_blocked(layout, from, to, is_free, out_of_service)
+    has_no_way(layout, from, to, is_usable, out_of_service)
   }
 
-  if not is_free[from] or not is_free[to] { return none }
-  exits = search_back(layout, from, to, is_free, out_of_service)
+  if not is_usable[from] or not is_usable[to] { return none }
+  exits = search_back(layout, from, to, is_usable, out_of_service)
   if exits[from] is none {
-    prove is_blocked(layout, from, to, is_free, out_of_service) by {
-      misses_no_way(layout, exits, from, to, is_free, out_of_service)
+    prove has_no_way(layout, from, to, is_usable, out_of_service) by {
+      misses_no_way(layout, exits, from, to, is_usable, out_of_service)
     }
 
     return none
@@ -46,7 +46,7 @@ pub fn shortest_way(
   var places: List<Size> = [from], valves = List<Size>(), pump_at = 0, place = from
   while place != to {
     invariant is_line(layout, places, valves) and places[0] == from and places[valves.size] == place
-    invariant every passed in places { is_free[passed] }
+    invariant every passed in places { is_usable[passed] }
     invariant are_in_service(valves, out_of_service)
     invariant place == to or exits[place] is not none
     invariant if pump_at != 0 {
@@ -75,17 +75,17 @@ pub fn shortest_way(
 }
 
 // Says that each way from one vat to the other has a valve that's out of service, or a place that
-// isn't free.
-pub spec fn is_blocked(
+// isn't usable.
+pub spec fn has_no_way(
   layout: Layout,
   from: Int,
   to: Int,
-  is_free: [Bool],
+  is_usable: [Bool],
   out_of_service: Set<Size>,
 ) -> Bool {
   every way: Way {
     if way.leads(layout, from, to) and are_in_service(way.valves, out_of_service) {
-      any place in way.places { is_free.get(place) == false }
+      any place in way.places { is_usable.get(place) == false }
     }
   }
 }
@@ -96,13 +96,13 @@ fn search_back(
   layout: Layout,
   from: Size,
   to: Size,
-  is_free: [Bool],
+  is_usable: [Bool],
   out_of_service: Set<Size>,
 ) -> List<Size?> {
-  require is_free.size == layout.places.size, to < layout.places.size
-  claim leads_on(layout, result, to, is_free, out_of_service)
+  require is_usable.size == layout.places.size, to < layout.places.size
+  claim leads_on(layout, result, to, is_usable, out_of_service)
   claim if result.get(from) is some(none) {
-    is_exhausted(layout, result, from, to, is_free, out_of_service)
+    is_exhausted(layout, result, from, to, is_usable, out_of_service)
   }
 
   var exits = List<Size?>.filled(layout.places.size, none), queue: List<Size> = [to], done = 0
@@ -114,7 +114,7 @@ fn search_back(
 
     invariant every at in 0..done {
       every valve in layout.valves_at[queue[at]] {
-        is_tried(layout, exits, from, is_free, out_of_service, queue[at], valve)
+        is_tried(layout, exits, from, is_usable, out_of_service, queue[at], valve)
       }
     }
 
@@ -122,11 +122,11 @@ fn search_back(
     done += 1
     for tried, valve in layout.valves_at[place] {
       invariant every id in layout.valves_at[place][..tried] {
-        is_tried(layout, exits, from, is_free, out_of_service, place, id)
+        is_tried(layout, exits, from, is_usable, out_of_service, place, id)
       }
 
       upstream = layout.valves[valve].other_end(place)
-      if exits[upstream] is not none or not is_free[upstream] { continue }
+      if exits[upstream] is not none or not is_usable[upstream] { continue }
       if not can_flow(layout.places[upstream], layout.places[place]) { continue }
       if out_of_service.has(valve) { continue }
       if upstream == from {
