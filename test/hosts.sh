@@ -31,6 +31,16 @@ compile() {
   cc -O2 -Wall -Wextra -Werror -iquote dist/c "hosts/c/$1.c" dist/c/libpipework.a -pthread -o "dist/$1"
 }
 
+# Prints the block of README.md that's marked with this language.
+shown() { sed -n "/^\`\`\`$1\$/,/^\`\`\`\$/p" README.md | sed '1d;$d'; }
+
+# README.md's example has to run as it's shown, and print what's shown.
+shown c | diff -u hosts/c/one_transfer.c -
+compile one_transfer
+rm dist/one_transfer
+shown sh | sh -e > dist/one_transfer.txt
+test "$(tail -n 1 dist/one_transfer.txt)" = "$(shown text)"
+
 compile still_house
 dist/still_house > dist/still_house.txt
 diff -u hosts/c/still_house.expected dist/still_house.txt
